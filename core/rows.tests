@@ -1,0 +1,43 @@
+type Step = insert(Int) | update(u8, Int) | remove(u8)
+
+test "rows agree with a Map, and no id is given out twice" (steps: List<Step>) {
+  var rows = Rows<Int>.new(), model = Map<RowId, Int>(), issued = List<RowId>()
+  for step in steps {
+    match step {
+      :insert(row) => {
+        id = rows.next_id() else panic("the table is small")
+        expect not issued.has(id)
+        rows.insert(row)
+        issued.push(id)
+        model[id] = row
+      }
+      :update(pick, row) => if not model.is_empty() {
+        id = model.keys()[pick % model.size]
+        expect rows.update(id, row) == model.get(id)
+        model[id] = row
+      }
+      :remove(pick) => if not model.is_empty() {
+        id = model.keys()[pick % model.size]
+        expect rows.remove(id) == model.swap_remove(id)
+      }
+    }
+
+    expect rows.size == model.size
+    for id in issued { expect rows.get(id) == model.get(id) }
+  }
+}
+
+test "a removed row's slot is used again" {
+  var rows = Rows<Int>.new()
+  rows.insert(7)
+  _ = rows.remove(RowId { slot: 0, generation: 0 })
+  expect rows.next_id() == RowId { slot: 0, generation: 1 }
+}
+
+test "a slot that has run out of generations is retired" {
+  last = RowId { slot: 0, generation: u32.max_value() }
+  var rows = Rows<Int> { slots: [Slot { generation: last.generation, row: 7 }], size: 1 }
+  expect rows.remove(last) == 7
+  expect rows.get(last) is none
+  expect rows.next_id() == RowId { slot: 1, generation: 0 }
+}
