@@ -1,0 +1,106 @@
+// A build as the table sees it: how far the scan has come, and what has changed behind it. The
+// unfinished entries are not here. The builder keeps them, where no query can reach them.
+
+import ./rows { RowId, Rows }
+import ./side_log { BatchSize, Record, SideLog }
+import ./tree { Entry }
+
+pub type Phase = queued | scanning | sorting | catching_up | switching
+
+// What the builder has to do to bring one slot up to date.
+pub data Change<K> { stale: Entry<K>?, fresh: Entry<K>? }
+
+// One batch of work for the builder. The last of a phase may be empty.
+pub data Batch<T> { items: List<T>, is_last: Bool }
+
+pub type Build<Row: Owned, K: Key + Ordered + Copy + Owned> {
+  pub readonly key_of: fn(Row) -> K,
+  pub readonly phase: Phase,
+  slots_scanned: Size,
+  log: SideLog<K>,
+}
+
+pub fn Build.new(take key_of: fn(Row) -> K, batch_size: BatchSize) -> Build<Row, K> {
+  Build { key_of, phase: :queued, slots_scanned: 0, log: SideLog.new(batch_size) }
+}
+
+// Returns false if the build has already begun.
+pub fn Build.begin(edit self) -> Bool {
+  if @phase != :queued { return false }
+  @phase = :scanning
+  true
+}
+
+// Returns the entries of the next slots. The scan goes on until it meets the end of the table, so
+// it also finds the rows that were added meanwhile.
+pub fn Build.scan(edit self, rows: Rows<Row>) -> Batch<Entry<K>> {
+  require @phase == :scanning
+
+  count = min(rows.slot_count() - @slots_scanned, @log.batch_size)
+  var items = List<Entry<K>>()
+  items.reserve(count)
+  for slot in @slots_scanned..@slots_scanned + count {
+    if @entry_at(rows, u32(slot)) is some(entry) { items.push(entry) }
+  }
+
+  @slots_scanned += count
+  is_last = @slots_scanned == rows.slot_count()
+  if is_last { @phase = :sorting }
+  Batch { items, is_last }
+}
+
+// Returns the oldest changes. The batch that empties the log begins the switch, and from then on
+// no write may add to the log.
+pub fn Build.drain(edit self, rows: Rows<Row>) -> Batch<Change<K>> {
+  require @phase is :sorting | :catching_up
+
+  var items = List<Change<K>>()
+  for record in take @log.take_batch() {
+    fresh = @entry_at(rows, record.slot)
+    items.push(Change { stale: take record.stale, fresh })
+  }
+
+  is_last = @log.size == 0
+  @phase = if is_last { :switching } else { :catching_up }
+  Batch { items, is_last }
+}
+
+// Whether a write that adds to the builder's work has to wait.
+pub fn Build.is_holding_writers(self) -> Bool { @phase == :switching }
+
+// Whether the write that puts `row` under `id`, or removes the row that's there, has to wait.
+pub fn Build.holds_back(self, rows: Rows<Row>, id: RowId, row: read Row?) -> Bool {
+  @is_holding_writers() and @needs_record(rows, id, row)
+}
+
+// Call this just before each write is made.
+pub fn Build.note_write(edit self, rows: Rows<Row>, id: RowId, row: read Row?) {
+  require not @holds_back(rows, id, row)
+
+  if @needs_record(rows, id, row) {
+    @log.append(Record { slot: id.slot, stale: @entry_of(rows, id) })
+  }
+}
+
+fn Build.has_passed(self, slot: u32) -> Bool {
+  match @phase {
+    :queued => false
+    :scanning => slot < @slots_scanned
+    :sorting | :catching_up | :switching => true
+  }
+}
+
+fn Build.needs_record(self, rows: Rows<Row>, id: RowId, row: read Row?) -> Bool {
+  if not @has_passed(id.slot) or @log.has(id.slot) { return false }
+  before = rows.get(id) else return true
+  after = row else return true
+  @key_of(before) != @key_of(after)
+}
+
+fn Build.entry_of(self, rows: Rows<Row>, id: RowId) -> Entry<K>? {
+  Entry { key: @key_of(try rows.get(id)), id }
+}
+
+fn Build.entry_at(self, rows: Rows<Row>, slot: u32) -> Entry<K>? {
+  @entry_of(rows, rows.id_at(slot))
+}

@@ -1,0 +1,79 @@
+fn tens(row: Int) -> Int { row / 10 }
+
+fn id(slot: u32) -> RowId { RowId { slot, generation: 0 } }
+
+fn entry(key: Int, slot: u32) -> Entry<Int> { Entry { key, id: id(slot) } }
+
+// A build that works two rows at a time, on rows whose keys are their slots.
+type Fixture { rows: Rows<Int>, build: Build<Int, Int> }
+
+fn Fixture.new(size: Size) -> Fixture {
+  var rows = Rows<Int>.new(), build = Build<Int, Int>.new(tens, 2)
+  for slot in 0..size { rows.insert(slot * 10) }
+  expect build.begin()
+  Fixture { rows, build }
+}
+
+fn Fixture.scan(edit self) -> Batch<Entry<Int>> { @build.scan(@rows) }
+
+fn Fixture.finish_scan(edit self) {
+  while not @scan().is_last {}
+}
+
+fn Fixture.drain(edit self) -> Batch<Change<Int>> { @build.drain(@rows) }
+
+// Each write returns false if it was held back.
+fn Fixture.update(edit self, slot: u32, row: Int) -> Bool {
+  if @build.holds_back(@rows, id(slot), row) { return false }
+  @build.note_write(@rows, id(slot), row)
+  _ = @rows.update(id(slot), row)
+  true
+}
+
+fn Fixture.insert(edit self, row: Int) -> Bool {
+  next = @rows.next_id() else panic("the table is small")
+  if @build.holds_back(@rows, next, row) { return false }
+  @build.note_write(@rows, next, row)
+  @rows.insert(row)
+  true
+}
+
+test "a build begins only once" {
+  var fixture = Fixture.new(1)
+  expect not fixture.build.begin()
+}
+
+test "a write is logged only if the scan has passed its row" {
+  var fixture = Fixture.new(4)
+  expect fixture.scan().items == [entry(0, 0), entry(1, 1)]
+  expect fixture.update(2, 70) and fixture.insert(80)
+  expect fixture.build.log.size == 0
+  expect fixture.update(1, 90)
+  expect fixture.build.log.size == 1
+
+  expect fixture.scan() == Batch { items: [entry(7, 2), entry(3, 3)], is_last: false }
+  expect fixture.scan() == Batch { items: [entry(8, 4)], is_last: true }
+  expect fixture.drain().items == [Change { stale: entry(1, 1), fresh: entry(9, 1) }]
+}
+
+test "a write that keeps its key isn't logged" {
+  var fixture = Fixture.new(2)
+  fixture.finish_scan()
+  expect fixture.update(1, 15)
+  expect fixture.drain().items.is_empty()
+}
+
+test "a row that changes many times is one change, from its first key to its last" {
+  var fixture = Fixture.new(2)
+  fixture.finish_scan()
+  expect fixture.update(1, 50) and fixture.update(1, 60) and fixture.update(1, 70)
+  expect fixture.drain().items == [Change { stale: entry(1, 1), fresh: entry(7, 1) }]
+}
+
+test "the switch holds back only the writes that would change the index" {
+  var fixture = Fixture.new(2)
+  fixture.finish_scan()
+  expect fixture.drain().is_last
+  expect not fixture.update(1, 50) and not fixture.insert(50)
+  expect fixture.update(1, 15)
+}
