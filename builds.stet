@@ -1,0 +1,66 @@
+// Starting builds, and the table's side of each of the builder's steps.
+
+part of liveindex
+
+// `key_of` runs under the table's lock, so it should be quick, and a panic in it ends the program.
+// `batch_size` is how many rows the builder takes from the table at a time, and so also the most
+// changes that it has to apply during the switch.
+pub data IndexPlan<Row, K> { name: Text, key_of: fn(Row) -> K, batch_size: BatchSize = 256 }
+
+// Refers to one build. Pass it to `build`.
+pub type Job { pub readonly name: Text, signal: tasks.Notify }
+
+// An index or an unfinished build already has this name.
+pub data NameInUse { name: Text }
+
+NameInUse is Shown {
+  fn text(self) -> Text { "there's already an index named {@name}" }
+}
+
+// Queues a build. It costs writers nothing until some thread calls `build` with the job.
+pub fn Table.create_index(edit self, take plan: IndexPlan<Row, K>) -> Job fails NameInUse
+    uses tasks {
+  IndexPlan { name, key_of, batch_size } = take plan
+  if @indexes.any(index => index.name == name) or @builds.any(other => other.name == name) {
+    fail NameInUse { name }
+  }
+
+  pending = Pending { name, signal: tasks.Notify.new(), build: Build.new(key_of, batch_size) }
+  job = pending.job()
+  @builds.push(pending)
+  job
+}
+
+// Returns false if the job isn't waiting for a builder.
+internal fn Table.begin(edit self, job: Job) -> Bool {
+  at = @position_of(job) else return false
+  @builds[at].build.begin()
+}
+
+// This and the builder's other steps return none if the build has ended.
+internal fn Table.scan(edit self, job: Job) -> Batch<Entry<K>>? {
+  at = try @position_of(job)
+  @builds[at].build.scan(@rows)
+}
+
+internal fn Table.drain(edit self, job: Job) -> Batch<Change<K>>? {
+  at = try @position_of(job)
+  @builds[at].build.drain(@rows)
+}
+
+internal fn Table.publish(edit self, job: Job, take entries: Tree<K>) uses tasks {
+  at = @position_of(job) else return
+  pending = @builds.remove(at)
+  @indexes.push(Index { name: pending.name, key_of: pending.build.key_of, entries })
+  job.signal.wake_all()
+}
+
+internal fn Table.is_holding_writers(self, job: Job) -> Bool {
+  @position_of(job) is some(at) and @builds[at].build.is_holding_writers()
+}
+
+fn Table.position_of(self, job: Job) -> Int? {
+  @builds.find_where(pending => pending.signal == job.signal)
+}
+
+fn Pending.job(self) -> Job { Job { name: @name, signal: @signal } }

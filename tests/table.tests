@@ -1,0 +1,57 @@
+import liveindex { Match, NameInUse, Table }
+import ./helpers { Home, Homes, add_homes, ids_priced, price_plan }
+
+with Homes = Table<Home, Int>.new()
+
+test "rows can be added, replaced and removed" {
+  id = liveindex.insert(Homes, Home { price: 1 })
+  expect liveindex.update(Homes, id, Home { price: 2 }) == Home { price: 1 }
+  expect Homes.get(id) == Home { price: 2 } and Homes.size() == 1
+  expect liveindex.remove(Homes, id) == Home { price: 2 }
+  expect Homes.get(id) is none and Homes.size() == 0
+}
+
+test "a removed row's id doesn't reach the row that takes its place" {
+  [gone] = add_homes([1]) else panic("one home")
+  liveindex.remove(Homes, gone)
+  _ = add_homes([2])
+  expect liveindex.update(Homes, gone, Home { price: 3 }) fails :no_such_row(_)
+  expect liveindex.remove(Homes, gone) fails :no_such_row(_)
+  expect Homes.size() == 1
+}
+
+test "an index can be queried once it's built, and not before" {
+  ids = add_homes([30, 10, 30, 20, 30])
+  expect Homes.find("price", 10) fails :no_such_index
+  job = Homes.create_index(price_plan())
+  expect Homes.find("price", 10) fails :still_building
+
+  liveindex.build(Homes, job)
+  expect Homes.find("price", 10) == [Match { key: 10, id: ids[1], row: Home { price: 10 } }]
+  expect ids_priced(30) == [ids[0], ids[2], ids[4]]
+  expect ids_priced(15).is_empty()
+}
+
+test "an index of an empty table follows later writes" {
+  liveindex.build(Homes, Homes.create_index(price_plan()))
+  ids = add_homes([10, 20])
+  liveindex.update(Homes, ids[0], Home { price: 20 })
+  expect ids_priced(10).is_empty() and ids_priced(20) == ids
+  liveindex.remove(Homes, ids[1])
+  expect ids_priced(20) == [ids[0]]
+}
+
+test "a name can't be used twice" {
+  job = Homes.create_index(price_plan())
+  expect Homes.create_index(price_plan()) fails NameInUse { name: "price" }
+  liveindex.build(Homes, job)
+  expect Homes.create_index(price_plan()) fails NameInUse { name: "price" }
+}
+
+test "a job that's run again changes nothing" {
+  ids = add_homes([10])
+  job = Homes.create_index(price_plan())
+  liveindex.build(Homes, job)
+  liveindex.build(Homes, job)
+  expect ids_priced(10) == ids
+}

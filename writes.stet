@@ -1,0 +1,115 @@
+// Changing rows.
+
+part of liveindex
+
+pub type Write<Row> = insert(Row) | update(RowId, Row) | remove(RowId)
+
+// A write that's done gives its row's id, and the row that was there before. One that a build holds
+// back is returned unmade, with that build.
+pub type Attempt<Row> = done(RowId, Row?) | held(Job, Write<Row>)
+
+// A write that fails has changed nothing. `interrupted` means that its task was canceled, or passed
+// its deadline, while a build held it back.
+pub type WriteError = no_such_row(RowId) | table_full | interrupted
+
+WriteError is Shown {
+  fn text(self) -> Text {
+    match self {
+      :no_such_row(id) => "there's no row {id}"
+      :table_full => "all of the table's 2^32 slots are used up"
+      :interrupted => "the write was interrupted while it waited for an index's build"
+    }
+  }
+}
+
+// Adds a row. Like `update` and `remove`, this waits for as long as a build holds it back.
+pub fn insert<Row: Owned + Copy, K: Key + Ordered + Copy + Owned>(
+  table: port Table<Row, K>,
+  take row: Row,
+) -> ignorable RowId fails WriteError uses tasks {
+  write_when_allowed(table, :insert(row)).0
+}
+
+// Replaces a whole row, and returns the old one.
+pub fn update<Row: Owned + Copy, K: Key + Ordered + Copy + Owned>(
+  table: port Table<Row, K>,
+  id: RowId,
+  take row: Row,
+) -> ignorable Row fails WriteError uses tasks {
+  write_when_allowed(table, :update(id, row)).1 else panic("an update replaces a row")
+}
+
+// Removes a row, and returns it.
+pub fn remove<Row: Owned + Copy, K: Key + Ordered + Copy + Owned>(
+  table: port Table<Row, K>,
+  id: RowId,
+) -> ignorable Row fails WriteError uses tasks {
+  write_when_allowed(table, :remove(id)).1 else panic("a removal returns a row")
+}
+
+fn write_when_allowed<Row: Owned + Copy, K: Key + Ordered + Copy + Owned>(
+  table: port Table<Row, K>,
+  take write: Write<Row>,
+) -> (RowId, Row?) {
+  var unmade = write
+  loop {
+    match take table.try_write(unmade) {
+      :done(id, previous) => return (id, previous)
+      :held(job, returned) => {
+        unmade = returned
+        if not job.signal.wait_until(() => not table.is_holding_writers(job)) {
+          fail WriteError.interrupted
+        }
+      }
+    }
+  }
+}
+
+// Makes a write unless a build holds it back. It's for callers that can't wait, such as an `atomic`
+// block that reads a row and then changes it.
+pub fn Table.try_write(edit self, take write: Write<Row>) -> Attempt<Row> fails WriteError {
+  id = @target_of(write)
+  row = write.new_row()
+  for pending in @builds {
+    if pending.build.holds_back(@rows, id, row) { return :held(pending.job(), write) }
+  }
+
+  for edit pending in @builds { pending.build.note_write(@rows, id, row) }
+  for edit index in @indexes { index.move_entry(id, @rows.get(id), row) }
+
+  previous = match take write {
+    :insert(added) => {
+      @rows.insert(added)
+      none
+    }
+    :update(_, changed) => @rows.update(id, changed)
+    :remove(_) => @rows.remove(id)
+  }
+
+  :done(id, previous)
+}
+
+fn Table.target_of(self, write: Write<Row>) -> RowId {
+  match write {
+    :insert(_) => @rows.next_id() else fail WriteError.table_full
+    :update(id, _) | :remove(id) => {
+      if @rows.get(id) is none { fail WriteError.no_such_row(id) }
+      id
+    }
+  }
+}
+
+fn Write.new_row(self) -> read Row? {
+  match self {
+    :insert(row) | :update(_, row) => row
+    :remove(_) => none
+  }
+}
+
+fn Index.move_entry(edit self, id: RowId, before: read Row?, after: read Row?) {
+  old_key = before.map(row => @key_of(row))
+  new_key = after.map(row => @key_of(row))
+  if old_key == new_key { return }
+  if take old_key is some(key) { @entries.remove(Entry { key, id }) }
+  if take new_key is some(key) { @entries.add(Entry { key, id }) }
+}
