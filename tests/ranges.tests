@@ -1,0 +1,43 @@
+import liveindex { IndexPlan, Range, RowId, Table }
+import ./helpers { Home, Homes, add_homes, price_plan }
+
+with Homes = Table<Home, Int>.new()
+
+fn prices_in(range: Range<Int>) -> List<Int> { Homes.range("price", range).map(found => found.key) }
+
+test "a range includes both of its ends, and either may be left open" {
+  _ = add_homes([40, 10, 30, 20, 30])
+  liveindex.build(Homes, Homes.create_index(price_plan()))
+  expect prices_in(Range {}) == [10, 20, 30, 30, 40]
+  expect prices_in(Range { at_least: 20, at_most: 30 }) == [20, 30, 30]
+  expect prices_in(Range { at_least: 31 }) == [40]
+  expect prices_in(Range { at_most: 19 }) == [10]
+  expect prices_in(Range { at_least: 30, at_most: 20 }).is_empty()
+  expect prices_in(Range { limit: 2 }) == [10, 20]
+  expect prices_in(Range { limit: 0 }).is_empty()
+}
+
+test "pages give each row once, even if they end among equal keys" {
+  ids = add_homes([1, 1, 1, 1, 2, 2, 3])
+  liveindex.build(Homes, Homes.create_index(price_plan()))
+  var range = Range<Int> { limit: each(1..4) }, seen = List<RowId>()
+  loop {
+    page = Homes.range("price", range)
+    last = page.last() else break
+    seen.extend(page.map(found => found.id))
+    range.after = (last.key, last.id)
+  }
+
+  expect seen == ids
+}
+
+locked port Streets = Table<Text, Text>
+
+fn lower_case(street: Text) -> Text { street.lower_ascii() }
+
+test "keys can be text" with Streets = Table<Text, Text>.new() {
+  for street in ["Elm", "ash", "Birch", "oak"] { liveindex.insert(Streets, street) }
+  liveindex.build(Streets, Streets.create_index(IndexPlan { name: "name", key_of: lower_case }))
+  found = Streets.range("name", Range { at_least: "b", at_most: "f" })
+  expect found.map(street => street.row) == ["Birch", "Elm"]
+}
