@@ -38,13 +38,15 @@ internal fn Table.begin(edit self, job: Job) -> Bool {
 }
 
 // This and the builder's other steps return none if the build has ended.
-internal fn Table.scan(edit self, job: Job) -> Batch<Entry<K>>? {
+internal fn Table.scan(edit self, job: Job) -> Batch<Entry<K>>? uses tasks {
   at = try @position_of(job)
+  @builds[at].wake_held_writers()
   @builds[at].build.scan(@rows)
 }
 
-internal fn Table.drain(edit self, job: Job) -> Batch<Change<K>>? {
+internal fn Table.drain(edit self, job: Job) -> Batch<Change<K>>? uses tasks {
   at = try @position_of(job)
+  @builds[at].wake_held_writers()
   @builds[at].build.drain(@rows)
 }
 
@@ -61,6 +63,11 @@ internal fn Table.is_holding_writers(self, job: Job) -> Bool {
 
 fn Table.position_of(self, job: Job) -> Int? {
   @builds.find_where(pending => pending.signal == job.signal)
+}
+
+// Each batch may let them go on. They can't look until the lock is free, so they see its effect.
+fn Pending.wake_held_writers(self) {
+  if @build.is_holding_writers() { @signal.wake_all() }
 }
 
 fn Pending.job(self) -> Job { Job { name: @name, signal: @signal } }

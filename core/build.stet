@@ -1,6 +1,7 @@
 // A build as the table sees it: how far the scan has come, and what has changed behind it. The
 // unfinished entries are not here. The builder keeps them, where no query can reach them.
 
+import ./pace { Pace }
 import ./rows { RowId, Rows }
 import ./side_log { BatchSize, Record, SideLog }
 import ./tree { Entry }
@@ -18,10 +19,11 @@ pub type Build<Row: Owned, K: Key + Ordered + Copy + Owned> {
   pub readonly phase: Phase,
   slots_scanned: Size,
   log: SideLog<K>,
+  pace: Pace,
 }
 
 pub fn Build.new(take key_of: fn(Row) -> K, batch_size: BatchSize) -> Build<Row, K> {
-  Build { key_of, phase: :queued, slots_scanned: 0, log: SideLog.new(batch_size) }
+  Build { key_of, phase: :queued, slots_scanned: 0, log: SideLog.new(batch_size), pace: Pace.new() }
 }
 
 // Returns false if the build has already begun.
@@ -36,7 +38,10 @@ pub fn Build.begin(edit self) -> Bool {
 pub fn Build.scan(edit self, rows: Rows<Row>) -> Batch<Entry<K>> {
   require @phase == :scanning
 
-  count = min(rows.slot_count() - @slots_scanned, @log.batch_size)
+  backlog = rows.slot_count() - @slots_scanned
+  count = min(backlog, @log.batch_size)
+  @pace.note_batch(backlog, count)
+
   var items = List<Entry<K>>()
   items.reserve(count)
   for slot in @slots_scanned..@slots_scanned + count {
@@ -44,8 +49,13 @@ pub fn Build.scan(edit self, rows: Rows<Row>) -> Batch<Entry<K>> {
   }
 
   @slots_scanned += count
-  is_last = @slots_scanned == rows.slot_count()
-  if is_last { @phase = :sorting }
+  is_last = count == backlog
+  if is_last {
+    // The builder takes no batches while it sorts, so slowed writers would stop altogether.
+    @pace = Pace.new()
+    @phase = :sorting
+  }
+
   Batch { items, is_last }
 }
 
@@ -54,6 +64,7 @@ pub fn Build.scan(edit self, rows: Rows<Row>) -> Batch<Entry<K>> {
 pub fn Build.drain(edit self, rows: Rows<Row>) -> Batch<Change<K>> {
   require @phase is :sorting | :catching_up
 
+  @pace.note_batch(@log.size, min(@log.size, @log.batch_size))
   var items = List<Change<K>>()
   for record in take @log.take_batch() {
     fresh = @entry_at(rows, record.slot)
@@ -65,21 +76,27 @@ pub fn Build.drain(edit self, rows: Rows<Row>) -> Batch<Change<K>> {
   Batch { items, is_last }
 }
 
-// Whether a write that adds to the builder's work has to wait.
-pub fn Build.is_holding_writers(self) -> Bool { @phase == :switching }
+// Whether a write that adds to the backlog has to wait.
+pub fn Build.is_holding_writers(self) -> Bool { @phase == :switching or @pace.is_used_up() }
 
 // Whether the write that puts `row` under `id`, or removes the row that's there, has to wait.
 pub fn Build.holds_back(self, rows: Rows<Row>, id: RowId, row: read Row?) -> Bool {
-  @is_holding_writers() and @needs_record(rows, id, row)
+  @is_holding_writers() and @adds_to_backlog(rows, id, row)
 }
 
 // Call this just before each write is made.
 pub fn Build.note_write(edit self, rows: Rows<Row>, id: RowId, row: read Row?) {
   require not @holds_back(rows, id, row)
 
+  if @pace.allowance is not none and @adds_to_backlog(rows, id, row) { @pace.spend() }
   if @needs_record(rows, id, row) {
     @log.append(Record { slot: id.slot, stale: @entry_of(rows, id) })
   }
+}
+
+// The backlog is the slots that are left to scan, and after that the log.
+fn Build.adds_to_backlog(self, rows: Rows<Row>, id: RowId, row: read Row?) -> Bool {
+  if @phase == :scanning { id.slot == rows.slot_count() } else { @needs_record(rows, id, row) }
 }
 
 fn Build.has_passed(self, slot: u32) -> Bool {

@@ -77,3 +77,54 @@ test "the switch holds back only the writes that would change the index" {
   expect not fixture.update(1, 50) and not fixture.insert(50)
   expect fixture.update(1, 15)
 }
+
+test "writers aren't slowed while the builder gains on them" {
+  var fixture = Fixture.new(12)
+  fixture.finish_scan()
+  for slot in 0..6 { expect fixture.update(u32(slot), 500) }
+  while not fixture.drain().is_last {
+    expect fixture.insert(600)
+    expect fixture.build.pace.allowance is none
+  }
+}
+
+test "writers that keep up with the builder get one change for every two of its own" {
+  var fixture = Fixture.new(12)
+  fixture.finish_scan()
+  for slot in 0..6 { expect fixture.update(u32(slot), 500) }
+  _ = fixture.drain()
+  expect fixture.update(6, 500) and fixture.update(7, 500)
+
+  _ = fixture.drain()
+  expect fixture.update(8, 500) and not fixture.update(9, 500)
+
+  // These add nothing to the log: one row is in it already, and the other keeps its key.
+  expect fixture.update(8, 700) and fixture.update(9, 95)
+
+  _ = fixture.drain()
+  expect fixture.update(9, 500) and not fixture.update(10, 500)
+}
+
+test "inserts that outrun the scan are slowed, but not during the sort" {
+  var fixture = Fixture.new(6)
+  _ = fixture.scan()
+  expect fixture.insert(1) and fixture.insert(2)
+  _ = fixture.scan()
+  expect fixture.insert(3) and not fixture.insert(4)
+  expect fixture.update(0, 500) and fixture.update(5, 500)
+
+  fixture.finish_scan()
+  for row in 0..20 { expect fixture.insert(row) }
+}
+
+test "a build ends against writers that do all they're allowed to" {
+  var fixture = Fixture.new(each(0..12))
+  burst = each(1, 2, 3, 20)
+  var batches = 0
+  while fixture.build.phase != :switching {
+    for _ in 0..burst { _ = fixture.insert(0) }
+    if fixture.build.phase == :scanning { _ = fixture.scan() } else { _ = fixture.drain() }
+    batches += 1
+    expect batches <= 11 + 4 * burst
+  }
+}
