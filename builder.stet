@@ -19,8 +19,9 @@ pub fn build<Row: Owned + Copy, K: Key + Ordered + Copy + Owned>(
 // The builder's next step, and what it has made so far.
 type Stage<K: Key + Ordered + Copy + Owned> =
   | scanning(List<Entry<K>>)
-  | catching_up(Tree<K>)
-  | switching(Tree<K>)
+  | catching_up(Draft<K>)
+  | switching(Draft<K>)
+  | listing_duplicates(Draft<K>)
   | ended
 
 // Calls the table once, so a test can put any other call between two of the builder's.
@@ -35,23 +36,26 @@ fn next_stage<Row: Owned + Copy, K: Key + Ordered + Copy + Owned>(
       var entries = scanned
       entries.append(take batch.items)
       if not batch.is_last { return :scanning(entries) }
-
-      // The scan went in order of ids and the sort is stable, so only keys have to be compared.
-      entries.sort_by(entry => entry.key)
-      :catching_up(Tree.of_sorted(entries))
+      :catching_up(Draft.of_scan(entries, job.is_unique))
     }
     :catching_up(behind) => {
       batch = table.drain(job) else return :ended
-      var entries = behind
-      for change in take batch.items {
-        if change.stale is some(stale) { entries.remove(stale) }
-        if take change.fresh is some(fresh) { entries.add(fresh) }
+      var unfinished = behind
+      for change in take batch.items { unfinished.apply(change) }
+      if batch.is_last { :switching(unfinished) } else { :catching_up(unfinished) }
+    }
+    :switching(finished) => {
+      if finished.breaks_uniqueness() {
+        // Listing them reads the whole index, so writers are released first.
+        table.call_off_switch(job)
+        return :listing_duplicates(finished)
       }
 
-      if batch.is_last { :switching(entries) } else { :catching_up(entries) }
+      table.publish(job, finished.into_tree())
+      :ended
     }
-    :switching(entries) => {
-      table.publish(job, entries)
+    :listing_duplicates(finished) => {
+      table.end_without_index(job, :duplicates(Frozen.of(finished.duplicates())))
       :ended
     }
     :ended => :ended

@@ -5,10 +5,18 @@ part of liveindex
 // `key_of` runs under the table's lock, so it should be quick, and a panic in it ends the program.
 // `batch_size` is how many rows the builder takes from the table at a time, and so also the most
 // changes that it has to apply during the switch.
-pub data IndexPlan<Row, K> { name: Text, key_of: fn(Row) -> K, batch_size: BatchSize = 256 }
+pub data IndexPlan<Row, K> {
+  name: Text,
+  key_of: fn(Row) -> K,
+  is_unique: Bool = false,
+  batch_size: BatchSize = 256,
+}
 
 // Refers to one build. Pass it to `build`.
-pub type Job { pub readonly name: Text, signal: tasks.Notify }
+pub type Job { pub readonly name: Text, is_unique: Bool, signal: tasks.Notify }
+
+// `duplicates` means that a unique build failed. It has each key that rows shared at the switch.
+pub type Status<K: Owned> = building | published | duplicates(Frozen<List<Duplicate<K>>>)
 
 // An index or an unfinished build already has this name.
 pub data NameInUse { name: Text }
@@ -20,15 +28,24 @@ NameInUse is Shown {
 // Queues a build. It costs writers nothing until some thread calls `build` with the job.
 pub fn Table.create_index(edit self, take plan: IndexPlan<Row, K>) -> Job fails NameInUse
     uses tasks {
-  IndexPlan { name, key_of, batch_size } = take plan
+  IndexPlan { name, key_of, is_unique, batch_size } = take plan
   if @indexes.any(index => index.name == name) or @builds.any(other => other.name == name) {
     fail NameInUse { name }
   }
 
-  pending = Pending { name, signal: tasks.Notify.new(), build: Build.new(key_of, batch_size) }
+  _ = @failures.swap_remove(name)
+  signal = tasks.Notify.new()
+  pending = Pending { name, is_unique, signal, build: Build.new(key_of, batch_size) }
   job = pending.job()
   @builds.push(pending)
   job
+}
+
+// Returns none if no index of this name was ever created.
+pub fn Table.status(self, name: Str) -> Status<K>? {
+  if @indexes.any(index => index.name == name) { return :published }
+  if @builds.any(pending => pending.name == name) { return :building }
+  copy try @failures.get(name)
 }
 
 // Returns false if the job isn't waiting for a builder.
@@ -52,8 +69,21 @@ internal fn Table.drain(edit self, job: Job) -> Batch<Change<K>>? uses tasks {
 
 internal fn Table.publish(edit self, job: Job, take entries: Tree<K>) uses tasks {
   at = @position_of(job) else return
-  pending = @builds.remove(at)
-  @indexes.push(Index { name: pending.name, key_of: pending.build.key_of, entries })
+  key_of = @builds.remove(at).build.key_of
+  @indexes.push(Index { name: job.name, key_of, is_unique: job.is_unique, entries })
+  job.signal.wake_all()
+}
+
+internal fn Table.call_off_switch(edit self, job: Job) uses tasks {
+  at = @position_of(job) else return
+  @builds[at].build.call_off_switch()
+  job.signal.wake_all()
+}
+
+internal fn Table.end_without_index(edit self, job: Job, take status: Status<K>) uses tasks {
+  at = @position_of(job) else return
+  _ = @builds.remove(at)
+  @failures[job.name] = status
   job.signal.wake_all()
 }
 
@@ -70,4 +100,4 @@ fn Pending.wake_held_writers(self) {
   if @build.is_holding_writers() { @signal.wake_all() }
 }
 
-fn Pending.job(self) -> Job { Job { name: @name, signal: @signal } }
+fn Pending.job(self) -> Job { Job { name: @name, is_unique: @is_unique, signal: @signal } }

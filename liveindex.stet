@@ -16,11 +16,13 @@ part writes, queries, builds, builder
 
 import tasks
 import ./core/build { Batch, Build, Change }
+import ./core/draft { Draft }
 import ./core/rows as storage { Rows }
 import ./core/side_log
 import ./core/tree { Entry, Tree }
 
 pub type RowId = storage.RowId
+pub type Duplicate<K> = draft.Duplicate<K>
 pub type BatchSize = side_log.BatchSize
 
 // K is the type of every index's keys. For both numbers and text, use a tuple such as (Int, Text).
@@ -28,18 +30,23 @@ pub port type Table<Row: Owned + Copy, K: Key + Ordered + Copy + Owned> {
   rows: Rows<Row>,
   indexes: List<Index<Row, K>> = [],
   builds: List<Pending<Row, K>> = [],
+
+  // How the latest build of each name ended, if that was without an index.
+  failures: Map<Text, Status<K>> = Map(),
 }
 
 // A published index. Every write keeps it up to date.
 type Index<Row: Owned, K: Key + Ordered + Copy + Owned> {
   name: Text,
   key_of: fn(Row) -> K,
+  is_unique: Bool,
   entries: Tree<K>,
 }
 
 // A build that hasn't ended. Tasks wait on `signal`, which also tells this build from any other.
 type Pending<Row: Owned, K: Key + Ordered + Copy + Owned> {
   name: Text,
+  is_unique: Bool,
   signal: tasks.Notify,
   build: Build<Row, K>,
 }

@@ -14,15 +14,45 @@ locked port Pairs = Table<Pair, Int>
 with Pairs = Table<Pair, Int>.new()
 
 // What the test knows of the index on one field.
-type State = absent | building(Job, Stage<Int>) | published
+type State = absent | building(Job, Stage<Int>) | published(Job)
 
-type Model { rows: Map<RowId, Pair> = Map(), states: List<State> = [:absent, :absent] }
+type Model {
+  rows: Map<RowId, Pair> = Map(),
+  states: List<State> = [:absent, :absent],
+  duplicates_at_switch: List<List<Duplicate<Int>>> = [[], []],
+}
 
 // The plain version of an index: every row, sorted.
 fn Model.index_on(self, field: Field) -> List<Match<Pair, Int>> {
   @rows
     .map((id, row) => Match { key: key_in(row, field), id, row })
     .sorted_by(found => (found.key, found.id))
+}
+
+fn Model.duplicates_on(self, field: Field) -> List<Duplicate<Int>> {
+  var duplicates = List<Duplicate<Int>>()
+  for key, group in @index_on(field).group_by(found => found.key) {
+    if group.size > 1 {
+      duplicates.push(Duplicate { key, rows: group.map(found => found.id) })
+    }
+  }
+
+  duplicates
+}
+
+// Whether the write would give two rows one key in a published unique index.
+fn Model.forbids(self, write: Write<Pair>) -> Bool {
+  (own_id, row): (RowId?, Pair) = match write {
+    :insert(added) => (none, added)
+    :update(id, changed) => (id, changed)
+    :remove(_) => return false
+  }
+
+  Field.all.any(
+    field => @states[Int(field)] is :published(job)
+      and job.is_unique
+      and @rows.any((id, other) => own_id != id and key_in(other, field) == key_in(row, field))
+  )
 }
 
 fn Model.check(self) {
@@ -32,7 +62,7 @@ fn Model.check(self) {
     match @states[Int(field)] {
       :absent => expect Pairs.range(field.name, Range {}) fails :no_such_index
       :building(_, _) => expect Pairs.range(field.name, Range {}) fails :still_building
-      :published => expect Pairs.range(field.name, Range {}) == @index_on(field)
+      :published(_) => expect Pairs.range(field.name, Range {}) == @index_on(field)
     }
   }
 }
@@ -48,6 +78,11 @@ fn Model.random_write(self, edit rng: random.Rng, key_count: Int) -> Write<Pair>
 }
 
 fn Model.write(edit self, write: Write<Pair>) {
+  if @forbids(write) {
+    expect Pairs.try_write(write) fails :duplicate(_)
+    return
+  }
+
   :done(id, previous) = Pairs.try_write(write) else return
   expect previous == @rows.get(id)
   match write {
@@ -57,18 +92,31 @@ fn Model.write(edit self, write: Write<Pair>) {
 }
 
 // Starts the field's build, or takes its next step.
-fn Model.advance(edit self, field: Field, batch_size: BatchSize) {
+fn Model.advance(edit self, field: Field, is_unique: Bool, batch_size: BatchSize) {
   @states[Int(field)] = match @states[Int(field)] {
     :absent => {
-      job = Pairs.create_index(IndexPlan { name: field.name, key_of: key_in(_, field), batch_size })
+      plan = IndexPlan { name: field.name, key_of: key_in(_, field), is_unique, batch_size }
+      job = Pairs.create_index(plan)
       expect Pairs.begin(job)
       :building(job, :scanning([]))
     }
     :building(job, stage) => {
+      if stage is :switching(_) { @duplicates_at_switch[Int(field)] = @duplicates_on(field) }
       next = next_stage(Pairs, job, stage)
-      if next is :ended { :published } else { :building(job, next) }
+      if next is :ended { @outcome_of(job, field) } else { :building(job, next) }
     }
-    :published => :published
+    :published(job) => :published(job)
+  }
+}
+
+fn Model.outcome_of(self, job: Job, field: Field) -> State {
+  duplicates = @duplicates_at_switch[Int(field)]
+  if job.is_unique and not duplicates.is_empty() {
+    expect Pairs.status(job.name) == :duplicates(Frozen.of(duplicates))
+    :absent
+  } else {
+    expect Pairs.status(job.name) == :published
+    :published(job)
   }
 }
 
@@ -82,15 +130,71 @@ test "a table agrees with a Map, however writes and builds interleave" (seed: u6
     if rng.chance(share_of_writes) {
       model.write(model.random_write(edit rng, key_count))
     } else {
-      model.advance(Field.all[rng.below(2)], batch_size)
+      model.advance(Field.all[rng.below(2)], rng.chance(0.6), batch_size)
     }
 
     model.check()
   }
 
   for field in Field.all {
-    while model.states[Int(field)] is :building(_, _) { model.advance(field, batch_size) }
+    while model.states[Int(field)] is :building(_, _) { model.advance(field, false, batch_size) }
   }
 
   model.check()
+}
+
+// Takes steps until the builder has fetched its last batch, and writers are held for the switch.
+fn run_until_switch(job: Job, take from: Stage<Int>) -> Stage<Int> {
+  var stage = from
+  while stage is not :switching(_) { stage = next_stage(Pairs, job, stage) }
+  stage
+}
+
+fn begin_left_index(is_unique: Bool) -> Job {
+  job = Pairs.create_index(IndexPlan { name: "left", key_of: key_in(_, Field.left), is_unique })
+  expect Pairs.begin(job)
+  job
+}
+
+fn pair(left: Int) -> Pair { Pair { left, right: 0 } }
+
+test "duplicates that are gone by the switch don't fail a unique build" {
+  ids = [1, 1, 2].map(left => insert(Pairs, pair(left)))
+  job = begin_left_index(true)
+  scanned = next_stage(Pairs, job, :scanning([]))
+  update(Pairs, ids[0], pair(2))
+  remove(Pairs, ids[2])
+
+  _ = next_stage(Pairs, job, run_until_switch(job, scanned))
+  expect Pairs.range("left", Range {}).map(found => found.id) == [ids[1], ids[0]]
+}
+
+test "a duplicate that's made after the scan fails a unique build, and writers go on at once" {
+  first = insert(Pairs, pair(1))
+  job = begin_left_index(true)
+  scanned = next_stage(Pairs, job, :scanning([]))
+  second = insert(Pairs, pair(1))
+
+  listing = next_stage(Pairs, job, run_until_switch(job, scanned))
+  expect Pairs.try_write(:insert(pair(1))) is :done(_, _)
+  _ = next_stage(Pairs, job, listing)
+  expect Pairs.status("left") is some(:duplicates(found))
+    and found.value == [Duplicate { key: 1, rows: [first, second] }]
+}
+
+test "a duplicate that waits for the switch is refused after it" {
+  first = insert(Pairs, pair(1))
+  job = begin_left_index(true)
+  switching = run_until_switch(job, :scanning([]))
+  _ = tasks.all(
+    () => {
+      _ = tasks.sleep(1s)
+      _ = next_stage(Pairs, job, switching)
+    },
+    () => {
+      expect insert(Pairs, pair(1)) fails :duplicate(Conflict { index: "left", row: first })
+    },
+  )
+
+  expect Pairs.status("left") == :published and Pairs.size() == 1
 }

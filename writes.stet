@@ -10,12 +10,16 @@ pub type Attempt<Row> = done(RowId, Row?) | held(Job, Write<Row>)
 
 // A write that fails has changed nothing. `interrupted` means that its task was canceled, or passed
 // its deadline, while a build held it back.
-pub type WriteError = no_such_row(RowId) | table_full | interrupted
+pub type WriteError = no_such_row(RowId) | duplicate(Conflict) | table_full | interrupted
+
+// `row` already has the key that the write asked for, in a unique index.
+pub data Conflict { index: Text, row: RowId }
 
 WriteError is Shown {
   fn text(self) -> Text {
     match self {
       :no_such_row(id) => "there's no row {id}"
+      :duplicate(conflict) => "row {conflict.row} already has that {conflict.index}"
       :table_full => "all of the table's 2^32 slots are used up"
       :interrupted => "the write was interrupted while it waited for an index's build"
     }
@@ -70,6 +74,10 @@ fn write_when_allowed<Row: Owned + Copy, K: Key + Ordered + Copy + Owned>(
 pub fn Table.try_write(edit self, take write: Write<Row>) -> Attempt<Row> fails WriteError {
   id = @target_of(write)
   row = write.new_row()
+  if row is some(wanted) {
+    for index in @indexes { index.refuse_duplicate(id, wanted) }
+  }
+
   for pending in @builds {
     if pending.build.holds_back(@rows, id, row) { return :held(pending.job(), write) }
   }
@@ -103,6 +111,12 @@ fn Write.new_row(self) -> read Row? {
   match self {
     :insert(row) | :update(_, row) => row
     :remove(_) => none
+  }
+}
+
+fn Index.refuse_duplicate(self, id: RowId, row: Row) {
+  if @is_unique and @entries.row_with(@key_of(row)) is some(holder) and holder != id {
+    fail WriteError.duplicate(Conflict { index: @name, row: holder })
   }
 }
 

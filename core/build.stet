@@ -6,7 +6,7 @@ import ./rows { RowId, Rows }
 import ./side_log { BatchSize, Record, SideLog }
 import ./tree { Entry }
 
-pub type Phase = queued | scanning | sorting | catching_up | switching
+pub type Phase = queued | scanning | sorting | catching_up | switching | listing_duplicates
 
 // What the builder has to do to bring one slot up to date.
 pub data Change<K> { stale: Entry<K>?, fresh: Entry<K>? }
@@ -76,6 +76,12 @@ pub fn Build.drain(edit self, rows: Rows<Row>) -> Batch<Change<K>> {
   Batch { items, is_last }
 }
 
+// Ends the switch without publishing. From then on, writes have no effect on the build.
+pub fn Build.call_off_switch(edit self) {
+  @phase = :listing_duplicates
+  @pace = Pace.new()
+}
+
 // Whether a write that adds to the backlog has to wait.
 pub fn Build.is_holding_writers(self) -> Bool { @phase == :switching or @pace.is_used_up() }
 
@@ -101,7 +107,7 @@ fn Build.adds_to_backlog(self, rows: Rows<Row>, id: RowId, row: read Row?) -> Bo
 
 fn Build.has_passed(self, slot: u32) -> Bool {
   match @phase {
-    :queued => false
+    :queued | :listing_duplicates => false
     :scanning => slot < @slots_scanned
     :sorting | :catching_up | :switching => true
   }

@@ -1,0 +1,41 @@
+import liveindex { Conflict, Duplicate, IndexPlan, Table }
+import ./helpers { Home, Homes, add_homes, ids_priced, price_plan }
+
+with Homes = Table<Home, Int>.new()
+
+fn build_unique() {
+  liveindex.build(Homes, Homes.create_index(IndexPlan { ..price_plan(), is_unique: true }))
+}
+
+test "a failed build names every row that's in its way, and can be tried again" {
+  ids = add_homes([30, 10, 30, 20, 10, 30])
+  build_unique()
+  expect Homes.status("price") is some(:duplicates(found))
+    and found.value == [
+      Duplicate { key: 10, rows: [ids[1], ids[4]] },
+      Duplicate { key: 30, rows: [ids[0], ids[2], ids[5]] },
+    ]
+  expect Homes.find("price", 20) fails :no_such_index
+
+  for at in [2, 4, 5] { liveindex.remove(Homes, ids[at]) }
+  build_unique()
+  expect Homes.status("price") == :published
+}
+
+test "a published unique index refuses a duplicate, and the write changes nothing" {
+  ids = add_homes([10, 20])
+  build_unique()
+  conflict = Conflict { index: "price", row: ids[0] }
+  expect liveindex.insert(Homes, Home { price: 10 }) fails :duplicate(conflict)
+  expect liveindex.update(Homes, ids[1], Home { price: 10 }) fails :duplicate(conflict)
+  expect Homes.size() == 2 and ids_priced(10) == [ids[0]] and ids_priced(20) == [ids[1]]
+}
+
+test "a row may keep its own key, or take one that was given up" {
+  ids = add_homes([10, 20])
+  build_unique()
+  liveindex.update(Homes, ids[0], Home { price: 10, street_number: 4 })
+  liveindex.remove(Homes, ids[0])
+  liveindex.update(Homes, ids[1], Home { price: 10 })
+  expect ids_priced(10) == [ids[1]]
+}
