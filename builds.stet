@@ -16,7 +16,7 @@ pub data IndexPlan<Row, K> {
 pub type Job { pub readonly name: Text, is_unique: Bool, signal: tasks.Notify }
 
 // `duplicates` means that a unique build failed. It has each key that rows shared at the switch.
-pub type Status<K: Owned> = building | published | duplicates(Frozen<List<Duplicate<K>>>)
+pub type Status<K: Owned> = building(Progress) | published | duplicates(Frozen<List<Duplicate<K>>>)
 
 // An index or an unfinished build already has this name.
 pub data NameInUse { name: Text }
@@ -44,8 +44,22 @@ pub fn Table.create_index(edit self, take plan: IndexPlan<Row, K>) -> Job fails 
 // Returns none if no index of this name was ever created.
 pub fn Table.status(self, name: Str) -> Status<K>? {
   if @indexes.any(index => index.name == name) { return :published }
-  if @builds.any(pending => pending.name == name) { return :building }
+  if @builds.first_where(pending => pending.name == name) is some(pending) {
+    return :building(pending.build.progress(@rows))
+  }
+
   copy try @failures.get(name)
+}
+
+// Waits until the job has ended, or for at most `timeout`, and returns the status of its name.
+pub fn wait<Row: Owned + Copy, K: Key + Ordered + Copy + Owned>(
+  table: port Table<Row, K>,
+  job: Job,
+  timeout: Duration = forever,
+) -> Status<K> fails tasks.CancelReason uses tasks {
+  has_ended = job.signal.wait_until(timeout, () => not table.is_pending(job))
+  if not has_ended and tasks.cancel_reason() is some(reason) { fail reason }
+  table.status(job.name) else panic("the job is from another table")
 }
 
 // Returns false if the job isn't waiting for a builder.
@@ -90,6 +104,8 @@ internal fn Table.end_without_index(edit self, job: Job, take status: Status<K>)
 internal fn Table.is_holding_writers(self, job: Job) -> Bool {
   @position_of(job) is some(at) and @builds[at].build.is_holding_writers()
 }
+
+internal fn Table.is_pending(self, job: Job) -> Bool { @position_of(job) is not none }
 
 fn Table.position_of(self, job: Job) -> Int? {
   @builds.find_where(pending => pending.signal == job.signal)

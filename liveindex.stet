@@ -15,7 +15,7 @@ pub module
 part writes, queries, builds, builder
 
 import tasks
-import ./core/build { Batch, Build, Change }
+import ./core/build as building { Batch, Build, Change }
 import ./core/draft { Draft }
 import ./core/rows as storage { Rows }
 import ./core/side_log
@@ -23,6 +23,8 @@ import ./core/tree { Entry, Tree }
 
 pub type RowId = storage.RowId
 pub type Duplicate<K> = draft.Duplicate<K>
+pub type Phase = building.Phase
+pub type Progress = building.Progress
 pub type BatchSize = side_log.BatchSize
 
 // K is the type of every index's keys. For both numbers and text, use a tuple such as (Int, Text).

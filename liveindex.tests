@@ -198,3 +198,40 @@ test "a duplicate that waits for the switch is refused after it" {
 
   expect Pairs.status("left") == :published and Pairs.size() == 1
 }
+
+test "progress follows the builder through its phases" {
+  ids = [1, 2, 3].map(left => insert(Pairs, pair(left)))
+  job = Pairs.create_index(IndexPlan { name: "left", key_of: key_in(_, Field.left), batch_size: 2 })
+  var expected = Progress {
+    phase: :queued,
+    slots_scanned: 0,
+    slots_to_scan: 3,
+    changes_taken: 0,
+    changes_waiting: 0,
+    is_slowing_writers: false,
+  }
+
+  expect Pairs.status("left") == :building(expected)
+
+  expect Pairs.begin(job)
+  var stage = next_stage(Pairs, job, :scanning([]))
+  insert(Pairs, pair(4))
+  expected = Progress { ..expected, phase: :scanning, slots_scanned: 2, slots_to_scan: 4 }
+  expect Pairs.status("left") == :building(expected)
+
+  stage = next_stage(Pairs, job, stage)
+  for id in ids { update(Pairs, id, pair(9)) }
+  expected = Progress { ..expected, phase: :sorting, slots_scanned: 4, changes_waiting: 3 }
+  expect Pairs.status("left") == :building(expected)
+
+  stage = next_stage(Pairs, job, stage)
+  expected = Progress { ..expected, phase: :catching_up, changes_taken: 2, changes_waiting: 1 }
+  expect Pairs.status("left") == :building(expected)
+
+  stage = next_stage(Pairs, job, stage)
+  expected = Progress { ..expected, phase: :switching, changes_taken: 3, changes_waiting: 0 }
+  expect Pairs.status("left") == :building(Progress { ..expected, is_slowing_writers: true })
+
+  _ = next_stage(Pairs, job, stage)
+  expect Pairs.status("left") == :published
+}

@@ -8,6 +8,17 @@ import ./tree { Entry }
 
 pub type Phase = queued | scanning | sorting | catching_up | switching | listing_duplicates
 
+// A table has a slot for each row, and keeps those of removed rows for new ones. `slots_to_scan`
+// can grow, since the scan also has to pass the rows that are added while it runs.
+pub data Progress {
+  phase: Phase,
+  slots_scanned: Size,
+  slots_to_scan: Size,
+  changes_taken: Size,
+  changes_waiting: Size,
+  is_slowing_writers: Bool,
+}
+
 // What the builder has to do to bring one slot up to date.
 pub data Change<K> { stale: Entry<K>?, fresh: Entry<K>? }
 
@@ -17,13 +28,25 @@ pub data Batch<T> { items: List<T>, is_last: Bool }
 pub type Build<Row: Owned, K: Key + Ordered + Copy + Owned> {
   pub readonly key_of: fn(Row) -> K,
   pub readonly phase: Phase,
-  slots_scanned: Size,
+  slots_scanned: Size = 0,
+  changes_taken: Size = 0,
   log: SideLog<K>,
   pace: Pace,
 }
 
 pub fn Build.new(take key_of: fn(Row) -> K, batch_size: BatchSize) -> Build<Row, K> {
-  Build { key_of, phase: :queued, slots_scanned: 0, log: SideLog.new(batch_size), pace: Pace.new() }
+  Build { key_of, phase: :queued, log: SideLog.new(batch_size), pace: Pace.new() }
+}
+
+pub fn Build.progress(self, rows: Rows<Row>) -> Progress {
+  Progress {
+    phase: @phase,
+    slots_scanned: @slots_scanned,
+    slots_to_scan: if @phase is :queued | :scanning { rows.slot_count() } else { @slots_scanned },
+    changes_taken: @changes_taken,
+    changes_waiting: @log.size,
+    is_slowing_writers: @phase == :switching or @pace.allowance is not none,
+  }
 }
 
 // Returns false if the build has already begun.
@@ -71,6 +94,7 @@ pub fn Build.drain(edit self, rows: Rows<Row>) -> Batch<Change<K>> {
     items.push(Change { stale: take record.stale, fresh })
   }
 
+  @changes_taken += items.size
   is_last = @log.size == 0
   @phase = if is_last { :switching } else { :catching_up }
   Batch { items, is_last }

@@ -1,4 +1,5 @@
 import liveindex { Match, NameInUse, Table }
+import tasks
 import ./helpers { Home, Homes, add_homes, ids_priced, price_plan }
 
 with Homes = Table<Home, Int>.new()
@@ -54,4 +55,14 @@ test "a job that's run again changes nothing" {
   liveindex.build(Homes, job)
   liveindex.build(Homes, job)
   expect ids_priced(10) == ids
+}
+
+test "a wait ends with the build, or at its time limit" {
+  expect Homes.status("price") is none
+  job = Homes.create_index(price_plan())
+  expect liveindex.wait(Homes, job, 1s) is :building(progress) and progress.phase == :queued
+  expect tasks.limit_waits(1s, () => liveindex.wait(Homes, job)) fails :timed_out
+
+  (status, _) = tasks.all(() => liveindex.wait(Homes, job), () => liveindex.build(Homes, job))
+  expect status == :published
 }
