@@ -3,7 +3,8 @@
 part of liveindex
 
 // Builds a queued index on the calling thread, which should be one that can be kept busy. It does
-// nothing if another call has already taken the job.
+// nothing if another call has already taken the job. If the calling task is canceled or passes its
+// deadline, the build is canceled.
 pub fn build<Row: Owned + Copy, K: Key + Ordered + Copy + Owned>(
   table: port Table<Row, K>,
   job: Job,
@@ -11,7 +12,12 @@ pub fn build<Row: Owned + Copy, K: Key + Ordered + Copy + Owned>(
   if not table.begin(job) { return }
   var stage = Stage<K>.scanning([])
   while stage is not :ended {
-    _ = tasks.yield_now()
+    // Writers are waiting during the switch, so other tasks don't get a turn then.
+    if stage is not :switching(_) and not tasks.yield_now() {
+      table.end_without_index(job, :canceled)
+      return
+    }
+
     stage = next_stage(table, job, stage)
   }
 }

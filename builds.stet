@@ -16,7 +16,11 @@ pub data IndexPlan<Row, K> {
 pub type Job { pub readonly name: Text, is_unique: Bool, signal: tasks.Notify }
 
 // `duplicates` means that a unique build failed. It has each key that rows shared at the switch.
-pub type Status<K: Owned> = building(Progress) | published | duplicates(Frozen<List<Duplicate<K>>>)
+pub type Status<K: Owned> =
+  | building(Progress)
+  | published
+  | duplicates(Frozen<List<Duplicate<K>>>)
+  | canceled
 
 // An index or an unfinished build already has this name.
 pub data NameInUse { name: Text }
@@ -49,6 +53,14 @@ pub fn Table.status(self, name: Str) -> Status<K>? {
   }
 
   copy try @failures.get(name)
+}
+
+// Ends a build at once, and releases the writers that it holds back. Its builder returns at its
+// next step. Returns false if no build has this name, as when it's already been published.
+pub fn Table.cancel(edit self, name: Str) -> ignorable Bool uses tasks {
+  pending = @builds.first_where(other => other.name == name) else return false
+  @end_without_index(pending.job(), :canceled)
+  true
 }
 
 // Waits until the job has ended, or for at most `timeout`, and returns the status of its name.

@@ -20,6 +20,7 @@ type Model {
   rows: Map<RowId, Pair> = Map(),
   states: List<State> = [:absent, :absent],
   duplicates_at_switch: List<List<Duplicate<Int>>> = [[], []],
+  canceled: List<(Job, Stage<Int>)> = [],
 }
 
 // The plain version of an index: every row, sorted.
@@ -109,6 +110,24 @@ fn Model.advance(edit self, field: Field, is_unique: Bool, batch_size: BatchSize
   }
 }
 
+fn Model.cancel(edit self, field: Field) {
+  :building(job, stage) = @states[Int(field)] else {
+    expect not Pairs.cancel(field.name)
+    return
+  }
+
+  expect Pairs.cancel(field.name) and Pairs.status(field.name) == :canceled
+  @canceled.push((job, stage))
+  @states[Int(field)] = :absent
+}
+
+// A canceled builder may take its next step after a new build has begun under the same name.
+fn Model.step_canceled_builder(edit self) {
+  (job, stage) = @canceled.pop() else return
+  next = next_stage(Pairs, job, stage)
+  if next is not :ended { @canceled.push((job, next)) }
+}
+
 fn Model.outcome_of(self, job: Job, field: Field) -> State {
   duplicates = @duplicates_at_switch[Int(field)]
   if job.is_unique and not duplicates.is_empty() {
@@ -129,6 +148,10 @@ test "a table agrees with a Map, however writes and builds interleave" (seed: u6
   for _ in 0..80 {
     if rng.chance(share_of_writes) {
       model.write(model.random_write(edit rng, key_count))
+    } else if rng.chance(0.05) {
+      model.cancel(Field.all[rng.below(2)])
+    } else if rng.chance(0.1) {
+      model.step_canceled_builder()
     } else {
       model.advance(Field.all[rng.below(2)], rng.chance(0.6), batch_size)
     }
@@ -234,4 +257,54 @@ test "progress follows the builder through its phases" {
 
   _ = next_stage(Pairs, job, stage)
   expect Pairs.status("left") == :published
+}
+
+// Leaves the build in this phase with no allowance for writers, by inserting rows behind it.
+fn stall_in(phase: Phase) -> (Job, Stage<Int>) {
+  for left in 0..6 { insert(Pairs, pair(left)) }
+  job = Pairs.create_index(IndexPlan { name: "left", key_of: key_in(_, Field.left), batch_size: 2 })
+  expect Pairs.begin(job)
+  var stage = Stage<Int>.scanning([])
+  loop {
+    stage = next_stage(Pairs, job, stage)
+    some(:building(progress)) = Pairs.status("left") else panic("the build is under way")
+    for _ in 0..5 { _ = Pairs.try_write(:insert(pair(9))) }
+    if progress.phase == phase and Pairs.is_holding_writers(job) { return (job, stage) }
+  }
+}
+
+test "canceling releases every held writer, and leaves the rows as they were" {
+  (job, stage) = stall_in(each(Phase.scanning, :catching_up, :switching))
+  before = every_row()
+  (_, ids) = simulate(
+    only: [],
+    () => tasks.all(
+      () => {
+        _ = tasks.sleep(1h)
+        expect every_row() == before
+        expect Pairs.cancel("left")
+      },
+      () => tasks.map_index(3, n => insert(Pairs, pair(100 + n))),
+    ),
+  )
+
+  _ = next_stage(Pairs, job, stage)
+  expect Pairs.find("left", 1) fails :no_such_index
+  expect Pairs.size() == before.size + 3 and before.all(((id, row)) => Pairs.get(id) == row)
+  for n, id in ids { expect Pairs.get(id) == pair(100 + n) }
+}
+
+test "a held writer that runs out of time changes nothing" {
+  _ = stall_in(:catching_up)
+  before = every_row()
+  expect tasks.limit_waits(1s, () => insert(Pairs, pair(100))) fails :interrupted
+  expect every_row() == before
+}
+
+// These tests only insert, so every id is of the first generation.
+fn every_row() -> List<(RowId, Pair)> {
+  List.filled_by(Pairs.size(), slot => {
+    id = RowId { slot: u32(slot), generation: 0 }
+    (id, Pairs.get(id) else panic("no row was removed"))
+  })
 }

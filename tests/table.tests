@@ -66,3 +66,28 @@ test "a wait ends with the build, or at its time limit" {
   (status, _) = tasks.all(() => liveindex.wait(Homes, job), () => liveindex.build(Homes, job))
   expect status == :published
 }
+
+test "a build that's canceled in the queue never runs, and its name is free again" {
+  ids = add_homes([10])
+  first = Homes.create_index(price_plan())
+  expect Homes.cancel("price")
+  expect liveindex.wait(Homes, first) == :canceled
+
+  second = Homes.create_index(price_plan())
+  liveindex.build(Homes, first)
+  expect Homes.status("price") is some(:building(progress)) and progress.phase == :queued
+  liveindex.build(Homes, second)
+  expect not Homes.cancel("price")
+  expect ids_priced(10) == ids
+}
+
+test "a builder that passes its deadline cancels its build" {
+  _ = add_homes([10])
+  job = Homes.create_index(price_plan())
+  tasks.limit_waits(1s, () => {
+    _ = tasks.sleep(2s)
+    liveindex.build(Homes, job)
+  })
+
+  expect Homes.status("price") == :canceled
+}
