@@ -4,7 +4,7 @@ part of liveindex
 
 // Builds a queued index on the calling thread, which should be one that can be kept busy. It does
 // nothing if another call has already taken the job. If the calling task is canceled or passes its
-// deadline, the build is canceled.
+// deadline, or its unit of work is stopped, the build is canceled.
 pub fn build<Row: Owned + Copy, K: Key + Ordered + Copy + Owned>(
   table: port Table<Row, K>,
   job: Job,

@@ -33,6 +33,7 @@ NameInUse is Shown {
 pub fn Table.create_index(edit self, take plan: IndexPlan<Row, K>) -> Job fails NameInUse
     uses tasks {
   IndexPlan { name, key_of, is_unique, batch_size } = take plan
+  @cancel_abandoned_builds()
   if @indexes.any(index => index.name == name) or @builds.any(other => other.name == name) {
     fail NameInUse { name }
   }
@@ -46,7 +47,8 @@ pub fn Table.create_index(edit self, take plan: IndexPlan<Row, K>) -> Job fails 
 }
 
 // Returns none if no index of this name was ever created.
-pub fn Table.status(self, name: Str) -> Status<K>? {
+pub fn Table.status(edit self, name: Str) -> Status<K>? uses tasks {
+  @cancel_abandoned_builds()
   if @indexes.any(index => index.name == name) { return :published }
   if @builds.first_where(pending => pending.name == name) is some(pending) {
     return :building(pending.build.progress(@rows))
@@ -75,9 +77,12 @@ pub fn wait<Row: Owned + Copy, K: Key + Ordered + Copy + Owned>(
 }
 
 // Returns false if the job isn't waiting for a builder.
-internal fn Table.begin(edit self, job: Job) -> Bool {
+internal fn Table.begin(edit self, job: Job) -> Bool uses tasks {
   at = @position_of(job) else return false
-  @builds[at].build.begin()
+  edit pending = @builds[at]
+  if not pending.build.begin() { return false }
+  pending.builder = Builder { unit: tasks.current_unit(), last_wake: job.signal.wake_one_at_end() }
+  true
 }
 
 // This and the builder's other steps return none if the build has ended.
@@ -95,9 +100,8 @@ internal fn Table.drain(edit self, job: Job) -> Batch<Change<K>>? uses tasks {
 
 internal fn Table.publish(edit self, job: Job, take entries: Tree<K>) uses tasks {
   at = @position_of(job) else return
-  key_of = @builds.remove(at).build.key_of
+  key_of = @end_build(at).key_of
   @indexes.push(Index { name: job.name, key_of, is_unique: job.is_unique, entries })
-  job.signal.wake_all()
 }
 
 internal fn Table.call_off_switch(edit self, job: Job) uses tasks {
@@ -108,16 +112,33 @@ internal fn Table.call_off_switch(edit self, job: Job) uses tasks {
 
 internal fn Table.end_without_index(edit self, job: Job, take status: Status<K>) uses tasks {
   at = @position_of(job) else return
-  _ = @builds.remove(at)
+  _ = @end_build(at)
   @failures[job.name] = status
-  job.signal.wake_all()
 }
 
-internal fn Table.is_holding_writers(self, job: Job) -> Bool {
+// Every build ends here, so that no task is left waiting for it.
+fn Table.end_build(edit self, at: Int) -> Build<Row, K> {
+  pending = @builds.remove(at)
+  if pending.builder is some(worker) { worker.last_wake.cancel() }
+  pending.signal.wake_all()
+  take pending.build
+}
+
+fn Table.cancel_abandoned_builds(edit self) {
+  while @builds.first_where(pending => pending.is_abandoned()) is some(abandoned) {
+    @end_without_index(abandoned.job(), :canceled)
+  }
+}
+
+internal fn Table.is_holding_writers(edit self, job: Job) -> Bool uses tasks {
+  @cancel_abandoned_builds()
   @position_of(job) is some(at) and @builds[at].build.is_holding_writers()
 }
 
-internal fn Table.is_pending(self, job: Job) -> Bool { @position_of(job) is not none }
+internal fn Table.is_pending(edit self, job: Job) -> Bool uses tasks {
+  @cancel_abandoned_builds()
+  @position_of(job) is not none
+}
 
 fn Table.position_of(self, job: Job) -> Int? {
   @builds.find_where(pending => pending.signal == job.signal)
@@ -127,5 +148,7 @@ fn Table.position_of(self, job: Job) -> Int? {
 fn Pending.wake_held_writers(self) {
   if @build.is_holding_writers() { @signal.wake_all() }
 }
+
+fn Pending.is_abandoned(self) -> Bool { @builder is some(worker) and worker.unit.has_ended() }
 
 fn Pending.job(self) -> Job { Job { name: @name, is_unique: @is_unique, signal: @signal } }

@@ -51,6 +51,11 @@ type Pending<Row: Owned, K: Key + Ordered + Copy + Owned> {
   is_unique: Bool,
   signal: tasks.Notify,
   build: Build<Row, K>,
+  builder: Builder? = none,
 }
+
+// A panic or a limit can stop a builder's unit of work. `last_wake` then wakes one waiting task,
+// which cancels the build and so wakes the rest.
+type Builder { unit: tasks.UnitId, last_wake: tasks.EndWake }
 
 pub fn Table.new() -> Table<Row, K> { Table { rows: Rows.new() } }

@@ -1,6 +1,7 @@
 // Runs a table beside a plain Map, with the builders' steps in any order among the writes.
 
 import random
+import sim
 
 data Pair { left: Int, right: Int }
 type Field = left | right
@@ -307,4 +308,42 @@ fn every_row() -> List<(RowId, Pair)> {
     id = RowId { slot: u32(slot), generation: 0 }
     (id, Pairs.get(id) else panic("no row was removed"))
   })
+}
+
+// Runs a builder that panics an hour into its switch.
+fn crash_in_switch(job: Job) {
+  sim.allow_panics(1)
+  tasks.isolated(() => {
+    expect Pairs.begin(job)
+    _ = run_until_switch(job, :scanning([]))
+    if tasks.sleep(1h) is :woke { panic("the builder crashed") }
+  }) catch tasks.StopReport(_) {}
+}
+
+test "a builder that's stopped releases the writers and callers that wait for it" {
+  job = Pairs.create_index(IndexPlan { name: "left", key_of: key_in(_, Field.left) })
+  (_, status, _) = tasks.all(
+    () => crash_in_switch(job),
+    () => wait(Pairs, job),
+    () => tasks.each_index(3, n => {
+      _ = tasks.sleep(1m)
+      expect Pairs.is_holding_writers(job)
+      insert(Pairs, pair(n))
+    }),
+  )
+
+  expect status == :canceled and Pairs.size() == 3
+}
+
+test "a stopped builder is noticed even if nobody was waiting" {
+  plan = IndexPlan { name: "left", key_of: key_in(_, Field.left) }
+  crash_in_switch(Pairs.create_index(plan))
+  match each("write", "status", "create") {
+    "write" => {
+      _ = Pairs.try_write(:insert(pair(1)))
+      expect Pairs.try_write(:insert(pair(1))) is :done(_, _)
+    }
+    "status" => expect Pairs.status("left") == :canceled
+    else => expect Pairs.create_index(plan) succeeds
+  }
 }

@@ -71,7 +71,8 @@ fn write_when_allowed<Row: Owned + Copy, K: Key + Ordered + Copy + Owned>(
 
 // Makes a write unless a build holds it back. It's for callers that can't wait, such as an `atomic`
 // block that reads a row and then changes it.
-pub fn Table.try_write(edit self, take write: Write<Row>) -> Attempt<Row> fails WriteError {
+pub fn Table.try_write(edit self, take write: Write<Row>) -> Attempt<Row> fails WriteError
+    uses tasks {
   id = @target_of(write)
   row = write.new_row()
   if row is some(wanted) {
@@ -79,7 +80,13 @@ pub fn Table.try_write(edit self, take write: Write<Row>) -> Attempt<Row> fails 
   }
 
   for pending in @builds {
-    if pending.build.holds_back(@rows, id, row) { return :held(pending.job(), write) }
+    if pending.build.holds_back(@rows, id, row) {
+      job = pending.job()
+
+      // If its builder is gone, this lets the next try through.
+      @cancel_abandoned_builds()
+      return :held(job, write)
+    }
   }
 
   for edit pending in @builds { pending.build.note_write(@rows, id, row) }
