@@ -1,0 +1,111 @@
+// Times a build on real threads, among writers that never rest, and checks the index afterward.
+//
+//     load [ROWS WRITERS]
+
+import cores
+import liveindex { IndexPlan, Phase, Range, RowId }
+import random
+
+const highest_price = 1_000_000_000
+
+data Listing { number: Int, price: Int }
+data WrongIndex { problem: Text }
+
+locked port Listings = liveindex.Table<Listing, Int>
+
+fn price(listing: Listing) -> Int { listing.price }
+
+fn main() -> u8 {
+  match Env.args().map(arg => arg.to_int()) {
+    [] => run(1_000_000, 3)
+    [some(rows), some(writers)] if 0 <= writers <= 64 and writers <= rows => run(rows, writers)
+    else => {
+      Log.line("usage: load [ROWS WRITERS], with at most 64 writers, and a row for each")
+      return 2
+    }
+  }
+
+  0
+}
+
+fn run(rows: Int, writers: Int) {
+  with Listings = liveindex.Table<Listing, Int>.new() {
+    var rng = random.new(0)
+    ids = List.filled_by(rows, number => {
+      liveindex.insert(Listings, Listing { number, price: rng.below(highest_price) })
+    })
+
+    job = Listings.create_index(IndexPlan { name: "price", key_of: price })
+    start = Clock.monotonic()
+    cores.each(1 + writers, core => {
+      if core == 0 {
+        liveindex.build(Listings, job)
+        Console.print("built in {Clock.monotonic() - start}")
+      } else {
+        write_until_built(core, ids[(core - 1) * rows / writers..core * rows / writers])
+      }
+    })
+
+    check_index(rows)
+  }
+}
+
+// Gives this writer's rows new prices. One time in eight, it does so by a removal and an insert.
+fn write_until_built(writer: Int, own_ids: [RowId]) {
+  var rng = random.new(u64(writer)), ids = copy own_ids
+  var writes = [0; 6], longest = [0s; 6], spent = [0s; 6]
+  while Listings.status("price") is some(:building(progress)) {
+    phase = Int(progress.phase)
+    var before = Clock.monotonic()
+    for _ in 0..32 {
+      number = rng.below(ids.size)
+      listing = Listing { number, price: rng.below(highest_price) }
+      if rng.below(8) == 0 {
+        liveindex.remove(Listings, ids[number])
+        ids[number] = liveindex.insert(Listings, listing)
+      } else {
+        liveindex.update(Listings, ids[number], listing)
+      }
+
+      now = Clock.monotonic()
+      writes[phase] += 1
+      longest[phase] = max(longest[phase], now - before)
+      spent[phase] += now - before
+      before = now
+    }
+  }
+
+  for at, phase in Phase.all {
+    if writes[at] > 0 {
+      count = writes[at].with_commas()
+      Console.print(
+        "writer {writer}, {phase.name}: {count} writes in {spent[at]}, longest {longest[at]}"
+      )
+    }
+  }
+}
+
+// If the entries strictly ascend and each has a live row's key, no row is there twice. The count
+// then shows that none is missing.
+fn check_index(rows: Int) {
+  var range = Range<Int> { limit: 10_000 }, count = 0
+  loop {
+    page = Listings.range("price", range)
+    if page.is_empty() { break }
+    for found in page {
+      if found.key != found.row.price { fail WrongIndex { problem: "row {found.id} is stale" } }
+      if range.after is some(previous) and (found.key, found.id) <= previous {
+        fail WrongIndex { problem: "row {found.id} is out of order" }
+      }
+
+      range.after = (found.key, found.id)
+      count += 1
+    }
+  }
+
+  if count != rows or Listings.size() != rows {
+    fail WrongIndex { problem: "{count} entries for {rows} rows" }
+  }
+
+  Console.print("the index has one entry for each of {rows} rows")
+}
