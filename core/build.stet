@@ -86,14 +86,22 @@ pub fn Build.scan(edit self, rows: Rows<Row>) -> Batch<Entry<K>> {
 // no write may add to the log.
 pub fn Build.drain(edit self, rows: Rows<Row>) -> Batch<Change<K>> {
   require @phase is :sorting | :catching_up
+  claim result.items.size <= @log.batch_size
+  claim result.is_last == (@log.size == 0) and result.is_last == (@phase == :switching)
 
-  @pace.note_batch(@log.size, min(@log.size, @log.batch_size))
+  // Each batch brings slowed writers closer to the switch.
+  claim if (old self).most_changes_left() is some(before) and not result.is_last {
+    @most_changes_left() is some(after) and after < before
+  }
+
+  backlog = @log.size
   var items = List<Change<K>>()
   for record in take @log.take_batch() {
     fresh = @entry_at(rows, record.slot)
     items.push(Change { stale: take record.stale, fresh })
   }
 
+  @pace.note_batch(backlog, backlog - @log.size)
   @changes_taken += items.size
   is_last = @log.size == 0
   @phase = if is_last { :switching } else { :catching_up }
@@ -102,6 +110,8 @@ pub fn Build.drain(edit self, rows: Rows<Row>) -> Batch<Change<K>> {
 
 // Ends the switch without publishing. From then on, writes have no effect on the build.
 pub fn Build.call_off_switch(edit self) {
+  claim not @is_holding_writers()
+
   @phase = :listing_duplicates
   @pace = Pace.new()
 }
@@ -117,6 +127,21 @@ pub fn Build.holds_back(self, rows: Rows<Row>, id: RowId, row: read Row?) -> Boo
 // Call this just before each write is made.
 pub fn Build.note_write(edit self, rows: Rows<Row>, id: RowId, row: read Row?) {
   require not @holds_back(rows, id, row)
+
+  // Only a write behind the scan is logged, and none is once the switch has begun.
+  claim if @phase is :queued | :switching or (@phase == :scanning and id.slot >= @slots_scanned) {
+    identical(@log, old @log)
+  }
+
+  // A write behind the scan is never missed, if it adds or removes a row or changes its key.
+  claim if @phase is :sorting | :catching_up | :switching
+      or (@phase == :scanning and id.slot < @slots_scanned) {
+    @log.has(id.slot)
+      or (rows.get(id) is some(before) and row is some(after) and @key_of(before) == @key_of(after))
+  }
+
+  // Slowed writers can't put the switch off.
+  claim if @phase == :catching_up { @most_changes_left() == (old self).most_changes_left() }
 
   if @pace.allowance is not none and @adds_to_backlog(rows, id, row) { @pace.spend() }
   if @needs_record(rows, id, row) {
@@ -151,3 +176,6 @@ fn Build.entry_of(self, rows: Rows<Row>, id: RowId) -> Entry<K>? {
 fn Build.entry_at(self, rows: Rows<Row>, slot: u32) -> Entry<K>? {
   @entry_of(rows, rows.id_at(slot))
 }
+
+// Once writers are slowed, what's in the log and all that they may add to it before the next batch.
+spec fn Build.most_changes_left(self) -> Int? { @log.size + try @pace.allowance }

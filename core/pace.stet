@@ -14,6 +14,10 @@ pub fn Pace.new() -> Pace { Pace {} }
 
 // The builder found `backlog` items waiting, and took `taken` of them.
 pub fn Pace.note_batch(edit self, backlog: Size, taken: Size) {
+  claim (@allowance is not none)
+    == (old @allowance is not none or (old @last_backlog is some(last) and backlog >= last))
+  claim if @allowance is some(granted) { 2 * (granted - (old @allowance else 0)) <= taken }
+
   // Slowed writers stay slowed, or they could win back the builder's gains for ever.
   if @allowance is some(unspent) {
     @allowance = unspent + taken / 2
