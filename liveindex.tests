@@ -295,6 +295,32 @@ test "canceling releases every held writer, and leaves the rows as they were" {
   for n, id in ids { expect Pairs.get(id) == pair(100 + n) }
 }
 
+// Takes one step while a writer waits. The writer has to finish without any further step.
+fn expect_step_to_release_writer(job: Job, stage: Stage<Int>) {
+  before = Pairs.size()
+  _ = tasks.all(
+    () => {
+      _ = tasks.sleep(1m)
+      expect Pairs.size() == before
+      expect next_stage(Pairs, job, stage) is not :ended
+    },
+    () => insert(Pairs, pair(100)),
+  )
+
+  expect Pairs.size() == before + 1
+}
+
+test "a slowed writer waits only for the builder's next batch" {
+  (job, stage) = stall_in(each(Phase.scanning, :catching_up))
+  expect_step_to_release_writer(job, stage)
+}
+
+test "a writer that waits for the switch doesn't wait for the list of duplicates" {
+  for _ in 0..2 { insert(Pairs, pair(1)) }
+  job = begin_left_index(true)
+  expect_step_to_release_writer(job, run_until_switch(job, :scanning([])))
+}
+
 test "a held writer that runs out of time changes nothing" {
   _ = stall_in(:catching_up)
   before = every_row()
