@@ -67,7 +67,10 @@ fn describe(progress: Progress) -> Text {
     :queued => "waiting for a thread"
     :scanning => "scanning, {progress.slots_scanned * 4 / max(progress.slots_to_scan, 1) * 25}%"
     :sorting => "sorting"
-    :catching_up => "catching up, with under {(progress.changes_waiting + 1).round_up(250_000).with_commas()} changes to go"
+    :catching_up => {
+      bound = (progress.changes_waiting + 1).round_up(200_000)
+      "catching up, with under {bound.with_commas()} changes to go"
+    }
     :switching => "switching"
     :listing_duplicates => "listing duplicates"
   }

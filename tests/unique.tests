@@ -39,3 +39,10 @@ test "a row may keep its own key, or take one that was given up" {
   liveindex.update(Homes, ids[1], Home { price: 10 })
   expect ids_priced(10) == [ids[1]]
 }
+
+test "a refusal names the index and the row that's in the way" {
+  _ = add_homes([10, 20])
+  build_unique()
+  message = ("{liveindex.insert(Homes, Home { price: 20 })}") catch e { "{e}" }
+  expect message == "row 1.0 already has that price"
+}
