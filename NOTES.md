@@ -12,3 +12,15 @@
 5. A write goes in the side log only if it changes a row that the scan has already passed.
 6. A build ends however fast the writers are, and its switch has at most one batch of changes to apply.
 7. A write that's refused or held back changes nothing.
+
+## Other rules
+- Slowed writers may add one item to the backlog for every two that the builder takes. They stay slowed until the scan ends, or if it has, until the build does. Nobody is slowed during the sort.
+- The backlog is the slots left to scan, and after the scan it's the side log. Only writes that would add to it ever wait, even during the switch. Queries don't wait for a build.
+- Held writers go on in no particular order.
+- The side log has each row at most once, so it never outgrows the table.
+- Duplicates are allowed until a unique index is published. After that, a write that would make one fails and names the row that has the key.
+- A failed build lists its duplicates as they were at the switch. Writers are released before the list is made, so some may have been mended since.
+- Several builds can run at once. A name is free again once its build has failed or been canceled, and `status` gives the latest build of that name.
+- A build is canceled if its builder's task is canceled, passes its deadline or is stopped. A cancel releases writers at once, but a builder that's sorting returns only after the sort.
+- `update` replaces a whole row, and the last one wins. A row's id is never given to another row.
+- A table has at most 2^32 slots.
