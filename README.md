@@ -61,7 +61,7 @@ test/load.stet times a build among writers that never rest: `stet build test/loa
 | Writers | Build | Longest single write | Peak memory |
 |-|-|-|-|
 | none | 1 s | | 750 MB |
-| one, or three | 3 to 6 s | 1 to 4 ms | 860 MB |
+| one, or three | 3 to 6 s | 1 to 6 ms | 860 MB |
 
 ## What's proved
 These are proved of each call under the table's lock, for the demo's and the load test's rows, with Int keys.
