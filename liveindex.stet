@@ -46,7 +46,7 @@ type Index<Row: Owned, K: Key + Ordered + Copy + Owned> {
 }
 
 // A build that hasn't ended. Tasks wait on `signal`, which also tells this build from any other.
-type Pending<Row: Owned, K: Key + Ordered + Copy + Owned> {
+type Pending<Row: Owned + Copy, K: Key + Ordered + Copy + Owned> {
   name: Text,
   is_unique: Bool,
   signal: tasks.Notify,

@@ -35,7 +35,7 @@ pub fn Table.find(self, index: Str, key: K) -> List<Match<Row, K>> fails QueryEr
 // Returns rows in order of their keys, and then of their ids. Writers wait while the rows are
 // copied, so read a large range in pages.
 pub fn Table.range(self, index: Str, range: Range<K>) -> List<Match<Row, K>> fails QueryError {
-  claim succeeds == @indexes.any(published => published.name == index)
+  tested claim succeeds == @indexes.any(published => published.name == index)
 
   var matches = List<Match<Row, K>>()
   @published(index).entries.walk(

@@ -25,7 +25,7 @@ pub data Change<K> { stale: Entry<K>?, fresh: Entry<K>? }
 // One batch of work for the builder. The last of a phase may be empty.
 pub data Batch<T> { items: List<T>, is_last: Bool }
 
-pub type Build<Row: Owned, K: Key + Ordered + Copy + Owned> {
+pub type Build<Row: Owned + Copy, K: Key + Ordered + Copy + Owned> {
   pub readonly key_of: fn(Row) -> K,
   pub readonly phase: Phase,
   slots_scanned: Size = 0,
@@ -42,7 +42,7 @@ pub fn Build.progress(self, rows: Rows<Row>) -> Progress {
   Progress {
     phase: @phase,
     slots_scanned: @slots_scanned,
-    slots_to_scan: if @phase is :queued | :scanning { rows.slot_count() } else { @slots_scanned },
+    slots_to_scan: if @phase is :queued | :scanning { rows.slot_count } else { @slots_scanned },
     changes_taken: @changes_taken,
     changes_waiting: @log.size,
     is_slowing_writers: @phase == :switching or @pace.allowance is not none,
@@ -61,7 +61,7 @@ pub fn Build.begin(edit self) -> Bool {
 pub fn Build.scan(edit self, rows: Rows<Row>) -> Batch<Entry<K>> {
   require @phase == :scanning
 
-  backlog = rows.slot_count() - @slots_scanned
+  backlog = rows.slot_count - @slots_scanned
   count = min(backlog, @log.batch_size)
   @pace.note_batch(backlog, count)
 
@@ -86,11 +86,11 @@ pub fn Build.scan(edit self, rows: Rows<Row>) -> Batch<Entry<K>> {
 // no write may add to the log.
 pub fn Build.drain(edit self, rows: Rows<Row>) -> Batch<Change<K>> {
   require @phase is :sorting | :catching_up
-  claim result.items.size <= @log.batch_size
-  claim result.is_last == (@log.size == 0) and result.is_last == (@phase == :switching)
+  tested claim result.items.size <= @log.batch_size
+  tested claim result.is_last == (@log.size == 0) and result.is_last == (@phase == :switching)
 
   // Each batch brings slowed writers closer to the switch.
-  claim if (old self).most_changes_left() is some(before) and not result.is_last {
+  tested claim if (old self).most_changes_left() is some(before) and not result.is_last {
     @most_changes_left() is some(after) and after < before
   }
 
@@ -110,7 +110,7 @@ pub fn Build.drain(edit self, rows: Rows<Row>) -> Batch<Change<K>> {
 
 // Ends the switch without publishing. From then on, writes have no effect on the build.
 pub fn Build.call_off_switch(edit self) {
-  claim not @is_holding_writers()
+  tested claim not @is_holding_writers()
 
   @phase = :listing_duplicates
   @pace = Pace.new()
@@ -129,19 +129,20 @@ pub fn Build.note_write(edit self, rows: Rows<Row>, id: RowId, row: read Row?) {
   require not @holds_back(rows, id, row)
 
   // Only a write behind the scan is logged, and none is once the switch has begun.
-  claim if @phase is :queued | :switching or (@phase == :scanning and id.slot >= @slots_scanned) {
+  tested claim if @phase is :queued | :switching
+      or (@phase == :scanning and id.slot >= @slots_scanned) {
     identical(@log, old @log)
   }
 
   // A write behind the scan is never missed, if it adds or removes a row or changes its key.
-  claim if @phase is :sorting | :catching_up | :switching
+  tested claim if @phase is :sorting | :catching_up | :switching
       or (@phase == :scanning and id.slot < @slots_scanned) {
     @log.has(id.slot)
       or (rows.get(id) is some(before) and row is some(after) and @key_of(before) == @key_of(after))
   }
 
   // Slowed writers can't put the switch off.
-  claim if @phase == :catching_up { @most_changes_left() == (old self).most_changes_left() }
+  tested claim if @phase == :catching_up { @most_changes_left() == (old self).most_changes_left() }
 
   if @pace.allowance is not none and @adds_to_backlog(rows, id, row) { @pace.spend() }
   if @needs_record(rows, id, row) {
@@ -151,7 +152,7 @@ pub fn Build.note_write(edit self, rows: Rows<Row>, id: RowId, row: read Row?) {
 
 // The backlog is the slots that are left to scan, and after that the log.
 fn Build.adds_to_backlog(self, rows: Rows<Row>, id: RowId, row: read Row?) -> Bool {
-  if @phase == :scanning { id.slot == rows.slot_count() } else { @needs_record(rows, id, row) }
+  if @phase == :scanning { id.slot == rows.slot_count } else { @needs_record(rows, id, row) }
 }
 
 fn Build.has_passed(self, slot: u32) -> Bool {

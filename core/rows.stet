@@ -1,6 +1,8 @@
 // The table's rows. Each lives in a numbered slot and never moves, so a single number can say how
 // far a scan has come.
 
+import ./page { Page, Slot, page_size }
+
 // A slot's generation goes up when its row is removed, so an old id never finds a newer row.
 pub data RowId { slot: u32, generation: u32 }
 
@@ -10,42 +12,47 @@ RowId is Shown {
   fn text(self) -> Text { "{@slot}.{@generation}" }
 }
 
-type Slot<Row: Owned> { generation: u32, row: Row? }
+// Slots are kept in pages, so that no insert has to wait while a long list is moved.
+pub type Rows<Row: Owned + Copy> {
+  pages: List<Page<Row>> = [],
+  last_vacated: u32? = none,
 
-pub type Rows<Row: Owned> {
-  slots: List<Slot<Row>> = [],
-  vacant: List<u32> = [],
+  // This counts the empty slots too.
+  pub readonly slot_count: Size = 0,
   pub readonly size: Size = 0,
 }
 
 pub fn Rows.new() -> Rows<Row> { Rows {} }
 
-// Counts the empty slots too.
-pub fn Rows.slot_count(self) -> Size { @slots.size }
-
 pub fn Rows.get(self, id: RowId) -> read Row? {
-  slot = try @slots.get(id.slot)
-  if slot.generation == id.generation { try slot.row } else { none }
+  if id.slot >= @slot_count { return none }
+  :live(generation, row) = @slot(id.slot) else return none
+  if generation == id.generation { row } else { none }
 }
 
 // Returns the id of the row that's in this slot, or of the next one to go there.
 pub fn Rows.id_at(self, slot: u32) -> RowId {
-  require slot < @slots.size
+  require slot < @slot_count
 
-  RowId { slot, generation: @slots[slot].generation }
+  RowId { slot, generation: @slot(slot).generation() }
 }
 
 // Returns the id that `insert` would give a row, or none if all 2^32 slots are used up.
 pub fn Rows.next_id(self) -> RowId? {
-  if @vacant.last() is some(slot) { return @id_at(slot) }
-  RowId { slot: try u32.of(@slots.size), generation: 0 }
+  if @last_vacated is some(slot) { return @id_at(slot) }
+  RowId { slot: try u32.of(@slot_count), generation: 0 }
 }
 
 pub fn Rows.insert(edit self, take row: Row) {
-  if @vacant.pop() is some(slot) {
-    @slots[slot].row = row
+  id = @next_id() else panic("the caller has seen that there's room")
+  if id.slot == @slot_count {
+    if id.slot % page_size == 0 { @pages.push(Page.new(is_first: id.slot == 0)) }
+    @pages[id.slot / page_size].push(:live(0, row))
+    @slot_count += 1
   } else {
-    @slots.push(Slot { generation: 0, row })
+    :vacant(_, earlier) =
+      @replace(id.slot, :live(id.generation, row)) else panic("only empty slots are chained")
+    @last_vacated = earlier
   }
 
   @size += 1
@@ -55,20 +62,27 @@ pub fn Rows.insert(edit self, take row: Row) {
 pub fn Rows.update(edit self, id: RowId, take row: Row) -> Row? {
   require @get(id) is not none
 
-  replace(edit @slots[id.slot].row, row)
+  @replace(id.slot, :live(id.generation, row)).into_row()
 }
 
 pub fn Rows.remove(edit self, id: RowId) -> Row? {
   require @get(id) is not none
 
-  edit slot = @slots[id.slot]
-
   // A slot that has run out of generations stays empty, since starting over would revive old ids.
-  if slot.generation < u32.max_value() {
-    slot.generation += 1
-    @vacant.push(id.slot)
+  var emptied = Slot<Row>.vacant(id.generation, none)
+  if id.generation < u32.max_value() {
+    emptied = :vacant(id.generation + 1, @last_vacated)
+    @last_vacated = id.slot
   }
 
   @size -= 1
-  slot.row.take()
+  @replace(id.slot, emptied).into_row()
+}
+
+inline fn Rows.slot(self, slot: u32) -> read Slot<Row> {
+  @pages[slot / page_size].at(slot % page_size)
+}
+
+fn Rows.replace(edit self, slot: u32, take contents: Slot<Row>) -> Slot<Row> {
+  @pages[slot / page_size].replace(slot % page_size, contents)
 }

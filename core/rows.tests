@@ -36,8 +36,24 @@ test "a removed row's slot is used again" {
 
 test "a slot that has run out of generations is retired" {
   last = RowId { slot: 0, generation: u32.max_value() }
-  var rows = Rows<Int> { slots: [Slot { generation: last.generation, row: 7 }], size: 1 }
+  var rows = Rows<Int>.new()
+  rows.insert(7)
+  _ = rows.replace(0, :live(last.generation, 7))
   expect rows.remove(last) == 7
   expect rows.get(last) is none
   expect rows.next_id() == RowId { slot: 1, generation: 0 }
+}
+
+test "rows on several pages are found, and the last slot to be emptied is the first to be used" {
+  var rows = Rows<Int>.new()
+  for row in 0..2 * page_size + 1 { rows.insert(row) }
+  slots = [0, page_size - 1, page_size, 2 * page_size]
+  for slot in slots { expect rows.remove(rows.id_at(u32(slot))) == slot }
+  for slot in reverse slots {
+    expect rows.next_id() == RowId { slot: u32(slot), generation: 1 }
+    rows.insert(-1)
+  }
+
+  expect rows.next_id() == RowId { slot: 2 * page_size + 1, generation: 0 }
+  expect rows.get(RowId { slot: 2 * page_size + 1, generation: 0 }) is none
 }
