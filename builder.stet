@@ -9,22 +9,26 @@ pub fn build<Row: Owned + Copy, K: Key + Ordered + Copy + Owned>(
   table: port Table<Row, K>,
   job: Job,
 ) uses tasks {
-  if not table.begin(job) { return }
-  var stage = Stage<K>.scanning([])
+  var stage = Stage<Row, K>.scanning(table.begin(job) else return)
   while stage is not :ended {
     // Writers are waiting during the switch, so other tasks don't get a turn then.
     if stage is not :switching(_) and not tasks.yield_now() {
       table.end_without_index(job, :canceled)
-      return
+      break
     }
 
     stage = next_stage(table, job, stage)
   }
+
+  while table.leave(job) is none {}
 }
 
+// What the scan has found so far.
+type Scan<Row, K> { key_of: fn(Row) -> K, entries: List<Entry<K>> = [] }
+
 // The builder's next step, and what it has made so far.
-type Stage<K: Key + Ordered + Copy + Owned> =
-  | scanning(List<Entry<K>>)
+type Stage<Row, K: Key + Ordered + Copy + Owned> =
+  | scanning(Scan<Row, K>)
   | catching_up(Draft<K>)
   | switching(Draft<K>)
   | listing_duplicates(Draft<K>)
@@ -34,15 +38,18 @@ type Stage<K: Key + Ordered + Copy + Owned> =
 fn next_stage<Row: Owned + Copy, K: Key + Ordered + Copy + Owned>(
   table: port Table<Row, K>,
   job: Job,
-  take stage: Stage<K>,
-) -> Stage<K> {
+  take stage: Stage<Row, K>,
+) -> Stage<Row, K> {
   match take stage {
     :scanning(scanned) => {
-      batch = table.scan(job) else return :ended
-      var entries = scanned
-      entries.append(take batch.items)
-      if not batch.is_last { return :scanning(entries) }
-      :catching_up(Draft.of_scan(entries, job.is_unique))
+      Stretch { rows, is_last } = table.scan(job) else return :ended
+      var scan = scanned
+      rows.each_row(rows.start, rows.end, (id, row) => {
+        scan.entries.push(Entry { key: scan.key_of(row), id })
+      })
+
+      if not is_last { return :scanning(scan) }
+      :catching_up(Draft.of_scan(take scan.entries, job.is_unique))
     }
     :catching_up(behind) => {
       batch = table.drain(job) else return :ended

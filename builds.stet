@@ -3,8 +3,8 @@
 part of liveindex
 
 // `key_of` runs under the table's lock, so it should be quick, and a panic in it ends the program.
-// `batch_size` is how many rows the builder takes from the table at a time, and so also the most
-// changes that it has to apply during the switch.
+// `batch_size` is the most changes that the builder has to apply during the switch. It takes that
+// many rows or changes from the table at a time, or more while it has far to go.
 pub data IndexPlan<Row, K> {
   name: Text,
   key_of: fn(Row) -> K,
@@ -33,7 +33,7 @@ NameInUse is Shown {
 pub fn Table.create_index(edit self, take plan: IndexPlan<Row, K>) -> Job fails NameInUse
     uses tasks {
   IndexPlan { name, key_of, is_unique, batch_size } = take plan
-  @cancel_abandoned_builds()
+  @clear_abandoned_builds()
   if @indexes.any(index => index.name == name) or @builds.any(other => other.name == name) {
     fail NameInUse { name }
   }
@@ -48,7 +48,7 @@ pub fn Table.create_index(edit self, take plan: IndexPlan<Row, K>) -> Job fails 
 
 // Returns none if no index of this name was ever created.
 pub fn Table.status(edit self, name: Str) -> Status<K>? uses tasks {
-  @cancel_abandoned_builds()
+  @clear_abandoned_builds()
   if @indexes.any(index => index.name == name) { return :published }
   if @builds.first_where(pending => pending.name == name) is some(pending) {
     return :building(pending.build.progress(@rows))
@@ -80,32 +80,34 @@ pub fn wait<Row: Owned + Copy, K: Key + Ordered + Copy + Owned>(
   table.status(job.name) else panic("the job is from another table")
 }
 
-// Returns false if the job isn't waiting for a builder.
-internal fn Table.begin(edit self, job: Job) -> Bool uses tasks {
-  at = @position_of(job) else return false
+// Returns none if the job isn't waiting for a builder.
+internal fn Table.begin(edit self, job: Job) -> Scan<Row, K>? uses tasks {
+  at = try @position_of(job)
   edit pending = @builds[at]
-  if not pending.build.begin() { return false }
+  if not pending.build.begin() { return none }
   pending.builder = Builder { unit: tasks.current_unit(), last_wake: job.signal.wake_one_at_end() }
-  true
+  Scan { key_of: pending.build.key_of }
 }
 
 // This and the builder's other steps return none if the build has ended.
-internal fn Table.scan(edit self, job: Job) -> Batch<Entry<K>>? uses tasks {
+internal fn Table.scan(edit self, job: Job) -> Stretch<Row>? uses tasks {
   at = try @position_of(job)
   @builds[at].wake_held_writers()
-  @builds[at].build.scan(@rows)
+  @builds[at].build.scan(edit @rows)
 }
 
 internal fn Table.drain(edit self, job: Job) -> Batch<Change<K>>? uses tasks {
   at = try @position_of(job)
   @builds[at].wake_held_writers()
+  _ = @builds[at].build.return_rows(edit @rows)
   @builds[at].build.drain(@rows)
 }
 
 internal fn Table.publish(edit self, job: Job, take entries: Tree<K>) uses tasks {
   at = @position_of(job) else return
-  key_of = @end_build(at).key_of
+  key_of = @builds[at].build.key_of
   @indexes.push(Index { name: job.name, key_of, is_unique: job.is_unique, entries })
+  @end_build(at)
 }
 
 internal fn Table.call_off_switch(edit self, job: Job) uses tasks {
@@ -116,16 +118,33 @@ internal fn Table.call_off_switch(edit self, job: Job) uses tasks {
 
 internal fn Table.end_without_index(edit self, job: Job, take status: Status<K>) uses tasks {
   at = @position_of(job) else return
-  _ = @end_build(at)
+  @end_build(at)
   @failures[job.name] = status
 }
 
+// A builder calls this after its build has ended, until it gets the build to drop.
+internal fn Table.leave(edit self, job: Job) -> Build<Row, K>? uses tasks {
+  at = @leaving.find_where(pending => pending.signal == job.signal)
+    else panic("a builder leaves once")
+  if not @leaving[at].build.return_rows(edit @rows) { return none }
+  take @leaving.swap_remove(at).build
+}
+
 // Every build ends here, so that no task is left waiting for it.
-fn Table.end_build(edit self, at: Int) -> Build<Row, K> {
+fn Table.end_build(edit self, at: Int) {
   pending = @builds.remove(at)
-  if pending.builder is some(worker) { worker.last_wake.cancel() }
   pending.signal.wake_all()
-  take pending.build
+  worker = pending.builder else return
+  worker.last_wake.cancel()
+  @leaving.push(pending)
+}
+
+// Also does what a builder that was stopped would have done as it left.
+fn Table.clear_abandoned_builds(edit self) {
+  @cancel_abandoned_builds()
+  while @leaving.find_where(pending => pending.is_abandoned()) is some(at) {
+    if @leaving[at].build.return_rows(edit @rows) { _ = @leaving.swap_remove(at) }
+  }
 }
 
 fn Table.cancel_abandoned_builds(edit self) {

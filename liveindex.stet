@@ -15,9 +15,9 @@ pub module
 part writes, queries, builds, builder
 
 import tasks
-import ./core/build as building { Batch, Build, Change }
+import ./core/build as building { Batch, Build, Change, Stretch }
 import ./core/draft { Draft }
-import ./core/rows as storage { Rows }
+import ./core/rows as storage { Loan, Rows }
 import ./core/side_log
 import ./core/tree { Entry, Tree }
 
@@ -33,6 +33,10 @@ pub port type Table<Row: Owned + Copy, K: Key + Ordered + Copy + Owned> {
   indexes: List<Index<Row, K>> = [],
   builds: List<Pending<Row, K>> = [],
 
+  // Builds that have ended, until their builders come to clear up. A cancel then has nothing to
+  // free, and no rows are taken back while a builder is still reading them.
+  leaving: List<Pending<Row, K>> = [],
+
   // How the latest build of each name ended, if that was without an index.
   failures: Map<Text, Status<K>> = Map(),
 }
@@ -45,7 +49,7 @@ type Index<Row: Owned, K: Key + Ordered + Copy + Owned> {
   entries: Tree<K>,
 }
 
-// A build that hasn't ended. Tasks wait on `signal`, which also tells this build from any other.
+// A build. Tasks wait on `signal`, which also tells this build from any other.
 type Pending<Row: Owned + Copy, K: Key + Ordered + Copy + Owned> {
   name: Text,
   is_unique: Bool,

@@ -14,14 +14,22 @@ locked port Pairs = Table<Pair, Int>
 
 with Pairs = Table<Pair, Int>.new()
 
+fn begin(job: Job) -> Stage<Pair, Int> {
+  :scanning(Pairs.begin(job) else panic("the job is waiting for a builder"))
+}
+
+fn leave(job: Job) {
+  while Pairs.leave(job) is none {}
+}
+
 // What the test knows of the index on one field.
-type State = absent | building(Job, Stage<Int>) | published(Job)
+type State = absent | building(Job, Stage<Pair, Int>) | published(Job)
 
 type Model {
   rows: Map<RowId, Pair> = Map(),
   states: List<State> = [:absent, :absent],
   duplicates_at_switch: List<List<Duplicate<Int>>> = [[], []],
-  canceled: List<(Job, Stage<Int>)> = [],
+  canceled: List<(Job, Stage<Pair, Int>)> = [],
 }
 
 // The plain version of an index: every row, sorted.
@@ -99,13 +107,17 @@ fn Model.advance(edit self, field: Field, is_unique: Bool, batch_size: BatchSize
     :absent => {
       plan = IndexPlan { name: field.name, key_of: key_in(_, field), is_unique, batch_size }
       job = Pairs.create_index(plan)
-      expect Pairs.begin(job)
-      :building(job, :scanning([]))
+      :building(job, begin(job))
     }
     :building(job, stage) => {
       if stage is :switching(_) { @duplicates_at_switch[Int(field)] = @duplicates_on(field) }
       next = next_stage(Pairs, job, stage)
-      if next is :ended { @outcome_of(job, field) } else { :building(job, next) }
+      if next is :ended {
+        leave(job)
+        @outcome_of(job, field)
+      } else {
+        :building(job, next)
+      }
     }
     :published(job) => :published(job)
   }
@@ -126,7 +138,7 @@ fn Model.cancel(edit self, field: Field) {
 fn Model.step_canceled_builder(edit self) {
   (job, stage) = @canceled.pop() else return
   next = next_stage(Pairs, job, stage)
-  if next is not :ended { @canceled.push((job, next)) }
+  if next is :ended { leave(job) } else { @canceled.push((job, next)) }
 }
 
 fn Model.outcome_of(self, job: Job, field: Field) -> State {
@@ -168,24 +180,22 @@ test "a table agrees with a Map, however writes and builds interleave" (seed: u6
 }
 
 // Takes steps until the builder has fetched its last batch, and writers are held for the switch.
-fn run_until_switch(job: Job, take from: Stage<Int>) -> Stage<Int> {
+fn run_until_switch(job: Job, take from: Stage<Pair, Int>) -> Stage<Pair, Int> {
   var stage = from
   while stage is not :switching(_) { stage = next_stage(Pairs, job, stage) }
   stage
 }
 
-fn begin_left_index(is_unique: Bool) -> Job {
-  job = Pairs.create_index(IndexPlan { name: "left", key_of: key_in(_, Field.left), is_unique })
-  expect Pairs.begin(job)
-  job
+fn create_left_index(is_unique: Bool) -> Job {
+  Pairs.create_index(IndexPlan { name: "left", key_of: key_in(_, Field.left), is_unique })
 }
 
 fn pair(left: Int) -> Pair { Pair { left, right: 0 } }
 
 test "duplicates that are gone by the switch don't fail a unique build" {
   ids = [1, 1, 2].map(left => insert(Pairs, pair(left)))
-  job = begin_left_index(true)
-  scanned = next_stage(Pairs, job, :scanning([]))
+  job = create_left_index(true)
+  scanned = next_stage(Pairs, job, begin(job))
   update(Pairs, ids[0], pair(2))
   remove(Pairs, ids[2])
 
@@ -195,8 +205,8 @@ test "duplicates that are gone by the switch don't fail a unique build" {
 
 test "a duplicate that's made after the scan fails a unique build, and writers go on at once" {
   first = insert(Pairs, pair(1))
-  job = begin_left_index(true)
-  scanned = next_stage(Pairs, job, :scanning([]))
+  job = create_left_index(true)
+  scanned = next_stage(Pairs, job, begin(job))
   second = insert(Pairs, pair(1))
 
   listing = next_stage(Pairs, job, run_until_switch(job, scanned))
@@ -208,8 +218,8 @@ test "a duplicate that's made after the scan fails a unique build, and writers g
 
 test "a duplicate that waits for the switch is refused after it" {
   first = insert(Pairs, pair(1))
-  job = begin_left_index(true)
-  switching = run_until_switch(job, :scanning([]))
+  job = create_left_index(true)
+  switching = run_until_switch(job, begin(job))
   _ = tasks.all(
     () => {
       _ = tasks.sleep(1s)
@@ -237,8 +247,7 @@ test "progress follows the builder through its phases" {
 
   expect Pairs.status("left") == :building(expected)
 
-  expect Pairs.begin(job)
-  var stage = next_stage(Pairs, job, :scanning([]))
+  var stage = next_stage(Pairs, job, begin(job))
   insert(Pairs, pair(4))
   expected = Progress { ..expected, phase: :scanning, slots_scanned: 2, slots_to_scan: 4 }
   expect Pairs.status("left") == :building(expected)
@@ -261,11 +270,10 @@ test "progress follows the builder through its phases" {
 }
 
 // Leaves the build in this phase with no allowance for writers, by inserting rows behind it.
-fn stall_in(phase: Phase) -> (Job, Stage<Int>) {
+fn stall_in(phase: Phase) -> (Job, Stage<Pair, Int>) {
   for left in 0..6 { insert(Pairs, pair(left)) }
   job = Pairs.create_index(IndexPlan { name: "left", key_of: key_in(_, Field.left), batch_size: 2 })
-  expect Pairs.begin(job)
-  var stage = Stage<Int>.scanning([])
+  var stage = begin(job)
   loop {
     stage = next_stage(Pairs, job, stage)
     some(:building(progress)) = Pairs.status("left") else panic("the build is under way")
@@ -296,7 +304,7 @@ test "canceling releases every held writer, and leaves the rows as they were" {
 }
 
 // Takes one step while a writer waits. The writer has to finish without any further step.
-fn expect_step_to_release_writer(job: Job, stage: Stage<Int>) {
+fn expect_step_to_release_writer(job: Job, stage: Stage<Pair, Int>) {
   before = Pairs.size()
   _ = tasks.all(
     () => {
@@ -317,8 +325,8 @@ test "a slowed writer waits only for the builder's next batch" {
 
 test "a writer that waits for the switch doesn't wait for the list of duplicates" {
   for _ in 0..2 { insert(Pairs, pair(1)) }
-  job = begin_left_index(true)
-  expect_step_to_release_writer(job, run_until_switch(job, :scanning([])))
+  job = create_left_index(true)
+  expect_step_to_release_writer(job, run_until_switch(job, begin(job)))
 }
 
 test "a held writer that runs out of time changes nothing" {
@@ -340,8 +348,7 @@ fn every_row() -> List<(RowId, Pair)> {
 fn crash_in_switch(job: Job) {
   sim.allow_panics(1)
   tasks.isolated(() => {
-    expect Pairs.begin(job)
-    _ = run_until_switch(job, :scanning([]))
+    _ = run_until_switch(job, begin(job))
     if tasks.sleep(1h) is :woke { panic("the builder crashed") }
   }) catch tasks.StopReport(_) {}
 }
@@ -372,4 +379,19 @@ test "a stopped builder is noticed even if nobody was waiting" {
     "status" => expect Pairs.status("left") == :canceled
     else => expect Pairs.create_index(plan) succeeds
   }
+}
+
+test "a build that has ended is kept only until its builder leaves or is stopped" {
+  id = insert(Pairs, pair(1))
+  job = create_left_index(false)
+  if each(false, true) {
+    crash_in_switch(job)
+  } else {
+    _ = next_stage(Pairs, job, begin(job))
+    update(Pairs, id, pair(2))
+    expect Pairs.cancel("left") and Pairs.leaving.size == 1
+    leave(job)
+  }
+
+  expect Pairs.status("left") == :canceled and Pairs.leaving.is_empty()
 }

@@ -2,9 +2,14 @@
 // unfinished entries are not here. The builder keeps them, where no query can reach them.
 
 import ./pace { Pace }
-import ./rows { RowId, Rows }
+import ./rows { Loan, Receipt, RowId, Rows }
 import ./side_log { BatchSize, Record, SideLog }
 import ./tree { Entry }
+
+// Lending rows costs the table almost nothing, but the builder may wait a while for each turn at
+// the lock. So a large table is scanned in this many steps, of at most `longest_scan_step` slots.
+const scan_steps = 32
+const longest_scan_step = 1 << 17
 
 pub type Phase = queued | scanning | sorting | catching_up | switching | listing_duplicates
 
@@ -25,6 +30,9 @@ pub data Change<K> { stale: Entry<K>?, fresh: Entry<K>? }
 // One batch of work for the builder. The last of a phase may be empty.
 pub data Batch<T> { items: List<T>, is_last: Bool }
 
+// The same for the scan, whose rows are borrowed.
+pub data Stretch<Row: Owned + Copy> { rows: Loan<Row>, is_last: Bool }
+
 pub type Build<Row: Owned + Copy, K: Key + Ordered + Copy + Owned> {
   pub readonly key_of: fn(Row) -> K,
   pub readonly phase: Phase,
@@ -32,6 +40,7 @@ pub type Build<Row: Owned + Copy, K: Key + Ordered + Copy + Owned> {
   changes_taken: Size = 0,
   log: SideLog<K>,
   pace: Pace,
+  lent: Receipt = Receipt.empty(),
 }
 
 pub fn Build.new(take key_of: fn(Row) -> K, batch_size: BatchSize) -> Build<Row, K> {
@@ -56,21 +65,19 @@ pub fn Build.begin(edit self) -> Bool {
   true
 }
 
-// Returns the entries of the next slots. The scan goes on until it meets the end of the table, so
-// it also finds the rows that were added meanwhile.
-pub fn Build.scan(edit self, rows: Rows<Row>) -> Batch<Entry<K>> {
+// Lends the next slots, and takes back the last ones. The scan goes on until it meets the end of
+// the table, so it also finds the rows that were added meanwhile.
+pub fn Build.scan(edit self, edit rows: Rows<Row>) -> Stretch<Row> {
   require @phase == :scanning
 
   backlog = rows.slot_count - @slots_scanned
-  count = min(backlog, @log.batch_size)
+  step = max(@log.batch_size, min(rows.slot_count / scan_steps, longest_scan_step))
+  count = min(backlog, step)
   @pace.note_batch(backlog, count)
 
-  var items = List<Entry<K>>()
-  items.reserve(count)
-  for slot in @slots_scanned..@slots_scanned + count {
-    if @entry_at(rows, u32(slot)) is some(entry) { items.push(entry) }
-  }
-
+  _ = rows.take_back(edit @lent)
+  (loan, receipt) = rows.lend(@slots_scanned, @slots_scanned + count)
+  @lent = receipt
   @slots_scanned += count
   is_last = count == backlog
   if is_last {
@@ -79,7 +86,13 @@ pub fn Build.scan(edit self, rows: Rows<Row>) -> Batch<Entry<K>> {
     @phase = :sorting
   }
 
-  Batch { items, is_last }
+  Stretch { rows: loan, is_last }
+}
+
+// Takes back some of the slots that the builder has finished with, but not so many that storing
+// their changes holds the table up. Returns true once all are back.
+pub fn Build.return_rows(edit self, edit rows: Rows<Row>) -> Bool {
+  rows.take_back(edit @lent, enough: @log.batch_size)
 }
 
 // Returns the oldest changes. The batch that empties the log begins the switch, and from then on

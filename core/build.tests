@@ -14,7 +14,12 @@ fn Fixture.new(size: Size) -> Fixture {
   Fixture { rows, build }
 }
 
-fn Fixture.scan(edit self) -> Batch<Entry<Int>> { @build.scan(@rows) }
+fn Fixture.scan(edit self) -> Batch<Entry<Int>> {
+  Stretch { rows: loan, is_last } = @build.scan(edit @rows)
+  var items = List<Entry<Int>>()
+  loan.each_row(loan.start, loan.end, (id, row) => items.push(Entry { key: tens(row), id }))
+  Batch { items, is_last }
+}
 
 fn Fixture.finish_scan(edit self) {
   while not @scan().is_last {}
@@ -127,4 +132,10 @@ test "a build ends against writers that do all they're allowed to" {
     batches += 1
     expect batches <= 11 + 4 * burst
   }
+}
+
+test "a large table is scanned in steps that are longer than a batch" {
+  var fixture = Fixture.new(10 * scan_steps + 1)
+  for _ in 0..scan_steps { expect fixture.scan().items.size == 10 }
+  expect fixture.scan() == Batch { items: [entry(320, 320)], is_last: true }
 }

@@ -47,7 +47,7 @@ pub fn Rows.insert(edit self, take row: Row) {
   id = @next_id() else panic("the caller has seen that there's room")
   if id.slot == @slot_count {
     if id.slot % page_size == 0 { @pages.push(Page.new(is_first: id.slot == 0)) }
-    @pages[id.slot / page_size].push(:live(0, row))
+    _ = @replace(id.slot, :live(0, row))
     @slot_count += 1
   } else {
     :vacant(_, earlier) =
@@ -77,6 +77,54 @@ pub fn Rows.remove(edit self, id: RowId) -> Row? {
 
   @size -= 1
   @replace(id.slot, emptied).into_row()
+}
+
+// The slots from `start` up to `end`, as they were when they were lent.
+pub type Loan<Row: Owned + Copy> {
+  pub readonly start: Size,
+  pub readonly end: Size,
+  pages: List<Page<Row>>,
+}
+
+// The pages that a loan has, which the table has to take back once it's dropped.
+pub type Receipt { first_page: Size = 0, end_page: Size = 0 }
+
+pub fn Receipt.empty() -> Receipt { Receipt {} }
+
+// This copies no rows, apart from any that have changed on a page that's already lent.
+pub fn Rows.lend(edit self, start: Size, end: Size) -> (Loan<Row>, Receipt) {
+  require start <= end <= @slot_count
+
+  receipt = Receipt { first_page: start / page_size, end_page: end.ceil_div(page_size) }
+  var pages = List<Page<Row>>()
+  for edit page in @pages[receipt.first_page..receipt.end_page] { pages.push(page.lend()) }
+  (Loan { start, end, pages }, receipt)
+}
+
+// Takes pages back until it has stored at least `enough` changes. Returns true if all are back.
+pub fn Rows.take_back(edit self, edit receipt: Receipt, enough: Int = Int.max_value()) -> Bool {
+  var stored = 0
+  while receipt.first_page < receipt.end_page and stored < enough {
+    stored += @pages[receipt.first_page].take_back()
+    receipt.first_page += 1
+  }
+
+  receipt.first_page == receipt.end_page
+}
+
+// Visits the rows in the slots from `start` up to `end`, in order.
+pub inline fn Loan.each_row(self, start: Int, end: Int, visit: fn(RowId, Row)) {
+  require @start <= start <= end <= @end
+
+  for number in start / page_size..end.ceil_div(page_size) {
+    page = @pages[number - @start / page_size]
+    first = number * page_size
+    for slot in max(start, first)..min(end, first + page_size) {
+      if page.at(slot - first) is :live(generation, row) {
+        visit(RowId { slot: u32(slot), generation }, row)
+      }
+    }
+  }
 }
 
 inline fn Rows.slot(self, slot: u32) -> read Slot<Row> {
