@@ -14,7 +14,7 @@ pub fn build<Row: Owned + Copy, K: Key + Ordered + Copy + Owned>(
     // Writers are waiting during the switch, so other tasks don't get a turn then.
     if stage is not :switching(_) and not tasks.yield_now() {
       table.end_without_index(job, :canceled)
-      break
+      stage = :ended
     }
 
     stage = next_stage(table, job, stage)
@@ -26,12 +26,20 @@ pub fn build<Row: Owned + Copy, K: Key + Ordered + Copy + Owned>(
 // What the scan has found so far.
 type Scan<Row, K> { key_of: fn(Row) -> K, entries: List<Entry<K>> = [] }
 
+// The table as it was when a switch was called off.
+type Snapshot<Row: Owned + Copy, K: Owned> { rows: Loan<Row>, key_of: fn(Row) -> K }
+
+fn Snapshot.duplicate_in(self, slots: [u32]) -> Duplicate<K> {
+  key = @key_of(@rows.row_in(slots[0]).1)
+  Duplicate { key, rows: slots.map(slot => @rows.row_in(slot).0) }
+}
+
 // The builder's next step, and what it has made so far.
-type Stage<Row, K: Key + Ordered + Copy + Owned> =
+type Stage<Row: Owned + Copy, K: Key + Ordered + Copy + Owned> =
   | scanning(Scan<Row, K>)
   | catching_up(Draft<K>)
   | switching(Draft<K>)
-  | listing_duplicates(Draft<K>)
+  | listing_duplicates(Draft<K>, Snapshot<Row, K>)
   | ended
 
 // Calls the table once, so a test can put any other call between two of the builder's.
@@ -45,7 +53,7 @@ fn next_stage<Row: Owned + Copy, K: Key + Ordered + Copy + Owned>(
       Stretch { rows, is_last } = table.scan(job) else return :ended
       var scan = scanned
       rows.each_row(rows.start, rows.end, (id, row) => {
-        scan.entries.push(Entry { key: scan.key_of(row), id })
+        scan.entries.push(Entry { key: scan.key_of(row), slot: id.slot })
       })
 
       if not is_last { return :scanning(scan) }
@@ -60,15 +68,16 @@ fn next_stage<Row: Owned + Copy, K: Key + Ordered + Copy + Owned>(
     :switching(finished) => {
       if finished.breaks_uniqueness() {
         // Listing them reads the whole index, so writers are released first.
-        table.call_off_switch(job)
-        return :listing_duplicates(finished)
+        snapshot = table.call_off_switch(job) else return :ended
+        return :listing_duplicates(finished, snapshot)
       }
 
       table.publish(job, finished.into_tree())
       :ended
     }
-    :listing_duplicates(finished) => {
-      table.end_without_index(job, :duplicates(Frozen.of(finished.duplicates())))
+    :listing_duplicates(finished, snapshot) => {
+      duplicates = finished.duplicates().map(slots => snapshot.duplicate_in(slots))
+      table.end_without_index(job, :duplicates(Frozen.of(duplicates)))
       :ended
     }
     :ended => :ended

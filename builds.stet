@@ -22,6 +22,9 @@ pub type Status<K: Owned> =
   | duplicates(Frozen<List<Duplicate<K>>>)
   | canceled
 
+// Two or more rows that share a key.
+pub data Duplicate<K> { key: K, rows: List<RowId> }
+
 // An index or an unfinished build already has this name.
 pub data NameInUse { name: Text }
 
@@ -110,10 +113,11 @@ internal fn Table.publish(edit self, job: Job, take entries: Tree<K>) uses tasks
   @end_build(at)
 }
 
-internal fn Table.call_off_switch(edit self, job: Job) uses tasks {
-  at = @position_of(job) else return
-  @builds[at].build.call_off_switch()
+internal fn Table.call_off_switch(edit self, job: Job) -> Snapshot<Row, K>? uses tasks {
+  at = try @position_of(job)
   job.signal.wake_all()
+  edit build = @builds[at].build
+  Snapshot { rows: build.call_off_switch(edit @rows), key_of: build.key_of }
 }
 
 internal fn Table.end_without_index(edit self, job: Job, take status: Status<K>) uses tasks {

@@ -17,12 +17,11 @@ part writes, queries, builds, builder
 import tasks
 import ./core/build as building { Batch, Build, Change, Stretch }
 import ./core/draft { Draft }
-import ./core/rows as storage { Loan, Rows }
+import ./core/rows as storage { Loan, Rows, rows_ahead }
 import ./core/side_log
 import ./core/tree { Entry, Tree }
 
 pub type RowId = storage.RowId
-pub type Duplicate<K> = draft.Duplicate<K>
 pub type Phase = building.Phase
 pub type Progress = building.Progress
 pub type BatchSize = side_log.BatchSize
@@ -42,7 +41,7 @@ pub port type Table<Row: Owned + Copy, K: Key + Ordered + Copy + Owned> {
 }
 
 // A published index. Every write keeps it up to date.
-type Index<Row: Owned, K: Key + Ordered + Copy + Owned> {
+type Index<Row: Owned + Copy, K: Key + Ordered + Copy + Owned> {
   name: Text,
   key_of: fn(Row) -> K,
   is_unique: Bool,

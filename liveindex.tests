@@ -211,6 +211,8 @@ test "a duplicate that's made after the scan fails a unique build, and writers g
 
   listing = next_stage(Pairs, job, run_until_switch(job, scanned))
   expect Pairs.try_write(:insert(pair(1))) is :done(_, _)
+  update(Pairs, first, pair(2))
+  remove(Pairs, second)
   _ = next_stage(Pairs, job, listing)
   expect Pairs.status("left") is some(:duplicates(found))
     and found.value == [Duplicate { key: 1, rows: [first, second] }]

@@ -29,7 +29,10 @@ pub fn Table.get(self, id: RowId) -> Row? { copy try @rows.get(id) }
 
 // Returns the rows that have this key, in order of their ids.
 pub fn Table.find(self, index: Str, key: K) -> List<Match<Row, K>> fails QueryError {
-  @range(index, Range { at_least: key, at_most: key })
+  tested claim succeeds == @indexes.any(published => published.name == index)
+
+  slots = @published(index).entries.slots_in(key, 0, key, @rows.size)
+  @matches_in(slots, _ => key)
 }
 
 // Returns rows in order of their keys, and then of their ids. Writers wait while the rows are
@@ -37,27 +40,21 @@ pub fn Table.find(self, index: Str, key: K) -> List<Match<Row, K>> fails QueryEr
 pub fn Table.range(self, index: Str, range: Range<K>) -> List<Match<Row, K>> fails QueryError {
   tested claim succeeds == @indexes.any(published => published.name == index)
 
-  var matches = List<Match<Row, K>>()
-  @published(index).entries.walk(
-    entry => range.starts_after(entry),
-    entry => {
-      if range.limit == matches.size or range.ends_before(entry) { return false }
-      matches.push(@match_of(entry))
-      true
-    },
-  )
-
-  matches
+  published = @published(index)
+  (low, low_slot) = range.start(@rows)
+  slots = published.entries.slots_in(low, low_slot, range.at_most, range.limit else @rows.size)
+  @matches_in(slots, row => published.key_of(row))
 }
 
-fn Range.starts_after<K: Ordered>(self, entry: Entry<K>) -> Bool {
-  if @at_least is some(low) and entry.key < low { return true }
-  (key, id) = @after else return false
-  entry.key < key or (entry.key == key and entry.id <= id)
-}
+// Returns the least key and slot that the range takes in.
+fn Range.start<K: Ordered, Row: Owned + Copy>(self, rows: Rows<Row>) -> (read K?, Int) {
+  if @after is some((key, id)) and not (@at_least is some(low) and key < low) {
+    // A newer row in the same slot comes after this id.
+    is_replaced = id.slot < rows.slot_count and rows.id_at(id.slot) > id
+    return (key, if is_replaced { Int(id.slot) } else { Int(id.slot) + 1 })
+  }
 
-fn Range.ends_before<K: Ordered>(self, entry: Entry<K>) -> Bool {
-  @at_most is some(high) and entry.key > high
+  (@at_least, 0)
 }
 
 fn Table.published(self, name: Str) -> read Index<Row, K> {
@@ -66,7 +63,11 @@ fn Table.published(self, name: Str) -> read Index<Row, K> {
   fail QueryError.no_such_index
 }
 
-fn Table.match_of(self, entry: Entry<K>) -> Match<Row, K> {
-  row = @rows.get(entry.id) else panic("every entry has a live row")
-  Match { key: entry.key, id: entry.id, row }
+inline fn Table.matches_in(self, slots: [u32], key_of: fn(Row) -> K) -> List<Match<Row, K>> {
+  for slot in slots.first_items(rows_ahead) { @rows.prefetch(slot) }
+  List.filled_by(slots.size, at => {
+    if slots.get(at + rows_ahead) is some(later) { @rows.prefetch(later) }
+    row = @rows.in_slot(slots[at]) else panic("every entry has a live row")
+    Match { key: key_of(row), id: @rows.id_at(slots[at]), row }
+  })
 }

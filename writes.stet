@@ -80,7 +80,7 @@ pub fn Table.try_write(edit self, take write: Write<Row>) -> Attempt<Row> fails 
   id = @target_of(write)
   row = write.new_row()
   if row is some(wanted) {
-    for index in @indexes { index.refuse_duplicate(id, wanted) }
+    for index in @indexes { index.refuse_duplicate(@rows, id, wanted) }
   }
 
   for pending in @builds {
@@ -125,9 +125,9 @@ fn Write.new_row(self) -> read Row? {
   }
 }
 
-fn Index.refuse_duplicate(self, id: RowId, row: Row) {
-  if @is_unique and @entries.row_with(@key_of(row)) is some(holder) and holder != id {
-    fail WriteError.duplicate(Conflict { index: @name, row: holder })
+fn Index.refuse_duplicate(self, rows: Rows<Row>, id: RowId, row: Row) {
+  if @is_unique and @entries.slot_with(@key_of(row)) is some(holder) and holder != id.slot {
+    fail WriteError.duplicate(Conflict { index: @name, row: rows.id_at(holder) })
   }
 }
 
@@ -135,6 +135,6 @@ fn Index.move_entry(edit self, id: RowId, before: read Row?, after: read Row?) {
   old_key = before.map(row => @key_of(row))
   new_key = after.map(row => @key_of(row))
   if old_key == new_key { return }
-  if take old_key is some(key) { @entries.remove(Entry { key, id }) }
-  if take new_key is some(key) { @entries.add(Entry { key, id }) }
+  if take old_key is some(key) { @entries.remove(Entry { key, slot: id.slot }) }
+  if take new_key is some(key) { @entries.add(Entry { key, slot: id.slot }) }
 }

@@ -4,7 +4,6 @@
 import ./pace { Pace }
 import ./rows { Loan, Receipt, RowId, Rows }
 import ./side_log { BatchSize, Record, SideLog }
-import ./tree { Entry }
 
 // Lending rows costs the table almost nothing, but the builder may wait a while for each turn at
 // the lock. So a large table is scanned in this many steps, of at most `longest_scan_step` slots.
@@ -25,7 +24,7 @@ pub data Progress {
 }
 
 // What the builder has to do to bring one slot up to date.
-pub data Change<K> { stale: Entry<K>?, fresh: Entry<K>? }
+pub data Change<K> { slot: u32, stale: K?, fresh: K? }
 
 // One batch of work for the builder. The last of a phase may be empty.
 pub data Batch<T> { items: List<T>, is_last: Bool }
@@ -75,9 +74,7 @@ pub fn Build.scan(edit self, edit rows: Rows<Row>) -> Stretch<Row> {
   count = min(backlog, step)
   @pace.note_batch(backlog, count)
 
-  _ = rows.take_back(edit @lent)
-  (loan, receipt) = rows.lend(@slots_scanned, @slots_scanned + count)
-  @lent = receipt
+  loan = @borrow(edit rows, @slots_scanned, @slots_scanned + count)
   @slots_scanned += count
   is_last = count == backlog
   if is_last {
@@ -110,8 +107,8 @@ pub fn Build.drain(edit self, rows: Rows<Row>) -> Batch<Change<K>> {
   backlog = @log.size
   var items = List<Change<K>>()
   for record in take @log.take_batch() {
-    fresh = @entry_at(rows, record.slot)
-    items.push(Change { stale: take record.stale, fresh })
+    fresh = rows.in_slot(record.slot).map(row => @key_of(row))
+    items.push(Change { slot: record.slot, stale: take record.stale, fresh })
   }
 
   @pace.note_batch(backlog, backlog - @log.size)
@@ -121,12 +118,14 @@ pub fn Build.drain(edit self, rows: Rows<Row>) -> Batch<Change<K>> {
   Batch { items, is_last }
 }
 
-// Ends the switch without publishing. From then on, writes have no effect on the build.
-pub fn Build.call_off_switch(edit self) {
+// Ends the switch without publishing. From then on, writes have no effect on the build. Lends the
+// whole table, for the builder to name the duplicates as they are now.
+pub fn Build.call_off_switch(edit self, edit rows: Rows<Row>) -> Loan<Row> {
   tested claim not @is_holding_writers()
 
   @phase = :listing_duplicates
   @pace = Pace.new()
+  @borrow(edit rows, 0, rows.slot_count)
 }
 
 // Whether a write that adds to the backlog has to wait.
@@ -159,8 +158,16 @@ pub fn Build.note_write(edit self, rows: Rows<Row>, id: RowId, row: read Row?) {
 
   if @pace.allowance is not none and @adds_to_backlog(rows, id, row) { @pace.spend() }
   if @needs_record(rows, id, row) {
-    @log.append(Record { slot: id.slot, stale: @entry_of(rows, id) })
+    @log.append(Record { slot: id.slot, stale: rows.get(id).map(before => @key_of(before)) })
   }
+}
+
+// The builder has dropped its last loan before it asks for another.
+fn Build.borrow(edit self, edit rows: Rows<Row>, start: Size, end: Size) -> Loan<Row> {
+  _ = rows.take_back(edit @lent)
+  (loan, receipt) = rows.lend(start, end)
+  @lent = receipt
+  loan
 }
 
 // The backlog is the slots that are left to scan, and after that the log.
@@ -181,14 +188,6 @@ fn Build.needs_record(self, rows: Rows<Row>, id: RowId, row: read Row?) -> Bool 
   before = rows.get(id) else return true
   after = row else return true
   @key_of(before) != @key_of(after)
-}
-
-fn Build.entry_of(self, rows: Rows<Row>, id: RowId) -> Entry<K>? {
-  Entry { key: @key_of(try rows.get(id)), id }
-}
-
-fn Build.entry_at(self, rows: Rows<Row>, slot: u32) -> Entry<K>? {
-  @entry_of(rows, rows.id_at(slot))
 }
 
 // Once writers are slowed, what's in the log and all that they may add to it before the next batch.

@@ -1,8 +1,10 @@
+import ./tree { Entry }
+
 fn tens(row: Int) -> Int { row / 10 }
 
 fn id(slot: u32) -> RowId { RowId { slot, generation: 0 } }
 
-fn entry(key: Int, slot: u32) -> Entry<Int> { Entry { key, id: id(slot) } }
+fn entry(key: Int, slot: u32) -> Entry<Int> { Entry { key, slot } }
 
 // A build that works two rows at a time, on rows whose keys are their slots.
 type Fixture { rows: Rows<Int>, build: Build<Int, Int> }
@@ -17,7 +19,7 @@ fn Fixture.new(size: Size) -> Fixture {
 fn Fixture.scan(edit self) -> Batch<Entry<Int>> {
   Stretch { rows: loan, is_last } = @build.scan(edit @rows)
   var items = List<Entry<Int>>()
-  loan.each_row(loan.start, loan.end, (id, row) => items.push(Entry { key: tens(row), id }))
+  loan.each_row(loan.start, loan.end, (id, row) => items.push(entry(tens(row), id.slot)))
   Batch { items, is_last }
 }
 
@@ -58,7 +60,7 @@ test "a write is logged only if the scan has passed its row" {
 
   expect fixture.scan() == Batch { items: [entry(7, 2), entry(3, 3)], is_last: false }
   expect fixture.scan() == Batch { items: [entry(8, 4)], is_last: true }
-  expect fixture.drain().items == [Change { stale: entry(1, 1), fresh: entry(9, 1) }]
+  expect fixture.drain().items == [Change { slot: 1, stale: 1, fresh: 9 }]
 }
 
 test "a write that keeps its key isn't logged" {
@@ -72,7 +74,7 @@ test "a row that changes many times is one change, from its first key to its las
   var fixture = Fixture.new(2)
   fixture.finish_scan()
   expect fixture.update(1, 50) and fixture.update(1, 60) and fixture.update(1, 70)
-  expect fixture.drain().items == [Change { stale: entry(1, 1), fresh: entry(7, 1) }]
+  expect fixture.drain().items == [Change { slot: 1, stale: 1, fresh: 7 }]
 }
 
 test "the switch holds back only the writes that would change the index" {

@@ -2,11 +2,7 @@
 // writers can still mend them. It keeps count, so that the switch doesn't have to look for them.
 
 import ./build { Change }
-import ./rows { RowId }
 import ./tree { Entry, Tree }
-
-// Two or more rows that share a key.
-pub data Duplicate<K> { key: K, rows: List<RowId> }
 
 pub type Draft<K: Key + Ordered + Copy + Owned> {
   entries: Tree<K>,
@@ -16,7 +12,7 @@ pub type Draft<K: Key + Ordered + Copy + Owned> {
   repeats: Size,
 }
 
-// The entries must be in order of their ids.
+// The entries must be in order of their slots.
 pub fn Draft.of_scan(take scanned: List<Entry<K>>, is_unique: Bool) -> Draft<K> {
   // The sort is stable, so only keys have to be compared.
   var entries = scanned, repeats = 0
@@ -29,31 +25,34 @@ pub fn Draft.of_scan(take scanned: List<Entry<K>>, is_unique: Bool) -> Draft<K> 
 }
 
 pub fn Draft.apply(edit self, take change: Change<K>) {
-  if change.stale is some(stale) {
+  if take change.stale is some(key) {
+    stale = Entry { key, slot: change.slot }
     @entries.remove(stale)
-    if @is_unique and @entries.row_with(stale.key) is not none { @repeats -= 1 }
+    if @is_unique and @entries.slot_with(stale.key) is not none { @repeats -= 1 }
   }
 
-  if take change.fresh is some(fresh) {
-    if @is_unique and @entries.row_with(fresh.key) is not none { @repeats += 1 }
-    @entries.add(fresh)
+  if take change.fresh is some(key) {
+    if @is_unique and @entries.slot_with(key) is not none { @repeats += 1 }
+    @entries.add(Entry { key, slot: change.slot })
   }
 }
 
 pub fn Draft.breaks_uniqueness(self) -> Bool { @repeats > 0 }
 
-// Returns the keys that rows share, in order.
-pub fn Draft.duplicates(self) -> List<Duplicate<K>> {
-  var found = List<Duplicate<K>>(), previous: Entry<K>? = none
+// Returns the slots of each key that rows share, in order of the keys.
+pub fn Draft.duplicates(self) -> List<List<u32>> {
+  var found = List<List<u32>>(), first: Entry<K>? = none
   @entries.walk(
     _ => false,
     entry => {
-      if edit found.last() is some(duplicate) and duplicate.key == entry.key {
-        duplicate.rows.push(entry.id)
-      } else if previous is some(first) and first.key == entry.key {
-        found.push(Duplicate { key: entry.key, rows: [first.id, entry.id] })
+      if first is some(earlier) and earlier.key == entry.key {
+        if edit found.last() is some(slots) and slots[0] == earlier.slot {
+          slots.push(entry.slot)
+        } else {
+          found.push([earlier.slot, entry.slot])
+        }
       } else {
-        previous = entry
+        first = entry
       }
 
       true

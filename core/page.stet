@@ -37,6 +37,8 @@ pub inline fn Page.at(self, at: Int) -> read Slot<Row> {
   @slots[at]
 }
 
+pub inline fn Page.prefetch(self, at: Int) { @slots.prefetch(at) }
+
 // Returns what was there. `at` may be just past the last slot, to add one.
 pub fn Page.replace(edit self, at: Int, take contents: Slot<Row>) -> Slot<Row> {
   var slot = contents

@@ -3,6 +3,9 @@
 
 import ./page { Page, Slot, page_size }
 
+// How far ahead to prefetch, when rows are read in no order.
+pub const rows_ahead = 16
+
 // A slot's generation goes up when its row is removed, so an old id never finds a newer row.
 pub data RowId { slot: u32, generation: u32 }
 
@@ -29,6 +32,15 @@ pub fn Rows.get(self, id: RowId) -> read Row? {
   :live(generation, row) = @slot(id.slot) else return none
   if generation == id.generation { row } else { none }
 }
+
+pub fn Rows.in_slot(self, slot: u32) -> read Row? {
+  require slot < @slot_count
+
+  :live(_, row) = @slot(slot) else return none
+  row
+}
+
+pub inline fn Rows.prefetch(self, slot: u32) { @pages[slot / page_size].prefetch(slot % page_size) }
 
 // Returns the id of the row that's in this slot, or of the next one to go there.
 pub fn Rows.id_at(self, slot: u32) -> RowId {
@@ -110,6 +122,15 @@ pub fn Rows.take_back(edit self, edit receipt: Receipt, enough: Int = Int.max_va
   }
 
   receipt.first_page == receipt.end_page
+}
+
+// The slot must have had a row.
+pub fn Loan.row_in(self, slot: u32) -> (RowId, read Row) {
+  require @start <= slot < @end
+
+  :live(generation, row) = @pages[slot / page_size - @start / page_size].at(slot % page_size)
+    else panic("the slot had a row")
+  (RowId { slot, generation }, row)
 }
 
 // Visits the rows in the slots from `start` up to `end`, in order.

@@ -4,12 +4,11 @@
 // takes the record. So the log can't outgrow the table, and a busy row costs the builder little.
 
 import bitset { BitSet }
-import ./tree { Entry }
 
 pub type BatchSize = Size where it >= 1
 
-// `stale` is the entry that the builder has for this slot, if it has one.
-pub data Record<K> { slot: u32, stale: Entry<K>? }
+// `stale` is the key that the builder has for this slot, if it has one.
+pub data Record<K> { slot: u32, stale: K? }
 
 // Records are stored in batches, so that no write has to wait while a long list is moved.
 pub type SideLog<K: Owned> {

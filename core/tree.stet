@@ -1,12 +1,10 @@
 // An index's entries, in a B+ tree that can be loaded from a sorted list in one pass.
 
-import ./rows { RowId }
-
 // The most entries in a leaf, and the most children of a branch.
 const default_width = 128
 
-// Entries are ordered by key and then by row, so rows may share a key.
-pub data Entry<K> { key: K, id: RowId }
+// Entries are ordered by key and then by their rows' slots, so rows may share a key.
+pub data Entry<K> { key: K, slot: u32 }
 
 Entry is Ordered
 
@@ -58,13 +56,28 @@ pub fn Tree.walk(self, is_skipped: fn(Entry<K>) -> Bool, visit: fn(Entry<K>) -> 
   _ = @root.walk(is_skipped, visit)
 }
 
-// Returns the first row that has this key.
-pub fn Tree.row_with(self, key: K) -> RowId? {
-  var found: RowId? = none
+// Returns the slots of at most `limit` entries, from the key `low` in `low_slot` to the key `high`.
+pub fn Tree.slots_in(self, low: read K?, low_slot: Int, high: read K?, limit: Size) -> List<u32> {
+  var slots = List<u32>()
+  @walk(
+    entry => low is some(key) and (entry.key < key or (entry.key == key and entry.slot < low_slot)),
+    entry => {
+      if slots.size == limit or (high is some(key) and entry.key > key) { return false }
+      slots.push(entry.slot)
+      true
+    },
+  )
+
+  slots
+}
+
+// Returns the first slot that has this key.
+pub fn Tree.slot_with(self, key: K) -> u32? {
+  var found: u32? = none
   @walk(
     entry => entry.key < key,
     entry => {
-      if entry.key == key { found = entry.id }
+      if entry.key == key { found = entry.slot }
       false
     },
   )

@@ -1,8 +1,6 @@
 import random
 
-fn entry(key: Int, slot: Int) -> Entry<Int> {
-  Entry { key, id: RowId { slot: u32(slot), generation: 0 } }
-}
+fn entry(key: Int, slot: Int) -> Entry<Int> { Entry { key, slot: u32(slot) } }
 
 fn Tree.entries(self) -> List<Entry<K>> {
   var all = List<Entry<K>>()
@@ -48,7 +46,7 @@ test "a tree agrees with a sorted list as it grows and then empties" (seed: u64,
     }
 
     key = rng.below(42) - 1
-    expect tree.row_with(key) == model.first_where(other => other.key == key)?.id
+    expect tree.slot_with(key) == model.first_where(other => other.key == key)?.slot
     expect tree.entries() == model
     _ = tree.root.checked_depth(width)
     step += 1

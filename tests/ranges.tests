@@ -31,6 +31,21 @@ test "pages give each row once, even if they end among equal keys" {
   expect seen == ids
 }
 
+test "a page goes on with the row that has taken the place of the last one" {
+  ids = add_homes([1, 1, 1])
+  liveindex.build(Homes, Homes.create_index(price_plan()))
+  liveindex.remove(Homes, ids[1])
+  after_gone = Range<Int> { after: (1, ids[1]), at_least: each(0, 1) }
+  expect Homes.range("price", after_gone).map(found => found.id) == [ids[2]]
+  newer = liveindex.insert(Homes, Home { price: 1 })
+  expect Homes.range("price", after_gone).map(found => found.id) == [newer, ids[2]]
+
+  beyond = RowId { slot: u32.max_value(), generation: 0 }
+  expect prices_in(Range { after: (1, beyond) }).is_empty()
+  expect prices_in(Range { after: (0, beyond) }) == [1, 1, 1]
+  expect prices_in(Range { after: (1, ids[0]), at_least: 2 }).is_empty()
+}
+
 locked port Streets = Table<Text, Text>
 
 fn lower_case(street: Text) -> Text { street.lower_ascii() }
