@@ -1,0 +1,21 @@
+// Reads and writes packed keys eight bytes at a time. A packed key never ends in a zero, so padding
+// keys with zeros changes neither their order nor which of them are equal.
+
+// Returns the eight bytes from `at` on, padded with zeros, as a number that sorts as they do.
+pub inline fn word_at(bytes: [u8], at: Int) -> u64 {
+  if at + 8 <= bytes.size { return bytes.load_be64(at) }
+  if at >= bytes.size { return 0 }
+  bytes[at..].load_le64_padded().swap_bytes()
+}
+
+// A mask of a word's first bytes, for each count from none to eight.
+pub const first_bytes: [u64] = List.filled_by(9, count => {
+  if count == 0 { 0 } else { u64.max_value() <<% (64 - 8 * count) }
+})
+
+// Appends `bytes`. For short ones this is quicker than `extend`.
+pub inline fn put_bytes(edit out: List<u8>, bytes: [u8]) {
+  end = out.size + bytes.size
+  for at in 0..bytes.size by 8 { out.put_be64(word_at(bytes, at)) }
+  out.truncate(end)
+}
