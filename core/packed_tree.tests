@@ -1,0 +1,65 @@
+import random
+import ./keys { PlainEntry, random_entries, random_entry, run_of }
+import ./tree { Entry, Tree }
+
+fn PackedTree.entries(self) -> List<PlainEntry> {
+  var all = List<PlainEntry>()
+  @each((key, slot) => all.push(Entry { key: copy key, slot }))
+  all
+}
+
+// Checks that no node is too wide and that all leaves are at one depth, and returns that depth.
+fn Node.checked_depth(self, width: Width) -> Int {
+  expect @size() <= width
+  :branch(branch) = self else return 1
+  expect branch.fences.size == branch.children.size - 1
+  depths = branch.children.map(child => child.checked_depth(width))
+  expect depths.min() == depths.max()
+  depths[0] + 1
+}
+
+test "a tree holds what it was loaded with, in any number of parts" {
+  entries = List.filled_by(each(0..70), i => Entry { key: [9, u8(1 + i / 3)].list(), slot: u32(i) })
+  var level = Level.new(4)
+  for part in entries.chunks(each(1, 7, 70)) {
+    rests = part.map(entry => Entry { key: copy entry.key[1..], slot: entry.slot })
+    level.append(Level.of_sorted(run_of(rests), [9], 4))
+  }
+
+  tree = level.into_tree()
+  expect tree.entries() == entries
+  expect tree.root.checked_depth(4) <= 8
+}
+
+test "a packed tree agrees with a plain one as it grows and then empties" (seed: u64, style: u8) {
+  var rng = random.new(seed), model = random_entries(edit rng, style, rng.below(30))
+  width: Width = [4, 9][rng.below(2)]
+  var plain = Tree.of_sorted(model, width), step = 0
+  var tree = Level.of_sorted(run_of(model), [], width).into_tree()
+  while step < 50 or not model.is_empty() {
+    entry = random_entry(edit rng, style)
+    if model.is_empty() or rng.chance(if step < 50 { 0.8 } else { 0.1 }) {
+      if not model.has(entry) {
+        tree.add(entry.key, entry.slot)
+        plain.add(entry)
+        model.push(entry)
+      }
+    } else {
+      gone = model.swap_remove(rng.below(model.size))
+      tree.remove(gone.key, gone.slot)
+      plain.remove(gone)
+    }
+
+    low = random_entry(edit rng, style)
+    limit = rng.below(12)
+    expect tree.slot_with(low.key) == plain.slot_with(low.key)
+    expect tree.slots_in(low.key, low.slot, entry.key, limit)
+      == plain.slots_in(low.key, low.slot, entry.key, limit)
+    expect tree.slots_in(low.key, 0, none, limit) == plain.slots_in(low.key, 0, none, limit)
+    if step % 8 == 0 { expect tree.entries() == model.sorted() }
+    _ = tree.root.checked_depth(width)
+    step += 1
+  }
+
+  expect tree.root.checked_depth(width) == 1
+}
