@@ -9,7 +9,7 @@ pub fn build<Row: Owned + Copy, K: Key + Ordered + Copy + Owned>(
   table: port Table<Row, K>,
   job: Job,
 ) uses tasks {
-  var stage = Stage<Row, K>.scanning(table.begin(job) else return)
+  var stage = Stage<Row, K>.scanning(begin_scan(table, job) else return)
   while stage is not :ended {
     // Writers are waiting during the switch, so other tasks don't get a turn then.
     if stage is not :switching(_) and not tasks.yield_now() {
@@ -23,8 +23,32 @@ pub fn build<Row: Owned + Copy, K: Key + Ordered + Copy + Owned>(
   while table.leave(job) is none {}
 }
 
-// What the scan has found so far.
-type Scan<Row, K> { key_of: fn(Row) -> K, entries: List<Entry<K>> = [] }
+// What a builder is told as it begins.
+type Start<Row, K> { key_of: fn(Row) -> K, packer: Packer<K>?, slot_count: Size }
+
+type Scan<Row, K: Owned> { key_of: fn(Row) -> K, found: Scanned<K> }
+
+const samples_at_a_time = 256
+
+// Returns none if the job isn't waiting for a builder.
+fn begin_scan<Row: Owned + Copy, K: Key + Ordered + Copy + Owned>(
+  table: port Table<Row, K>,
+  job: Job,
+) -> Scan<Row, K>? {
+  Start { key_of, packer: any_packer, slot_count } = try table.begin(job)
+  packer = any_packer else return Scan { key_of, found: :plain([]) }
+
+  // One slot from each equal part of the table, and not always from the same place in it.
+  count = sample_size(slot_count)
+  slots =
+    List.filled_by(count, n => u32(n * (slot_count / count) + n * 7919 % (slot_count / count)))
+  var sample = List<List<u8>>()
+  for some_slots in slots.chunks(samples_at_a_time) {
+    for key in table.sample(job, some_slots) { sample.push(packer.pack(key)) }
+  }
+
+  Scan { key_of, found: :packed(packer, Sorter.new(sample)) }
+}
 
 // The table as it was when a switch was called off.
 type Snapshot<Row: Owned + Copy, K: Owned> { rows: Loan<Row>, key_of: fn(Row) -> K }
@@ -52,12 +76,9 @@ fn next_stage<Row: Owned + Copy, K: Key + Ordered + Copy + Owned>(
     :scanning(scanned) => {
       Stretch { rows, is_last } = table.scan(job) else return :ended
       var scan = scanned
-      rows.each_row(rows.start, rows.end, (id, row) => {
-        scan.entries.push(Entry { key: scan.key_of(row), slot: id.slot })
-      })
-
+      scan.found.add(rows, row => scan.key_of(row))
       if not is_last { return :scanning(scan) }
-      :catching_up(Draft.of_scan(take scan.entries, job.is_unique))
+      :catching_up(Draft.of_scan(take scan.found, job.is_unique))
     }
     :catching_up(behind) => {
       batch = table.drain(job) else return :ended
@@ -72,7 +93,7 @@ fn next_stage<Row: Owned + Copy, K: Key + Ordered + Copy + Owned>(
         return :listing_duplicates(finished, snapshot)
       }
 
-      table.publish(job, finished.into_tree())
+      table.publish(job, finished.into_entries())
       :ended
     }
     :listing_duplicates(finished, snapshot) => {

@@ -84,12 +84,22 @@ pub fn wait<Row: Owned + Copy, K: Key + Ordered + Copy + Owned>(
 }
 
 // Returns none if the job isn't waiting for a builder.
-internal fn Table.begin(edit self, job: Job) -> Scan<Row, K>? uses tasks {
+//
+// Only this method asks that K is Packable, as every type is. That's checked where the table's port
+// is declared, so callers that are generic in K needn't say it.
+internal fn Table.begin<Row, K: Packable>(edit self, job: Job) -> Start<Row, K>? uses tasks {
   at = try @position_of(job)
   edit pending = @builds[at]
   if not pending.build.begin() { return none }
   pending.builder = Builder { unit: tasks.current_unit(), last_wake: job.signal.wake_one_at_end() }
-  Scan { key_of: pending.build.key_of }
+  Start { key_of: pending.build.key_of, packer: Packer<K>.of_type(), slot_count: @rows.slot_count }
+}
+
+// Returns the keys of the rows that are in any of these slots.
+internal fn Table.sample(self, job: Job, slots: [u32]) -> List<K> {
+  build = @builds[@position_of(job) else return []].build
+  for slot in slots { @rows.prefetch(slot) }
+  slots.filter_map(slot => @rows.in_slot(slot).map(row => build.key_of(row)))
 }
 
 // This and the builder's other steps return none if the build has ended.
@@ -106,7 +116,7 @@ internal fn Table.drain(edit self, job: Job) -> Batch<Change<K>>? uses tasks {
   @builds[at].build.drain(@rows)
 }
 
-internal fn Table.publish(edit self, job: Job, take entries: Tree<K>) uses tasks {
+internal fn Table.publish(edit self, job: Job, take entries: Entries<K>) uses tasks {
   at = @position_of(job) else return
   key_of = @builds[at].build.key_of
   @indexes.push(Index { name: job.name, key_of, is_unique: job.is_unique, entries })

@@ -16,10 +16,12 @@ part writes, queries, builds, builder
 
 import tasks
 import ./core/build as building { Batch, Build, Change, Stretch }
-import ./core/draft { Draft }
+import ./core/draft { Draft, Scanned }
+import ./core/entries { Entries }
+import ./core/packing { Packable, Packer }
 import ./core/rows as storage { Loan, Rows, rows_ahead }
 import ./core/side_log
-import ./core/tree { Entry, Tree }
+import ./core/sorter { Sorter, sample_size }
 
 pub type RowId = storage.RowId
 pub type Phase = building.Phase
@@ -45,7 +47,7 @@ type Index<Row: Owned + Copy, K: Key + Ordered + Copy + Owned> {
   name: Text,
   key_of: fn(Row) -> K,
   is_unique: Bool,
-  entries: Tree<K>,
+  entries: Entries<K>,
 }
 
 // A build. Tasks wait on `signal`, which also tells this build from any other.

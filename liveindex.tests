@@ -15,7 +15,7 @@ locked port Pairs = Table<Pair, Int>
 with Pairs = Table<Pair, Int>.new()
 
 fn begin(job: Job) -> Stage<Pair, Int> {
-  :scanning(Pairs.begin(job) else panic("the job is waiting for a builder"))
+  :scanning(begin_scan(Pairs, job) else panic("the job is waiting for a builder"))
 }
 
 fn leave(job: Job) {

@@ -47,7 +47,7 @@ pub fn Table.range(self, index: Str, range: Range<K>) -> List<Match<Row, K>> fai
 }
 
 // Returns the least key and slot that the range takes in.
-fn Range.start<K: Ordered, Row: Owned + Copy>(self, rows: Rows<Row>) -> (read K?, Int) {
+fn Range.start<K: Ordered, Row: Owned + Copy>(self, rows: Rows<Row>) -> (read K?, Size) {
   if @after is some((key, id)) and not (@at_least is some(low) and key < low) {
     // A newer row in the same slot comes after this id.
     is_replaced = id.slot < rows.slot_count and rows.id_at(id.slot) > id

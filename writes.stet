@@ -135,6 +135,6 @@ fn Index.move_entry(edit self, id: RowId, before: read Row?, after: read Row?) {
   old_key = before.map(row => @key_of(row))
   new_key = after.map(row => @key_of(row))
   if old_key == new_key { return }
-  if take old_key is some(key) { @entries.remove(Entry { key, slot: id.slot }) }
-  if take new_key is some(key) { @entries.add(Entry { key, slot: id.slot }) }
+  if take old_key is some(key) { @entries.remove(key, id.slot) }
+  if take new_key is some(key) { @entries.add(key, id.slot) }
 }

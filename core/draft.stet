@@ -2,64 +2,77 @@
 // writers can still mend them. It keeps count, so that the switch doesn't have to look for them.
 
 import ./build { Change }
+import ./entries { Entries }
+import ./packing { Packer }
+import ./rows { Loan }
+import ./sorter { Sorter }
 import ./tree { Entry, Tree }
 
+// What a scan has found so far.
+pub type Scanned<K: Owned> = packed(Packer<K>, Sorter) | plain(List<Entry<K>>)
+
+// The rows must come after any that were added before.
+pub fn Scanned.add<K, Row: Owned + Copy>(edit self, rows: Loan<Row>, key_of: pure fn(Row) -> K) {
+  match edit self {
+    :packed(packer, sorter) => {
+      sorter.add_stretch(rows.start, rows.end, (start, end, splitters, edit lane) => {
+        rows.each_row(start, end, (id, row) => {
+          lane.add(splitters, id.slot, (edit out, at) => packer.store(key_of(row), edit out, at))
+        })
+      })
+    }
+    :plain(entries) => rows.each_row(rows.start, rows.end, (id, row) => {
+      entries.push(Entry { key: key_of(row), slot: id.slot })
+    })
+  }
+}
+
 pub type Draft<K: Key + Ordered + Copy + Owned> {
-  entries: Tree<K>,
+  entries: Entries<K>,
   is_unique: Bool,
 
   // For a unique index, how many entries have the key of an earlier one.
   repeats: Size,
 }
 
-// The entries must be in order of their slots.
-pub fn Draft.of_scan(take scanned: List<Entry<K>>, is_unique: Bool) -> Draft<K> {
-  // The sort is stable, so only keys have to be compared.
-  var entries = scanned, repeats = 0
-  entries.sort_by(entry => entry.key)
-  if is_unique {
-    for at in 1..entries.size { repeats += Int(entries[at - 1].key == entries[at].key) }
-  }
+pub fn Draft.of_scan(take scanned: Scanned<K>, is_unique: Bool) -> Draft<K> {
+  match take scanned {
+    :packed(packer, sorter) => {
+      (tree, repeats) = sorter.into_tree()
+      Draft {
+        entries: :packed(packer, tree),
+        is_unique,
+        repeats: if is_unique { repeats } else { 0 },
+      }
+    }
+    :plain(found) => {
+      // The sort is stable, so only keys have to be compared.
+      var entries = found, repeats = 0
+      entries.sort_by(entry => entry.key)
+      if is_unique {
+        for at in 1..entries.size { repeats += Int(entries[at - 1].key == entries[at].key) }
+      }
 
-  Draft { entries: Tree.of_sorted(entries), is_unique, repeats }
+      Draft { entries: :plain(Tree.of_sorted(entries)), is_unique, repeats }
+    }
+  }
 }
 
 pub fn Draft.apply(edit self, take change: Change<K>) {
-  if take change.stale is some(key) {
-    stale = Entry { key, slot: change.slot }
-    @entries.remove(stale)
-    if @is_unique and @entries.slot_with(stale.key) is not none { @repeats -= 1 }
+  if change.stale is some(key) {
+    @entries.remove(key, change.slot)
+    if @is_unique and @entries.slot_with(key) is not none { @repeats -= 1 }
   }
 
   if take change.fresh is some(key) {
     if @is_unique and @entries.slot_with(key) is not none { @repeats += 1 }
-    @entries.add(Entry { key, slot: change.slot })
+    @entries.add(key, change.slot)
   }
 }
 
 pub fn Draft.breaks_uniqueness(self) -> Bool { @repeats > 0 }
 
 // Returns the slots of each key that rows share, in order of the keys.
-pub fn Draft.duplicates(self) -> List<List<u32>> {
-  var found = List<List<u32>>(), first: Entry<K>? = none
-  @entries.walk(
-    _ => false,
-    entry => {
-      if first is some(earlier) and earlier.key == entry.key {
-        if edit found.last() is some(slots) and slots[0] == earlier.slot {
-          slots.push(entry.slot)
-        } else {
-          found.push([earlier.slot, entry.slot])
-        }
-      } else {
-        first = entry
-      }
+pub fn Draft.duplicates(self) -> List<List<u32>> { @entries.duplicates() }
 
-      true
-    },
-  )
-
-  found
-}
-
-pub fn Draft.into_tree(take self) -> Tree<K> { take @entries }
+pub fn Draft.into_entries(take self) -> Entries<K> { take @entries }

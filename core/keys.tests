@@ -35,5 +35,5 @@ pub fn run_of(entries: [PlainEntry]) -> Run {
 }
 
 pub fn plain(run: Run) -> List<PlainEntry> {
-  List.filled_by(run.size(), at => Entry { key: copy run.at(at).key, slot: run.at(at).slot })
+  List.filled_by(run.size(), at => Entry { key: copy run.key(at), slot: run.slot(at) })
 }

@@ -22,17 +22,16 @@ pub type Level { nodes: List<Node> = [], lasts: Run = Run {}, width: Width }
 
 pub fn Level.new(width: Width) -> Level { Level { width } }
 
-// Returns the lowest branches over these entries, which must ascend. `lead` goes before each key.
-pub fn Level.of_sorted(entries: Run, lead: [u8], width: Width) -> Level {
-  var leaves = Level.new(width), last_key = copy lead
-  count = entries.size().ceil_div(width / 2)
+// Returns the lowest branches over this many sorted entries. `leaf_of` gives the entries from one
+// position up to another.
+pub inline fn Level.of_leaves(total: Size, width: Width, leaf_of: fn(Int, Int) -> Strip) -> Level {
+  var leaves = Level.new(width), last_key = List<u8>()
+  count = total.ceil_div(width / 2)
   for n in 0..count {
-    end = (n + 1) * entries.size() / count
-    leaves.nodes.push(:leaf(Strip.of(entries, n * entries.size() / count, end, lead)))
-    last = entries.at(end - 1)
-    last_key.truncate(lead.size)
-    last_key.extend(last.key)
-    leaves.lasts.push(last_key, last.slot)
+    leaf = leaf_of(n * total / count, (n + 1) * total / count)
+    leaf.key_into(leaf.size - 1, edit last_key)
+    leaves.lasts.push(last_key, leaf.slot_at(leaf.size - 1))
+    leaves.nodes.push(:leaf(leaf))
   }
 
   leaves.parents()
@@ -66,7 +65,7 @@ fn Level.parents(take self) -> Level {
       fences = Strip.of(@lasts, start, at)
       children.shrink_to_fit()
       parents.nodes.push(:branch(Box.of(Branch { fences, children: children.take() })))
-      parents.lasts.push(@lasts.at(at).key, @lasts.at(at).slot)
+      parents.lasts.push(@lasts.key(at), @lasts.slot(at))
       start = at + 1
     }
   }
@@ -220,8 +219,7 @@ fn Branch.split_child(edit self, at: Size) {
     }
   }
 
-  fence = entries.at(half - 1)
-  @fences.insert(at, fence.key, fence.slot)
+  @fences.insert(at, entries.key(half - 1), entries.slot(half - 1))
   @children.insert(at + 1, upper)
 }
 

@@ -8,6 +8,11 @@ fn PackedTree.entries(self) -> List<PlainEntry> {
   all
 }
 
+fn level_of(entries: [PlainEntry], lead: [u8], width: Width) -> Level {
+  run = run_of(entries)
+  Level.of_leaves(entries.size, width, (start, end) => Strip.of(run, start, end, lead))
+}
+
 // Checks that no node is too wide and that all leaves are at one depth, and returns that depth.
 fn Node.checked_depth(self, width: Width) -> Int {
   expect @size() <= width
@@ -23,7 +28,7 @@ test "a tree holds what it was loaded with, in any number of parts" {
   var level = Level.new(4)
   for part in entries.chunks(each(1, 7, 70)) {
     rests = part.map(entry => Entry { key: copy entry.key[1..], slot: entry.slot })
-    level.append(Level.of_sorted(run_of(rests), [9], 4))
+    level.append(level_of(rests, [9], 4))
   }
 
   tree = level.into_tree()
@@ -35,7 +40,7 @@ test "a packed tree agrees with a plain one as it grows and then empties" (seed:
   var rng = random.new(seed), model = random_entries(edit rng, style, rng.below(30))
   width: Width = [4, 9][rng.below(2)]
   var plain = Tree.of_sorted(model, width), step = 0
-  var tree = Level.of_sorted(run_of(model), [], width).into_tree()
+  var tree = level_of(model, [], width).into_tree()
   while step < 50 or not model.is_empty() {
     entry = random_entry(edit rng, style)
     if model.is_empty() or rng.chance(if step < 50 { 0.8 } else { 0.1 }) {

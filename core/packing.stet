@@ -10,128 +10,151 @@ import ./words { word_at }
 // No value's bytes are the start of another's of the same type, so parts can be joined.
 pub trait Packable reads {
   can_pack() -> Bool uses nothing { true }
-  put(self, edit out: List<u8>) uses nothing
+
+  // How much room `put` needs, apart from a margin.
+  most_bytes(self) -> Size uses nothing { 9 }
+
+  // Stores the value at this position, and returns its end. It may overwrite the next word too.
+  put(self, edit out: [u8], at: Size) -> Size uses nothing
 }
 
 // Packs keys for code that doesn't ask for the trait, as the package's public functions can't.
-pub type Packer<K> { put: fn(K, edit List<u8>) }
+pub type Packer<K> { put: fn(K, edit List<u8>, Size) -> Size }
 
 pub fn Packer.of_type<K: Packable>() -> Packer<K>? {
   if K.can_pack() { Packer { put: put_key<K> } } else { none }
 }
 
-// Replaces `out` with the key's bytes.
-pub inline fn Packer.pack_into(self, key: K, edit out: List<u8>) {
-  out.clear()
-  @put(key, edit out)
+// Stores the key at this position, and returns its end. The list grows to beyond that if it has to.
+pub inline fn Packer.store(self, key: K, edit out: List<u8>, at: Size) -> Size {
+  @put(key, edit out, at)
 }
 
 pub fn Packer.pack(self, key: K) -> List<u8> {
   var out = List<u8>()
-  out.reserve(32)
-  @put(key, edit out)
+  end = @put(key, edit out, 0)
+  out.truncate(end)
   out
 }
 
-// Zeros at the end tell no two keys apart, and words.stet relies on there being none.
-fn put_key<K: Packable>(key: K, edit out: List<u8>) {
-  Packable.put(key, edit out)
-  while out.last() == 0 { out.pop() }
+fn put_key<K: Packable>(key: K, edit out: List<u8>, start: Size) -> Size {
+  room = start + Packable.most_bytes(key) + 8
+  if out.size < room { out.grow_to(room, 0) }
+  var end = Packable.put(key, edit out, start)
+
+  // Zeros at the end tell no two keys apart, and words.stet relies on there being none.
+  while end > start and out[end - 1] == 0 { end -= 1 }
+  end
 }
 
 // The first byte gives the sign and the size, and the number's own bytes follow.
-inline fn put_number(edit out: List<u8>, bits: u64, is_negative: Bool) {
+inline fn put_number(edit out: [u8], at: Size, bits: u64, is_negative: Bool) -> Size {
   size = (Int((if is_negative { ~bits } else { bits }).bit_width()) + 7) / 8
-  out.push(u8(if is_negative { 0x7f - size } else { 0x80 + size }))
-  if size > 0 {
-    end = out.size + size
-    out.put_be64(bits <<% (64 - 8 * size))
-    out.truncate(end)
-  }
+  out[at] = u8(if is_negative { 0x7f - size } else { 0x80 + size })
+  out.store_be64(at + 1, bits.rotate_right(8 * size))
+  at + 1 + size
 }
 
-inline fn put_int(edit out: List<u8>, n: Int) { put_number(edit out, u64.wrap(n), n < 0) }
+inline fn put_int(edit out: [u8], at: Size, n: Int) -> Size {
+  put_number(edit out, at, u64.wrap(n), n < 0)
+}
 
 Int is Packable {
-  fn put(self, edit out: List<u8>) { put_int(edit out, self) }
+  fn put(self, edit out: [u8], at: Size) -> Size { put_int(edit out, at, self) }
 }
 
 i32 is Packable {
-  fn put(self, edit out: List<u8>) { put_int(edit out, self) }
+  fn put(self, edit out: [u8], at: Size) -> Size { put_int(edit out, at, self) }
 }
 
 i16 is Packable {
-  fn put(self, edit out: List<u8>) { put_int(edit out, self) }
+  fn put(self, edit out: [u8], at: Size) -> Size { put_int(edit out, at, self) }
 }
 
 i8 is Packable {
-  fn put(self, edit out: List<u8>) { put_int(edit out, self) }
-}
-
-u64 is Packable {
-  fn put(self, edit out: List<u8>) { put_number(edit out, self, false) }
+  fn put(self, edit out: [u8], at: Size) -> Size { put_int(edit out, at, self) }
 }
 
 u32 is Packable {
-  fn put(self, edit out: List<u8>) { out.put_be32(self) }
+  fn put(self, edit out: [u8], at: Size) -> Size { put_int(edit out, at, self) }
 }
 
 u16 is Packable {
-  fn put(self, edit out: List<u8>) { out.put_be16(self) }
-}
-
-u8 is Packable {
-  fn put(self, edit out: List<u8>) { out.push(self) }
+  fn put(self, edit out: [u8], at: Size) -> Size { put_int(edit out, at, self) }
 }
 
 Bool is Packable {
-  fn put(self, edit out: List<u8>) { out.push(u8(Int(self))) }
+  fn put(self, edit out: [u8], at: Size) -> Size { put_int(edit out, at, Int(self)) }
 }
 
 Char is Packable {
-  fn put(self, edit out: List<u8>) { put_int(edit out, Int(self)) }
+  fn put(self, edit out: [u8], at: Size) -> Size { put_int(edit out, at, Int(self)) }
 }
 
 Moment is Packable {
-  fn put(self, edit out: List<u8>) { put_int(edit out, @micros()) }
+  fn put(self, edit out: [u8], at: Size) -> Size { put_int(edit out, at, @micros()) }
 }
 
 Duration is Packable {
-  fn put(self, edit out: List<u8>) { put_int(edit out, @micros()) }
+  fn put(self, edit out: [u8], at: Size) -> Size { put_int(edit out, at, @micros()) }
 }
 
 every Decimal is Packable {
-  fn put(self, edit out: List<u8>) { put_int(edit out, @units) }
+  fn put(self, edit out: [u8], at: Size) -> Size { put_int(edit out, at, @units) }
+}
+
+u64 is Packable {
+  fn put(self, edit out: [u8], at: Size) -> Size { put_number(edit out, at, self, false) }
+}
+
+u8 is Packable {
+  fn most_bytes(self) -> Size { 1 }
+
+  fn put(self, edit out: [u8], at: Size) -> Size {
+    out[at] = self
+    at + 1
+  }
 }
 
 // UTF-8 has no byte of 255. So each byte can go up by one, which leaves 0 to mark the end.
 Text is Packable {
-  fn put(self, edit out: List<u8>) {
-    end = out.size + @size
-    for at in 0..@size by 8 { out.put_be64(word_at(@bytes, at) + 0x0101_0101_0101_0101) }
-    out.truncate(end)
-    out.push(0)
+  fn most_bytes(self) -> Size { @size + 1 }
+
+  fn put(self, edit out: [u8], at: Size) -> Size {
+    for offset in 0..@size by 8 {
+      out.store_be64(at + offset, word_at(@bytes, offset) + 0x0101_0101_0101_0101)
+    }
+
+    out[at + @size] = 0
+    at + @size + 1
   }
 }
 
+// A 1 goes before each item, and a 0 after the last.
 List<T: Packable> is Packable {
   fn can_pack() -> Bool { T.can_pack() }
+  fn most_bytes(self) -> Size { @sum(item => 1 + Packable.most_bytes(item)) + 1 }
 
-  fn put(self, edit out: List<u8>) {
+  fn put(self, edit out: [u8], at: Size) -> Size {
+    var end = at
     for item in self {
-      out.push(1)
-      Packable.put(item, edit out)
+      out[end] = 1
+      end = Packable.put(item, edit out, end + 1)
     }
 
-    out.push(0)
+    out[end] = 0
+    end + 1
   }
 }
 
 type_parts.Array<T: Packable, n> is Packable {
   fn can_pack() -> Bool { T.can_pack() }
+  fn most_bytes(self) -> Size { @sum(item => Packable.most_bytes(item)) }
 
-  fn put(self, edit out: List<u8>) {
-    for item in self { Packable.put(item, edit out) }
+  fn put(self, edit out: [u8], at: Size) -> Size {
+    var end = at
+    for item in self { end = Packable.put(item, edit out, end) }
+    end
   }
 }
 
@@ -144,8 +167,16 @@ every tuple type is Packable {
     true
   }
 
-  fn put(self, edit out: List<u8>) {
-    for part in Self { Packable.put(self[part], edit out) }
+  fn most_bytes(self) -> Size {
+    var total = 0
+    for part in Self { total += Packable.most_bytes(self[part]) }
+    total
+  }
+
+  fn put(self, edit out: [u8], at: Size) -> Size {
+    var end = at
+    for part in Self { end = Packable.put(self[part], edit out, end) }
+    end
   }
 }
 
@@ -153,5 +184,8 @@ every tuple type is Packable {
 // that the caller's module can't name, and such a caller would no longer compile.
 every other type is Packable {
   fn can_pack() -> Bool { false }
-  fn put(self, edit _out: List<u8>) { panic("only types that can be packed have a Packer") }
+
+  fn put(self, edit _out: [u8], _at: Size) -> Size {
+    panic("only types that can be packed have a Packer")
+  }
 }

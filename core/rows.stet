@@ -3,7 +3,7 @@
 
 import ./page { Page, Slot, page_size }
 
-// How far ahead to prefetch, when rows are read in no order.
+// How far ahead to prefetch rows.
 pub const rows_ahead = 16
 
 // A slot's generation goes up when its row is removed, so an old id never finds a newer row.
@@ -141,6 +141,7 @@ pub inline fn Loan.each_row(self, start: Int, end: Int, visit: fn(RowId, Row)) {
     page = @pages[number - @start / page_size]
     first = number * page_size
     for slot in max(start, first)..min(end, first + page_size) {
+      page.prefetch(slot - first + 2 * rows_ahead)
       if page.at(slot - first) is :live(generation, row) {
         visit(RowId { slot: u32(slot), generation }, row)
       }

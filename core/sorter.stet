@@ -4,16 +4,16 @@
 // buckets as they're scanned, and each bucket is then sorted and made into leaves by itself. Both
 // steps use any cores that are idle, and the leaves reuse the memory that the buckets give up.
 
-import sorted/numbers
+import ./bucket { Bin, Bucket }
 import ./packed_tree { Level, PackedTree, default_width }
-import ./run { Run, entry_at, put_entry }
-import ./strip { longest_prefix }
+import ./strip { longest_lead }
 import ./tree { Width }
-import ./words { word_at }
+import ./words { word_at, word_in }
 
 const bucket_size = 12_000
 const most_buckets = 1024
 const samples_per_bucket = 6
+const block_size = 256
 
 // A stretch of the scan is divided among this many lanes at most, with at least `shortest_lane`
 // slots in each.
@@ -33,7 +33,8 @@ pub type Splitters {
 
   // What every splitter starts with, and the next word of each. `heads` is padded with the greatest
   // word, to a power of two.
-  lead: List<u8>,
+  lead_size: Size,
+  lead_words: List<u64>,
   heads: List<u64>,
 
   // How many bytes all of each bucket's keys share. Its entries are stored without them.
@@ -42,15 +43,21 @@ pub type Splitters {
 
 // Collects part of a stretch, with a bin for each bucket. Its lists are used again for each
 // stretch.
-pub type Lane { bins: List<List<u8>> }
+pub type Lane { bins: List<Bin>, block: Block = Block {} }
 
-// Each piece has the entries of one stretch, so they're in order of their slots.
-type Bucket { pieces: List<List<u8>> = [] }
+// Keys wait here and are given buckets together, so that their searches overlap. Key i runs from
+// bounds[i] up to bounds[i + 1].
+type Block {
+  size: Size = 0,
+  bytes: List<u8> = [],
+  bounds: [Size; block_size + 1] = [0; block_size + 1],
+  slots: [u32; block_size] = [0; block_size],
+}
 
 // A poor sample only makes the sort slower.
 pub fn Sorter.new(take sample: List<List<u8>>) -> Sorter {
   splitters = Splitters.of(sample)
-  Sorter { lanes: [], buckets: List.filled(splitters.lead_sizes.size, Bucket {}), splitters }
+  Sorter { lanes: [], buckets: List.filled(splitters.lead_sizes.size, Bucket.new()), splitters }
 }
 
 // Adds the slots from `start` up to `end`, which must come after any that were added before. `scan`
@@ -63,7 +70,7 @@ pub inline fn Sorter.add_stretch(
 ) {
   count = ((end - start) / shortest_lane).clamp(1, most_lanes)
   while @lanes.size < count {
-    @lanes.push(Lane { bins: List.filled(@buckets.size, List<u8>()) })
+    @lanes.push(Lane { bins: List.filled(@buckets.size, Bin.new()) })
   }
 
   @lanes[..count].parallel_each((n, edit lane) => {
@@ -74,26 +81,47 @@ pub inline fn Sorter.add_stretch(
       @splitters,
       edit lane,
     )
+    lane.empty_block(@splitters)
   })
 
   @gather(count)
 }
 
-pub inline fn Lane.add(edit self, splitters: Splitters, key: [u8], slot: u32) {
-  bucket = splitters.bucket_of(key)
-  put_entry(edit @bins[bucket], key[splitters.lead_sizes[bucket]..], slot)
+// `put_key` has to store the entry's packed key at the position that it's given, and return its
+// end.
+pub inline fn Lane.add(
+  edit self,
+  splitters: Splitters,
+  slot: u32,
+  put_key: fn(edit List<u8>, Size) -> Size,
+) {
+  at = @block.size
+  @block.bounds[at + 1] = put_key(edit @block.bytes, @block.bounds[at])
+  @block.slots[at] = slot
+  @block.size = at + 1
+  if at + 1 == block_size { @empty_block(splitters) }
+}
+
+fn Lane.empty_block(edit self, splitters: Splitters) {
+  buckets = splitters.buckets_of(@block)
+  for at in 0..@block.size {
+    start = @block.bounds[at] + splitters.lead_sizes[buckets[at]]
+    @bins[buckets[at]].add(@block.bytes, start, @block.bounds[at + 1], @block.slots[at])
+  }
+
+  @block.size = 0
 }
 
 // Also returns how many entries have the key of an earlier one.
 pub fn Sorter.into_tree(take self, width: Width = default_width) -> (PackedTree, Size) {
   Sorter { splitters, buckets, .. } = take self
   var parts = List<Part>()
-  for n, bucket in take buckets {
-    lead = splitters.keys.get(n).map(key => copy key[..splitters.lead_sizes[n]]) else []
-    parts.push(Part { pieces: take bucket.pieces, lead, level: Level.new(width) })
-  }
+  for bucket in take buckets { parts.push(Part { bucket, level: Level.new(width) }) }
+  parts.parallel_each((n, edit part) => {
+    lead = if n == splitters.keys.size { [] } else { splitters.keys[n][..splitters.lead_sizes[n]] }
+    (part.level, part.repeats) = replace(edit part.bucket, Bucket.new()).into_level(lead, width)
+  })
 
-  parts.parallel_each((_, edit part) => part.sort(width))
   var level = Level.new(width), repeats = 0
   for part in take parts {
     repeats += part.repeats
@@ -106,14 +134,7 @@ pub fn Sorter.into_tree(take self, width: Width = default_width) -> (PackedTree,
 fn Sorter.gather(edit self, lane_count: Int) {
   lanes = @lanes[..lane_count]
   @buckets.parallel_chunks(64, (first, edit buckets) => {
-    for n, edit bucket in buckets {
-      size = lanes.sum(lane => lane.bins[first + n].size)
-      if size == 0 { continue }
-      var piece = List<u8>()
-      piece.reserve_exact(size)
-      for lane in lanes { piece.extend(lane.bins[first + n]) }
-      bucket.pieces.push(piece)
-    }
+    for n, edit bucket in buckets { bucket.add(lanes.map(lane => lane.bins[first + n])) }
   })
 }
 
@@ -129,85 +150,57 @@ fn Splitters.of(take sample: List<List<u8>>) -> Splitters {
   heads.grow_to(1 << keys.size.bit_width(), u64.max_value())
   lead_sizes = List.filled_by(keys.size + 1, n => {
     if n == 0 or n == keys.size { return u16(0) }
-    u16(min(keys[n - 1].common_prefix(keys[n]).size, longest_prefix))
+    u16(min(keys[n - 1].common_prefix(keys[n]).size, longest_lead))
   })
 
-  Splitters { keys, lead, heads, lead_sizes }
+  lead_words = List.filled_by(lead.size.ceil_div(8), n => word_at(lead, 8 * n))
+  Splitters { keys, lead_size: lead.size, lead_words, heads, lead_sizes }
 }
 
-// Returns how many splitters are at most this key.
-inline fn Splitters.bucket_of(self, key: [u8]) -> Int {
-  if not key.starts_with(@lead) {
-    return if key.less(@lead) { 0 } else { @keys.size }
+// Returns how many splitters are at most each key.
+fn Splitters.buckets_of(self, block: Block) -> [u16; block_size] {
+  var heads = [u64(0); block_size], buckets = [u16(0); block_size]
+  for at in 0..block.size {
+    heads[at] = @head_of(block.bytes, block.bounds[at], block.bounds[at + 1])
   }
 
-  head = word_at(key, @lead.size)
-  var below = 0, step = @heads.size / 2
-  while step > 0 {
-    below += step * Int(@heads[below + step - 1] < head)
-    step /= 2
+  for at in 0..block.size by 4 {
+    var a = 0, b = 0, c = 0, d = 0, step = @heads.size / 2
+    while step > 0 {
+      later = @heads[step - 1..]
+      a += step & -Int(later[a] < heads[at])
+      b += step & -Int(later[b] < heads[at + 1])
+      c += step & -Int(later[c] < heads[at + 2])
+      d += step & -Int(later[d] < heads[at + 3])
+      step /= 2
+    }
+
+    (buckets[at], buckets[at + 1], buckets[at + 2], buckets[at + 3]) =
+      (u16(a), u16(b), u16(c), u16(d))
   }
 
-  if @heads[below] != head { return below }
-  below + @keys[below..].partition_point(splitter => not key.less(splitter))
+  for at in 0..block.size {
+    if @heads[buckets[at]] == heads[at] {
+      key = block.bytes[block.bounds[at]..block.bounds[at + 1]]
+      buckets[at] += u16(@keys[buckets[at]..].partition_point(splitter => not key.less(splitter)))
+    }
+  }
+
+  buckets
+}
+
+// Returns the word after the lead. A key that doesn't start with the lead gets the least word or
+// the greatest, so a greater key never has a lesser head.
+inline fn Splitters.head_of(self, bytes: [u8], start: Size, end: Size) -> u64 {
+  for n, expected in @lead_words {
+    word = word_in(bytes, start + 8 * n, min(end, start + @lead_size))
+    if word != expected {
+      return if word < expected { 0 } else { u64.max_value() }
+    }
+  }
+
+  word_in(bytes, start + @lead_size, end)
 }
 
 // A bucket, before and after it's sorted.
-type Part { pieces: List<List<u8>>, lead: List<u8>, level: Level, repeats: Size = 0 }
-
-fn Part.sort(edit self, width: Width) {
-  var entries = Run {}, at = 0
-  entries.bytes.reserve_exact(@pieces.sum(piece => piece.size))
-  for piece in take @pieces.take() { entries.bytes.extend(piece) }
-  while at < entries.bytes.size {
-    entries.starts.push(at)
-    at = entry_at(entries.bytes, at).end
-  }
-
-  @repeats = sort_by_key(edit entries)
-  @level = Level.of_sorted(entries, @lead, width)
-}
-
-// Entries from `start` up to `end` whose keys are known to agree in their first `depth` bytes.
-type Tie { start: Int, end: Int, depth: Int }
-
-// A stable sort, which returns how many entries have the key of an earlier one.
-//
-// Each entry becomes one word, with the next bytes of its key above its number. Those are sorted as
-// plain numbers, and any that tie are sorted again by the bytes that follow.
-fn sort_by_key(edit entries: Run) -> Size {
-  number_bits = entries.size().bit_width()
-  number_mask = (u64(1) << number_bits) - 1
-  bytes_per_pass = (64 - number_bits) / 8
-  var words = List.filled_by(entries.size(), n => u64(n)), repeats = 0
-  var ties: List<Tie> = [Tie { start: 0, end: words.size, depth: 0 }]
-  while ties.pop() is some(tie) {
-    edit tied = words[tie.start..tie.end]
-    var longest = 0
-    for edit word in tied {
-      key = entries.at(Int(word & number_mask)).key
-      word = (word_at(key, tie.depth) & ~number_mask) | (word & number_mask)
-      longest = max(longest, key.size)
-    }
-
-    if not tied.is_sorted() { numbers.sort_u64s(edit tied) }
-    depth = tie.depth + bytes_per_pass
-    if longest <= depth {
-      for at in 1..tied.size { repeats += Int((tied[at - 1] ^ tied[at]) <= number_mask) }
-      continue
-    }
-
-    var first = 0
-    for at in 1..=tied.size {
-      if at < tied.size and (tied[first] ^ tied[at]) <= number_mask { continue }
-      if at - first > 1 {
-        ties.push(Tie { start: tie.start + first, end: tie.start + at, depth })
-      }
-
-      first = at
-    }
-  }
-
-  entries.starts = words.map(word => entries.starts[Int(word & number_mask)])
-  repeats
-}
+type Part { bucket: Bucket, level: Level, repeats: Size = 0 }

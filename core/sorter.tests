@@ -10,7 +10,13 @@ fn expect_plain_order(keys: [List<u8>], take sample: List<List<u8>>, stretch: In
       start,
       min(start + stretch, keys.size),
       (low, high, splitters, edit lane) => {
-        for slot in low..high { lane.add(splitters, keys[slot], u32(slot)) }
+        for slot in low..high {
+          lane.add(splitters, u32(slot), (edit out, at) => {
+            out.truncate(at)
+            out.extend(keys[slot])
+            out.size
+          })
+        }
       },
     )
   }

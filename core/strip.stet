@@ -5,9 +5,10 @@
 // cells fit in a word, and are compared as one number.
 
 import ./run { Run }
-import ./words { first_bytes, put_bytes, word_at }
+import ./words { first_bytes, put_bytes, word_at, word_in }
 
-pub const longest_prefix = 65_535
+const longest_prefix = 65_535
+pub const longest_lead = longest_prefix - 4
 
 // More of a key than this goes in a tail, so that one long key doesn't widen every cell.
 const widest_key = 32
@@ -31,53 +32,79 @@ pub type Strip {
 
 // Takes the entries from `start` up to `end`, which must ascend, with `lead` before each key.
 pub fn Strip.of(entries: Run, start: Int, end: Int, lead: [u8] = []) -> Strip {
-  require lead.size <= longest_prefix
+  require lead.size <= longest_lead
 
-  if start == end { return Strip { bytes: List.filled(margin, 0) } }
-  common = entries.at(start).key.common_prefix(entries.at(end - 1).key)
+  if start == end { return Strip.blank([], [], 0, 0, 0) }
+  spans = entries.spans[start..end]
+  common = entries.key(start).common_prefix(entries.key(end - 1))
   shared = min(common.size, longest_prefix - lead.size)
-  var longest = 0, slot_bits: u32 = 1
-  for at in start..end {
-    entry = entries.at(at)
-    longest = max(longest, entry.key.size)
-    slot_bits |= entry.slot
+  var longest = 0, slot_bits: u32 = 0
+  for span in spans {
+    longest = max(longest, span.end - span.start)
+    slot_bits |= span.slot
   }
 
   key_width = min(longest - shared, widest_key)
-  slot_width = (Int(slot_bits.bit_width()) + 7) / 8
-  var cell = lead.size + shared, bytes = List<u8>()
-  byte_count = cell + (end - start) * (key_width + slot_width) + margin
-  bytes.reserve_exact(byte_count.round_up(growth))
-  bytes.extend(lead)
-  bytes.extend(common[..shared])
-  bytes.grow_to(byte_count, 0)
+  var strip = Strip.blank(lead, common[..shared], spans.size, key_width, slot_bits)
+  (stride, slot_shift) = (strip.stride(), 32 - 8 * Int(strip.slot_width))
+  edit cells = strip.bytes[strip.prefix_size..]
 
   // Each store may run on into the next cell, which is written afterward.
-  for at in start..end {
-    entry = entries.at(at)
+  for at, span in spans {
     for offset in 0..key_width by 8 {
-      bytes.store_be64(cell + offset, word_at(entry.key, shared + offset))
+      word = word_in(entries.bytes, span.start + shared + offset, span.end)
+      cells.store_be64(at * stride + offset, word)
     }
 
-    bytes.store_be32(cell + key_width, entry.slot << (32 - 8 * slot_width))
-    cell += key_width + slot_width
-  }
-
-  var strip = Strip {
-    bytes,
-    size: u16(end - start),
-    prefix_size: u16(lead.size + shared),
-    key_width: u8(key_width),
-    slot_width: u8(slot_width),
+    cells.store_be32(at * stride + key_width, span.slot << slot_shift)
   }
 
   if longest > shared + key_width {
-    strip.tails = Box.of(List.filled_by(end - start, n => {
-      copy after(entries.at(start + n).key, shared + key_width)
-    }))
+    strip.tails = Box.of(
+      List.filled_by(spans.size, n => copy after(entries.key(start + n), shared + key_width))
+    )
   }
 
   strip
+}
+
+// The same for entries that are each a word, with four bytes of key above the slot.
+pub fn Strip.of_short(entries: [u64], lead: [u8]) -> Strip {
+  require not entries.is_empty(), lead.size <= longest_lead
+
+  var bits: u64 = 0
+  for entry in entries { bits |= entry }
+  longest = 4 - Int(u32(bits >> 32).trailing_zeros()) / 8
+  shared = min(Int((entries[0] ^ entries[entries.size - 1]).leading_zeros()) / 8, longest)
+  common = entries[0].be_bytes()
+  var strip = Strip.blank(lead, common[..shared], entries.size, longest - shared, u32.wrap(bits))
+  stride = strip.stride()
+  edit cells = strip.bytes[strip.prefix_size..]
+  for at, entry in entries {
+    key = (entry & first_bytes[4]) <<% (8 * shared)
+    cells.store_be64(at * stride, key | (u64(u32.wrap(entry)) << (64 - 8 * stride)))
+  }
+
+  strip
+}
+
+// Makes a strip whose cells are all zeros. `slot_bits` has every bit that any slot does.
+fn Strip.blank(lead: [u8], common: [u8], size: Size, key_width: Int, slot_bits: u32) -> Strip {
+  slot_width = (Int((slot_bits | 1).bit_width()) + 7) / 8
+  prefix_size = lead.size + common.size
+  byte_count = prefix_size + size * (key_width + slot_width) + margin
+  var bytes = List<u8>()
+  bytes.reserve_exact(byte_count.round_up(growth))
+  bytes.extend(lead)
+  bytes.extend(common)
+  bytes.grow_to(byte_count, 0)
+  Strip {
+    bytes,
+    size: u16(size),
+    prefix_size: u16(prefix_size),
+    key_width: u8(key_width),
+    slot_width: u8(slot_width),
+  }
 }
 
 pub inline fn Strip.slot_at(self, at: Int) -> u32 {
@@ -95,7 +122,7 @@ pub fn Strip.key_into(self, at: Int, edit out: List<u8>) {
 
 pub fn Strip.entries(self) -> Run {
   var entries = Run {}, key = List<u8>()
-  entries.starts.reserve(@size + 1)
+  entries.spans.reserve(@size + 1)
   for at in 0..@size {
     @key_into(at, edit key)
     entries.push(key, @slot_at(at))
@@ -105,7 +132,7 @@ pub fn Strip.entries(self) -> Run {
 }
 
 pub fn Strip.has_key_at(self, at: Int, key: [u8]) -> Bool {
-  @side_of(key) == 0 and @compare_key(at, key[@prefix_size..]) == 0
+  @side_of(key) == 0 and @compare_key(at, after(key, @prefix_size)) == 0
 }
 
 // A node is rarely in the cache, so this asks for all of it at once, where a binary search would
@@ -121,7 +148,7 @@ pub fn Strip.position(self, key: [u8], slot: Size) -> Int {
     return if side < 0 { 0 } else { Int(@size) }
   }
 
-  rest = key[@prefix_size..]
+  rest = after(key, @prefix_size)
   head = word_at(rest, 0)
   cells = @bytes[@prefix_size..]
   stride = @stride()
@@ -195,10 +222,7 @@ fn Strip.can_hold(self, key: [u8], slot: u32) -> Bool {
 }
 
 // Returns 0 if the key starts with the prefix, and else its sign says which side the key is on.
-inline fn Strip.side_of(self, key: [u8]) -> Int {
-  order = compare_start(key, @bytes, @prefix_size)
-  if order == 0 and key.size < @prefix_size { -1 } else { order }
-}
+inline fn Strip.side_of(self, key: [u8]) -> Int { compare_start(key, @bytes, @prefix_size) }
 
 // The result's sign compares an entry's key with another, given by what follows its prefix.
 fn Strip.compare_key(self, at: Int, rest: [u8]) -> Int {
