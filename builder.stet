@@ -83,7 +83,7 @@ fn next_stage<Row: Owned + Copy, K: Key + Ordered + Copy + Owned>(
     :catching_up(behind) => {
       batch = table.drain(job) else return :ended
       var unfinished = behind
-      for change in take batch.items { unfinished.apply(change) }
+      unfinished.apply(batch.items)
       if batch.is_last { :switching(unfinished) } else { :catching_up(unfinished) }
     }
     :switching(finished) => {

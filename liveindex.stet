@@ -15,9 +15,10 @@ pub module
 part writes, queries, builds, builder
 
 import tasks
-import ./core/build as building { Batch, Build, Change, Stretch }
+import ./core/build as building { Batch, Build, Stretch }
 import ./core/draft { Draft, Scanned }
-import ./core/entries { Entries }
+import ./core/entries { Change, Entries }
+import ./core/packed_tree { Search, prefetch }
 import ./core/packing { Packable, Packer }
 import ./core/rows as storage { Loan, Rows, rows_ahead }
 import ./core/side_log

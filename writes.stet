@@ -79,9 +79,12 @@ pub fn Table.try_write(edit self, take write: Write<Row>) -> Attempt<Row> fails 
 
   id = @target_of(write)
   row = write.new_row()
-  if row is some(wanted) {
-    for index in @indexes { index.refuse_duplicate(@rows, id, wanted) }
-  }
+  before = @rows.get(id)
+  changes = @indexes.map(index => index.change_for(id, before, row))
+  var searches = List<Search>()
+  for at, index in @indexes { index.entries.add_searches(changes[at], edit searches) }
+  if not searches.is_empty() { prefetch(searches) }
+  for at, index in @indexes { index.refuse_duplicate(@rows, changes[at]) }
 
   for pending in @builds {
     if pending.build.holds_back(@rows, id, row) {
@@ -94,7 +97,7 @@ pub fn Table.try_write(edit self, take write: Write<Row>) -> Attempt<Row> fails 
   }
 
   for edit pending in @builds { pending.build.note_write(@rows, id, row) }
-  for edit index in @indexes { index.move_entry(id, @rows.get(id), row) }
+  for at, edit index in @indexes { index.apply(changes[at]) }
 
   previous = match take write {
     :insert(added) => {
@@ -125,16 +128,21 @@ fn Write.new_row(self) -> read Row? {
   }
 }
 
-fn Index.refuse_duplicate(self, rows: Rows<Row>, id: RowId, row: Row) {
-  if @is_unique and @entries.slot_with(@key_of(row)) is some(holder) and holder != id.slot {
+// The change has no keys if the write keeps the row's key.
+fn Index.change_for(self, id: RowId, before: read Row?, after: read Row?) -> Change<K> {
+  stale = before.map(row => @key_of(row))
+  fresh = after.map(row => @key_of(row))
+  if stale == fresh { return Change { slot: id.slot, stale: none, fresh: none } }
+  Change { slot: id.slot, stale, fresh }
+}
+
+fn Index.refuse_duplicate(self, rows: Rows<Row>, change: Change<K>) {
+  if @is_unique and change.fresh is some(key) and @entries.slot_with(key) is some(holder) {
     fail WriteError.duplicate(Conflict { index: @name, row: rows.id_at(holder) })
   }
 }
 
-fn Index.move_entry(edit self, id: RowId, before: read Row?, after: read Row?) {
-  old_key = before.map(row => @key_of(row))
-  new_key = after.map(row => @key_of(row))
-  if old_key == new_key { return }
-  if take old_key is some(key) { @entries.remove(key, id.slot) }
-  if take new_key is some(key) { @entries.add(key, id.slot) }
+fn Index.apply(edit self, change: Change<K>) {
+  if change.stale is some(key) { @entries.remove(key, change.slot) }
+  if change.fresh is some(key) { @entries.add(key, change.slot) }
 }

@@ -1,6 +1,7 @@
 // A build as the table sees it: how far the scan has come, and what has changed behind it. The
 // unfinished entries are not here. The builder keeps them, where no query can reach them.
 
+import ./entries { Change }
 import ./pace { Pace }
 import ./rows { Loan, Receipt, RowId, Rows }
 import ./side_log { BatchSize, Record, SideLog }
@@ -9,6 +10,9 @@ import ./side_log { BatchSize, Record, SideLog }
 // the lock. So a large table is scanned in this many steps, of at most `longest_scan_step` slots.
 const scan_steps = 32
 const longest_scan_step = 1 << 17
+
+// For the same reason, the builder takes up to a quarter of a long log at a time.
+const most_batches_at_once = 8
 
 pub type Phase = queued | scanning | sorting | catching_up | switching | listing_duplicates
 
@@ -22,9 +26,6 @@ pub data Progress {
   changes_waiting: Size,
   is_slowing_writers: Bool,
 }
-
-// What the builder has to do to bring one slot up to date.
-pub data Change<K> { slot: u32, stale: K?, fresh: K? }
 
 // One batch of work for the builder. The last of a phase may be empty.
 pub data Batch<T> { items: List<T>, is_last: Bool }
@@ -96,7 +97,8 @@ pub fn Build.return_rows(edit self, edit rows: Rows<Row>) -> Bool {
 // no write may add to the log.
 pub fn Build.drain(edit self, rows: Rows<Row>) -> Batch<Change<K>> {
   require @phase is :sorting | :catching_up
-  tested claim result.items.size <= @log.batch_size
+  tested claim if result.is_last { result.items.size <= @log.batch_size }
+  tested claim result.items.size <= most_batches_at_once * @log.batch_size
   tested claim result.is_last == (@log.size == 0) and result.is_last == (@phase == :switching)
 
   // Each batch brings slowed writers closer to the switch.
@@ -106,9 +108,13 @@ pub fn Build.drain(edit self, rows: Rows<Row>) -> Batch<Change<K>> {
 
   backlog = @log.size
   var items = List<Change<K>>()
-  for record in take @log.take_batch() {
-    fresh = rows.in_slot(record.slot).map(row => @key_of(row))
-    items.push(Change { slot: record.slot, stale: take record.stale, fresh })
+  for _ in 0..(backlog / @log.batch_size / 4).clamp(1, most_batches_at_once) {
+    records = @log.take_batch()
+    for record in records { rows.prefetch(record.slot) }
+    for record in take records {
+      fresh = rows.in_slot(record.slot).map(row => @key_of(row))
+      items.push(Change { slot: record.slot, stale: take record.stale, fresh })
+    }
   }
 
   @pace.note_batch(backlog, backlog - @log.size)

@@ -1,12 +1,15 @@
 // An unfinished index, which belongs to its builder. A unique one may hold duplicates, since
 // writers can still mend them. It keeps count, so that the switch doesn't have to look for them.
 
-import ./build { Change }
-import ./entries { Entries }
+import ./entries { Change, Entries }
+import ./packed_tree { Search, prefetch }
 import ./packing { Packer }
 import ./rows { Loan }
 import ./sorter { Sorter }
 import ./tree { Entry, Tree }
+
+// How many changes have their leaves fetched together.
+const changes_at_once = 8
 
 // What a scan has found so far.
 pub type Scanned<K: Owned> = packed(Packer<K>, Sorter) | plain(List<Entry<K>>)
@@ -58,13 +61,22 @@ pub fn Draft.of_scan(take scanned: Scanned<K>, is_unique: Bool) -> Draft<K> {
   }
 }
 
-pub fn Draft.apply(edit self, take change: Change<K>) {
+pub fn Draft.apply(edit self, changes: [Change<K>]) {
+  for group in changes.chunks(changes_at_once) {
+    var searches = List<Search>()
+    for change in group { @entries.add_searches(change, edit searches) }
+    prefetch(searches)
+    for change in group { @apply_one(change) }
+  }
+}
+
+fn Draft.apply_one(edit self, change: Change<K>) {
   if change.stale is some(key) {
     @entries.remove(key, change.slot)
     if @is_unique and @entries.slot_with(key) is not none { @repeats -= 1 }
   }
 
-  if take change.fresh is some(key) {
+  if change.fresh is some(key) {
     if @is_unique and @entries.slot_with(key) is not none { @repeats += 1 }
     @entries.add(key, change.slot)
   }

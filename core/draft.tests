@@ -35,7 +35,7 @@ test "a packed draft agrees with a plain one" (seed: u64) {
 
     fresh: Row? = if rng.chance(0.6) { random_row(edit rng) } else { none }
     change = Change { slot: u32(slot), stale: replace(edit keys[slot], fresh), fresh }
-    packed.apply(change)
-    plain.apply(change)
+    packed.apply([change])
+    plain.apply([change])
   }
 }

@@ -1,13 +1,30 @@
 // An index's entries: packed if their keys can be, and otherwise in a plain tree.
 
-import ./packed_tree { PackedTree }
+import ./packed_tree { PackedTree, Search }
 import ./packing { Packer }
 import ./tree { Entry, Tree }
 
 pub type Entries<K: Key + Ordered + Copy + Owned> = packed(Packer<K>, PackedTree) | plain(Tree<K>)
 
+// What has to be done to bring one slot's entry up to date.
+pub data Change<K> { slot: u32, stale: K?, fresh: K? }
+
+// Lists what to prefetch before a change is made.
+pub fn Entries.add_searches(self, change: Change<K>, edit searches: List<Search>) {
+  from self
+
+  :packed(packer, tree) = self else return
+  if change.stale is some(key) {
+    searches.push(Search { tree, key: packer.pack(key), slot: change.slot })
+  }
+
+  if change.fresh is some(key) {
+    searches.push(Search { tree, key: packer.pack(key), slot: change.slot })
+  }
+}
+
 // The entry must not be here.
-pub fn Entries.add(edit self, take key: K, slot: u32) {
+pub fn Entries.add(edit self, key: K, slot: u32) {
   match edit self {
     :packed(packer, tree) => tree.add(packer.pack(key), slot)
     :plain(tree) => tree.add(Entry { key, slot })
@@ -15,7 +32,7 @@ pub fn Entries.add(edit self, take key: K, slot: u32) {
 }
 
 // The entry must be here.
-pub fn Entries.remove(edit self, take key: K, slot: u32) {
+pub fn Entries.remove(edit self, key: K, slot: u32) {
   match edit self {
     :packed(packer, tree) => tree.remove(packer.pack(key), slot)
     :plain(tree) => tree.remove(Entry { key, slot })

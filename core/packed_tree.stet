@@ -10,88 +10,112 @@ pub const default_width = 256
 
 const past_every_slot = 1 << 32
 
-pub type PackedTree { root: Node, width: Width }
+pub type PackedTree { root: Branch, width: Width }
 
-type Node = leaf(Strip) | branch(Box<Branch>)
+// Nothing in child i is greater than fence i, and everything in child i + 1 is.
+type Branch { fences: Strip, children: Children }
 
-// Nothing in children[i] is greater than fence i, and everything in children[i + 1] is.
-type Branch { fences: Strip, children: List<Node> }
+type Children = leaves(List<Strip>) | branches(List<Branch>)
 
-// Part of a tree that's being loaded: nodes of one height, in order, and the last entry of each.
-pub type Level { nodes: List<Node> = [], lasts: Run = Run {}, width: Width }
+// Part of a tree that's being loaded: branches of one height, in order, and each one's last entry.
+pub type Level { branches: List<Branch> = [], lasts: Run = Run {}, width: Width }
 
 pub fn Level.new(width: Width) -> Level { Level { width } }
 
 // Returns the lowest branches over this many sorted entries. `leaf_of` gives the entries from one
 // position up to another.
 pub inline fn Level.of_leaves(total: Size, width: Width, leaf_of: fn(Int, Int) -> Strip) -> Level {
-  var leaves = Level.new(width), last_key = List<u8>()
+  var lasts = Run {}, last_key = List<u8>()
   count = total.ceil_div(width / 2)
-  for n in 0..count {
+  leaves = List.filled_by(count, n => {
     leaf = leaf_of(n * total / count, (n + 1) * total / count)
     leaf.key_into(leaf.size - 1, edit last_key)
-    leaves.lasts.push(last_key, leaf.slot_at(leaf.size - 1))
-    leaves.nodes.push(:leaf(leaf))
-  }
+    lasts.push(last_key, leaf.slot_at(leaf.size - 1))
+    leaf
+  })
 
-  leaves.parents()
+  level_over(leaves, lasts, width, (take children) => :leaves(children))
 }
 
 // Everything in `later` must be greater than everything in this level.
 pub fn Level.append(edit self, take later: Level) {
   @lasts.extend(later.lasts)
-  @nodes.append(take later.nodes)
+  @branches.append(take later.branches)
 }
 
 pub fn Level.into_tree(take self) -> PackedTree {
   var top = self
-  while top.nodes.size > 1 { top = top.parents() }
-  var tree = PackedTree {
-    root: top.nodes.pop() else :leaf(Strip.of(Run {}, 0, 0)),
-    width: top.width,
+  while top.branches.size > 1 {
+    top = level_over(
+      take top.branches,
+      top.lasts,
+      top.width,
+      (take children) => :branches(children),
+    )
   }
 
-  tree.lower_root()
-  tree
+  PackedTree {
+    root: top.branches.pop() else Branch.over(:leaves([Strip.empty()])),
+    width: top.width,
+  }
 }
 
-fn Level.parents(take self) -> Level {
-  var parents = Level.new(@width), children = List<Node>(), start = 0
-  total = @nodes.size
-  count = if total <= @width { 1 } else { total.ceil_div(@width / 2) }
-  for at, node in take @nodes {
+fn level_over<Node>(
+  take nodes: List<Node>,
+  lasts: Run,
+  width: Width,
+  children_of: fn(take List<Node>) -> Children,
+) -> Level {
+  var level = Level.new(width), children = List<Node>(), start = 0
+  total = nodes.size
+  count = if total <= width { 1 } else { total.ceil_div(width / 2) }
+  for at, node in take nodes {
     children.push(node)
-    if at + 1 == (parents.nodes.size + 1) * total / count {
-      fences = Strip.of(@lasts, start, at)
+    if at + 1 == (level.branches.size + 1) * total / count {
       children.shrink_to_fit()
-      parents.nodes.push(:branch(Box.of(Branch { fences, children: children.take() })))
-      parents.lasts.push(@lasts.key(at), @lasts.slot(at))
+      fences = Strip.of(lasts, start, at)
+      level.branches.push(Branch { fences, children: children_of(children.take()) })
+      level.lasts.push(lasts.key(at), lasts.slot(at))
       start = at + 1
     }
   }
 
-  parents
+  level
 }
 
 // The entry must not be in the tree.
 pub fn PackedTree.add(edit self, key: [u8], slot: u32) {
   @root.add(key, slot, @width)
   if @root.size() > @width {
-    var top = Branch { fences: Strip.of(Run {}, 0, 0), children: [] }
-    top.children.push(replace(edit @root, :leaf(top.fences)))
-    top.split_child(0)
-    @root = :branch(Box.of(top))
+    below = replace(edit @root, Branch.over(:leaves([])))
+    @root.children = :branches([below])
+    @root.split_child(0)
   }
 }
 
 // The entry must be in the tree.
 pub fn PackedTree.remove(edit self, key: [u8], slot: u32) {
   @root.remove(key, slot, @width)
-  @lower_root()
+  while edit @root.children is :branches(below) and below.size == 1 { @root = below.remove(0) }
 }
 
-// Starts to fetch the leaf that has this entry's place.
-pub fn PackedTree.prefetch(self, key: [u8], slot: u32) { @root.prefetch(key, slot) }
+// A search misses the cache three times in turn: at the lowest fences, at the leaf's place in its
+// branch, and in the leaf. Taking several searches through each of those together overlaps them.
+pub data Search { tree: read PackedTree, key: List<u8>, slot: u32 }
+
+pub fn prefetch(searches: [Search]) {
+  branches = searches.map(search => search.tree.root.lowest_over(search.key, search.slot))
+  for branch in branches { branch.fences.prefetch() }
+  places = List.filled_by(searches.size, n => {
+    at = branches[n].fences.position(searches[n].key, searches[n].slot)
+    if branches[n].children is :leaves(leaves) { leaves.prefetch(at) }
+    at
+  })
+
+  for n, branch in branches {
+    if branch.children is :leaves(leaves) { leaves[places[n]].prefetch() }
+  }
+}
 
 // Returns the slots of at most `limit` entries, from the key `low` in `low_slot` to the key `high`.
 pub fn PackedTree.slots_in(self, low: [u8], low_slot: Size, high: [u8]?, limit: Size) -> List<u32> {
@@ -131,118 +155,125 @@ pub fn PackedTree.each(self, visit: fn([u8], u32)) {
   })
 }
 
-fn PackedTree.lower_root(edit self) {
-  while edit @root is :branch(top) and top.children.size == 1 { @root = top.children.remove(0) }
-}
-
 inline fn search(strip: Strip, key: [u8], slot: Size) -> Int {
   strip.prefetch()
   strip.position(key, slot)
 }
 
-fn Node.size(self) -> Size {
-  match self {
-    :leaf(entries) => entries.size
-    :branch(branch) => branch.children.size
+// Returns a branch with one child.
+fn Branch.over(take children: Children) -> Branch { Branch { fences: Strip.empty(), children } }
+
+fn Branch.size(self) -> Size { Int(@fences.size) + 1 }
+
+fn Branch.child_size(self, at: Int) -> Size {
+  match @children {
+    :leaves(leaves) => leaves[at].size
+    :branches(branches) => branches[at].size()
   }
 }
 
-// This may leave the node one over its width, for its parent to split.
-fn Node.add(edit self, key: [u8], slot: u32, width: Width) {
-  match edit self {
-    :leaf(entries) => entries.insert(search(entries, key, slot), key, slot)
-    :branch(branch) => {
-      at = search(branch.fences, key, slot)
-      branch.children[at].add(key, slot, width)
-      if branch.children[at].size() > width { branch.split_child(at) }
-    }
-  }
+fn Branch.lowest_over(self, key: [u8], slot: u32) -> read Branch {
+  :branches(branches) = @children else return self
+  branches[@fences.position(key, slot)].lowest_over(key, slot)
 }
 
-fn Node.remove(edit self, key: [u8], slot: u32, width: Width) {
-  match edit self {
-    :leaf(entries) => {
-      at = search(entries, key, slot)
-      if at == entries.size or entries.slot_at(at) != slot or not entries.has_key_at(at, key) {
+// This may leave the branch one over its width, for its parent to split.
+fn Branch.add(edit self, key: [u8], slot: u32, width: Width) {
+  at = @fences.position(key, slot)
+  match edit @children {
+    :leaves(leaves) => leaves[at].insert(leaves[at].position(key, slot), key, slot)
+    :branches(branches) => branches[at].add(key, slot, width)
+  }
+
+  if @child_size(at) > width { @split_child(at) }
+}
+
+fn Branch.remove(edit self, key: [u8], slot: u32, width: Width) {
+  at = @fences.position(key, slot)
+  match edit @children {
+    :leaves(leaves) => {
+      edit leaf = leaves[at]
+      place = leaf.position(key, slot)
+      if place == leaf.size or leaf.slot_at(place) != slot or not leaf.has_key_at(place, key) {
         panic("the index has lost an entry")
       }
 
-      entries.remove(at)
+      leaf.remove(place)
     }
-    :branch(branch) => {
-      at = search(branch.fences, key, slot)
-      branch.children[at].remove(key, slot, width)
-      if branch.children[at].size() <= width / 4 and branch.children.size > 1 {
-        branch.merge_children(max(at - 1, 0), width)
-      }
-    }
+    :branches(branches) => branches[at].remove(key, slot, width)
   }
-}
 
-fn Node.prefetch(self, key: [u8], slot: u32) {
-  match self {
-    :leaf(entries) => entries.prefetch()
-    :branch(branch) => branch.children[search(branch.fences, key, slot)].prefetch(key, slot)
-  }
+  if @child_size(at) <= width / 4 and @size() > 1 { @merge_children(max(at - 1, 0), width) }
 }
 
 // Visits each leaf from the one that has this entry's place, with the position to start at there.
 // Returns false once `visit` has.
-fn Node.walk(self, key: [u8], slot: Size, visit: fn(Strip, Int) -> Bool) -> Bool {
-  match self {
-    :leaf(entries) => visit(entries, search(entries, key, slot))
-    :branch(branch) => {
-      for child in branch.children[search(branch.fences, key, slot)..] {
-        if not child.walk(key, slot, visit) { return false }
-      }
-
-      true
-    }
+fn Branch.walk(self, key: [u8], slot: Size, visit: fn(Strip, Int) -> Bool) -> Bool {
+  first = search(@fences, key, slot)
+  match @children {
+    :leaves(leaves) => leaves[first..].all(leaf => visit(leaf, search(leaf, key, slot)))
+    :branches(branches) => branches[first..].all(branch => branch.walk(key, slot, visit))
   }
 }
 
 // Moves the upper half of a child to a new one beside it.
 fn Branch.split_child(edit self, at: Size) {
-  half = @children[at].size() / 2
-  (entries, upper) = match edit @children[at] {
-    :leaf(lower) => {
-      all = lower.entries()
-      lower = Strip.of(all, 0, half)
-      moved = Strip.of(all, half, all.size())
-      (all, Node.leaf(moved))
+  half = @child_size(at) / 2
+  entries = match edit @children {
+    :leaves(leaves) => {
+      all = leaves[at].entries()
+      leaves[at] = Strip.of(all, 0, half)
+      leaves.insert(at + 1, Strip.of(all, half, all.size()))
+      all
     }
-    :branch(lower) => {
-      all = lower.fences.entries()
-      lower.fences = Strip.of(all, 0, half - 1)
-      fences = Strip.of(all, half, all.size())
-      (all, Node.branch(Box.of(Branch { fences, children: lower.children.split_off(half) })))
+    :branches(branches) => {
+      all = branches[at].fences.entries()
+      branches[at].fences = Strip.of(all, 0, half - 1)
+      children: Children = match edit branches[at].children {
+        :leaves(lower) => :leaves(lower.split_off(half))
+        :branches(lower) => :branches(lower.split_off(half))
+      }
+
+      branches.insert(at + 1, Branch { fences: Strip.of(all, half, all.size()), children })
+      all
     }
   }
 
   @fences.insert(at, entries.key(half - 1), entries.slot(half - 1))
-  @children.insert(at + 1, upper)
 }
 
 // Joins a child with the next one, and divides them evenly if they don't fit in one node.
 fn Branch.merge_children(edit self, at: Size, width: Width) {
-  match take @children.remove(at + 1) {
-    :leaf(upper) => {
-      :leaf(lower) = edit @children[at] else panic("all leaves are at one depth")
-      var entries = lower.entries()
-      entries.extend(upper.entries())
-      lower = Strip.of(entries, 0, entries.size())
+  match edit @children {
+    :leaves(leaves) => {
+      var entries = leaves[at].entries()
+      entries.extend(leaves.remove(at + 1).entries())
+      leaves[at] = Strip.of(entries, 0, entries.size())
     }
-    :branch(upper) => {
-      :branch(lower) = edit @children[at] else panic("all leaves are at one depth")
-      var fences = lower.fences.entries(), key = List<u8>()
+    :branches(branches) => {
+      upper = branches.remove(at + 1)
+      var fences = branches[at].fences.entries(), key = List<u8>()
       @fences.key_into(at, edit key)
       fences.push(key, @fences.slot_at(at))
       fences.extend(upper.fences.entries())
-      lower.fences = Strip.of(fences, 0, fences.size())
-      lower.children.append(take upper.children)
+      branches[at].fences = Strip.of(fences, 0, fences.size())
+      branches[at].children.append(take upper.children)
     }
   }
 
   @fences.remove(at)
-  if @children[at].size() > width { @split_child(at) }
+  if @child_size(at) > width { @split_child(at) }
+}
+
+fn Children.append(edit self, take upper: Children) {
+  match take upper {
+    :leaves(moved) => {
+      :leaves(lower) = edit self else panic("all leaves are at one depth")
+      lower.append(moved)
+    }
+    :branches(moved) => {
+      :branches(lower) = edit self else panic("all leaves are at one depth")
+      lower.append(moved)
+    }
+  }
 }

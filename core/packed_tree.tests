@@ -14,12 +14,17 @@ fn level_of(entries: [PlainEntry], lead: [u8], width: Width) -> Level {
 }
 
 // Checks that no node is too wide and that all leaves are at one depth, and returns that depth.
-fn Node.checked_depth(self, width: Width) -> Int {
+fn Branch.checked_depth(self, width: Width) -> Int {
   expect @size() <= width
-  :branch(branch) = self else return 1
-  expect branch.fences.size == branch.children.size - 1
-  depths = branch.children.map(child => child.checked_depth(width))
-  expect depths.min() == depths.max()
+  depths = match @children {
+    :leaves(leaves) => {
+      expect leaves.all(leaf => leaf.size <= width)
+      leaves.map(_ => 1)
+    }
+    :branches(branches) => branches.map(child => child.checked_depth(width))
+  }
+
+  expect depths.size == @size() and depths.min() == depths.max()
   depths[0] + 1
 }
 
@@ -66,5 +71,5 @@ test "a packed tree agrees with a plain one as it grows and then empties" (seed:
     step += 1
   }
 
-  expect tree.root.checked_depth(width) == 1
+  expect tree.root.checked_depth(width) == 2 and tree.root.size() == 1
 }

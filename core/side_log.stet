@@ -3,7 +3,7 @@
 // A row is logged once, however often it changes, and its new key is read only when the builder
 // takes the record. So the log can't outgrow the table, and a busy row costs the builder little.
 
-import bitset { BitSet }
+import ./slot_set { SlotSet }
 
 pub type BatchSize = Size where it >= 1
 
@@ -15,13 +15,13 @@ pub type SideLog<K: Owned> {
   pub readonly batch_size: BatchSize,
   pub readonly size: Size,
   batches: Deque<List<Record<K>>>,
-  slots: BitSet,
+  slots: SlotSet,
 }
   tested claim every batch in @batches { 1 <= batch.size <= @batch_size }
   tested claim @size == @batches.items().sum(batch => batch.size)
 
 pub fn SideLog.new(batch_size: BatchSize) -> SideLog<K> {
-  SideLog { batch_size, size: 0, batches: Deque(), slots: BitSet.new() }
+  SideLog { batch_size, size: 0, batches: Deque(), slots: SlotSet.new() }
 }
 
 pub fn SideLog.has(self, slot: u32) -> Bool { @slots.has(slot) }

@@ -21,3 +21,18 @@ test "a side log agrees with a plain list" (steps: List<Step>) {
     for slot in 0..12 { expect log.has(u32(slot)) == model.has(u32(slot)) }
   }
 }
+
+test "slots that are far apart don't affect each other" {
+  slots = [0, 63, 64, 32_767, 32_768, 1_000_000].map(u32)
+  var log = SideLog<Int>.new(1)
+  for at, slot in slots {
+    log.append(Record { slot, stale: none })
+    expect slots.filter(other => log.has(other)) == slots[..at + 1]
+  }
+
+  expect not log.has(u32.max_value())
+  for at in 0..slots.size {
+    _ = log.take_batch()
+    expect slots.filter(other => log.has(other)) == slots[at + 1..]
+  }
+}

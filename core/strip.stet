@@ -30,11 +30,13 @@ pub type Strip {
   slot_width: u8 = 1,
 }
 
+pub fn Strip.empty() -> Strip { Strip.blank([], [], 0, 0, 0) }
+
 // Takes the entries from `start` up to `end`, which must ascend, with `lead` before each key.
 pub fn Strip.of(entries: Run, start: Int, end: Int, lead: [u8] = []) -> Strip {
   require lead.size <= longest_lead
 
-  if start == end { return Strip.blank([], [], 0, 0, 0) }
+  if start == end { return Strip.empty() }
   spans = entries.spans[start..end]
   common = entries.key(start).common_prefix(entries.key(end - 1))
   shared = min(common.size, longest_prefix - lead.size)
@@ -150,20 +152,21 @@ pub fn Strip.position(self, key: [u8], slot: Size) -> Int {
 
   rest = after(key, @prefix_size)
   head = word_at(rest, 0)
-  cells = @bytes[@prefix_size..]
   stride = @stride()
   if stride <= 8 and rest.size <= @key_width and slot >> (8 * Int(@slot_width)) == 0 {
     // What follows a cell in its word can't make it less than this.
     wanted = head | (u64(slot) << (64 - 8 * stride))
-    return Int(@size).partition_point(at => cells.load_be64(at * stride) < wanted)
+    return @count_below(wanted)
   }
 
   mask = first_bytes[min(Int(@key_width), 8)]
-  Int(@size).partition_point(at => {
-    word = cells.load_be64(at * stride) & mask
-    if word != head & mask { return word < head }
-    order = @compare_key(at, rest)
-    order < 0 or (order == 0 and @slot_at(at) < slot)
+  first = @count_below(head & mask)
+  if first == @size or @bytes.load_be64(@cell(first)) & mask != head & mask { return first }
+
+  end = if head | ~mask == u64.max_value() { Int(@size) } else { @count_below((head | ~mask) + 1) }
+  first + (end - first).partition_point(n => {
+    order = @compare_key(first + n, rest)
+    order < 0 or (order == 0 and @slot_at(first + n) < slot)
   })
 }
 
@@ -201,6 +204,23 @@ pub fn Strip.remove(edit self, at: Int) {
   @bytes.remove_range(@cell(at), @cell(at + 1))
   if edit @tails is some(tails) { tails.remove(at) }
   @size -= 1
+}
+
+// Counts the cells that start with a word less than this. It has no branches to mispredict.
+inline fn Strip.count_below(self, word: u64) -> Int {
+  if @size == 0 { return 0 }
+  stride = @stride()
+  var first = 0, cell = Int(@prefix_size), left = Int(@size)
+  while left > 1 {
+    half = left / 2
+    middle = cell + half * stride
+    is_below = @bytes.load_be64(middle) < word
+    cell = if is_below { middle } else { cell }
+    first += half & -Int(is_below)
+    left -= half
+  }
+
+  first + Int(@bytes.load_be64(cell) < word)
 }
 
 inline fn after(key: [u8], at: Int) -> [u8] { key[min(at, key.size)..] }
