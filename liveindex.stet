@@ -22,7 +22,8 @@ import ./core/packed_tree { Search, prefetch }
 import ./core/packing { Packable, Packer }
 import ./core/rows as storage { Loan, Rows, rows_ahead }
 import ./core/side_log
-import ./core/sorter { Sorter, sample_size }
+import ./core/sorter { Sorter }
+import ./core/splitters { sample_size }
 
 pub type RowId = storage.RowId
 pub type Phase = building.Phase
