@@ -83,7 +83,7 @@ fn next_stage<Row: Owned + Copy, K: Key + Ordered + Copy + Owned>(
     :catching_up(behind) => {
       batch = table.drain(job) else return :ended
       var unfinished = behind
-      unfinished.apply(batch.items)
+      unfinished.apply(take batch.items)
       if batch.is_last { :switching(unfinished) } else { :catching_up(unfinished) }
     }
     :switching(finished) => {

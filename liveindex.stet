@@ -17,8 +17,7 @@ part writes, queries, builds, builder
 import tasks
 import ./core/build as building { Batch, Build, Stretch }
 import ./core/draft { Draft, Scanned }
-import ./core/entries { Change, Entries }
-import ./core/packed_tree { Search, prefetch }
+import ./core/entries { Change, Entries, Move }
 import ./core/packing { Packable, Packer }
 import ./core/rows as storage { Loan, Rows, rows_ahead }
 import ./core/side_log

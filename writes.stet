@@ -80,11 +80,10 @@ pub fn Table.try_write(edit self, take write: Write<Row>) -> Attempt<Row> fails 
   id = @target_of(write)
   row = write.new_row()
   before = @rows.get(id)
-  changes = @indexes.map(index => index.change_for(id, before, row))
-  var searches = List<Search>()
-  for at, index in @indexes { index.entries.add_searches(changes[at], edit searches) }
-  if not searches.is_empty() { prefetch(searches) }
-  for at, index in @indexes { index.refuse_duplicate(@rows, changes[at]) }
+  var moves = @indexes.map(index => index.entries.plan(index.change_for(id, before, row)))
+  for at, index in @indexes { index.entries.narrow(edit moves[at]) }
+  for at, index in @indexes { index.entries.fetch(moves[at]) }
+  for at, index in @indexes { index.refuse_duplicate(@rows, moves[at]) }
 
   for pending in @builds {
     if pending.build.holds_back(@rows, id, row) {
@@ -97,7 +96,10 @@ pub fn Table.try_write(edit self, take write: Write<Row>) -> Attempt<Row> fails 
   }
 
   for edit pending in @builds { pending.build.note_write(@rows, id, row) }
-  for at, edit index in @indexes { index.apply(changes[at]) }
+  for at, move in take moves {
+    @indexes[at].entries.remove_stale(move)
+    @indexes[at].entries.add_fresh(move)
+  }
 
   previous = match take write {
     :insert(added) => {
@@ -136,13 +138,8 @@ fn Index.change_for(self, id: RowId, before: read Row?, after: read Row?) -> Cha
   Change { slot: id.slot, stale, fresh }
 }
 
-fn Index.refuse_duplicate(self, rows: Rows<Row>, change: Change<K>) {
-  if @is_unique and change.fresh is some(key) and @entries.slot_with(key) is some(holder) {
+fn Index.refuse_duplicate(self, rows: Rows<Row>, move: Move<K>) {
+  if @is_unique and @entries.holder_of_fresh(move) is some(holder) {
     fail WriteError.duplicate(Conflict { index: @name, row: rows.id_at(holder) })
   }
-}
-
-fn Index.apply(edit self, change: Change<K>) {
-  if change.stale is some(key) { @entries.remove(key, change.slot) }
-  if change.fresh is some(key) { @entries.add(key, change.slot) }
 }

@@ -1,8 +1,7 @@
 // An unfinished index, which belongs to its builder. A unique one may hold duplicates, since
 // writers can still mend them. It keeps count, so that the switch doesn't have to look for them.
 
-import ./entries { Change, Entries }
-import ./packed_tree { Search, prefetch }
+import ./entries { Change, Entries, Move }
 import ./packing { Packer }
 import ./rows { Loan }
 import ./sorter { Sorter }
@@ -61,24 +60,28 @@ pub fn Draft.of_scan(take scanned: Scanned<K>, is_unique: Bool) -> Draft<K> {
   }
 }
 
-pub fn Draft.apply(edit self, changes: [Change<K>]) {
-  for group in changes.chunks(changes_at_once) {
-    var searches = List<Search>()
-    for change in group { @entries.add_searches(change, edit searches) }
-    prefetch(searches)
-    for change in group { @apply_one(change) }
+pub fn Draft.apply(edit self, take changes: List<Change<K>>) {
+  var moves = List<Move<K>>()
+  for change in take changes {
+    moves.push(@entries.plan(change))
+    if moves.size == changes_at_once { @make(moves.take()) }
   }
+
+  @make(moves)
 }
 
-fn Draft.apply_one(edit self, change: Change<K>) {
-  if change.stale is some(key) {
-    @entries.remove(key, change.slot)
-    if @is_unique and @entries.slot_with(key) is not none { @repeats -= 1 }
-  }
+fn Draft.make(edit self, take planned: List<Move<K>>) {
+  var moves = planned
+  for edit move in moves { @entries.narrow(edit move) }
+  for move in moves { @entries.fetch(move) }
+  for move in take moves {
+    @entries.remove_stale(move)
+    if @is_unique {
+      if @entries.holder_of_stale(move) is not none { @repeats -= 1 }
+      if @entries.holder_of_fresh(move) is not none { @repeats += 1 }
+    }
 
-  if change.fresh is some(key) {
-    if @is_unique and @entries.slot_with(key) is not none { @repeats += 1 }
-    @entries.add(key, change.slot)
+    @entries.add_fresh(move)
   }
 }
 

@@ -15,6 +15,10 @@ fn draft_of(edit rows: Rows<Row>, take empty: Scanned<Row>) -> Draft<Row> {
   Draft.of_scan(scanned, is_unique: true)
 }
 
+fn holder_of(draft: Draft<Row>, key: Row) -> u32? {
+  draft.entries.holder_of_fresh(draft.entries.plan(Change { slot: 0, stale: none, fresh: key }))
+}
+
 test "a packed draft agrees with a plain one" (seed: u64) {
   var rng = random.new(seed), rows = Rows<Row>.new()
   var keys = List<Row?>.filled_by(rng.between(1, 20), _ => random_row(edit rng))
@@ -31,7 +35,7 @@ test "a packed draft agrees with a plain one" (seed: u64) {
     (low, high, slot) = (random_row(edit rng), random_row(edit rng), rng.below(keys.size))
     expect packed.entries.slots_in(none, 0, none, 99) == plain.entries.slots_in(none, 0, none, 99)
     expect packed.entries.slots_in(low, slot, high, 5) == plain.entries.slots_in(low, slot, high, 5)
-    expect packed.entries.slot_with(low) == plain.entries.slot_with(low)
+    expect holder_of(packed, low) == holder_of(plain, low)
 
     fresh: Row? = if rng.chance(0.6) { random_row(edit rng) } else { none }
     change = Change { slot: u32(slot), stale: replace(edit keys[slot], fresh), fresh }

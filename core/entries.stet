@@ -1,6 +1,6 @@
 // An index's entries: packed if their keys can be, and otherwise in a plain tree.
 
-import ./packed_tree { PackedTree, Search }
+import ./packed_tree { PackedTree, Target }
 import ./packing { Packer }
 import ./tree { Entry, Tree }
 
@@ -9,42 +9,59 @@ pub type Entries<K: Key + Ordered + Copy + Owned> = packed(Packer<K>, PackedTree
 // What has to be done to bring one slot's entry up to date.
 pub data Change<K> { slot: u32, stale: K?, fresh: K? }
 
-// Lists what to prefetch before a change is made.
-pub fn Entries.add_searches(self, change: Change<K>, edit searches: List<Search>) {
-  from self
+// A change that's on its way to being made. Taking several through `narrow`, and then through
+// `fetch`, overlaps their cache misses.
+pub type Move<K> { stale: Aim<K>?, fresh: Aim<K>? }
 
-  :packed(packer, tree) = self else return
-  if change.stale is some(key) {
-    searches.push(Search { tree, key: packer.pack(key), slot: change.slot })
-  }
+type Aim<K> = packed(Target) | plain(Entry<K>)
 
-  if change.fresh is some(key) {
-    searches.push(Search { tree, key: packer.pack(key), slot: change.slot })
-  }
+pub fn Entries.plan(self, take change: Change<K>) -> Move<K> {
+  Change { slot, stale, fresh } = take change
+  Move { stale: @aim(stale, slot), fresh: @aim(fresh, slot) }
 }
 
-// The entry must not be here.
-pub fn Entries.add(edit self, key: K, slot: u32) {
+pub fn Entries.narrow(self, edit move: Move<K>) {
+  :packed(_, tree) = self else return
+  if edit move.stale is some(:packed(target)) { tree.narrow(edit target) }
+  if edit move.fresh is some(:packed(target)) { tree.narrow(edit target) }
+}
+
+pub fn Entries.fetch(self, move: Move<K>) {
+  :packed(_, tree) = self else return
+  if move.stale is some(:packed(target)) { tree.fetch(target) }
+  if move.fresh is some(:packed(target)) { tree.fetch(target) }
+}
+
+// Each half of a move does nothing if the change has no such key.
+pub fn Entries.remove_stale(edit self, move: Move<K>) {
   match edit self {
-    :packed(packer, tree) => tree.add(packer.pack(key), slot)
-    :plain(tree) => tree.add(Entry { key, slot })
+    :packed(_, tree) => if move.stale is some(:packed(target)) { tree.remove(target) }
+    :plain(tree) => if move.stale is some(:plain(entry)) { tree.remove(entry) }
   }
 }
 
-// The entry must be here.
-pub fn Entries.remove(edit self, key: K, slot: u32) {
+pub fn Entries.add_fresh(edit self, take move: Move<K>) {
   match edit self {
-    :packed(packer, tree) => tree.remove(packer.pack(key), slot)
-    :plain(tree) => tree.remove(Entry { key, slot })
+    :packed(_, tree) => if move.fresh is some(:packed(target)) { tree.add(target) }
+    :plain(tree) => if take move.fresh is some(:plain(entry)) { tree.add(entry) }
   }
 }
 
-// Returns the first slot that has this key.
-pub fn Entries.slot_with(self, key: K) -> u32? {
+// These return the first slot that has one of the move's keys.
+pub fn Entries.holder_of_stale(self, move: Move<K>) -> u32? { @holder_of(try move.stale) }
+pub fn Entries.holder_of_fresh(self, move: Move<K>) -> u32? { @holder_of(try move.fresh) }
+
+fn Entries.aim(self, take key: K?, slot: u32) -> Aim<K>? {
   match self {
-    :packed(packer, tree) => tree.slot_with(packer.pack(key))
-    :plain(tree) => tree.slot_with(key)
+    :packed(packer, tree) => Aim<K>.packed(tree.aim(packer.pack(try key), slot))
+    :plain(_) => Aim<K>.plain(Entry { key: try take key, slot })
   }
+}
+
+fn Entries.holder_of(self, aim: Aim<K>) -> u32? {
+  if self is :packed(_, tree) and aim is :packed(target) { return tree.slot_with(target) }
+  if self is :plain(tree) and aim is :plain(entry) { return tree.slot_with(entry.key) }
+  panic("a move is made by the index that planned it")
 }
 
 // Returns the slots of at most `limit` entries, from the key `low` in `low_slot` to the key `high`.

@@ -83,10 +83,49 @@ fn level_over<Node>(
   level
 }
 
+// An entry, and a guess at the way to its leaf.
+//
+// A search misses the cache three times in turn: at the lowest fences, at the leaf's place in its
+// branch, and in the leaf. `aim`, `narrow` and `fetch` each start one of those, so taking several
+// targets through each in turn overlaps their misses. The route then saves a second search. It's
+// checked when it's used, since the tree may have changed.
+pub type Target { key: List<u8>, slot: u32, route: Route = Route {} }
+
+// Which child to take at each of the first few levels.
+type Route { turns: [u16; 6] = [0; 6], size: Size = 0 }
+
+pub fn PackedTree.aim(self, take key: List<u8>, slot: u32) -> Target {
+  var target = Target { key, slot }
+  @root.aim(edit target)
+  target
+}
+
+pub fn PackedTree.narrow(self, edit target: Target) {
+  branch = @root.follow(target.route, 0) else return
+  :leaves(leaves) = branch.children else return
+  at = branch.fences.position(target.key, target.slot)
+  leaves.prefetch(at)
+  target.route.push(at)
+}
+
+pub fn PackedTree.fetch(self, target: Target) {
+  if @root.leaf_on(target.route, 0) is some(leaf) { leaf.prefetch() }
+}
+
 // The entry must not be in the tree.
-pub fn PackedTree.add(edit self, key: [u8], slot: u32) {
-  @root.add(key, slot, @width)
-  if @root.size() > @width {
+pub fn PackedTree.add(edit self, target: Target) {
+  (key, slot, width) = (target.key[..], target.slot, @width)
+  is_done = @root.edit_leaf_on(target.route, 0, (edit leaf) => {
+    // An entry that's between two of a leaf's belongs in that leaf.
+    at = leaf.position(key, slot)
+    if not 0 < at < leaf.size < width { return false }
+    leaf.insert(at, key, slot)
+    true
+  })
+
+  if is_done { return }
+  @root.add(key, slot, width)
+  if @root.size() > width {
     below = replace(edit @root, Branch.over(:leaves([])))
     @root.children = :branches([below])
     @root.split_child(0)
@@ -94,27 +133,15 @@ pub fn PackedTree.add(edit self, key: [u8], slot: u32) {
 }
 
 // The entry must be in the tree.
-pub fn PackedTree.remove(edit self, key: [u8], slot: u32) {
-  @root.remove(key, slot, @width)
-  while edit @root.children is :branches(below) and below.size == 1 { @root = below.remove(0) }
-}
-
-// A search misses the cache three times in turn: at the lowest fences, at the leaf's place in its
-// branch, and in the leaf. Taking several searches through each of those together overlaps them.
-pub data Search { tree: read PackedTree, key: List<u8>, slot: u32 }
-
-pub fn prefetch(searches: [Search]) {
-  branches = searches.map(search => search.tree.root.lowest_over(search.key, search.slot))
-  for branch in branches { branch.fences.prefetch() }
-  places = List.filled_by(searches.size, n => {
-    at = branches[n].fences.position(searches[n].key, searches[n].slot)
-    if branches[n].children is :leaves(leaves) { leaves.prefetch(at) }
-    at
+pub fn PackedTree.remove(edit self, target: Target) {
+  (key, slot, width) = (target.key[..], target.slot, @width)
+  is_done = @root.edit_leaf_on(target.route, 0, (edit leaf) => {
+    leaf.size > width / 4 + 1 and leaf.remove_entry(key, slot)
   })
 
-  for n, branch in branches {
-    if branch.children is :leaves(leaves) { leaves[places[n]].prefetch() }
-  }
+  if is_done { return }
+  @root.remove(key, slot, width)
+  while edit @root.children is :branches(below) and below.size == 1 { @root = below.remove(0) }
 }
 
 // Returns the slots of at most `limit` entries, from the key `low` in `low_slot` to the key `high`.
@@ -131,8 +158,16 @@ pub fn PackedTree.slots_in(self, low: [u8], low_slot: Size, high: [u8]?, limit: 
   slots
 }
 
-// Returns the first slot that has this key.
-pub fn PackedTree.slot_with(self, key: [u8]) -> u32? {
+// Returns the first slot that has the target's key.
+pub fn PackedTree.slot_with(self, target: Target) -> u32? {
+  key = target.key[..]
+  if @root.leaf_on(target.route, 0) is some(leaf) {
+    at = leaf.position(key, 0)
+    if 0 < at < leaf.size {
+      return if leaf.has_key_at(at, key) { leaf.slot_at(at) } else { none }
+    }
+  }
+
   var found: u32? = none
   _ = @root.walk(key, 0, (leaf, start) => {
     if start < leaf.size and leaf.has_key_at(start, key) { found = leaf.slot_at(start) }
@@ -172,9 +207,47 @@ fn Branch.child_size(self, at: Int) -> Size {
   }
 }
 
-fn Branch.lowest_over(self, key: [u8], slot: u32) -> read Branch {
-  :branches(branches) = @children else return self
-  branches[@fences.position(key, slot)].lowest_over(key, slot)
+fn Route.push(edit self, at: Int) {
+  if @size == @turns.size { return }
+  @turns[@size] = u16(at)
+  @size += 1
+}
+
+// Leaves the route at the lowest branch.
+fn Branch.aim(self, edit target: Target) {
+  :branches(branches) = @children else return @fences.prefetch()
+  at = @fences.position(target.key, target.slot)
+  target.route.push(at)
+  branches[at].aim(edit target)
+}
+
+// These three take the turns from `depth` on, and give up if the route doesn't fit the tree.
+fn Branch.follow(self, route: Route, depth: Size) -> read Branch? {
+  if depth == route.size { return self }
+  :branches(branches) = @children else return none
+  (try branches.get(route.turns[depth])).follow(route, depth + 1)
+}
+
+fn Branch.leaf_on(self, route: Route, depth: Size) -> read Strip? {
+  at = try route.turns.get(depth)
+  match @children {
+    :leaves(leaves) => leaves.get(at)
+    :branches(branches) => (try branches.get(at)).leaf_on(route, depth + 1)
+  }
+}
+
+fn Branch.edit_leaf_on(
+  edit self,
+  route: Route,
+  depth: Size,
+  change: fn(edit Strip) -> Bool,
+) -> Bool {
+  at = route.turns.get(depth) else return false
+  match edit @children {
+    :leaves(leaves) => at < leaves.size and change(edit leaves[at])
+    :branches(branches) =>
+      at < branches.size and branches[at].edit_leaf_on(route, depth + 1, change)
+  }
 }
 
 // This may leave the branch one over its width, for its parent to split.
@@ -191,14 +264,8 @@ fn Branch.add(edit self, key: [u8], slot: u32, width: Width) {
 fn Branch.remove(edit self, key: [u8], slot: u32, width: Width) {
   at = @fences.position(key, slot)
   match edit @children {
-    :leaves(leaves) => {
-      edit leaf = leaves[at]
-      place = leaf.position(key, slot)
-      if place == leaf.size or leaf.slot_at(place) != slot or not leaf.has_key_at(place, key) {
-        panic("the index has lost an entry")
-      }
-
-      leaf.remove(place)
+    :leaves(leaves) => if not leaves[at].remove_entry(key, slot) {
+      panic("the index has lost an entry")
     }
     :branches(branches) => branches[at].remove(key, slot, width)
   }

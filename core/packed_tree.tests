@@ -8,6 +8,18 @@ fn PackedTree.entries(self) -> List<PlainEntry> {
   all
 }
 
+// Sometimes the route is wrong, as it may be if the tree has changed since.
+fn PackedTree.target_for(self, entry: PlainEntry, edit rng: random.Rng) -> Target {
+  var target = @aim(entry.key, entry.slot)
+  @narrow(edit target)
+  @fetch(target)
+  if rng.chance(0.4) {
+    target.route.turns[rng.below(target.route.size)] = u16(rng.below(5))
+  }
+
+  target
+}
+
 fn level_of(entries: [PlainEntry], lead: [u8], width: Width) -> Level {
   run = run_of(entries)
   Level.of_leaves(entries.size, width, (start, end) => Strip.of(run, start, end, lead))
@@ -50,19 +62,19 @@ test "a packed tree agrees with a plain one as it grows and then empties" (seed:
     entry = random_entry(edit rng, style)
     if model.is_empty() or rng.chance(if step < 50 { 0.8 } else { 0.1 }) {
       if not model.has(entry) {
-        tree.add(entry.key, entry.slot)
+        tree.add(tree.target_for(entry, edit rng))
         plain.add(entry)
         model.push(entry)
       }
     } else {
       gone = model.swap_remove(rng.below(model.size))
-      tree.remove(gone.key, gone.slot)
+      tree.remove(tree.target_for(gone, edit rng))
       plain.remove(gone)
     }
 
     low = random_entry(edit rng, style)
     limit = rng.below(12)
-    expect tree.slot_with(low.key) == plain.slot_with(low.key)
+    expect tree.slot_with(tree.target_for(low, edit rng)) == plain.slot_with(low.key)
     expect tree.slots_in(low.key, low.slot, entry.key, limit)
       == plain.slots_in(low.key, low.slot, entry.key, limit)
     expect tree.slots_in(low.key, 0, none, limit) == plain.slots_in(low.key, 0, none, limit)

@@ -198,6 +198,14 @@ pub fn Strip.insert(edit self, at: Int, key: [u8], slot: u32) {
   @size += 1
 }
 
+// Returns false if the entry isn't here.
+pub fn Strip.remove_entry(edit self, key: [u8], slot: u32) -> Bool {
+  at = @position(key, slot)
+  if at == @size or @slot_at(at) != slot or not @has_key_at(at, key) { return false }
+  @remove(at)
+  true
+}
+
 pub fn Strip.remove(edit self, at: Int) {
   require 0 <= at < @size
 
@@ -209,18 +217,18 @@ pub fn Strip.remove(edit self, at: Int) {
 // Counts the cells that start with a word less than this. It has no branches to mispredict.
 inline fn Strip.count_below(self, word: u64) -> Int {
   if @size == 0 { return 0 }
-  stride = @stride()
-  var first = 0, cell = Int(@prefix_size), left = Int(@size)
-  while left > 1 {
-    half = left / 2
-    middle = cell + half * stride
-    is_below = @bytes.load_be64(middle) < word
-    cell = if is_below { middle } else { cell }
-    first += half & -Int(is_below)
-    left -= half
+  (cells, stride) = (@bytes[@prefix_size..], @stride())
+
+  // The first step leaves a power of two to search.
+  left = 1 << (Int(@size).bit_width() - 1)
+  var cell = (@size - left) * stride, jump = left / 2 * stride
+  cell = if cells.load_be64(cell) < word { cell } else { 0 }
+  while jump >= stride {
+    cell = if cells.load_be64(cell + jump) < word { cell + jump } else { cell }
+    jump /= 2
   }
 
-  first + Int(@bytes.load_be64(cell) < word)
+  Int(u32(cell) / u32(stride)) + Int(cells.load_be64(cell) < word)
 }
 
 inline fn after(key: [u8], at: Int) -> [u8] { key[min(at, key.size)..] }
