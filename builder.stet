@@ -30,6 +30,9 @@ type Scan<Row, K: Owned> { key_of: fn(Row) -> K, found: Scanned<K> }
 
 const samples_at_a_time = 256
 
+// If keys are longer than this on average, copying their bytes costs more than packing saves.
+const longest_usual_key = 128
+
 // Returns none if the job isn't waiting for a builder.
 fn begin_scan<Row: Owned + Copy, K: Key + Ordered + Copy + Owned>(
   table: port Table<Row, K>,
@@ -47,6 +50,8 @@ fn begin_scan<Row: Owned + Copy, K: Key + Ordered + Copy + Owned>(
     for key in table.sample(job, some_slots) { sample.push(packer.pack(key)) }
   }
 
+  is_worth_packing = sample.sum(key => key.size) <= sample.size * longest_usual_key
+  if not is_worth_packing { return Scan { key_of, found: :plain([]) } }
   Scan { key_of, found: :packed(packer, Sorter.new(sample)) }
 }
 

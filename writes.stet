@@ -80,7 +80,11 @@ pub fn Table.try_write(edit self, take write: Write<Row>) -> Attempt<Row> fails 
   id = @target_of(write)
   row = write.new_row()
   before = @rows.get(id)
-  var moves = @indexes.map(index => index.entries.plan(index.change_for(id, before, row)))
+  var moves = List<Move<K>>()
+  for index in @indexes {
+    moves.push(index.entries.plan(index.change_for(id, before, row)))
+  }
+
   for at, index in @indexes { index.entries.narrow(edit moves[at]) }
   for at, index in @indexes { index.entries.fetch(moves[at]) }
   for at, index in @indexes { index.refuse_duplicate(@rows, moves[at]) }

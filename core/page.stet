@@ -39,11 +39,22 @@ pub inline fn Page.at(self, at: Int) -> read Slot<Row> {
 
 pub inline fn Page.prefetch(self, at: Int) { @slots.prefetch(at) }
 
-// Returns what was there. `at` may be just past the last slot, to add one.
-pub fn Page.replace(edit self, at: Int, take contents: Slot<Row>) -> Slot<Row> {
+// Adds a slot. `at` must be how many there are so far.
+pub inline fn Page.push(edit self, at: Int, take contents: Slot<Row>) {
+  if @loans > 0 {
+    _ = @replace(at, contents)
+    return
+  }
+
+  var slot: Slot<Row>? = contents
+  @slots.edit_value(slots => slots.push(slot.take() else panic("this runs once")))
+}
+
+// Returns what was there.
+pub inline fn Page.replace(edit self, at: Int, take contents: Slot<Row>) -> Slot<Row> {
   var slot = contents
   if @loans == 0 {
-    @slots.edit_value(slots => swap_into(edit slots, at, edit slot))
+    @slots.edit_value(slots => swap(edit slots[at], edit slot))
   } else {
     @swap_while_lent(at, edit slot)
   }
@@ -65,7 +76,10 @@ pub fn Page.take_back(edit self) -> Size {
 
   // A Map keeps its order, so slots are added in turn.
   @slots.edit_value(slots => {
-    for at, edit slot in changes.value { swap_into(edit slots, at, edit slot) }
+    for at, edit slot in changes.value {
+      if at == slots.size { slots.push(:vacant(0, none)) }
+      swap(edit slots[at], edit slot)
+    }
   })
 
   changes.size
@@ -78,9 +92,4 @@ fn Page.swap_while_lent(edit self, at: Int, edit slot: Slot<Row>) {
     edit changes.get_or_insert_by(at, () => copy @slots.get(at) else :vacant(0, none)),
     edit slot,
   )
-}
-
-inline fn swap_into<Row: Owned>(edit slots: List<Slot<Row>>, at: Int, edit slot: Slot<Row>) {
-  if at == slots.size { slots.push(:vacant(0, none)) }
-  swap(edit slots[at], edit slot)
 }

@@ -214,10 +214,13 @@ pub fn Strip.remove(edit self, at: Int) {
   @size -= 1
 }
 
-// Counts the cells that start with a word less than this. It has no branches to mispredict.
+// Counts the cells that start with a word less than this. Its search has no branches to mispredict.
 inline fn Strip.count_below(self, word: u64) -> Int {
-  if @size == 0 { return 0 }
   (cells, stride) = (@bytes[@prefix_size..], @stride())
+
+  // Keys that come in order are always at one end.
+  if @size == 0 or cells.load_be64(0) >= word { return 0 }
+  if cells.load_be64((@size - 1) * stride) < word { return @size }
 
   // The first step leaves a power of two to search.
   left = 1 << (Int(@size).bit_width() - 1)

@@ -40,3 +40,17 @@ test "keys can be tuples" with Pairs = new_table<(Text, Int)>() {
 test "keys can be records" with Plots = new_table<Plot>() {
   expect_unique_index(Plots, addresses.map(((street, number)) => Plot { street, number }))
 }
+
+locked port Notes = Table<Text, Text>
+
+test "a table that's large enough to be sampled is indexed, whether its keys are short or long"
+    with Notes = new_table<Text>() {
+  set_time_limit(120s)
+  padding = ".".repeat(each(0, 150))
+  ids = List.filled_by(12_500, n => liveindex.insert(Notes, "{n * 7 % 12_500 + 10_000}{padding}"))
+  liveindex.remove(Notes, ids[0])
+  plan = IndexPlan<Text, Text> { name: "text", key_of: same<Text>, is_unique: true }
+  liveindex.build(Notes, Notes.create_index(plan))
+  expect Notes.range("text", Range {}).map(found => found.key)
+    == List.filled_by(12_499, n => "{n + 10_001}{padding}")
+}
