@@ -63,9 +63,9 @@ pub fn Table.status(edit self, name: Str) -> Status<K>? uses tasks {
 // Ends a build at once, and releases the writers that it holds back. Its builder returns at its
 // next step. Returns false if no build has this name, as when it's already been published.
 pub fn Table.cancel(edit self, name: Str) -> Bool uses tasks {
-  tested claim result == (old @builds).any(other => other.name == name)
-  tested claim identical(@rows, old @rows) and identical(@indexes, old @indexes)
-  tested claim if result { @builds.size == old @builds.size - 1 }
+  claim result == (old @builds).any(other => other.name == name)
+  claim identical(@rows, old @rows) and identical(@indexes, old @indexes)
+  claim if result { @builds.size == old @builds.size - 1 }
 
   pending = @builds.first_where(other => other.name == name) else return false
   @end_without_index(pending.job(), :canceled)

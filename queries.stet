@@ -29,7 +29,7 @@ pub fn Table.get(self, id: RowId) -> Row? { copy try @rows.get(id) }
 
 // Returns the rows that have this key, in order of their ids.
 pub fn Table.find(self, index: Str, key: K) -> List<Match<Row, K>> fails QueryError {
-  tested claim succeeds == @indexes.any(published => published.name == index)
+  claim succeeds == @indexes.any(published => published.name == index)
 
   slots = @published(index).entries.slots_in(key, 0, key, @rows.size)
   @matches_in(slots, _ => key)
@@ -38,7 +38,7 @@ pub fn Table.find(self, index: Str, key: K) -> List<Match<Row, K>> fails QueryEr
 // Returns rows in order of their keys, and then of their ids. Writers wait while the rows are
 // copied, so read a large range in pages.
 pub fn Table.range(self, index: Str, range: Range<K>) -> List<Match<Row, K>> fails QueryError {
-  tested claim succeeds == @indexes.any(published => published.name == index)
+  claim succeeds == @indexes.any(published => published.name == index)
 
   published = @published(index)
   (low, low_slot) = range.start(@rows)

@@ -73,7 +73,7 @@ fn write_when_allowed<Row: Owned + Copy, K: Key + Ordered + Copy + Owned>(
 // block that reads a row and then changes it.
 pub fn Table.try_write(edit self, take write: Write<Row>) -> Attempt<Row> fails WriteError
     uses tasks {
-  tested claim if fails or result is :held(_, _) {
+  claim if fails or result is :held(_, _) {
     identical(@rows, old @rows) and identical(@indexes, old @indexes)
   }
 

@@ -97,24 +97,22 @@ pub fn Build.return_rows(edit self, edit rows: Rows<Row>) -> Bool {
 // no write may add to the log.
 pub fn Build.drain(edit self, rows: Rows<Row>) -> Batch<Change<K>> {
   require @phase is :sorting | :catching_up
-  tested claim if result.is_last { result.items.size <= @log.batch_size }
-  tested claim result.items.size <= most_batches_at_once * @log.batch_size
-  tested claim result.is_last == (@log.size == 0) and result.is_last == (@phase == :switching)
+  claim if result.is_last { result.items.size <= @log.batch_size }
+  claim result.items.size <= most_batches_at_once * @log.batch_size
+  claim result.is_last == (@log.size == 0) and result.is_last == (@phase == :switching)
 
   // Each batch brings slowed writers closer to the switch.
-  tested claim if (old self).most_changes_left() is some(before) and not result.is_last {
+  claim if (old self).most_changes_left() is some(before) and not result.is_last {
     @most_changes_left() is some(after) and after < before
   }
 
   backlog = @log.size
-  var items = List<Change<K>>()
-  for _ in 0..(backlog / @log.batch_size / 4).clamp(1, most_batches_at_once) {
-    records = @log.take_batch()
-    for record in records { rows.prefetch(record.slot) }
-    for record in take records {
-      fresh = rows.in_slot(record.slot).map(row => @key_of(row))
-      items.push(Change { slot: record.slot, stale: take record.stale, fresh })
-    }
+  most = min(backlog / 4, most_batches_at_once * @log.batch_size)
+  var items = @take_batch(rows)
+  while items.size + @log.batch_size <= most {
+    invariant items.size + @log.size == backlog, items.size <= max(most, @log.batch_size)
+
+    items.append(@take_batch(rows))
   }
 
   @pace.note_batch(backlog, backlog - @log.size)
@@ -127,7 +125,7 @@ pub fn Build.drain(edit self, rows: Rows<Row>) -> Batch<Change<K>> {
 // Ends the switch without publishing. From then on, writes have no effect on the build. Lends the
 // whole table, for the builder to name the duplicates as they are now.
 pub fn Build.call_off_switch(edit self, edit rows: Rows<Row>) -> Loan<Row> {
-  tested claim not @is_holding_writers()
+  claim not @is_holding_writers()
 
   @phase = :listing_duplicates
   @pace = Pace.new()
@@ -147,25 +145,39 @@ pub fn Build.note_write(edit self, rows: Rows<Row>, id: RowId, row: read Row?) {
   require not @holds_back(rows, id, row)
 
   // Only a write behind the scan is logged, and none is once the switch has begun.
-  tested claim if @phase is :queued | :switching
-      or (@phase == :scanning and id.slot >= @slots_scanned) {
+  claim if @phase is :queued | :switching or (@phase == :scanning and id.slot >= @slots_scanned) {
     identical(@log, old @log)
   }
 
   // A write behind the scan is never missed, if it adds or removes a row or changes its key.
-  tested claim if @phase is :sorting | :catching_up | :switching
+  claim if @phase is :sorting | :catching_up | :switching
       or (@phase == :scanning and id.slot < @slots_scanned) {
     @log.has(id.slot)
       or (rows.get(id) is some(before) and row is some(after) and @key_of(before) == @key_of(after))
   }
 
   // Slowed writers can't put the switch off.
-  tested claim if @phase == :catching_up { @most_changes_left() == (old self).most_changes_left() }
+  claim if @phase == :catching_up { @most_changes_left() == (old self).most_changes_left() }
 
   if @pace.allowance is not none and @adds_to_backlog(rows, id, row) { @pace.spend() }
   if @needs_record(rows, id, row) {
     @log.append(Record { slot: id.slot, stale: rows.get(id).map(before => @key_of(before)) })
   }
+}
+
+fn Build.take_batch(edit self, rows: Rows<Row>) -> List<Change<K>> {
+  claim result.size <= @log.batch_size and @log.size == old @log.size - result.size
+  claim result.size > 0 or @log.size == 0
+
+  records = @log.take_batch()
+  for record in records { rows.prefetch(record.slot) }
+  var changes = List<Change<K>>()
+  for record in take records {
+    fresh = rows.in_slot(record.slot).map(row => @key_of(row))
+    changes.push(Change { slot: record.slot, stale: take record.stale, fresh })
+  }
+
+  changes
 }
 
 // The builder has dropped its last loan before it asks for another.

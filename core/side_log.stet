@@ -17,8 +17,8 @@ pub type SideLog<K: Owned> {
   batches: Deque<List<Record<K>>>,
   slots: SlotSet,
 }
-  tested claim every batch in @batches { 1 <= batch.size <= @batch_size }
-  tested claim @size == @batches.items().sum(batch => batch.size)
+  claim every batch in @batches { 1 <= batch.size <= @batch_size }
+  claim @size == @batches.items().sum(batch => batch.size)
 
 pub fn SideLog.new(batch_size: BatchSize) -> SideLog<K> {
   SideLog { batch_size, size: 0, batches: Deque(), slots: SlotSet.new() }
