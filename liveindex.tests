@@ -397,3 +397,21 @@ test "a build that has ended is kept only until its builder leaves or is stopped
 
   expect Pairs.status("left") == :canceled and Pairs.leaving.is_empty()
 }
+
+fn left_unless_negative(row: Pair) -> Int {
+  if row.left < 0 { panic("there's no key for this row") }
+  row.left
+}
+
+test "a builder that's stopped while it has borrowed rows loses no write" {
+  ids = [1, -1].map(left => insert(Pairs, pair(left)))
+  job = Pairs.create_index(IndexPlan { name: "left", key_of: left_unless_negative })
+  sim.allow_panics(1)
+  expect tasks.isolated(() => build(Pairs, job)) fails tasks.StopReport(_)
+  added = insert(Pairs, pair(3))
+  expect Pairs.status("left") == :canceled and Pairs.leaving.is_empty()
+
+  update(Pairs, ids[1], pair(2))
+  build(Pairs, create_left_index(true))
+  expect Pairs.range("left", Range {}).map(found => found.id) == [ids[0], ids[1], added]
+}
