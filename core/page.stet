@@ -17,11 +17,13 @@ pub fn Slot.into_row(take self) -> Row? {
   row
 }
 
+pub type Page<Row: Owned + Copy> = kept(List<Slot<Row>>) | lent(Box<Lent<Row>>)
+
 // A borrower shares `slots`, so a write to them would have to copy the whole page. Until every loan
 // is back, writes go in `changes` instead.
-pub type Page<Row: Owned + Copy> {
+type Lent<Row: Owned + Copy> {
   slots: Frozen<List<Slot<Row>>>,
-  changes: Box<Map<Int, Slot<Row>>>? = none,
+  changes: Map<Int, Slot<Row>> = Map(),
   loans: Size = 0,
 }
 
@@ -29,67 +31,70 @@ pub type Page<Row: Owned + Copy> {
 pub fn Page.new(is_first: Bool) -> Page<Row> {
   var slots = List<Slot<Row>>()
   if not is_first { slots.reserve_exact(page_size) }
-  Page { slots: Frozen.of(slots) }
+  :kept(slots)
 }
 
 pub inline fn Page.at(self, at: Int) -> read Slot<Row> {
-  if @changes is some(changes) and changes.get(at) is some(changed) { return changed }
-  @slots[at]
+  match self {
+    :kept(slots) => slots[at]
+    :lent(lent) => {
+      if not lent.changes.is_empty() and lent.changes.get(at) is some(changed) { return changed }
+      lent.slots[at]
+    }
+  }
 }
 
-pub inline fn Page.prefetch(self, at: Int) { @slots.prefetch(at) }
+pub inline fn Page.prefetch(self, at: Int) {
+  match self {
+    :kept(slots) => slots.prefetch(at)
+    :lent(lent) => lent.slots.prefetch(at)
+  }
+}
 
 // Adds a slot. `at` must be how many there are so far.
-pub inline fn Page.push(edit self, at: Int, take contents: Slot<Row>) {
-  if @loans > 0 {
-    _ = @replace(at, contents)
-    return
+pub inline fn Page.push(edit self, at: Int, take slot: Slot<Row>) {
+  match edit self {
+    :kept(slots) => slots.push(slot)
+    :lent(lent) => lent.changes[at] = slot
   }
-
-  var slot: Slot<Row>? = contents
-  @slots.edit_value(slots => slots.push(slot.take() else panic("this runs once")))
 }
 
 // Returns what was there.
-pub inline fn Page.replace(edit self, at: Int, take contents: Slot<Row>) -> Slot<Row> {
-  var slot = contents
-  if @loans == 0 {
-    @slots.edit_value(slots => swap(edit slots[at], edit slot))
-  } else {
-    @swap_while_lent(at, edit slot)
+pub inline fn Page.replace(edit self, at: Int, take slot: Slot<Row>) -> Slot<Row> {
+  match edit self {
+    :kept(slots) => replace(edit slots[at], slot)
+    :lent(lent) => lent.replace(at, slot)
   }
-
-  slot
 }
 
 // Returns the page as it is now. Later writes don't change what it returns.
 pub fn Page.lend(edit self) -> Page<Row> {
-  @loans += 1
+  if edit self is :kept(slots) {
+    self = :lent(Box.of(Lent { slots: Frozen.of(slots.take()) }))
+  }
+
+  if edit self is :lent(lent) { lent.loans += 1 }
   copy self
 }
 
 // Call this once a loan has been dropped. Returns how many waiting changes that let it store.
 pub fn Page.take_back(edit self) -> Size {
-  @loans -= 1
-  if @loans > 0 { return 0 }
-  var changes = @changes.take() else return 0
+  :lent(lent) = edit self else panic("the page is lent")
+  lent.loans -= 1
+  if lent.loans > 0 { return 0 }
+  var slots = replace(edit lent.slots, Frozen.of([])).into_owned()
 
   // A Map keeps its order, so slots are added in turn.
-  @slots.edit_value(slots => {
-    for at, edit slot in changes.value {
-      if at == slots.size { slots.push(:vacant(0, none)) }
-      swap(edit slots[at], edit slot)
-    }
-  })
+  for at, edit slot in lent.changes {
+    if at == slots.size { slots.push(:vacant(0, none)) }
+    swap(edit slots[at], edit slot)
+  }
 
-  changes.size
+  count = lent.changes.size
+  self = :kept(slots)
+  count
 }
 
-fn Page.swap_while_lent(edit self, at: Int, edit slot: Slot<Row>) {
-  if @changes is none { @changes = Box.of(Map<Int, Slot<Row>>()) }
-  edit changes = @changes else panic("it was just made")
-  swap(
-    edit changes.get_or_insert_by(at, () => copy @slots.get(at) else :vacant(0, none)),
-    edit slot,
-  )
+fn Lent.replace(edit self, at: Int, take slot: Slot<Row>) -> Slot<Row> {
+  replace(edit @changes.get_or_insert_by(at, () => copy @slots[at]), slot)
 }
