@@ -12,11 +12,14 @@
 5. A write goes in the side log only if it changes a row that the scan has already passed.
 6. A build ends however fast the writers are, and its switch has at most one batch of changes to apply.
 7. A write that's refused or held back changes nothing.
+8. Whether an index's keys are packed changes no answer, and callers need no trait for it.
 
 ## Other rules
 - Slowed writers may add one item to the backlog for every two that the builder takes. They stay slowed until the scan ends, or if it has, until the build does. Nobody is slowed during the sort.
 - The backlog is the slots left to scan, and after the scan it's the side log. Only writes that would add to it ever wait, even during the switch. Queries don't wait for a build.
 - Held writers go on in no particular order.
+- `batch_size` bounds the switch. A builder with far to go takes more at a time: a large table is scanned in about 32 stretches of at most 131,072 slots, and a long log is drained up to eight batches at a time. Progress moves in those steps.
+- The scan calls `key_of` without the table's lock, perhaps on several cores. If it panics there inside a request or `tasks.isolated`, the build is canceled.
 - The side log has each row at most once, so it never outgrows the table.
 - Duplicates are allowed until a unique index is published. After that, a write that would make one fails and names the row that has the key.
 - A failed build lists its duplicates as they were at the switch. Writers are released before the list is made, so some may have been mended since.

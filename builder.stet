@@ -1,4 +1,5 @@
-// The builder. It takes the table's lock only to fetch a batch, and does the rest without it.
+// The builder. It takes the table's lock only to fetch a batch or borrow rows, and does the rest
+// without it.
 
 part of liveindex
 
