@@ -4,7 +4,6 @@
 // An entry whose key is then at most four bytes is *short*, and is one word: its key above its
 // slot. A *long* one is its slot, the size of its key, and the key.
 
-import hint
 import sorted/numbers
 import ./packed_tree { Level }
 import ./run { Run, Span }
@@ -32,10 +31,7 @@ pub inline fn Bin.add(edit self, bytes: [u8], start: Size, end: Size, slot: u32)
   if size <= 4 { return @short.push(word_in(bytes, start, end) | slot) }
 
   // There has to be room for the longest header, and for the last word to run on.
-  if @long.size - @used < size + 24 {
-    hint.cold_path()
-    @long.grow_to(2 * (@used + size + 24), 0)
-  }
+  if @long.size - @used < size + 24 { @long.grow_to(2 * (@used + size + 24), 0) }
 
   edit out = @long[@used..]
   out.store_le64(0, u64(slot) | (u64(min(size, size_follows)) << 32))
@@ -99,7 +95,6 @@ fn run_of(take long: List<u8>, short: [u64]) -> Run {
     header = long.load_le64(at)
     var start = at + 5, size = Int((header >> 32) & 255)
     if size == size_follows {
-      hint.cold_path()
       size = Int(long.load_le64(start))
       start += 8
     }
