@@ -18,7 +18,7 @@
 - Slowed writers may add one item to the backlog for every two that the builder takes. They stay slowed until the scan ends, or if it has, until the build does. Nobody is slowed during the sort.
 - The backlog is the slots left to scan, and after the scan it's the side log. Only writes that would add to it ever wait, even during the switch. Queries don't wait for a build.
 - Held writers go on in no particular order.
-- `batch_size` bounds the switch. A builder with far to go takes more at a time: a large table is scanned in about 32 stretches of at most 131,072 slots, and a long log is drained up to eight batches at a time. Progress moves in those steps.
+- The builder takes at most `batch_size` changes from the log at a time. It may scan more than that: a large table is scanned in about 32 stretches of at most 131,072 slots. Progress moves in those steps.
 - The scan calls `key_of` without the table's lock, perhaps on several cores. If it panics there inside a request or `tasks.isolated`, the build is canceled.
 - The side log has each row at most once, so it never outgrows the table.
 - Duplicates are allowed until a unique index is published. After that, a write that would make one fails and names the row that has the key.

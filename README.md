@@ -74,7 +74,7 @@ These are proved of each call under the table's lock, for the rows and keys of t
 - A write that's refused or held back leaves the rows and the published indexes as they were. So does a cancel.
 - When a build is told of a write, it logs nothing if the row is ahead of the scan, or the switch has begun. A row that's behind the scan ends up in the log, unless the write keeps its key. That the table tells every build of every write is only tested.
 - Once writers are slowed while the log is drained, every batch brings the switch closer, and no write puts it off.
-- The switch begins with the batch that empties the log, and that batch has at most `batch_size` changes.
+- Every batch has at most `batch_size` changes, and the switch begins with the one that empties the log.
 
 ## What's only tested
 - That a published index has exactly one entry for each live row, and that a unique build reports exactly the duplicates at the switch. The table is compared with a plain Map while writes, builders' steps and cancels interleave at random, and the plain tree with a sorted list. Races are simulated, and the programs in test/ check up to a million rows on real threads.

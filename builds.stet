@@ -3,8 +3,8 @@
 part of liveindex
 
 // `key_of` runs under the table's lock, so it should be quick, and a panic in it ends the program.
-// `batch_size` is the most changes that the builder has to apply during the switch. It takes that
-// many rows or changes from the table at a time, or more while it has far to go.
+// `batch_size` is the most changes that the builder takes at a time, and so has to apply during the
+// switch. It scans that many rows at a time too, or more if the table is large.
 pub data IndexPlan<Row, K> {
   name: Text,
   key_of: fn(Row) -> K,

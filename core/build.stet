@@ -11,9 +11,6 @@ import ./side_log { BatchSize, Record, SideLog }
 const scan_steps = 32
 const longest_scan_step = 1 << 17
 
-// For the same reason, the builder takes up to a quarter of a long log at a time.
-const most_batches_at_once = 8
-
 pub type Phase = queued | scanning | sorting | catching_up | switching | listing_duplicates
 
 // A table has a slot for each row, and keeps those of removed rows for new ones. `slots_to_scan`
@@ -97,8 +94,7 @@ pub fn Build.return_rows(edit self, edit rows: Rows<Row>) -> Bool {
 // no write may add to the log.
 pub fn Build.drain(edit self, rows: Rows<Row>) -> Batch<Change<K>> {
   require @phase is :sorting | :catching_up
-  claim if result.is_last { result.items.size <= @log.batch_size }
-  claim result.items.size <= most_batches_at_once * @log.batch_size
+  claim result.items.size <= @log.batch_size
   claim result.is_last == (@log.size == 0) and result.is_last == (@phase == :switching)
 
   // Each batch brings slowed writers closer to the switch.
@@ -107,15 +103,8 @@ pub fn Build.drain(edit self, rows: Rows<Row>) -> Batch<Change<K>> {
   }
 
   backlog = @log.size
-  most = min(backlog / 4, most_batches_at_once * @log.batch_size)
-  var items = @take_batch(rows)
-  while items.size + @log.batch_size <= most {
-    invariant items.size + @log.size == backlog, items.size <= max(most, @log.batch_size)
-
-    items.append(@take_batch(rows))
-  }
-
-  @pace.note_batch(backlog, backlog - @log.size)
+  items = @take_batch(rows)
+  @pace.note_batch(backlog, items.size)
   @changes_taken += items.size
   is_last = @log.size == 0
   @phase = if is_last { :switching } else { :catching_up }

@@ -142,11 +142,11 @@ test "a large table is scanned in steps that are longer than a batch" {
   expect fixture.scan() == Batch { items: [entry(320, 320)], is_last: true }
 }
 
-test "a long log is drained several batches at a time, but the switch has only one" {
+test "a long log is drained one batch at a time" {
   var fixture = Fixture.new(100)
   fixture.finish_scan()
   for slot in 0..100 { expect fixture.update(u32(slot), 5000) }
   var sizes = List<Int>()
   while fixture.build.phase != :switching { sizes.push(fixture.drain().items.size) }
-  expect sizes[0] == 2 * most_batches_at_once and sizes.last() == 2 and sizes.sum() == 100
+  expect sizes == List.filled(50, 2)
 }
