@@ -20,15 +20,66 @@ pub type SideLog<K: Owned> {
   claim every batch in @batches { 1 <= batch.size <= @batch_size }
   claim @size == @batches.items().sum(batch => batch.size)
 
+  // The set has just the slots that have records, and none of those has two.
+  claim every slot: u32 {
+    @slots.has(slot) == has_slot(records_in(@batches.items()), slot)
+  }
+  claim has_distinct_slots(records_in(@batches.items()))
+
+spec fn records_in<K: Owned>(batches: [List<Record<K>>]) -> [Record<K>] {
+  claim result.size == batches.sum(batch => batch.size)
+
+  if batches.size == 0 { [] } else { batches[0] + records_in(batches[1..]) }
+}
+
+proof fn last_batch_is_last<K: Owned>(batches: [List<Record<K>>]) {
+  require batches.size > 0
+  claim identical(
+    records_in(batches),
+    records_in(batches[..batches.size - 1]) + batches[batches.size - 1],
+  )
+
+  if batches.size > 1 {
+    last_batch_is_last(batches[1..])
+    prove identical(batches[1..][..batches.size - 2], batches[..batches.size - 1][1..])
+  }
+}
+
+pub spec fn has_slot<K: Owned>(records: [Record<K>], slot: u32) -> Bool {
+  any record in records { record.slot == slot }
+}
+
+pub spec fn has_distinct_slots<K: Owned>(records: [Record<K>]) -> Bool {
+  every j in 0..records.size {
+    every i in 0..j { records[i].slot != records[j].slot }
+  }
+}
+
+// Oldest first.
+pub spec fn SideLog.records(self) -> [Record<K>] {
+  claim result.size == @size
+
+  records_in(@batches.items())
+}
+
 pub fn SideLog.new(batch_size: BatchSize) -> SideLog<K> {
+  claim result.size == 0 and result.batch_size == batch_size
+
   SideLog { batch_size, size: 0, batches: Deque(), slots: SlotSet.new() }
 }
 
-pub fn SideLog.has(self, slot: u32) -> Bool { @slots.has(slot) }
+pub fn SideLog.has(self, slot: u32) -> Bool {
+  claim result == has_slot(@records(), slot)
+
+  @slots.has(slot)
+}
 
 pub fn SideLog.append(edit self, take record: Record<K>) {
   require not @has(record.slot)
+  claim identical(@records(), (old self).records() + [record])
 
+  spec before = @batches.items()
+  spec added = record
   @slots.add(record.slot)
   @size += 1
   if edit @batches.last() is some(batch) and batch.size < @batch_size {
@@ -36,12 +87,52 @@ pub fn SideLog.append(edit self, take record: Record<K>) {
   } else {
     @batches.push_back([record])
   }
+
+  spec now = @batches.items()
+  proof last_batch_is_last(now)
+  proof if before.size > 0 { last_batch_is_last(before) }
+  prove identical(
+    now[..now.size - 1],
+    if now.size == before.size { before[..before.size - 1] } else { before },
+  )
+  prove identical(records_in(now), records_in(before) + [added])
 }
 
 // Removes the oldest `batch_size` records, or all of them if there are fewer.
 pub fn SideLog.take_batch(edit self) -> List<Record<K>> {
+  claim identical((old self).records(), result + @records())
+
+  spec before = @batches.items()
   batch = @batches.pop_front() else return []
-  for record in batch { @slots.remove(record.slot) }
+  prove identical(@batches.items(), before[1..])
+  prove identical(records_in(before), batch + records_in(@batches.items()))
+  remove_all(edit @slots, batch)
   @size -= batch.size
+  proof parts_share_no_slot(batch, records_in(@batches.items()))
   batch
+}
+
+fn remove_all<K: Owned>(edit slots: SlotSet, records: [Record<K>]) {
+  claim every slot: u32 {
+    slots.has(slot) == ((old slots).has(slot) and not has_slot(records, slot))
+  }
+
+  for at, record in records {
+    invariant every slot: u32 {
+      slots.has(slot) == ((old slots).has(slot) and not has_slot(records[..at], slot))
+    }
+
+    slots.remove(record.slot)
+  }
+}
+
+pub proof fn parts_share_no_slot<K: Owned>(first: [Record<K>], rest: [Record<K>]) {
+  require has_distinct_slots(first + rest)
+  claim has_distinct_slots(first), has_distinct_slots(rest)
+  claim every slot: u32 {
+    has_slot(rest, slot) == (has_slot(first + rest, slot) and not has_slot(first, slot))
+  }
+
+  prove every i in 0..first.size { (first + rest)[i].slot == first[i].slot }
+  prove every i in 0..rest.size { (first + rest)[first.size + i].slot == rest[i].slot }
 }

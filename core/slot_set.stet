@@ -6,7 +6,11 @@ const slots_per_block = 64 * words_per_block
 
 pub type SlotSet { blocks: List<List<u64>> = [] }
 
-pub fn SlotSet.new() -> SlotSet { SlotSet {} }
+pub fn SlotSet.new() -> SlotSet {
+  claim every slot: u32 { not result.has(slot) }
+
+  SlotSet {}
+}
 
 pub fn SlotSet.has(self, slot: u32) -> Bool {
   word = @blocks.get(slot / slots_per_block)?.get(word_of(slot)) else return false
@@ -14,6 +18,8 @@ pub fn SlotSet.has(self, slot: u32) -> Bool {
 }
 
 pub fn SlotSet.add(edit self, slot: u32) {
+  claim every other: u32 { @has(other) == (other == slot or (old self).has(other)) }
+
   @blocks.grow_to(slot / slots_per_block + 1, [])
   edit words = @blocks[slot / slots_per_block]
   words.grow_to(words_per_block, 0)
@@ -22,6 +28,8 @@ pub fn SlotSet.add(edit self, slot: u32) {
 
 // The slot must be in the set.
 pub fn SlotSet.remove(edit self, slot: u32) {
+  claim every other: u32 { @has(other) == (other != slot and (old self).has(other)) }
+
   @blocks[slot / slots_per_block][word_of(slot)] &= ~bit_of(slot)
 }
 
