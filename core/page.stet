@@ -25,16 +25,47 @@ type Lent<Row: Owned + Copy> {
   slots: Frozen<List<Slot<Row>>>,
   changes: Map<Int, Slot<Row>> = Map(),
   loans: Size = 0,
+
+  // How many slots the page has, with those that are only in `changes`.
+  count: ProofOnly<Int>,
+}
+  claim @count >= @slots.size
+  claim every at: Int {
+    if @changes.has(at) { 0 <= at < @count }
+  }
+  claim every at in @slots.size..@count { @changes.has(at) }
+
+pub spec fn Page.size(self) -> Int {
+  match self {
+    :kept(slots) => slots.size
+    :lent(lent) => lent.count
+  }
+}
+
+// What a reader finds, whether or not the page is lent.
+pub spec fn Page.slot(self, at: Int) -> Slot<Row>? {
+  match self {
+    :kept(slots) => slots.get(at)
+    :lent(lent) => lent.changes.get(at) else lent.slots.get(at)
+  }
+}
+
+pub spec fn Page.reads_as(self, other: Page<Row>) -> Bool {
+  @size() == other.size() and every at in 0..@size() { identical(@slot(at), other.slot(at)) }
 }
 
 // The first page grows as it fills, so that a small table is small.
 pub fn Page.new(is_first: Bool) -> Page<Row> {
+  claim result.size() == 0
+
   var slots = List<Slot<Row>>()
   if not is_first { slots.reserve_exact(page_size) }
   :kept(slots)
 }
 
 pub inline fn Page.at(self, at: Int) -> read Slot<Row> {
+  claim identical(@slot(at), some(result))
+
   match self {
     :kept(slots) => slots[at]
     :lent(lent) => {
@@ -53,14 +84,27 @@ pub inline fn Page.prefetch(self, at: Int) {
 
 // Adds a slot. `at` must be how many there are so far.
 pub inline fn Page.push(edit self, at: Int, take slot: Slot<Row>) {
+  proved require at == @size() and at < page_size
+  claim @size() == at + 1 and identical(@slot(at), some(slot))
+  claim every other in 0..at { identical(@slot(other), (old self).slot(other)) }
+
   match edit self {
     :kept(slots) => slots.push(slot)
-    :lent(lent) => lent.changes[at] = slot
+    :lent(lent) => {
+      lent.changes[at] = slot
+      lent.count = proof_only(at + 1)
+    }
   }
 }
 
 // Returns what was there.
 pub inline fn Page.replace(edit self, at: Int, take slot: Slot<Row>) -> Slot<Row> {
+  claim identical((old self).slot(at), some(result)) and identical(@slot(at), some(slot))
+  claim @size() == (old self).size()
+  claim every other in 0..@size() {
+    other == at or identical(@slot(other), (old self).slot(other))
+  }
+
   match edit self {
     :kept(slots) => replace(edit slots[at], slot)
     :lent(lent) => lent.replace(at, slot)
@@ -69,8 +113,10 @@ pub inline fn Page.replace(edit self, at: Int, take slot: Slot<Row>) -> Slot<Row
 
 // Returns the page as it is now. Later writes don't change what it returns.
 pub fn Page.lend(edit self) -> Page<Row> {
+  claim @reads_as(old self) and result.reads_as(old self)
+
   if edit self is :kept(slots) {
-    self = :lent(Box.of(Lent { slots: Frozen.of(slots.take()) }))
+    self = :lent(Box.of(Lent { count: proof_only(slots.size), slots: Frozen.of(slots.take()) }))
   }
 
   if edit self is :lent(lent) { lent.loans += 1 }
@@ -79,17 +125,44 @@ pub fn Page.lend(edit self) -> Page<Row> {
 
 // Call this once a loan has been dropped. Returns how many waiting changes that let it store.
 pub fn Page.take_back(edit self) -> Size {
+  // No write that was made during a loan is lost.
+  claim @reads_as(old self)
+
   :lent(lent) = edit self else panic("the page is lent")
   lent.loans -= 1
   if lent.loans > 0 { return 0 }
+  spec was = lent.value
   var slots = replace(edit lent.slots, Frozen.of([])).into_owned()
 
   // A Map keeps its order, so slots are added in turn.
   for at, edit slot in lent.changes {
+    invariant was.slots.size <= slots.size <= was.count
+    invariant slots.size == was.count or _rest.has(was.count - 1)
+    invariant every n: Int {
+      if _rest.has(n) { identical(_rest.get(n), was.changes.get(n)) }
+    }
+
+    invariant every n: Int {
+      if was.changes.has(n) and not _rest.has(n) { n < slots.size }
+    }
+
+    invariant every n in 0..slots.size {
+      identical(
+        slots.get(n),
+        if was.changes.has(n) and not _rest.has(n) { was.changes.get(n) } else { was.slots.get(n) },
+      )
+    }
+
     if at == slots.size { slots.push(:vacant(0, none)) }
     swap(edit slots[at], edit slot)
   }
 
+  prove (old self).size() == was.count
+  prove every n: Int {
+    if was.changes.has(n) { n < slots.size }
+  }
+
+  prove slots.size == was.count
   count = lent.changes.size
   self = :kept(slots)
   count
