@@ -67,9 +67,12 @@ pub fn Build.begin(edit self) -> Bool {
 pub fn Build.scan(edit self, edit rows: Rows<Row>) -> Stretch<Row> {
   require @phase == :scanning
 
+  // No stretch is so long that lending it, or taking it back, holds the table up. The number is
+  // written out, so that a change to `longest_scan_step` can't change the rule.
+  claim result.rows.end - result.rows.start <= max(@log.batch_size, 131_072)
+
   backlog = rows.slot_count - @slots_scanned
-  step = max(@log.batch_size, min(rows.slot_count / scan_steps, longest_scan_step))
-  count = min(backlog, step)
+  count = min(backlog, scan_step(rows.slot_count, @log.batch_size))
   @pace.note_batch(backlog, count)
 
   loan = @borrow(edit rows, @slots_scanned, @slots_scanned + count)
@@ -87,6 +90,12 @@ pub fn Build.scan(edit self, edit rows: Rows<Row>) -> Stretch<Row> {
 // Takes back some of the slots that the builder has finished with, but not so many that storing
 // their changes holds the table up. Returns true once all are back.
 pub fn Build.return_rows(edit self, edit rows: Rows<Row>) -> Bool {
+  claim rows.reads_as(old rows)
+
+  // It stops at the end of the page where it has stored a batch of changes, and no sooner.
+  claim (old rows).waiting() - rows.waiting() < @log.batch_size + 4096
+  claim result or (old rows).waiting() - rows.waiting() >= @log.batch_size
+
   rows.take_back(edit @lent, enough: @log.batch_size)
 }
 
@@ -152,6 +161,10 @@ pub fn Build.note_write(edit self, rows: Rows<Row>, id: RowId, row: read Row?) {
   if @needs_record(rows, id, row) {
     @log.append(Record { slot: id.slot, stale: rows.get(id).map(before => @key_of(before)) })
   }
+}
+
+fn scan_step(slot_count: Size, batch_size: BatchSize) -> Size {
+  max(batch_size, min(slot_count / scan_steps, longest_scan_step))
 }
 
 fn Build.take_batch(edit self, rows: Rows<Row>) -> List<Change<K>> {

@@ -1,3 +1,4 @@
+import ./page { page_size }
 import ./tree { Entry }
 
 fn tens(row: Int) -> Int { row / 10 }
@@ -142,6 +143,14 @@ test "a large table is scanned in steps that are longer than a batch" {
   expect fixture.scan() == Batch { items: [entry(320, 320)], is_last: true }
 }
 
+test scan_step {
+  0, 256             => 256
+  3_200_000, 256     => 100_000
+  10_000_000, 256    => 131_072
+  1 << 32, 256       => 131_072
+  1 << 32, 1_000_000 => 1_000_000
+}
+
 test "a long log is drained one batch at a time" {
   var fixture = Fixture.new(100)
   fixture.finish_scan()
@@ -149,4 +158,14 @@ test "a long log is drained one batch at a time" {
   var sizes = List<Int>()
   while fixture.build.phase != :switching { sizes.push(fixture.drain().items.size) }
   expect sizes == List.filled(50, 2)
+}
+
+test "rows that were changed during a loan are taken back a page at a time" {
+  var fixture = Fixture.new(2 * page_size + 1)
+  _ = fixture.build.call_off_switch(edit fixture.rows)
+  slots = [0, 1, page_size, page_size + 1, 2 * page_size].map(u32)
+  for slot in slots { expect fixture.update(slot, -1) }
+
+  expect [0, 1, 2].map(_ => fixture.build.return_rows(edit fixture.rows)) == [false, false, true]
+  expect slots.all(slot => fixture.rows.get(id(slot)) == -1)
 }

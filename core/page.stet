@@ -50,6 +50,11 @@ pub spec fn Page.slot(self, at: Int) -> Slot<Row>? {
   }
 }
 
+// How many changes are waiting for the page to be taken back.
+pub spec fn Page.waiting(self) -> Int {
+  if self is :lent(lent) { lent.changes.size } else { 0 }
+}
+
 pub spec fn Page.reads_as(self, other: Page<Row>) -> Bool {
   @size() == other.size() and every at in 0..@size() { identical(@slot(at), other.slot(at)) }
 }
@@ -127,11 +132,13 @@ pub fn Page.lend(edit self) -> Page<Row> {
 pub fn Page.take_back(edit self) -> Size {
   // No write that was made during a loan is lost.
   claim @reads_as(old self)
+  claim result == (old self).waiting() - @waiting() and result <= @size()
 
   :lent(lent) = edit self else panic("the page is lent")
   lent.loans -= 1
   if lent.loans > 0 { return 0 }
   spec was = lent.value
+  proof pigeonhole_in_range(was.changes.keys(), at => at, 0, was.count)
   var slots = replace(edit lent.slots, Frozen.of([])).into_owned()
 
   // A Map keeps its order, so slots are added in turn.

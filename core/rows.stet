@@ -40,6 +40,9 @@ spec fn row_of<Row: Owned + Copy>(contents: Slot<Row>?) -> Row? {
   if contents is some(:live(_, row)) { row } else { none }
 }
 
+// How many changes are waiting for lent pages to be taken back.
+pub spec fn Rows.waiting(self) -> Int { @pages.sum(page => page.waiting()) }
+
 pub spec fn Rows.has(self, id: RowId) -> Bool {
   @contents(id.slot) is some(:live(generation, _)) and generation == id.generation
 }
@@ -168,6 +171,7 @@ pub spec fn Loan.is_from(self, rows: Rows<Row>) -> Bool {
 
 // The pages that a loan has, which the table has to take back once it's dropped.
 pub type Receipt { first_page: Size = 0, end_page: Size = 0 }
+  claim @first_page <= @end_page
 
 pub fn Receipt.empty() -> Receipt { Receipt {} }
 
@@ -193,10 +197,14 @@ pub fn Rows.lend(edit self, start: Size, end: Size) -> (Loan<Row>, Receipt) {
 // Takes pages back until it has stored at least `enough` changes. Returns true if all are back.
 pub fn Rows.take_back(edit self, edit receipt: Receipt, enough: Int = Int.max_value()) -> Bool {
   claim @reads_as(old self)
+  claim if enough > 0 { (old self).waiting() - @waiting() < enough + page_size }
+  claim result or (old self).waiting() - @waiting() >= enough
 
   var stored = 0
   while receipt.first_page < receipt.end_page and stored < enough {
     invariant have_same_slots(@pages, old @pages)
+    invariant stored == (old self).waiting() - @pages.sum(page => page.waiting())
+    invariant enough <= 0 or stored < enough + page_size
 
     stored += @pages[receipt.first_page].take_back()
     receipt.first_page += 1
