@@ -1,7 +1,7 @@
 // A build as the table sees it: how far the scan has come, and what has changed behind it. The
 // unfinished entries are not here. The builder keeps them, where no query can reach them.
 
-import ./entries { Change }
+import ./entries { Change, has_distinct_changes }
 import ./pace { Pace }
 import ./rows { Loan, Receipt, RowId, Rows }
 import ./side_log { BatchSize, Record, SideLog }
@@ -39,8 +39,39 @@ pub type Build<Row: Owned + Copy, K: Key + Ordered + Copy + Owned> {
   pace: Pace,
   lent: Receipt = Receipt.empty(),
 }
+  // The log has only rows that the scan has passed, and it's empty during the switch.
+  claim every slot: u32 {
+    if @log.record_for(slot) is not none {
+      @phase == :listing_duplicates or is_behind(@phase, @slots_scanned, slot)
+    }
+  }
+  claim if @phase == :switching { @log.size == 0 }
+  claim if @phase == :queued { @slots_scanned == 0 }
+
+spec fn is_behind(phase: Phase, slots_scanned: Int, slot: u32) -> Bool {
+  phase is :sorting | :catching_up | :switching or (phase == :scanning and slot < slots_scanned)
+}
+
+pub spec fn Build.key_in(self, row: Row?) -> K? {
+  if row is some(live) { @key_of(live) } else { none }
+}
+
+// The key that the builder has been given for a slot, as the table reckons it when `row` is there.
+// The claims below say that only `scan` and `drain` change it, and by just what they hand over.
+pub spec fn Build.key_given(self, slot: u32, row: Row?) -> K? {
+  if not is_behind(@phase, @slots_scanned, slot) { return none }
+  if @log.record_for(slot) is some(record) { record.stale } else { @key_in(row) }
+}
+
+pub spec fn Build.key_given_in(self, rows: Rows<Row>, slot: u32) -> K? {
+  claim if @phase == :switching { result == @key_in(rows.row_at(slot)) }
+
+  @key_given(slot, rows.row_at(slot))
+}
 
 pub fn Build.new(take key_of: fn(Row) -> K, batch_size: BatchSize) -> Build<Row, K> {
+  claim result.phase == :queued
+
   Build { key_of, phase: :queued, log: SideLog.new(batch_size), pace: Pace.new() }
 }
 
@@ -66,6 +97,21 @@ pub fn Build.begin(edit self) -> Bool {
 // the table, so it also finds the rows that were added meanwhile.
 pub fn Build.scan(edit self, edit rows: Rows<Row>) -> Stretch<Row> {
   require @phase == :scanning
+  claim rows.reads_as(old rows) and result.rows.is_from(rows)
+  claim result.rows.start == old @slots_scanned and result.rows.end == @slots_scanned
+  claim @phase == if result.is_last { :sorting } else { :scanning }
+  claim result.is_last == (result.rows.end == rows.slot_count)
+  claim result.is_last or result.rows.end > result.rows.start
+
+  // The builder is given the rows that it's lent, and those are all that the scan passes.
+  claim every slot: u32 {
+    @key_given_in(rows, slot)
+      == if result.rows.start <= slot < result.rows.end {
+        @key_in(result.rows.row_at(slot))
+      } else {
+        (old self).key_given_in(old rows, slot)
+      }
+  }
 
   // No stretch is so long that lending it, or taking it back, holds the table up. The number is
   // written out, so that a change to `longest_scan_step` can't change the rule.
@@ -106,6 +152,19 @@ pub fn Build.drain(edit self, rows: Rows<Row>) -> Batch<Change<K>> {
   claim result.items.size <= @log.batch_size
   claim result.is_last == (@log.size == 0) and result.is_last == (@phase == :switching)
 
+  // Each change goes from the key that the builder was given to the one that the row has now.
+  claim has_distinct_changes(result.items)
+  claim every change in result.items {
+    change.stale == (old self).key_given_in(rows, change.slot)
+      and change.fresh == @key_given_in(rows, change.slot)
+      and change.fresh == @key_in(rows.row_at(change.slot))
+  }
+
+  claim every slot: u32 {
+    (any change in result.items { change.slot == slot })
+      or @key_given_in(rows, slot) == (old self).key_given_in(rows, slot)
+  }
+
   // Each batch brings slowed writers closer to the switch.
   claim if (old self).most_changes_left() is some(before) and not result.is_last {
     @most_changes_left() is some(after) and after < before
@@ -124,6 +183,8 @@ pub fn Build.drain(edit self, rows: Rows<Row>) -> Batch<Change<K>> {
 // whole table, for the builder to name the duplicates as they are now.
 pub fn Build.call_off_switch(edit self, edit rows: Rows<Row>) -> Loan<Row> {
   claim not @is_holding_writers()
+  claim rows.reads_as(old rows)
+  claim result.start == 0 and result.end == rows.slot_count and result.is_from(rows)
 
   @phase = :listing_duplicates
   @pace = Pace.new()
@@ -154,6 +215,15 @@ pub fn Build.note_write(edit self, rows: Rows<Row>, id: RowId, row: read Row?) {
       or (rows.get(id) is some(before) and row is some(after) and @key_of(before) == @key_of(after))
   }
 
+  // The write doesn't make the table forget which key the builder has, for this row or another.
+  claim if identical(rows.get(id), rows.row_at(id.slot)) {
+    @key_given(id.slot, row) == (old self).key_given_in(rows, id.slot)
+  }
+
+  claim every slot: u32 {
+    slot == id.slot or @key_given_in(rows, slot) == (old self).key_given_in(rows, slot)
+  }
+
   // Slowed writers can't put the switch off.
   claim if @phase == :catching_up { @most_changes_left() == (old self).most_changes_left() }
 
@@ -170,6 +240,19 @@ fn scan_step(slot_count: Size, batch_size: BatchSize) -> Size {
 fn Build.take_batch(edit self, rows: Rows<Row>) -> List<Change<K>> {
   claim result.size <= @log.batch_size and @log.size == old @log.size - result.size
   claim result.size > 0 or @log.size == 0
+  claim has_distinct_changes(result)
+  claim every change in result {
+    (old @log).record_for(change.slot) is some(record)
+      and change.stale == record.stale
+      and change.fresh == @key_in(rows.row_at(change.slot))
+  }
+
+  claim every slot: u32 {
+    identical(
+      @log.record_for(slot),
+      if any change in result { change.slot == slot } { none } else { (old @log).record_for(slot) },
+    )
+  }
 
   records = @log.take_batch()
   for record in records { rows.prefetch(record.slot) }

@@ -9,6 +9,12 @@ pub type Entries<K: Key + Ordered + Copy + Owned> = packed(Packer<K>, PackedTree
 // What has to be done to bring one slot's entry up to date.
 pub data Change<K> { slot: u32, stale: K?, fresh: K? }
 
+pub spec fn has_distinct_changes<K>(changes: [Change<K>]) -> Bool {
+  every j in 0..changes.size {
+    every i in 0..j { changes[i].slot != changes[j].slot }
+  }
+}
+
 // A change that's on its way to being made. Taking several through `narrow`, and then through
 // `fetch`, overlaps their cache misses.
 pub type Move<K> { stale: Aim<K>?, fresh: Aim<K>? }

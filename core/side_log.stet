@@ -55,11 +55,23 @@ pub spec fn has_distinct_slots<K: Owned>(records: [Record<K>]) -> Bool {
   }
 }
 
+spec fn record_for<K: Owned>(records: [Record<K>], slot: u32) -> Record<K>? {
+  claim (result is not none) == has_slot(records, slot)
+
+  records.first_where(record => record.slot == slot)
+}
+
 // Oldest first.
 pub spec fn SideLog.records(self) -> [Record<K>] {
   claim result.size == @size
 
   records_in(@batches.items())
+}
+
+pub spec fn SideLog.record_for(self, slot: u32) -> Record<K>? {
+  claim if @size == 0 { result is none }
+
+  record_for(@records(), slot)
 }
 
 pub fn SideLog.new(batch_size: BatchSize) -> SideLog<K> {
@@ -69,7 +81,7 @@ pub fn SideLog.new(batch_size: BatchSize) -> SideLog<K> {
 }
 
 pub fn SideLog.has(self, slot: u32) -> Bool {
-  claim result == has_slot(@records(), slot)
+  claim result == (@record_for(slot) is not none)
 
   @slots.has(slot)
 }
@@ -77,6 +89,12 @@ pub fn SideLog.has(self, slot: u32) -> Bool {
 pub fn SideLog.append(edit self, take record: Record<K>) {
   require not @has(record.slot)
   claim identical(@records(), (old self).records() + [record])
+  claim every slot: u32 {
+    identical(
+      @record_for(slot),
+      if slot == record.slot { some(record) } else { (old self).record_for(slot) },
+    )
+  }
 
   spec before = @batches.items()
   spec added = record
@@ -101,6 +119,14 @@ pub fn SideLog.append(edit self, take record: Record<K>) {
 // Removes the oldest `batch_size` records, or all of them if there are fewer.
 pub fn SideLog.take_batch(edit self) -> List<Record<K>> {
   claim identical((old self).records(), result + @records())
+  claim has_distinct_slots(result)
+  claim every record in result { identical((old self).record_for(record.slot), some(record)) }
+  claim every slot: u32 {
+    identical(
+      @record_for(slot),
+      if has_slot(result, slot) { none } else { (old self).record_for(slot) },
+    )
+  }
 
   spec before = @batches.items()
   batch = @batches.pop_front() else return []
