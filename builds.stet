@@ -104,12 +104,42 @@ internal fn Table.sample(self, job: Job, slots: [u32]) -> List<K> {
 
 // This and the builder's other steps return none if the build has ended.
 internal fn Table.scan(edit self, job: Job) -> Stretch<Row>? uses tasks {
+  claim (result is none) == ((old self).position_of(job) is none)
+  claim @has_other_builds_of(old self, job)
+  claim if result is some(stretch) {
+    every slot: u32 {
+      @key_given(job, slot)
+        == if stretch.rows.start <= slot < stretch.rows.end {
+          @key_in(job, stretch.rows.row_at(slot))
+        } else {
+          (old self).key_given(job, slot)
+        }
+    }
+  }
+
   at = try @position_of(job)
   @builds[at].wake_held_writers()
   @builds[at].build.scan(edit @rows)
 }
 
 internal fn Table.drain(edit self, job: Job) -> Batch<Change<K>>? uses tasks {
+  claim (result is none) == ((old self).position_of(job) is none)
+  claim @has_other_builds_of(old self, job)
+  claim if result is some(batch) {
+    every slot: u32 {
+      if batch.items.first_where(change => change.slot == slot) is some(change) {
+        change.stale == (old self).key_given(job, slot) and change.fresh == @key_given(job, slot)
+      } else {
+        @key_given(job, slot) == (old self).key_given(job, slot)
+      }
+    }
+  }
+
+  // With its last batch, the builder has been given every live row's key, and no other.
+  claim if result is some(batch) and batch.is_last {
+    every slot: u32 { @key_given(job, slot) == @key_in(job, @rows.row_at(slot)) }
+  }
+
   at = try @position_of(job)
   @builds[at].wake_held_writers()
   _ = @builds[at].build.return_rows(edit @rows)
@@ -124,6 +154,13 @@ internal fn Table.publish(edit self, job: Job, take entries: Entries<K>) uses ta
 }
 
 internal fn Table.call_off_switch(edit self, job: Job) -> Snapshot<Row, K>? uses tasks {
+  claim @has_other_builds_of(old self, job)
+  claim if result is some(snapshot) {
+    snapshot.rows.start == 0
+      and snapshot.rows.end == @rows.slot_count
+      and snapshot.rows.is_from(@rows)
+  }
+
   at = try @position_of(job)
   job.signal.wake_all()
   edit build = @builds[at].build

@@ -42,6 +42,51 @@ pub port type Table<Row: Owned + Copy, K: Key + Ordered + Copy + Owned> {
   // How the latest build of each name ended, if that was without an index.
   failures: Map<Text, Status<K>> = Map(),
 }
+  // Only a write changes the rows, and only a write or a publish changes the indexes.
+  claim every method except [try_write] { @rows.reads_as(old @rows) }
+  claim every method except [try_write, publish] { identical(@indexes, old @indexes) }
+
+  // Whatever else happens, each build knows which keys its builder has. So it's told of every
+  // write.
+  claim every method except [scan, drain, call_off_switch] {
+    every pending in @builds {
+      pending.build.phase == :queued or (old self).had(pending, @rows)
+    }
+  }
+
+// Whether this table has the same build, with the same keys given to its builder.
+spec fn Table.had(self, later: Pending<Row, K>, later_rows: Rows<Row>) -> Bool {
+  any pending in @builds { later.continues(later_rows, pending, @rows) }
+}
+
+spec fn Table.has_other_builds_of(self, earlier: Table<Row, K>, job: Job) -> Bool {
+  @builds.size == earlier.builds.size and every at, pending in @builds {
+    at == earlier.position_of(job) or pending.continues(@rows, earlier.builds[at], earlier.rows)
+  }
+}
+
+// The key that this job's builder has been given for a slot.
+spec fn Table.key_given(self, job: Job, slot: u32) -> K? {
+  @builds[try @position_of(job)].build.key_given_in(@rows, slot)
+}
+
+spec fn Table.key_in(self, job: Job, row: Row?) -> K? {
+  @builds[try @position_of(job)].build.key_in(row)
+}
+
+spec fn Pending.continues(
+  self,
+  rows: Rows<Row>,
+  earlier: Pending<Row, K>,
+  earlier_rows: Rows<Row>,
+) -> Bool {
+  @name == earlier.name
+    and @signal == earlier.signal
+    and @is_unique == earlier.is_unique
+    and every slot: u32 {
+      @build.key_given_in(rows, slot) == earlier.build.key_given_in(earlier_rows, slot)
+    }
+}
 
 // A published index. Every write keeps it up to date.
 type Index<Row: Owned + Copy, K: Key + Ordered + Copy + Owned> {

@@ -77,6 +77,20 @@ pub fn Table.try_write(edit self, take write: Write<Row>) -> Attempt<Row> fails 
     identical(@rows, old @rows) and identical(@indexes, old @indexes)
   }
 
+  // A write that's done is in the rows, and no other row has changed.
+  claim if succeeds and result is :done(id, previous) {
+    identical(previous, (old @rows).row_at(id.slot))
+      and identical(@rows.get(id), write.new_row())
+      and identical(@rows.row_at(id.slot), write.new_row())
+      and @rows.differs_only_in(id.slot, old @rows)
+  }
+
+  // Every build is told of it.
+  claim if succeeds and result is :done(_, _) {
+    @builds.size == old @builds.size
+      and every at, pending in @builds { pending.continues(@rows, (old @builds)[at], old @rows) }
+  }
+
   id = @target_of(write)
   row = write.new_row()
   before = @rows.get(id)
@@ -99,7 +113,7 @@ pub fn Table.try_write(edit self, take write: Write<Row>) -> Attempt<Row> fails 
     }
   }
 
-  for edit pending in @builds { pending.build.note_write(@rows, id, row) }
+  tell_builds(edit @builds, @rows, id, row)
   for at, move in take moves {
     @indexes[at].entries.remove_stale(move)
     @indexes[at].entries.add_fresh(move)
@@ -115,6 +129,39 @@ pub fn Table.try_write(edit self, take write: Write<Row>) -> Attempt<Row> fails 
   }
 
   :done(id, previous)
+}
+
+fn tell_builds<Row: Owned + Copy, K: Key + Ordered + Copy + Owned>(
+  edit builds: [Pending<Row, K>],
+  rows: Rows<Row>,
+  id: RowId,
+  row: read Row?,
+) {
+  claim every at, pending in builds { pending.has_noted((old builds)[at], rows, id, row) }
+
+  for at in 0..builds.size {
+    invariant every n in 0..at { builds[n].has_noted((old builds)[n], rows, id, row) }
+    invariant every n in at..builds.size { identical(builds[n], (old builds)[n]) }
+
+    builds[at].build.note_write(rows, id, row)
+  }
+}
+
+spec fn Pending.has_noted(
+  self,
+  earlier: Pending<Row, K>,
+  rows: Rows<Row>,
+  id: RowId,
+  row: Row?,
+) -> Bool {
+  @name == earlier.name
+    and @signal == earlier.signal
+    and @is_unique == earlier.is_unique
+    and (not identical(rows.get(id), rows.row_at(id.slot))
+      or @build.key_given(id.slot, row) == earlier.build.key_given_in(rows, id.slot))
+    and every slot: u32 {
+      slot == id.slot or @build.key_given_in(rows, slot) == earlier.build.key_given_in(rows, slot)
+    }
 }
 
 fn Table.target_of(self, write: Write<Row>) -> RowId {
