@@ -67,6 +67,11 @@ pub fn Table.cancel(edit self, name: Str) -> Bool uses tasks {
   claim identical(@rows, old @rows) and identical(@indexes, old @indexes)
   claim if result { @builds.size == old @builds.size - 1 }
 
+  // The writers that it held are woken, and find that it's gone.
+  claim every pending in old @builds {
+    pending.name != name or (wake(pending.signal) called and @position_of(pending.job()) is none)
+  }
+
   pending = @builds.first_where(other => other.name == name) else return false
   @end_without_index(pending.job(), :canceled)
   true
@@ -88,6 +93,12 @@ pub fn wait<Row: Owned + Copy, K: Key + Ordered + Copy + Owned>(
 // Only this method asks that K is Packable, as every type is. That's checked where the table's port
 // is declared, so callers that are generic in K needn't say it.
 internal fn Table.begin<Row, K: Packable>(edit self, job: Job) -> Start<Row, K>? uses tasks {
+  claim @builds.size == old @builds.size
+  claim every n, pending in @builds {
+    pending.signal == (old @builds)[n].signal
+      and pending.build.is_holding_writers() == (old @builds)[n].build.is_holding_writers()
+  }
+
   at = try @position_of(job)
   edit pending = @builds[at]
   if not pending.build.begin() { return none }
@@ -162,7 +173,7 @@ internal fn Table.call_off_switch(edit self, job: Job) -> Snapshot<Row, K>? uses
   }
 
   at = try @position_of(job)
-  job.signal.wake_all()
+  wake(job.signal)
   edit build = @builds[at].build
   Snapshot { rows: build.call_off_switch(edit @rows), key_of: build.key_of }
 }
@@ -184,7 +195,7 @@ internal fn Table.leave(edit self, job: Job) -> Build<Row, K>? uses tasks {
 // Every build ends here, so that no task is left waiting for it.
 fn Table.end_build(edit self, at: Int) {
   pending = @builds.remove(at)
-  pending.signal.wake_all()
+  wake(pending.signal)
   worker = pending.builder else return
   worker.last_wake.cancel()
   @leaving.push(pending)
@@ -199,12 +210,18 @@ fn Table.clear_abandoned_builds(edit self) {
 }
 
 fn Table.cancel_abandoned_builds(edit self) {
+  claim every pending in @builds {
+    any earlier in old @builds { identical(pending, earlier) }
+  }
+
   while @builds.first_where(pending => pending.is_abandoned()) is some(abandoned) {
     @end_without_index(abandoned.job(), :canceled)
   }
 }
 
 internal fn Table.is_holding_writers(edit self, job: Job) -> Bool uses tasks {
+  claim if (old self).position_of(job) is none { not result }
+
   @cancel_abandoned_builds()
   @position_of(job) is some(at) and @builds[at].build.is_holding_writers()
 }
@@ -214,14 +231,18 @@ internal fn Table.is_pending(edit self, job: Job) -> Bool uses tasks {
   @position_of(job) is not none
 }
 
+// The signal is enough to tell builds apart, but a proof only knows that their names differ.
 fn Table.position_of(self, job: Job) -> Int? {
-  @builds.find_where(pending => pending.signal == job.signal)
+  @builds.find_where(pending => pending.signal == job.signal and pending.name == job.name)
 }
 
 // Each batch may let them go on. They can't look until the lock is free, so they see its effect.
 fn Pending.wake_held_writers(self) {
-  if @build.is_holding_writers() { @signal.wake_all() }
+  if @build.is_holding_writers() { wake(@signal) }
 }
+
+// Claims can name this call, as they can't name std's.
+fn wake(signal: tasks.Notify) { signal.wake_all() }
 
 fn Pending.is_abandoned(self) -> Bool { @builder is some(worker) and worker.unit.has_ended() }
 

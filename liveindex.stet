@@ -42,22 +42,33 @@ pub port type Table<Row: Owned + Copy, K: Key + Ordered + Copy + Owned> {
   // How the latest build of each name ended, if that was without an index.
   failures: Map<Text, Status<K>> = Map(),
 }
+  // No two builds have one name.
+  claim every j in 0..@builds.size {
+    every i in 0..j { @builds[i].name != @builds[j].name }
+  }
+
   // Only a write changes the rows, and only a write or a publish changes the indexes.
   claim every method except [try_write] { @rows.reads_as(old @rows) }
   claim every method except [try_write, publish] { identical(@indexes, old @indexes) }
 
-  // Whatever else happens, each build knows which keys its builder has. So it's told of every
-  // write.
+  // Whatever else happens, each build knows which keys its builder has, so it misses no write.
   claim every method except [scan, drain, call_off_switch] {
     every pending in @builds {
-      pending.build.phase == :queued or (old self).had(pending, @rows)
+      pending.build.phase == :queued
+        or any earlier in old @builds { pending.continues(@rows, earlier, old @rows) }
     }
   }
 
-// Whether this table has the same build, with the same keys given to its builder.
-spec fn Table.had(self, later: Pending<Row, K>, later_rows: Rows<Row>) -> Bool {
-  any pending in @builds { later.continues(later_rows, pending, @rows) }
-}
+  // A build never ends, or stops holding writers, without waking the tasks that wait for it. A
+  // proof can't follow `begin` through its trait, so that claims instead that it does neither.
+  claim every method except [begin] {
+    every earlier in old @builds {
+      wake(earlier.signal) called or any pending in @builds {
+        pending.signal == earlier.signal
+          and (pending.build.is_holding_writers() or not earlier.build.is_holding_writers())
+      }
+    }
+  }
 
 spec fn Table.has_other_builds_of(self, earlier: Table<Row, K>, job: Job) -> Bool {
   @builds.size == earlier.builds.size and every at, pending in @builds {

@@ -77,6 +77,12 @@ pub fn Table.try_write(edit self, take write: Write<Row>) -> Attempt<Row> fails 
     identical(@rows, old @rows) and identical(@indexes, old @indexes)
   }
 
+  // Only a build that's under way holds a write back, and only if it's slowing writers.
+  claim if succeeds and result is :held(job, returned) {
+    identical(returned, write)
+      and any pending in old @builds { pending.job() == job and pending.build.is_holding_writers() }
+  }
+
   // A write that's done is in the rows, and no other row has changed.
   claim if succeeds and result is :done(id, previous) {
     identical(previous, (old @rows).row_at(id.slot))
