@@ -2,45 +2,73 @@
 
 import random
 import sim
+import ./core/page { page_size }
 
 data Pair { left: Int, right: Int }
-type Field = left | right
+type Field = left | right | sum | left_again
 
 fn key_in(row: Pair, field: Field) -> Int {
-  if field == :left { row.left } else { row.right }
+  match field {
+    :left | :left_again => row.left
+    :right => row.right
+    :sum => row.left + row.right
+  }
 }
 
 locked port Pairs = Table<Pair, Int>
 
 with Pairs = Table<Pair, Int>.new()
 
-fn begin(job: Job) -> Stage<Pair, Int> {
-  :scanning(begin_scan(Pairs, job) else panic("the job is waiting for a builder"))
+fn begin(job: Job) -> Stage<Pair, Int> { begin_on(Pairs, job) }
+
+fn begin_on<K: Key + Ordered + Copy + Owned>(
+  table: port Table<Pair, K>,
+  job: Job,
+) -> Stage<Pair, K> {
+  :scanning(begin_scan(table, job) else panic("the job is waiting for a builder"))
 }
 
-fn leave(job: Job) {
-  while Pairs.leave(job) is none {}
+fn leave<K: Key + Ordered + Copy + Owned>(table: port Table<Pair, K>, job: Job) {
+  while table.leave(job) is none {}
 }
 
 // What the test knows of the index on one field.
-type State = absent | building(Job, Stage<Pair, Int>) | published(Job)
+type State<K: Key + Ordered + Copy + Owned> =
+  | absent
+  | building(Job, Stage<Pair, K>)
+  | published(Job)
 
-type Model {
+// `keys` has the function that gives each field's key.
+type Model<K: Key + Ordered + Copy + Owned> {
+  keys: List<fn(Pair) -> K>,
   rows: Map<RowId, Pair> = Map(),
-  states: List<State> = [:absent, :absent],
-  duplicates_at_switch: List<List<Duplicate<Int>>> = [[], []],
-  canceled: List<(Job, Stage<Pair, Int>)> = [],
+  states: List<State<K>>,
+  duplicates_at_switch: List<List<Duplicate<K>>>,
+  canceled: List<(Job, Stage<Pair, K>)> = [],
+}
+
+fn Model.new(take keys: List<fn(Pair) -> K>) -> Model<K> {
+  Model {
+    states: keys.map(_ => State<K>.absent),
+    duplicates_at_switch: keys.map(_ => List<Duplicate<K>>()),
+    keys,
+  }
+}
+
+fn Model.key(self, row: Pair, field: Field) -> K {
+  key_of = @keys[Int(field)]
+  key_of(row)
 }
 
 // The plain version of an index: every row, sorted.
-fn Model.index_on(self, field: Field) -> List<Match<Pair, Int>> {
+fn Model.index_on(self, field: Field) -> List<Match<Pair, K>> {
   @rows
-    .map((id, row) => Match { key: key_in(row, field), id, row })
+    .map((id, row) => Match { key: @key(row, field), id, row })
     .sorted_by(found => (found.key, found.id))
 }
 
-fn Model.duplicates_on(self, field: Field) -> List<Duplicate<Int>> {
-  var duplicates = List<Duplicate<Int>>()
+fn Model.duplicates_on(self, field: Field) -> List<Duplicate<K>> {
+  var duplicates = List<Duplicate<K>>()
   for key, group in @index_on(field).group_by(found => found.key) {
     if group.size > 1 {
       duplicates.push(Duplicate { key, rows: group.map(found => found.id) })
@@ -61,25 +89,26 @@ fn Model.forbids(self, write: Write<Pair>) -> Bool {
   Field.all.any(
     field => @states[Int(field)] is :published(job)
       and job.is_unique
-      and @rows.any((id, other) => own_id != id and key_in(other, field) == key_in(row, field))
+      and @rows.any((id, other) => own_id != id and @key(other, field) == @key(row, field))
   )
 }
 
-fn Model.check(self) {
-  expect Pairs.size() == @rows.size
-  for id, row in @rows { expect Pairs.get(id) == row }
+fn Model.check(self, table: port Table<Pair, K>) {
+  expect table.size() == @rows.size
+  for id, row in @rows { expect table.get(id) == row }
   for field in Field.all {
     match @states[Int(field)] {
-      :absent => expect Pairs.range(field.name, Range {}) fails :no_such_index
-      :building(_, _) => expect Pairs.range(field.name, Range {}) fails :still_building
-      :published(_) => expect Pairs.range(field.name, Range {}) == @index_on(field)
+      :absent => expect table.range(field.name, Range {}) fails :no_such_index
+      :building(_, _) => expect table.range(field.name, Range {}) fails :still_building
+      :published(_) => expect table.range(field.name, Range {}) == @index_on(field)
     }
   }
 }
 
 fn Model.random_write(self, edit rng: random.Rng, key_count: Int) -> Write<Pair> {
   row = Pair { left: rng.below(key_count), right: rng.below(key_count) }
-  id = rng.choice(@rows.keys()) else return :insert(row)
+  if @rows.is_empty() { return :insert(row) }
+  id = @rows.key_at(rng.below(@rows.size))
   match rng.below(5) {
     0 | 1 => :insert(row)
     2 => :remove(id)
@@ -87,13 +116,13 @@ fn Model.random_write(self, edit rng: random.Rng, key_count: Int) -> Write<Pair>
   }
 }
 
-fn Model.write(edit self, write: Write<Pair>) {
+fn Model.write(edit self, table: port Table<Pair, K>, write: Write<Pair>) {
   if @forbids(write) {
-    expect Pairs.try_write(write) fails :duplicate(_)
+    expect table.try_write(write) fails :duplicate(_)
     return
   }
 
-  :done(id, previous) = Pairs.try_write(write) else return
+  :done(id, previous) = table.try_write(write) else return
   expect previous == @rows.get(id)
   match write {
     :insert(row) | :update(_, row) => @rows[id] = row
@@ -102,19 +131,25 @@ fn Model.write(edit self, write: Write<Pair>) {
 }
 
 // Starts the field's build, or takes its next step.
-fn Model.advance(edit self, field: Field, is_unique: Bool, batch_size: BatchSize) {
-  @states[Int(field)] = match @states[Int(field)] {
+fn Model.advance(
+  edit self,
+  table: port Table<Pair, K>,
+  field: Field,
+  is_unique: Bool,
+  batch_size: BatchSize,
+) {
+  @states[Int(field)] = match take replace(edit @states[Int(field)], :absent) {
     :absent => {
-      plan = IndexPlan { name: field.name, key_of: key_in(_, field), is_unique, batch_size }
-      job = Pairs.create_index(plan)
-      :building(job, begin(job))
+      plan = IndexPlan { name: field.name, key_of: @keys[Int(field)], is_unique, batch_size }
+      job = table.create_index(plan)
+      :building(job, begin_on(table, job))
     }
     :building(job, stage) => {
       if stage is :switching(_) { @duplicates_at_switch[Int(field)] = @duplicates_on(field) }
-      next = next_stage(Pairs, job, stage)
+      next = next_stage(table, job, stage)
       if next is :ended {
-        leave(job)
-        @outcome_of(job, field)
+        leave(table, job)
+        @outcome_of(table, job, field)
       } else {
         :building(job, next)
       }
@@ -123,60 +158,157 @@ fn Model.advance(edit self, field: Field, is_unique: Bool, batch_size: BatchSize
   }
 }
 
-fn Model.cancel(edit self, field: Field) {
+fn Model.cancel(edit self, table: port Table<Pair, K>, field: Field) {
   :building(job, stage) = @states[Int(field)] else {
-    expect not Pairs.cancel(field.name)
+    expect not table.cancel(field.name)
     return
   }
 
-  expect Pairs.cancel(field.name) and Pairs.status(field.name) == :canceled
+  expect table.cancel(field.name) and table.status(field.name) == :canceled
   @canceled.push((job, stage))
   @states[Int(field)] = :absent
 }
 
 // A canceled builder may take its next step after a new build has begun under the same name.
-fn Model.step_canceled_builder(edit self) {
+fn Model.step_canceled_builder(edit self, table: port Table<Pair, K>) {
   (job, stage) = @canceled.pop() else return
-  next = next_stage(Pairs, job, stage)
-  if next is :ended { leave(job) } else { @canceled.push((job, next)) }
+  next = next_stage(table, job, stage)
+  if next is :ended { leave(table, job) } else { @canceled.push((job, next)) }
 }
 
-fn Model.outcome_of(self, job: Job, field: Field) -> State {
+fn Model.outcome_of(self, table: port Table<Pair, K>, job: Job, field: Field) -> State<K> {
   duplicates = @duplicates_at_switch[Int(field)]
   if job.is_unique and not duplicates.is_empty() {
-    expect Pairs.status(job.name) == :duplicates(Frozen.of(duplicates))
+    expect table.status(job.name) == :duplicates(Frozen.of(duplicates))
     :absent
   } else {
-    expect Pairs.status(job.name) == :published
+    expect table.status(job.name) == :published
     :published(job)
   }
 }
 
-test "a table agrees with a Map, however writes and builds interleave" (seed: u64) {
-  var rng = random.new(seed), model = Model {}
-  key_count = rng.between(1, 60)
-  batch_size = rng.between(1, 4)
-  share_of_writes = 0.3 + rng.float() * 0.6
-  for _ in 0..rng.below(12) { model.write(model.random_write(edit rng, key_count)) }
-  for _ in 0..80 {
-    if rng.chance(share_of_writes) {
-      model.write(model.random_write(edit rng, key_count))
-    } else if rng.chance(0.05) {
-      model.cancel(Field.all[rng.below(2)])
-    } else if rng.chance(0.1) {
-      model.step_canceled_builder()
-    } else {
-      model.advance(Field.all[rng.below(2)], rng.chance(0.6), batch_size)
-    }
+// How a run picks its steps. They build the first `field_count` fields.
+data Mix { key_count: Int, field_count: Int, batch_size: BatchSize, share_of_writes: F64 }
 
-    model.check()
+fn Model.take_any_step(edit self, table: port Table<Pair, K>, edit rng: random.Rng, mix: Mix) {
+  field = Field.all[rng.below(mix.field_count)]
+  if rng.chance(mix.share_of_writes) {
+    @write(table, @random_write(edit rng, mix.key_count))
+  } else if rng.chance(0.05) {
+    @cancel(table, field)
+  } else if rng.chance(0.1) {
+    @step_canceled_builder(table)
+  } else {
+    @advance(table, field, rng.chance(0.6), mix.batch_size)
+  }
+}
+
+// Writes go on until the last build has ended, and then some more reach the published indexes.
+fn Model.finish(edit self, table: port Table<Pair, K>, edit rng: random.Rng, mix: Mix) {
+  while @states.any(state => state is :building(_, _)) {
+    for field in Field.all {
+      if @states[Int(field)] is :building(_, _) { @advance(table, field, false, mix.batch_size) }
+      @write(table, @random_write(edit rng, mix.key_count))
+    }
+  }
+
+  for _ in 0..10 { @write(table, @random_write(edit rng, mix.key_count)) }
+  @check(table)
+}
+
+fn run_small_table<K: Key + Ordered + Copy + Owned>(
+  table: port Table<Pair, K>,
+  take keys: List<fn(Pair) -> K>,
+  seed: u64,
+) {
+  var rng = random.new(seed), model = Model.new(keys)
+  mix = Mix {
+    key_count: rng.between(1, 60),
+    field_count: rng.between(2, 4),
+    batch_size: rng.between(1, 4),
+    share_of_writes: 0.3 + rng.float() * 0.6,
+  }
+
+  for _ in 0..rng.below(12) {
+    model.write(table, model.random_write(edit rng, mix.key_count))
+  }
+
+  for _ in 0..80 {
+    model.take_any_step(table, edit rng, mix)
+    model.check(table)
+  }
+
+  model.finish(table, edit rng, mix)
+}
+
+// The rows end just short of a third page, so inserts start one during the builds. All four builds
+// begin together, and so borrow the same pages. Only `right` starts with duplicates.
+fn run_large_table<K: Key + Ordered + Copy + Owned>(
+  table: port Table<Pair, K>,
+  take keys: List<fn(Pair) -> K>,
+  seed: u64,
+) {
+  var rng = random.new(seed), model = Model.new(keys)
+  size = 2 * page_size - rng.between(1, 4)
+  mix = Mix {
+    key_count: size * [1, 1000][rng.below(2)],
+    field_count: 4,
+    batch_size: [2, 1500, page_size + 500][rng.below(3)],
+    share_of_writes: 0.7,
+  }
+
+  for n in 0..size {
+    model.write(table, :insert(Pair { left: n * 7919 % 10_007 * 4096, right: n % 4000 }))
   }
 
   for field in Field.all {
-    while model.states[Int(field)] is :building(_, _) { model.advance(field, false, batch_size) }
+    model.advance(table, field, field != :left and rng.chance(0.7), mix.batch_size)
   }
 
-  model.check()
+  for _ in 0..100 { model.take_any_step(table, edit rng, mix) }
+  model.finish(table, edit rng, mix)
+}
+
+// A record can't be packed.
+data Plot { block: Int, number: Int }
+
+Plot is Ordered
+
+fn plot_in(row: Pair, field: Field) -> Plot {
+  Plot { block: key_in(row, field) % 7, number: key_in(row, field) }
+}
+
+// These are packed, and some are long enough to need tails.
+fn text_in(row: Pair, field: Field) -> Text {
+  "{"ab".repeat(key_in(row, field) % 5 * 6)}{key_in(row, field)}"
+}
+
+locked port Plots = Table<Pair, Plot>
+locked port Texts = Table<Pair, Text>
+
+with Plots = Table<Pair, Plot>.new(), Texts = Table<Pair, Text>.new()
+
+test "a table agrees with a Map, however writes and builds interleave" (seed: u64) {
+  run_small_table(Pairs, Field.all.map(field => key_in(_, field)), seed)
+}
+
+test "a table agrees with a Map if its keys are text" (seed: u64) {
+  run_small_table(Texts, Field.all.map(field => text_in(_, field)), seed)
+}
+
+test "a table agrees with a Map if its keys aren't packed" (seed: u64) {
+  run_small_table(Plots, Field.all.map(field => plot_in(_, field)), seed)
+}
+
+// Each run is slow, so there are few.
+test "a table of several pages and many leaves agrees with a Map" {
+  set_time_limit(120s)
+  seed = u64(each(0..4))
+  match each("numbers", "text", "records") {
+    "numbers" => run_large_table(Pairs, Field.all.map(field => key_in(_, field)), seed)
+    "text" => run_large_table(Texts, Field.all.map(field => text_in(_, field)), seed + 4)
+    else => run_large_table(Plots, Field.all.map(field => plot_in(_, field)), seed + 8)
+  }
 }
 
 // Takes steps until the builder has fetched its last batch, and writers are held for the switch.
@@ -392,7 +524,7 @@ test "a build that has ended is kept only until its builder leaves or is stopped
     _ = next_stage(Pairs, job, begin(job))
     update(Pairs, id, pair(2))
     expect Pairs.cancel("left") and Pairs.leaving.size == 1
-    leave(job)
+    leave(Pairs, job)
   }
 
   expect Pairs.status("left") == :canceled and Pairs.leaving.is_empty()
