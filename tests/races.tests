@@ -1,80 +1,169 @@
-// Writers, a reader and a builder on cores of their own, in many orders.
+// Writers, a reader and builders on cores of their own, in many orders.
 
 import cores
 import liveindex { IndexPlan, Job, Range, RowId, Table }
-import ./helpers { Home, Homes, add_homes, price_plan }
+import ./helpers { Home, Homes, price_plan }
 
-with Homes = Table<Home, Int>.new()
+// A record can't be packed.
+data Tag { price: Int }
 
-type Role = builder | writer(Int) | reader | canceler
+Tag is Ordered
+
+fn tag(home: Home) -> Tag { Tag { price: home.price } }
+
+locked port Tagged = Table<Home, Tag>
+
+with Homes = Table<Home, Int>.new(), Tagged = Table<Home, Tag>.new()
+
+fn tag_plan() -> IndexPlan<Home, Tag> { IndexPlan { name: "price", key_of: tag, batch_size: 2 } }
+
+type Role = builder(Job) | writer(Int) | reader | canceler
 
 // Each writer has four rows of its own. Returns the price and id of each row that it leaves.
-fn write(writer: Int, ids: [RowId]) -> List<(Int, RowId)> {
+fn write<K: Key + Ordered + Copy + Owned>(
+  table: port Table<Home, K>,
+  writer: Int,
+  ids: [RowId],
+) -> List<(Int, RowId)> {
   var left = List<(Int, RowId)>()
   for n, id in ids[writer * 4..writer * 4 + 4] {
     price = 100 * (writer + 1) + n
     if n == 1 {
-      liveindex.remove(Homes, id)
+      liveindex.remove(table, id)
     } else {
-      liveindex.update(Homes, id, Home { price })
+      liveindex.update(table, id, Home { price })
       left.push((price, id))
     }
 
-    left.push((price + 50, liveindex.insert(Homes, Home { price: price + 50 })))
+    left.push((price + 50, liveindex.insert(table, Home { price: price + 50 })))
   }
 
   left
 }
 
 // The last row is never written to, so any answer has to include it.
-fn query(ids: [RowId]) {
+fn query<K: Key + Ordered + Copy + Owned>(
+  table: port Table<Home, K>,
+  plan: IndexPlan<Home, K>,
+  ids: [RowId],
+) {
   for _ in 0..4 {
-    found = Homes.range("price", Range {}) catch _ { continue }
+    found = table.range("price", Range { limit: 50 }) catch _ { continue }
     expect found.any(home => home.id == ids.last())
-    expect found.all(home => home.key == home.row.price)
+    expect found.all(home => home.key == plan.key_of(home.row))
     expect Set.of(found.map(home => home.id)).size == found.size
   }
 }
 
-// Returns what the table should hold afterward, in order of price.
-fn race(job: Job, roles: [Role]) -> List<(Int, RowId)> {
-  ids = add_homes([1, 2, 3, 4, 5, 6, 7, 8, 9])
+// Returns what the table should hold afterward, in order of price. `gap` dear homes, which nobody
+// changes, come before each of the nine that the race is about.
+fn race<K: Key + Ordered + Copy + Owned>(
+  table: port Table<Home, K>,
+  plan: IndexPlan<Home, K>,
+  roles: [Role],
+  gap: Int = 0,
+) -> List<(Int, RowId)> {
+  var ids = List<RowId>(), dear = List<(Int, RowId)>()
+  for price in 1..=9 {
+    for _ in 0..gap {
+      dear.push((1000 + dear.size, liveindex.insert(table, Home { price: 1000 + dear.size })))
+    }
+
+    ids.push(liveindex.insert(table, Home { price }))
+  }
+
   written = simulate(only: [], () => cores.map(roles, role => {
     match role {
-      :builder => liveindex.build(Homes, job)
-      :writer(number) => return write(number, ids)
-      :reader => query(ids)
-      :canceler => _ = Homes.cancel("price")
+      :builder(job) => liveindex.build(table, job)
+      :writer(number) => return write(table, number, ids)
+      :reader => query(table, plan, ids)
+      :canceler => _ = table.cancel("price")
     }
 
     List<(Int, RowId)>()
   }))
 
-  (written.flatten() + [(9, ids[8])]).sorted()
+  (written.flatten() + [(9, ids[8])]).sorted() + dear
 }
 
-fn indexed() -> List<(Int, RowId)> {
-  Homes.range("price", Range {}).map(found => (found.key, found.id))
+fn expect_index<K: Key + Ordered + Copy + Owned>(
+  table: port Table<Home, K>,
+  plan: IndexPlan<Home, K>,
+  expected: [(Int, RowId)],
+) {
+  expect table.range(plan.name, Range {}).map(found => (found.key, found.id))
+    == expected.map(((price, id)) => (plan.key_of(Home { price }), id))
+  expect table.size() == expected.size
+}
+
+fn build_among_writers<K: Key + Ordered + Copy + Owned>(
+  table: port Table<Home, K>,
+  plan: IndexPlan<Home, K>,
+) {
+  job = table.create_index(IndexPlan { ..plan, is_unique: each(false, true) })
+  expect_index(table, plan, race(table, plan, [:builder(job), :writer(0), :writer(1), :reader]))
 }
 
 test "an index that's built among writers has one entry for each row" {
-  job = Homes.create_index(IndexPlan { ..price_plan(), is_unique: each(false, true) })
-  expected = race(job, [:builder, :writer(0), :writer(1), :reader])
-  expect indexed() == expected and Homes.size() == expected.size
+  build_among_writers(Homes, price_plan())
 }
 
+test "so does one whose keys aren't packed" { build_among_writers(Tagged, tag_plan()) }
+
 test "two builders that get one job publish it once" {
-  expected = race(Homes.create_index(price_plan()), [:builder, :writer(0), :builder, :writer(1)])
-  expect indexed() == expected
+  job = Homes.create_index(price_plan())
+  expected = race(Homes, price_plan(), [:builder(job), :writer(0), :builder(job), :writer(1)])
+  expect_index(Homes, price_plan(), expected)
+}
+
+// Builds the index again if the cancel came in time.
+fn expect_index_after_cancel<K: Key + Ordered + Copy + Owned>(
+  table: port Table<Home, K>,
+  plan: IndexPlan<Home, K>,
+  expected: [(Int, RowId)],
+) {
+  if table.status("price") != :published {
+    expect table.status("price") == :canceled
+    liveindex.build(table, table.create_index(plan))
+  }
+
+  expect_index(table, plan, expected)
+}
+
+fn cancel_among_writers<K: Key + Ordered + Copy + Owned>(
+  table: port Table<Home, K>,
+  plan: IndexPlan<Home, K>,
+) {
+  expected =
+    race(table, plan, [:builder(table.create_index(plan)), :writer(0), :writer(1), :canceler])
+  expect_index_after_cancel(table, plan, expected)
 }
 
 test "a cancel at any moment loses no write, and leaves no writer waiting" {
-  job = Homes.create_index(price_plan())
-  expected = race(job, [:builder, :writer(0), :writer(1), :canceler])
-  if Homes.status("price") != :published {
-    expect Homes.status("price") == :canceled
-    liveindex.build(Homes, Homes.create_index(price_plan()))
-  }
+  cancel_among_writers(Homes, price_plan())
+}
 
-  expect indexed() == expected and Homes.size() == expected.size
+test "nor does one of a build whose keys aren't packed" { cancel_among_writers(Tagged, tag_plan()) }
+
+// A page has 4,096 slots, so each builder's first loan has both pages, and the writers change both.
+fn share_pages<K: Key + Ordered + Copy + Owned>(
+  table: port Table<Home, K>,
+  take first: IndexPlan<Home, K>,
+) {
+  plans = ["price", "second", "third"].map(name => IndexPlan {
+    ..first,
+    name,
+    batch_size: 4_200,
+    is_unique: name == "third",
+  })
+
+  builders = plans.map(plan => Role.builder(table.create_index(plan)))
+  expected = race(table, plans[0], builders + [:writer(0), :writer(1), :canceler], gap: 550)
+  expect_index_after_cancel(table, plans[0], expected)
+  for plan in plans[1..] { expect_index(table, plan, expected) }
+}
+
+test "three builds that borrow the same pages miss no write, though one is canceled" {
+  set_time_limit(120s)
+  if each(false, true) { share_pages(Homes, price_plan()) } else { share_pages(Tagged, tag_plan()) }
 }
