@@ -11,7 +11,14 @@ import ./tree { Entry, Tree }
 const changes_at_once = 8
 
 // What a scan has found so far.
-pub type Scanned<K: Owned> = packed(Packer<K>, Sorter) | plain(List<Entry<K>>)
+pub type Scanned<K: Owned> = packed(Packer<K>, Sorter) | plain(Found<K>)
+
+pub type Found<K: Owned> { entries: List<Entry<K>> = [] }
+  claim every j in 0..@entries.size {
+    every i in 0..j { @entries[i].slot < @entries[j].slot }
+  }
+
+pub fn Scanned.unpacked() -> Scanned<K> { :plain(Found {}) }
 
 // The rows must come after any that were added before.
 pub fn Scanned.add<K, Row: Owned + Copy>(edit self, rows: Loan<Row>, key_of: pure fn(Row) -> K) {
@@ -23,10 +30,16 @@ pub fn Scanned.add<K, Row: Owned + Copy>(edit self, rows: Loan<Row>, key_of: pur
         })
       })
     }
-    :plain(entries) => rows.each_row(rows.start, rows.end, (id, row) => {
-      entries.push(Entry { key: key_of(row), slot: id.slot })
-    })
+    :plain(found) => found.add(rows, key_of)
   }
+}
+
+fn Found.add<K, Row: Owned + Copy>(edit self, rows: Loan<Row>, key_of: pure fn(Row) -> K) {
+  require @entries.is_empty() or @entries[@entries.size - 1].slot < rows.start
+
+  rows.each_row(rows.start, rows.end, (id, row) => {
+    @entries.push(Entry { key: key_of(row), slot: id.slot })
+  })
 }
 
 pub type Draft<K: Key + Ordered + Copy + Owned> {
@@ -49,7 +62,7 @@ pub fn Draft.of_scan(take scanned: Scanned<K>, is_unique: Bool) -> Draft<K> {
     }
     :plain(found) => {
       // The sort is stable, so only keys have to be compared.
-      var entries = found, repeats = 0
+      var entries = take found.entries, repeats = 0
       entries.sort_by(entry => entry.key)
       if is_unique {
         for at in 1..entries.size { repeats += Int(entries[at - 1].key == entries[at].key) }

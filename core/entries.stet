@@ -89,30 +89,19 @@ pub fn Entries.slots_in(
 
 // Returns the slots of each key that rows share, in order of the keys.
 pub fn Entries.duplicates(self) -> List<List<u32>> {
-  var groups = Groups {}
   match self {
     :packed(_, tree) => {
-      var last_key = List<u8>()
+      var groups = Groups {}, last_key = List<u8>()
       tree.each((key, slot) => {
         groups.add(slot, has_last_key: key == last_key)
         last_key.clear()
         last_key.extend(key)
       })
-    }
-    :plain(tree) => {
-      var last_key: K? = none
-      tree.walk(
-        _ => false,
-        entry => {
-          groups.add(entry.slot, has_last_key: last_key == entry.key)
-          last_key = entry.key
-          true
-        },
-      )
-    }
-  }
 
-  take groups.shared
+      take groups.shared
+    }
+    :plain(tree) => tree.duplicates()
+  }
 }
 
 // Collects the slots of neighbors that have one key. `first` is the first slot of the latest key.

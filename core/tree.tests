@@ -2,19 +2,6 @@ import random
 
 fn entry(key: Int, slot: Int) -> Entry<Int> { Entry { key, slot: u32(slot) } }
 
-fn Tree.entries(self) -> List<Entry<K>> {
-  var all = List<Entry<K>>()
-  @walk(
-    _ => false,
-    found => {
-      all.push(found)
-      true
-    },
-  )
-
-  all
-}
-
 // Checks that no node is too wide and that all leaves are at one depth, and returns that depth.
 fn Node.checked_depth(self, width: Width) -> Int {
   expect @size() <= width
@@ -28,7 +15,7 @@ fn Node.checked_depth(self, width: Width) -> Int {
 test "a tree holds what it was loaded with" {
   entries = List.filled_by(each(0..90), i => entry(i / 3, i))
   tree = Tree.of_sorted(entries, 4)
-  expect tree.entries() == entries
+  expect tree.entries().map(found => copy found) == entries
   expect tree.root.checked_depth(4) <= 5
 }
 
@@ -47,7 +34,7 @@ test "a tree agrees with a sorted list as it grows and then empties" (seed: u64,
 
     key = rng.below(42) - 1
     expect tree.slot_with(key) == model.first_where(other => other.key == key)?.slot
-    expect tree.entries() == model
+    expect tree.entries().map(found => copy found) == model
     _ = tree.root.checked_depth(width)
     step += 1
   }
@@ -59,7 +46,7 @@ test "a walk starts after the skipped entries, and stops when it's told to" {
   tree = Tree.of_sorted(List.filled_by(50, i => entry(i, i)), 4)
   from = each(0..45)
   var keys = List<Int>()
-  tree.walk(
+  _ = tree.root.walk(
     found => found.key < from,
     found => {
       keys.push(found.key)
