@@ -158,6 +158,19 @@ internal fn Table.drain(edit self, job: Job) -> Batch<Change<K>>? uses tasks {
 }
 
 internal fn Table.publish(edit self, job: Job, take entries: Entries<K>) uses tasks {
+  // If the entries are the keys that the builder was given, there's exactly one for each live row.
+  claim if (old self).position_of(job) is some(at) {
+    @indexes.last() is some(index)
+      and identical(@indexes, old @indexes + [index])
+      and index.name == job.name
+      and index.is_unique == job.is_unique
+      and identical(index.entries, entries)
+      and (index.is_exact(@rows)
+        or not ((old @builds)[at].build.phase == :switching and (old self).has_given(job, entries)))
+  } else {
+    identical(@indexes, old @indexes)
+  }
+
   at = @position_of(job) else return
   key_of = @builds[at].build.key_of
   @indexes.push(Index { name: job.name, key_of, is_unique: job.is_unique, entries })

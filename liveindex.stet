@@ -23,6 +23,7 @@ import ./core/rows as storage { Loan, Rows, rows_ahead }
 import ./core/side_log
 import ./core/sorter { Sorter }
 import ./core/splitters { sample_size }
+import ./core/tree { Entry }
 
 pub type RowId = storage.RowId
 pub type Phase = building.Phase
@@ -81,6 +82,10 @@ spec fn Table.key_given(self, job: Job, slot: u32) -> K? {
   @builds[try @position_of(job)].build.key_given_in(@rows, slot)
 }
 
+spec fn Table.has_given(self, job: Job, entries: Entries<K>) -> Bool {
+  entries.is_plain() and every slot: u32 { entries.has_only(slot, @key_given(job, slot)) }
+}
+
 spec fn Table.key_in(self, job: Job, row: Row?) -> K? {
   @builds[try @position_of(job)].build.key_in(row)
 }
@@ -105,6 +110,15 @@ type Index<Row: Owned + Copy, K: Key + Ordered + Copy + Owned> {
   key_of: fn(Row) -> K,
   is_unique: Bool,
   entries: Entries<K>,
+}
+
+// Whether there's one entry for each live row, under its key, and no other.
+spec fn Index.is_exact(self, rows: Rows<Row>) -> Bool {
+  @entries.is_plain() and every slot: u32 { @entries.has_only(slot, @key_in(rows.row_at(slot))) }
+}
+
+spec fn Index.key_in(self, row: Row?) -> K? {
+  if row is some(live) { @key_of(live) } else { none }
 }
 
 // A build. Tasks wait on `signal`, which also tells this build from any other.

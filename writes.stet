@@ -91,6 +91,23 @@ pub fn Table.try_write(edit self, take write: Write<Row>) -> Attempt<Row> fails 
       and @rows.differs_only_in(id.slot, old @rows)
   }
 
+  // Every index that had exactly one entry for each live row still has, and a unique one gets no
+  // duplicate.
+  claim @indexes.size == old @indexes.size
+  claim every at, earlier in old @indexes {
+    @indexes[at].name == earlier.name and @indexes[at].is_unique == earlier.is_unique
+  }
+
+  claim every at, earlier in old @indexes {
+    if earlier.is_exact(old @rows) { @indexes[at].is_exact(@rows) }
+  }
+
+  claim every at, earlier in old @indexes {
+    if earlier.is_unique and earlier.is_exact(old @rows) and not earlier.entries.has_duplicates() {
+      not @indexes[at].entries.has_duplicates()
+    }
+  }
+
   // Every build is told of it.
   claim if succeeds and result is :done(_, _) {
     @builds.size == old @builds.size
@@ -100,14 +117,8 @@ pub fn Table.try_write(edit self, take write: Write<Row>) -> Attempt<Row> fails 
   id = @target_of(write)
   row = write.new_row()
   before = @rows.get(id)
-  var moves = List<Move<K>>()
-  for index in @indexes {
-    moves.push(index.entries.plan(index.change_for(id, before, row)))
-  }
-
-  for at, index in @indexes { index.entries.narrow(edit moves[at]) }
-  for at, index in @indexes { index.entries.fetch(moves[at]) }
-  for at, index in @indexes { index.refuse_duplicate(@rows, moves[at]) }
+  moves = plan_moves(@indexes, id, before, row)
+  refuse_duplicates(@indexes, @rows, moves)
 
   for pending in @builds {
     if pending.build.holds_back(@rows, id, row) {
@@ -120,10 +131,7 @@ pub fn Table.try_write(edit self, take write: Write<Row>) -> Attempt<Row> fails 
   }
 
   tell_builds(edit @builds, @rows, id, row)
-  for at, move in take moves {
-    @indexes[at].entries.remove_stale(move)
-    @indexes[at].entries.add_fresh(move)
-  }
+  make_moves(edit @indexes, moves)
 
   previous = match take write {
     :insert(added) => {
@@ -135,6 +143,94 @@ pub fn Table.try_write(edit self, take write: Write<Row>) -> Attempt<Row> fails 
   }
 
   :done(id, previous)
+}
+
+inline fn plan_moves<Row: Owned + Copy, K: Key + Ordered + Copy + Owned>(
+  indexes: [Index<Row, K>],
+  id: RowId,
+  before: read Row?,
+  after: read Row?,
+) -> List<Move<K>> {
+  claim result.size == indexes.size
+  claim every at, index in indexes { index.is_kept_by(result[at], id.slot, before, after) }
+
+  var moves = List<Move<K>>()
+  for at, index in indexes {
+    invariant moves.size == at,
+      every n in 0..at { indexes[n].is_kept_by(moves[n], id.slot, before, after) }
+
+    moves.push(index.entries.plan(index.change_for(id, before, after)))
+  }
+
+  for at, index in indexes {
+    invariant moves.size == indexes.size,
+      every n, move in moves { indexes[n].is_kept_by(move, id.slot, before, after) }
+
+    index.entries.narrow(edit moves[at])
+  }
+
+  for at, index in indexes { index.entries.fetch(moves[at]) }
+  moves
+}
+
+// Whether the move takes the slot from the key of one row to that of the other.
+spec fn Index.is_kept_by(self, move: Move<K>, slot: u32, before: Row?, after: Row?) -> Bool {
+  (stale, fresh) = (@key_in(before), @key_in(after))
+  not @entries.is_plain()
+    or move.makes(
+      if stale == fresh {
+        Change { slot, stale: none, fresh: none }
+      } else {
+        Change { slot, stale, fresh }
+      }
+    )
+}
+
+inline fn refuse_duplicates<Row: Owned + Copy, K: Key + Ordered + Copy + Owned>(
+  indexes: [Index<Row, K>],
+  rows: Rows<Row>,
+  moves: [Move<K>],
+) {
+  claim if succeeds {
+    every at, index in indexes { moves.get(at) is some(move) and index.allows(move) }
+  }
+
+  for at, index in indexes { index.refuse_duplicate(rows, moves[at]) }
+}
+
+spec fn Index.allows(self, move: Move<K>) -> Bool {
+  not @is_unique or every added: Entry<K> {
+    every slot: u32 {
+      not (move.adds(added) and @entries.has(Entry { key: added.key, slot }))
+    }
+  }
+}
+
+inline fn make_moves<Row: Owned + Copy, K: Key + Ordered + Copy + Owned>(
+  edit indexes: [Index<Row, K>],
+  take moves: List<Move<K>>,
+) {
+  proved require moves.size == indexes.size
+  claim every at, index in indexes { index.follows((old indexes)[at], moves[at]) }
+
+  spec all = moves
+  for at, move in take moves {
+    invariant every n in 0..at { indexes[n].follows((old indexes)[n], all[n]) }
+    invariant every n in at..indexes.size { identical(indexes[n], (old indexes)[n]) }
+
+    indexes[at].entries.remove_stale(move)
+    indexes[at].entries.add_fresh(move)
+  }
+}
+
+// Whether this is the earlier index with the move made.
+spec fn Index.follows(self, earlier: Index<Row, K>, move: Move<K>) -> Bool {
+  identical(self, Index { ..earlier, entries: @entries })
+    and @entries.is_plain() == earlier.entries.is_plain()
+    and (not @entries.is_plain() or every entry: Entry<K> {
+      @entries.has(entry)
+        == (move.adds(entry) or (earlier.entries.has(entry) and not move.removes(entry)))
+    })
 }
 
 fn tell_builds<Row: Owned + Copy, K: Key + Ordered + Copy + Owned>(
@@ -196,6 +292,8 @@ fn Index.change_for(self, id: RowId, before: read Row?, after: read Row?) -> Cha
 }
 
 fn Index.refuse_duplicate(self, rows: Rows<Row>, move: Move<K>) {
+  claim if @entries.is_plain() { succeeds == @allows(move) }
+
   if @is_unique and @entries.holder_of_fresh(move) is some(holder) {
     fail WriteError.duplicate(Conflict { index: @name, row: rows.id_at(holder) })
   }

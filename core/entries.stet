@@ -6,8 +6,35 @@ import ./tree { Entry, Tree }
 
 pub type Entries<K: Key + Ordered + Copy + Owned> = packed(Packer<K>, PackedTree) | plain(Tree<K>)
 
+// The claims here, and those that rest on them, are about a plain index. A packed one is only
+// tested to agree with it.
+pub spec fn Entries.is_plain(self) -> Bool { self is :plain(_) }
+
+pub spec fn Entries.has(self, entry: Entry<K>) -> Bool { self is :plain(tree) and tree.has(entry) }
+
+// Whether the slot has one entry, under this key, or none if there's no key.
+pub spec fn Entries.has_only(self, slot: u32, key: K?) -> Bool {
+  every other: K { @has(Entry { key: other, slot }) == (key == some(other)) }
+}
+
+pub spec fn Entries.has_duplicates(self) -> Bool {
+  any one: Entry<K> {
+    any slot: u32 {
+      slot != one.slot and @has(one) and @has(Entry { key: one.key, slot })
+    }
+  }
+}
+
 // What has to be done to bring one slot's entry up to date.
 pub data Change<K> { slot: u32, stale: K?, fresh: K? }
+
+pub spec fn Change.removes<K: Equal>(self, entry: Entry<K>) -> Bool {
+  @slot == entry.slot and @stale == some(entry.key)
+}
+
+pub spec fn Change.adds<K: Equal>(self, entry: Entry<K>) -> Bool {
+  @slot == entry.slot and @fresh == some(entry.key)
+}
 
 pub spec fn has_distinct_changes<K>(changes: [Change<K>]) -> Bool {
   every j in 0..changes.size {
@@ -21,12 +48,35 @@ pub type Move<K> { stale: Aim<K>?, fresh: Aim<K>? }
 
 type Aim<K> = packed(Target) | plain(Entry<K>)
 
+pub spec fn Move.removes<K: Equal>(self, entry: Entry<K>) -> Bool {
+  @stale is some(:plain(aim)) and aim == entry
+}
+
+pub spec fn Move.adds<K: Equal>(self, entry: Entry<K>) -> Bool {
+  @fresh is some(:plain(aim)) and aim == entry
+}
+
+pub spec fn Move.makes<K: Equal>(self, change: Change<K>) -> Bool {
+  is_aim_at(@stale, change.stale, change.slot) and is_aim_at(@fresh, change.fresh, change.slot)
+}
+
+spec fn is_aim_at<K: Equal>(aim: Aim<K>?, key: K?, slot: u32) -> Bool {
+  match key {
+    some(wanted) => aim is some(:plain(entry)) and entry.key == wanted and entry.slot == slot
+    none => aim is none
+  }
+}
+
 pub fn Entries.plan(self, take change: Change<K>) -> Move<K> {
+  claim if @is_plain() { result.makes(change) }
+
   Change { slot, stale, fresh } = take change
   Move { stale: @aim(stale, slot), fresh: @aim(fresh, slot) }
 }
 
 pub fn Entries.narrow(self, edit move: Move<K>) {
+  claim if @is_plain() { identical(move, old move) }
+
   :packed(_, tree) = self else return
   if edit move.stale is some(:packed(target)) { tree.narrow(edit target) }
   if edit move.fresh is some(:packed(target)) { tree.narrow(edit target) }
@@ -40,6 +90,15 @@ pub fn Entries.fetch(self, move: Move<K>) {
 
 // Each half of a move does nothing if the change has no such key.
 pub fn Entries.remove_stale(edit self, move: Move<K>) {
+  claim @is_plain() == (old self).is_plain()
+  claim every entry: Entry<K> {
+    @has(entry) == ((old self).has(entry) and not move.removes(entry))
+  }
+
+  claim every entry: Entry<K> {
+    if @is_plain() and move.removes(entry) { (old self).has(entry) }
+  }
+
   match edit self {
     :packed(_, tree) => if move.stale is some(:packed(target)) { tree.remove(target) }
     :plain(tree) => if move.stale is some(:plain(entry)) { tree.remove(entry) }
@@ -47,6 +106,15 @@ pub fn Entries.remove_stale(edit self, move: Move<K>) {
 }
 
 pub fn Entries.add_fresh(edit self, take move: Move<K>) {
+  claim @is_plain() == (old self).is_plain()
+  claim if @is_plain() {
+    every entry: Entry<K> { @has(entry) == ((old self).has(entry) or move.adds(entry)) }
+  }
+
+  claim every entry: Entry<K> {
+    if move.adds(entry) { not (old self).has(entry) }
+  }
+
   match edit self {
     :packed(_, tree) => if move.fresh is some(:packed(target)) { tree.add(target) }
     :plain(tree) => if take move.fresh is some(:plain(entry)) { tree.add(entry) }
