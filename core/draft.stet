@@ -1,8 +1,9 @@
 // An unfinished index, which belongs to its builder. A unique one may hold duplicates, since
 // writers can still mend them. It keeps count, so that the switch doesn't have to look for them.
 
-import ./entries { Change, Entries, Move }
+import ./entries { Change, Entries, Move, has_distinct_changes }
 import ./packing { Packer }
+import ./repeats { one_more_entry, repeats_are_duplicates, repeats_in, same_entries }
 import ./rows { Loan }
 import ./sorter { Sorter }
 import ./tree { Entry, Tree }
@@ -17,6 +18,10 @@ pub type Found<K: Owned> { entries: List<Entry<K>> = [] }
   claim every j in 0..@entries.size {
     every i in 0..j { @entries[i].slot < @entries[j].slot }
   }
+
+pub spec fn Scanned.has<K: Equal + Owned>(self, entry: Entry<K>) -> Bool {
+  self is :plain(found) and found.entries.has(entry)
+}
 
 pub fn Scanned.unpacked() -> Scanned<K> { :plain(Found {}) }
 
@@ -43,14 +48,19 @@ fn Found.add<K, Row: Owned + Copy>(edit self, rows: Loan<Row>, key_of: pure fn(R
 }
 
 pub type Draft<K: Key + Ordered + Copy + Owned> {
-  entries: Entries<K>,
-  is_unique: Bool,
+  pub readonly entries: Entries<K>,
+  pub readonly is_unique: Bool,
 
   // For a unique index, how many entries have the key of an earlier one.
   repeats: Size,
 }
+  claim @is_unique or @repeats == 0
+  claim if @is_unique and @entries.is_plain() { @repeats == repeats_in(@entries.listed()) }
 
 pub fn Draft.of_scan(take scanned: Scanned<K>, is_unique: Bool) -> Draft<K> {
+  claim result.is_unique == is_unique and result.entries.is_plain() == (scanned is :plain(_))
+  claim every entry: Entry<K> { result.entries.has(entry) == scanned.has(entry) }
+
   match take scanned {
     :packed(packer, sorter) => {
       (tree, repeats) = sorter.into_tree()
@@ -62,43 +72,140 @@ pub fn Draft.of_scan(take scanned: Scanned<K>, is_unique: Bool) -> Draft<K> {
     }
     :plain(found) => {
       // The sort is stable, so only keys have to be compared.
-      var entries = take found.entries, repeats = 0
+      var entries = take found.entries
       entries.sort_by(entry => entry.key)
-      if is_unique {
-        for at in 1..entries.size { repeats += Int(entries[at - 1].key == entries[at].key) }
-      }
-
-      Draft { entries: :plain(Tree.of_sorted(entries)), is_unique, repeats }
+      repeats = if is_unique { count_repeats(entries) } else { 0 }
+      spec sorted = entries
+      tree = Tree.of_sorted(entries)
+      proof same_entries(sorted, tree.listed())
+      Draft { entries: :plain(tree), is_unique, repeats }
     }
   }
+}
+
+fn count_repeats<K: Key + Ordered + Copy + Owned>(entries: [Entry<K>]) -> Size {
+  claim result == repeats_in(entries)
+
+  var repeats = 0
+  for at, entry in entries {
+    invariant repeats == repeats_in(entries[..at])
+
+    repeats += Int(at > 0 and entries[at - 1].key == entry.key)
+  }
+
+  repeats
 }
 
 pub fn Draft.apply(edit self, take changes: List<Change<K>>) {
-  var moves = List<Move<K>>()
-  for change in take changes {
-    moves.push(@entries.plan(change))
-    if moves.size == changes_at_once { @make(moves.take()) }
+  claim @is_unique == old @is_unique and @entries.is_plain() == (old @entries).is_plain()
+  claim if @entries.is_plain() and has_distinct_changes(changes) {
+    has_made(@entries, old @entries, changes)
   }
 
-  @make(moves)
+  spec all = changes
+  var moves = List<Move<K>>()
+  for at, change in take changes {
+    invariant moves.size <= at and @entries.is_plain() == (old @entries).is_plain()
+    invariant if @entries.is_plain() {
+      every n, move in moves { move.makes(all[at - moves.size + n]) }
+    }
+
+    invariant if @entries.is_plain() and has_distinct_changes(all) {
+      has_made(@entries, old @entries, all[..at - moves.size])
+    }
+
+    moves.push(@entries.plan(change))
+    if moves.size == changes_at_once {
+      @make(moves.take(), proof_only(all[at + 1 - changes_at_once..at + 1]))
+    }
+  }
+
+  spec left = moves.size
+  @make(moves, proof_only(all[all.size - left..]))
 }
 
-fn Draft.make(edit self, take planned: List<Move<K>>) {
+pub spec fn has_made<K: Key + Ordered + Copy + Owned>(
+  entries: Entries<K>,
+  earlier: Entries<K>,
+  changes: [Change<K>],
+) -> Bool {
+  every entry: Entry<K> {
+    entries.has(entry)
+      == ((any change in changes { change.adds(entry) })
+        or (earlier.has(entry) and not any change in changes { change.removes(entry) }))
+  }
+}
+
+fn Draft.make(edit self, take planned: List<Move<K>>, changes: ProofOnly<List<Change<K>>>) {
+  proved require planned.size == changes.size
+  proved require if @entries.is_plain() {
+    every at, move in planned { move.makes(changes[at]) }
+  }
+
+  claim @is_unique == old @is_unique and @entries.is_plain() == (old @entries).is_plain()
+  claim if @entries.is_plain() and has_distinct_changes(changes) {
+    has_made(@entries, old @entries, changes)
+  }
+
   var moves = planned
   for edit move in moves { @entries.narrow(edit move) }
   for move in moves { @entries.fetch(move) }
-  for move in take moves {
-    @entries.remove_stale(move)
-    if @is_unique {
-      if @entries.holder_of_stale(move) is not none { @repeats -= 1 }
-      if @entries.holder_of_fresh(move) is not none { @repeats += 1 }
+  for at, move in take moves {
+    invariant @entries.is_plain() == (old @entries).is_plain()
+    invariant if @entries.is_plain() and has_distinct_changes(changes) {
+      has_made(@entries, old @entries, changes[..at])
     }
 
-    @entries.add_fresh(move)
+    @remove_stale(move)
+    @add_fresh(move)
   }
 }
 
-pub fn Draft.breaks_uniqueness(self) -> Bool { @repeats > 0 }
+inline fn Draft.remove_stale(edit self, move: Move<K>) {
+  claim @is_unique == old @is_unique and @entries.is_plain() == (old @entries).is_plain()
+  claim every entry: Entry<K> {
+    @entries.has(entry) == ((old @entries).has(entry) and not move.removes(entry))
+  }
+
+  @entries.remove_stale(move)
+  proof if @entries.is_plain() {
+    if move.stale_entry() is some(entry) {
+      one_more_entry(@entries.listed(), (old @entries).listed(), entry)
+    } else {
+      same_entries(@entries.listed(), (old @entries).listed())
+    }
+  }
+
+  if @is_unique and @entries.holder_of_stale(move) is not none { @repeats -= 1 }
+}
+
+inline fn Draft.add_fresh(edit self, take move: Move<K>) {
+  claim @is_unique == old @is_unique and @entries.is_plain() == (old @entries).is_plain()
+  claim if @entries.is_plain() {
+    every entry: Entry<K> {
+      @entries.has(entry) == ((old @entries).has(entry) or move.adds(entry))
+    }
+  }
+
+  spec fresh = move.fresh_entry()
+  if @is_unique and @entries.holder_of_fresh(move) is not none { @repeats += 1 }
+  @entries.add_fresh(move)
+  proof if @entries.is_plain() {
+    if fresh is some(entry) {
+      one_more_entry((old @entries).listed(), @entries.listed(), entry)
+    } else {
+      same_entries(@entries.listed(), (old @entries).listed())
+    }
+  }
+}
+
+pub fn Draft.breaks_uniqueness(self) -> Bool {
+  claim if result { @is_unique }
+  claim if @entries.is_plain() { result == (@is_unique and @entries.has_duplicates()) }
+
+  proof repeats_are_duplicates(@entries.listed())
+  @repeats > 0
+}
 
 // Returns the slots of each key that rows share, in order of the keys.
 pub fn Draft.duplicates(self) -> List<List<u32>> { @entries.duplicates() }

@@ -2,7 +2,7 @@
 
 import ./packed_tree { PackedTree, Target }
 import ./packing { Packer }
-import ./tree { Entry, Tree }
+import ./tree { Entry, Tree, is_ascending }
 
 pub type Entries<K: Key + Ordered + Copy + Owned> = packed(Packer<K>, PackedTree) | plain(Tree<K>)
 
@@ -11,6 +11,12 @@ pub type Entries<K: Key + Ordered + Copy + Owned> = packed(Packer<K>, PackedTree
 pub spec fn Entries.is_plain(self) -> Bool { self is :plain(_) }
 
 pub spec fn Entries.has(self, entry: Entry<K>) -> Bool { self is :plain(tree) and tree.has(entry) }
+
+pub spec fn Entries.listed(self) -> [Entry<K>] {
+  claim is_ascending(result), every entry: Entry<K> { result.has(entry) == @has(entry) }
+
+  if self is :plain(tree) { tree.listed() } else { [] }
+}
 
 // Whether the slot has one entry, under this key, or none if there's no key.
 pub spec fn Entries.has_only(self, slot: u32, key: K?) -> Bool {
@@ -48,13 +54,17 @@ pub type Move<K> { stale: Aim<K>?, fresh: Aim<K>? }
 
 type Aim<K> = packed(Target) | plain(Entry<K>)
 
-pub spec fn Move.removes<K: Equal>(self, entry: Entry<K>) -> Bool {
-  @stale is some(:plain(aim)) and aim == entry
+pub spec fn Move.stale_entry(self) -> Entry<K>? {
+  if @stale is some(:plain(entry)) { entry } else { none }
 }
 
-pub spec fn Move.adds<K: Equal>(self, entry: Entry<K>) -> Bool {
-  @fresh is some(:plain(aim)) and aim == entry
+pub spec fn Move.fresh_entry(self) -> Entry<K>? {
+  if @fresh is some(:plain(entry)) { entry } else { none }
 }
+
+pub spec fn Move.removes<K: Equal>(self, entry: Entry<K>) -> Bool { @stale_entry() == some(entry) }
+
+pub spec fn Move.adds<K: Equal>(self, entry: Entry<K>) -> Bool { @fresh_entry() == some(entry) }
 
 pub spec fn Move.makes<K: Equal>(self, change: Change<K>) -> Bool {
   is_aim_at(@stale, change.stale, change.slot) and is_aim_at(@fresh, change.fresh, change.slot)
@@ -157,6 +167,8 @@ pub fn Entries.slots_in(
 
 // Returns the slots of each key that rows share, in order of the keys.
 pub fn Entries.duplicates(self) -> List<List<u32>> {
+  claim if self is :plain(tree) { tree.has_as_duplicates(result) }
+
   match self {
     :packed(_, tree) => {
       var groups = Groups {}, last_key = List<u8>()

@@ -121,17 +121,7 @@ pub fn Tree.slot_with(self, key: K) -> u32? {
 
 // Returns the slots of each key that entries share, in order of the keys.
 pub fn Tree.duplicates(self) -> List<List<u32>> {
-  claim every slots in result {
-    slots.size >= 2 and any key: K { @is_group(key, slots) }
-  }
-
-  claim every one: Entry<K> {
-    every other: u32 {
-      if @has(one) and @has(Entry { key: one.key, slot: other }) and other != one.slot {
-        any slots in result { @is_group(one.key, slots) }
-      }
-    }
-  }
+  claim @has_as_duplicates(result)
 
   entries = @entries()
   var groups = List<List<u32>>(), start = 0
@@ -165,6 +155,20 @@ pub fn Tree.duplicates(self) -> List<List<u32>> {
   }
 
   groups
+}
+
+// Whether each group is the slots of a key that entries share, and every such key has a group.
+pub spec fn Tree.has_as_duplicates(self, groups: [List<u32>]) -> Bool {
+  (every slots in groups {
+    slots.size >= 2 and any key: K { @is_group(key, slots) }
+  })
+    and every one: Entry<K> {
+      every other: u32 {
+        if @has(one) and @has(Entry { key: one.key, slot: other }) and other != one.slot {
+          any slots in groups { @is_group(one.key, slots) }
+        }
+      }
+    }
 }
 
 // Whether these are just the slots that have this key, in order.
