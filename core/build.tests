@@ -20,7 +20,10 @@ fn Fixture.new(size: Size) -> Fixture {
 fn Fixture.scan(edit self) -> Batch<Entry<Int>> {
   Stretch { rows: loan, is_last } = @build.scan(edit @rows)
   var items = List<Entry<Int>>()
-  loan.each_row(loan.start, loan.end, (id, row) => items.push(entry(tens(row), id.slot)))
+  loan.each_slot(loan.start, loan.end, (slot, contents) => if contents is some(row) {
+    items.push(entry(tens(row), u32(slot)))
+  })
+
   Batch { items, is_last }
 }
 

@@ -26,12 +26,25 @@ pub spec fn Scanned.has<K: Equal + Owned>(self, entry: Entry<K>) -> Bool {
 pub fn Scanned.unpacked() -> Scanned<K> { :plain(Found {}) }
 
 // The rows must come after any that were added before.
-pub fn Scanned.add<K, Row: Owned + Copy>(edit self, rows: Loan<Row>, key_of: pure fn(Row) -> K) {
+pub fn Scanned.add<K: Equal + Owned, Row: Owned + Copy>(
+  edit self,
+  rows: Loan<Row>,
+  key_of: pure fn(Row) -> K,
+) {
+  claim (self is :plain(_)) == (old self is :plain(_))
+  claim if self is :plain(_) {
+    every entry: Entry<K> {
+      @has(entry)
+        == ((old self).has(entry)
+          or (rows.row_at(entry.slot) is some(row) and key_of(row) == entry.key))
+    }
+  }
+
   match edit self {
     :packed(packer, sorter) => {
       sorter.add_stretch(rows.start, rows.end, (start, end, splitters, edit lane) => {
-        rows.each_row(start, end, (id, row) => {
-          lane.add(splitters, id.slot, (edit out, at) => packer.store(key_of(row), edit out, at))
+        rows.each_slot(start, end, (slot, contents) => if contents is some(row) {
+          lane.add(splitters, u32(slot), (edit out, at) => packer.store(key_of(row), edit out, at))
         })
       })
     }
@@ -39,11 +52,29 @@ pub fn Scanned.add<K, Row: Owned + Copy>(edit self, rows: Loan<Row>, key_of: pur
   }
 }
 
-fn Found.add<K, Row: Owned + Copy>(edit self, rows: Loan<Row>, key_of: pure fn(Row) -> K) {
+fn Found.add<K: Equal + Owned, Row: Owned + Copy>(
+  edit self,
+  rows: Loan<Row>,
+  key_of: pure fn(Row) -> K,
+) {
   require @entries.is_empty() or @entries[@entries.size - 1].slot < rows.start
+  claim every entry: Entry<K> {
+    @entries.has(entry)
+      == ((old @entries).has(entry)
+        or (rows.row_at(entry.slot) is some(row) and key_of(row) == entry.key))
+  }
 
-  rows.each_row(rows.start, rows.end, (id, row) => {
-    @entries.push(Entry { key: key_of(row), slot: id.slot })
+  rows.each_slot(rows.start, rows.end, (slot, contents) => {
+    invariant every entry in @entries { entry.slot < slot }
+    invariant every entry: Entry<K> {
+      @entries.has(entry)
+        == ((old @entries).has(entry)
+          or (entry.slot < slot
+            and rows.row_at(entry.slot) is some(row)
+            and key_of(row) == entry.key))
+    }
+
+    if contents is some(row) { @entries.push(Entry { key: key_of(row), slot: u32(slot) }) }
   })
 }
 

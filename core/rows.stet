@@ -162,6 +162,10 @@ pub spec fn Loan.contents(self, slot: u32) -> Slot<Row>? {
 
 pub spec fn Loan.row_at(self, slot: u32) -> Row? { row_of(@contents(slot)) }
 
+pub spec fn Loan.has(self, id: RowId) -> Bool {
+  @contents(id.slot) is some(:live(generation, _)) and generation == id.generation
+}
+
 // Whether the loan has its slots just as they are in `rows`.
 pub spec fn Loan.is_from(self, rows: Rows<Row>) -> Bool {
   every slot: u32 {
@@ -216,25 +220,22 @@ pub fn Rows.take_back(edit self, edit receipt: Receipt, enough: Int = Int.max_va
 // The slot must have had a row.
 pub fn Loan.row_in(self, slot: u32) -> (RowId, read Row) {
   require @start <= slot < @end
+  claim result.0.slot == slot and @has(result.0) and identical(@row_at(slot), some(result.1))
 
   :live(generation, row) = @pages[slot / page_size - @start / page_size].at(slot % page_size)
     else panic("the slot had a row")
   (RowId { slot, generation }, row)
 }
 
-// Visits the rows in the slots from `start` up to `end`, in order.
-pub inline fn Loan.each_row(self, start: Int, end: Int, visit: fn(RowId, Row)) {
+// Visits the slots from `start` up to `end`, in order, each with its row if it has one.
+pub inline fn Loan.each_slot(self, start: Int, end: Int, visit: fn(Int, read Row?)) {
   require @start <= start <= end <= @end
 
-  for number in start / page_size..end.ceil_div(page_size) {
-    page = @pages[number - @start / page_size]
-    first = number * page_size
-    for slot in max(start, first)..min(end, first + page_size) {
-      page.prefetch(slot - first + 2 * rows_ahead)
-      if page.at(slot - first) is :live(generation, row) {
-        visit(RowId { slot: u32(slot), generation }, row)
-      }
-    }
+  (pages, first) = (@pages[..], @start / page_size)
+  for slot in start..end {
+    page = pages[slot / page_size - first]
+    page.prefetch(slot % page_size + 2 * rows_ahead)
+    visit(slot, if page.at(slot % page_size) is :live(_, row) { row } else { none })
   }
 }
 

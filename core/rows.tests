@@ -62,7 +62,10 @@ type LoanStep = insert(Int) | update(u8, Int) | remove(u8) | lend(u8, u8) | take
 
 fn Loan.rows(self) -> List<(RowId, Row)> {
   var rows = List<(RowId, Row)>()
-  @each_row(@start, @end, (id, row) => rows.push((id, row)))
+  @each_slot(@start, @end, (slot, contents) => if contents is some(row) {
+    rows.push((@row_in(u32(slot)).0, row))
+  })
+
   rows
 }
 
