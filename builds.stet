@@ -118,6 +118,16 @@ internal fn Table.scan(edit self, job: Job) -> Stretch<Row>? uses tasks {
   claim (result is none) == ((old self).position_of(job) is none)
   claim @has_other_builds_of(old self, job)
   claim if result is some(stretch) {
+    @has_moved_on(old self, job, if stretch.is_last { :sorting } else { :scanning })
+  }
+
+  claim if result is some(stretch) {
+    every slot: u32 {
+      if stretch.rows.start <= slot < stretch.rows.end { (old self).key_given(job, slot) is none }
+    }
+  }
+
+  claim if result is some(stretch) {
     every slot: u32 {
       @key_given(job, slot)
         == if stretch.rows.start <= slot < stretch.rows.end {
@@ -137,13 +147,19 @@ internal fn Table.drain(edit self, job: Job) -> Batch<Change<K>>? uses tasks {
   claim (result is none) == ((old self).position_of(job) is none)
   claim @has_other_builds_of(old self, job)
   claim if result is some(batch) {
-    every slot: u32 {
-      if batch.items.first_where(change => change.slot == slot) is some(change) {
-        change.stale == (old self).key_given(job, slot) and change.fresh == @key_given(job, slot)
-      } else {
-        @key_given(job, slot) == (old self).key_given(job, slot)
+    @has_moved_on(old self, job, if batch.is_last { :switching } else { :catching_up })
+      and has_distinct_changes(batch.items)
+  }
+
+  claim if result is some(batch) {
+    (every change in batch.items {
+      change.stale == (old self).key_given(job, change.slot)
+        and change.fresh == @key_given(job, change.slot)
+    })
+      and every slot: u32 {
+        (any change in batch.items { change.slot == slot })
+          or @key_given(job, slot) == (old self).key_given(job, slot)
       }
-    }
   }
 
   // With its last batch, the builder has been given every live row's key, and no other.
@@ -165,6 +181,7 @@ internal fn Table.publish(edit self, job: Job, take entries: Entries<K>) uses ta
       and index.name == job.name
       and index.is_unique == job.is_unique
       and identical(index.entries, entries)
+      and identical(index.key_of, (old @builds)[at].build.key_of)
       and (index.is_exact(@rows)
         or not ((old @builds)[at].build.phase == :switching and (old self).has_given(job, entries)))
   } else {
@@ -179,6 +196,12 @@ internal fn Table.publish(edit self, job: Job, take entries: Entries<K>) uses ta
 
 internal fn Table.call_off_switch(edit self, job: Job) -> Snapshot<Row, K>? uses tasks {
   claim @has_other_builds_of(old self, job)
+  claim (result is none) == ((old self).position_of(job) is none)
+  claim if result is not none { @has_moved_on(old self, job, :listing_duplicates) }
+  claim if result is some(snapshot) {
+    @position_of(job) is some(at) and identical(snapshot.key_of, @builds[at].build.key_of)
+  }
+
   claim if result is some(snapshot) {
     snapshot.rows.start == 0
       and snapshot.rows.end == @rows.slot_count

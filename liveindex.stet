@@ -12,12 +12,12 @@
 
 pub module
 
-part writes, queries, builds, builder
+part writes, queries, builds, builder, laws
 
 import tasks
 import ./core/build as building { Batch, Build, Stretch }
 import ./core/draft { Draft, Scanned }
-import ./core/entries { Change, Entries, Move }
+import ./core/entries { Change, Entries, Move, has_distinct_changes }
 import ./core/packing { Packable, Packer }
 import ./core/rows as storage { Loan, Rows, rows_ahead }
 import ./core/side_log
@@ -77,6 +77,14 @@ spec fn Table.has_other_builds_of(self, earlier: Table<Row, K>, job: Job) -> Boo
   }
 }
 
+// Whether the job's build is the one that it was, and is now in this phase.
+spec fn Table.has_moved_on(self, earlier: Table<Row, K>, job: Job, phase: Phase) -> Bool {
+  @position_of(job) is some(at)
+    and earlier.position_of(job) == at
+    and @builds[at].build.phase == phase
+    and identical(@builds[at].build.key_of, earlier.builds[at].build.key_of)
+}
+
 // The key that this job's builder has been given for a slot.
 spec fn Table.key_given(self, job: Job, slot: u32) -> K? {
   @builds[try @position_of(job)].build.key_given_in(@rows, slot)
@@ -99,6 +107,8 @@ spec fn Pending.continues(
   @name == earlier.name
     and @signal == earlier.signal
     and @is_unique == earlier.is_unique
+    and identical(@build.key_of, earlier.build.key_of)
+    and (@build.phase == earlier.build.phase or earlier.build.phase == :queued)
     and every slot: u32 {
       @build.key_given_in(rows, slot) == earlier.build.key_given_in(earlier_rows, slot)
     }

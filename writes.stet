@@ -259,6 +259,8 @@ spec fn Pending.has_noted(
   @name == earlier.name
     and @signal == earlier.signal
     and @is_unique == earlier.is_unique
+    and identical(@build.key_of, earlier.build.key_of)
+    and @build.phase == earlier.build.phase
     and (not identical(rows.get(id), rows.row_at(id.slot))
       or @build.key_given(id.slot, row) == earlier.build.key_given_in(rows, id.slot))
     and every slot: u32 {

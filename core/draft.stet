@@ -133,6 +133,15 @@ pub fn Draft.apply(edit self, take changes: List<Change<K>>) {
     has_made(@entries, old @entries, changes)
   }
 
+  // So a slot that had just its stale key has just its fresh one, and no other slot changes.
+  claim if @entries.is_plain() and has_distinct_changes(changes) {
+    every change in changes {
+      if (old @entries).has_only(change.slot, change.stale) {
+        @entries.has_only(change.slot, change.fresh)
+      }
+    }
+  }
+
   spec all = changes
   var moves = List<Move<K>>()
   for at, change in take changes {
