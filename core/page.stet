@@ -27,7 +27,7 @@ type Lent<Row: Owned + Copy> {
   loans: Size = 0,
 
   // How many slots the page has, with those that are only in `changes`.
-  count: ProofOnly<Int>,
+  count: Size,
 }
   claim @count >= @slots.size
   claim every at: Int {
@@ -87,17 +87,16 @@ pub inline fn Page.prefetch(self, at: Int) {
   }
 }
 
-// Adds a slot. `at` must be how many there are so far.
-pub inline fn Page.push(edit self, at: Int, take slot: Slot<Row>) {
-  proved require at == @size() and at < page_size
+pub inline fn Page.push(edit self, take slot: Slot<Row>) {
+  spec at = (old self).size()
   claim @size() == at + 1 and identical(@slot(at), some(slot))
   claim every other in 0..at { identical(@slot(other), (old self).slot(other)) }
 
   match edit self {
     :kept(slots) => slots.push(slot)
     :lent(lent) => {
-      lent.changes[at] = slot
-      lent.count = proof_only(at + 1)
+      lent.changes[lent.count] = slot
+      lent.count += 1
     }
   }
 }
@@ -121,7 +120,7 @@ pub fn Page.lend(edit self) -> Page<Row> {
   claim @reads_as(old self) and result.reads_as(old self)
 
   if edit self is :kept(slots) {
-    self = :lent(Box.of(Lent { count: proof_only(slots.size), slots: Frozen.of(slots.take()) }))
+    self = :lent(Box.of(Lent { count: slots.size, slots: Frozen.of(slots.take()) }))
   }
 
   if edit self is :lent(lent) { lent.loans += 1 }

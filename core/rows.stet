@@ -110,7 +110,7 @@ pub fn Rows.insert(edit self, take row: Row) {
   id = @next_id() else panic("the caller has seen that there's room")
   if id.slot == @slot_count {
     if id.slot % page_size == 0 { @pages.push(Page.new(is_first: id.slot == 0)) }
-    @pages[id.slot / page_size].push(id.slot % page_size, :live(0, row))
+    @pages[id.slot / page_size].push(:live(0, row))
     @slot_count += 1
   } else {
     :vacant(_, earlier) =

@@ -47,9 +47,10 @@ pub spec fn Tree.has(self, entry: Entry<K>) -> Bool { @root.has(entry) }
 // The entries must be in ascending order. Nodes are left a quarter empty, so that the first
 // changes don't all split one.
 pub fn Tree.of_sorted(take entries: List<Entry<K>>, width: Width = default_width) -> Tree<K> {
-  proved require is_ascending(entries)
+  require every at in 1..entries.size { entries[at - 1] < entries[at] }
   claim every entry: Entry<K> { result.has(entry) == entries.has(entry) }
 
+  proof neighbors_ascend(entries)
   spec all = entries
   fill = width - width / 4
   var level = leaves_of(entries, fill, width)

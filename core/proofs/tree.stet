@@ -126,3 +126,10 @@ proof fn lists_nodes_in_order<K: Key + Ordered + Copy + Owned>(nodes: [Node<K>])
 
   if nodes.size > 0 { lists_nodes_in_order(nodes[..nodes.size - 1]) }
 }
+
+proof fn neighbors_ascend<K: Key + Ordered + Copy + Owned>(entries: [Entry<K>]) {
+  require every at in 1..entries.size { entries[at - 1] < entries[at] }
+  claim is_ascending(entries)
+
+  if entries.size > 1 { neighbors_ascend(entries[..entries.size - 1]) }
+}
