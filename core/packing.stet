@@ -1,8 +1,10 @@
 // Turns keys into bytes that sort as the keys do. An index can then sort and compare them as
 // numbers, and store just the bytes in which its neighbors differ.
 
+part proofs/packing
+
 import type_parts
-import ./words { word_at }
+import ./words { byte_at, byte_of, word_at }
 
 // Every type meets this trait, but only some can be packed: integers up to 64 bits, Decimals,
 // times, Bool, Char and Text, and the tuples, lists and arrays that are made of those.
@@ -40,15 +42,26 @@ pub fn Packer.pack(self, key: K) -> List<u8> {
 fn put_key<K: Packable>(key: K, edit out: List<u8>, start: Size) -> Size {
   room = start + Packable.most_bytes(key) + 8
   if out.size < room { out.grow_to(room, 0) }
-  var end = Packable.put(key, edit out, start)
+  end = Packable.put(key, edit out, start)
+  end_before_zeros(out, start, end)
+}
 
-  // Zeros at the end tell no two keys apart, and words.stet relies on there being none.
-  while end > start and out[end - 1] == 0 { end -= 1 }
+// Zeros at the end tell no two keys apart, and words.stet relies on there being none.
+inline fn end_before_zeros(bytes: [u8], start: Size, padded_end: Size) -> Size {
+  claim if start <= padded_end <= bytes.size {
+    start <= result <= padded_end and is_trimmed(bytes[start..result], bytes[start..padded_end])
+  }
+
+  var end = padded_end
+  while end > start and bytes[end - 1] == 0 { end -= 1 }
   end
 }
 
 // The first byte gives the sign and the size, and the number's own bytes follow.
 inline fn put_number(edit out: [u8], at: Size, bits: u64, is_negative: Bool) -> Size {
+  claim at < result <= out.size and out[..at] == (old out)[..at]
+  claim is_number(out[at..result], bits, is_negative)
+
   size = (Int((if is_negative { ~bits } else { bits }).bit_width()) + 7) / 8
   out[at] = u8(if is_negative { 0x7f - size } else { 0x80 + size })
   out.store_be64(at + 1, bits.rotate_right(8 * size))
@@ -120,14 +133,34 @@ u8 is Packable {
 Text is Packable {
   fn most_bytes(self) -> Size { @size + 1 }
 
-  fn put(self, edit out: [u8], at: Size) -> Size {
-    for offset in 0..@size by 8 {
-      out.store_be64(at + offset, word_at(@bytes, offset) + 0x0101_0101_0101_0101)
-    }
+  fn put(self, edit out: [u8], at: Size) -> Size { put_text(edit out, at, self) }
+}
 
-    out[at + @size] = 0
-    at + @size + 1
+inline fn put_text(edit out: [u8], at: Size, text: Str) -> Size {
+  claim at < result <= out.size and out[..at] == (old out)[..at]
+  claim is_text(out[at..result], text.bytes)
+
+  proof has_no_255(text.bytes)
+  var offset = 0
+  while offset < text.size {
+    invariant offset >= 0 and (at + offset <= out.size or offset == 0)
+    invariant every n in 0..min(at, out.size) { out[n] == (old out)[n] }
+    invariant every n in 0..offset { out[at + n] == byte_at(text.bytes, n) + 1 }
+
+    out.store_be64(at + offset, each_byte_plus_one(word_at(text.bytes, offset)))
+    offset += 8
   }
+
+  out[at + text.size] = 0
+  at + text.size + 1
+}
+
+inline fn each_byte_plus_one(word: u64) -> u64 {
+  claim if every n in 0..8 { byte_of(word, n) < 255 } {
+    every n in 0..8 { byte_of(result, n) == byte_of(word, n) + 1 }
+  } by bits
+
+  word + 0x0101_0101_0101_0101
 }
 
 // A 1 goes before each item, and a 0 after the last.
