@@ -10,12 +10,22 @@ pub const default_width = 256
 
 const past_every_slot = 1 << 32
 
-pub type PackedTree { root: Branch, width: Width }
+pub type PackedTree { root: Branch, width: Width, pub readonly size: Size }
+  // No split or merge loses an entry, or makes one up.
+  claim @size == @root.children.total()
 
 // Nothing in child i is greater than fence i, and everything in child i + 1 is.
 type Branch { fences: Strip, children: Children }
 
 type Children = leaves(List<Strip>) | branches(List<Branch>)
+
+// How many entries are in all the leaves.
+spec fn Children.total(self) -> Int {
+  match self {
+    :leaves(leaves) => leaves.sum(leaf => Int(leaf.size))
+    :branches(branches) => branches.sum(branch => branch.children.total())
+  }
+}
 
 // Part of a tree that's being loaded: branches of one height, in order, and each one's last entry.
 pub type Level { branches: List<Branch> = [], lasts: Run = Run {}, width: Width }
@@ -54,10 +64,20 @@ pub fn Level.into_tree(take self) -> PackedTree {
     )
   }
 
-  PackedTree {
-    root: top.branches.pop() else Branch.over(:leaves([Strip.empty()])),
-    width: top.width,
+  root = top.branches.pop() else Branch.over(:leaves([Strip.empty()]))
+  PackedTree { size: root.count_entries(), root, width: top.width }
+}
+
+fn Branch.count_entries(self) -> Int {
+  claim result == @children.total()
+
+  var count = 0
+  match @children {
+    :leaves(leaves) => for leaf in leaves { count += leaf.size }
+    :branches(branches) => for branch in branches { count += branch.count_entries() }
   }
+
+  count
 }
 
 fn level_over<Node>(
@@ -114,16 +134,11 @@ pub fn PackedTree.fetch(self, target: Target) {
 
 // The entry must not be in the tree.
 pub fn PackedTree.add(edit self, target: Target) {
-  (key, slot, width) = (target.key[..], target.slot, @width)
-  is_done = @root.edit_leaf_on(target.route, 0, (edit leaf) => {
-    // An entry that's between two of a leaf's belongs in that leaf.
-    at = leaf.position(key, slot)
-    if not 0 < at < leaf.size < width { return false }
-    leaf.insert(at, key, slot)
-    true
-  })
+  claim @size == old @size + 1
 
-  if is_done { return }
+  (key, slot, width) = (target.key[..], target.slot, @width)
+  @size += 1
+  if @root.edit_leaf_on(target, 0, :add, width) { return }
   @root.add(key, slot, width)
   if @root.size() > width {
     below = replace(edit @root, Branch.over(:leaves([])))
@@ -134,14 +149,16 @@ pub fn PackedTree.add(edit self, target: Target) {
 
 // The entry must be in the tree.
 pub fn PackedTree.remove(edit self, target: Target) {
-  (key, slot, width) = (target.key[..], target.slot, @width)
-  is_done = @root.edit_leaf_on(target.route, 0, (edit leaf) => {
-    leaf.size > width / 4 + 1 and leaf.remove_entry(key, slot)
-  })
+  claim @size == old @size - 1
 
-  if is_done { return }
-  @root.remove(key, slot, width)
-  while edit @root.children is :branches(below) and below.size == 1 { @root = below.remove(0) }
+  @size -= 1
+  if @root.edit_leaf_on(target, 0, :remove, @width) { return }
+  @root.remove(target.key, target.slot, @width)
+  while edit @root.children is :branches(below) and below.size == 1 {
+    invariant @size == @root.children.total()
+
+    @root = below.remove(0)
+  }
 }
 
 // Returns the slots of at most `limit` entries, from the key `low` in `low_slot` to the key `high`.
@@ -236,22 +253,41 @@ fn Branch.leaf_on(self, route: Route, depth: Size) -> read Strip? {
   }
 }
 
-fn Branch.edit_leaf_on(
-  edit self,
-  route: Route,
-  depth: Size,
-  change: fn(edit Strip) -> Bool,
-) -> Bool {
-  at = route.turns.get(depth) else return false
+fn Branch.edit_leaf_on(edit self, target: Target, depth: Size, kind: Edit, width: Width) -> Bool {
+  claim @children.total() == (old @children).total() + if result { kind.growth } else { 0 }
+
+  at = target.route.turns.get(depth) else return false
   match edit @children {
-    :leaves(leaves) => at < leaves.size and change(edit leaves[at])
+    :leaves(leaves) => at < leaves.size and edit_in_place(edit leaves[at], target, kind, width)
     :branches(branches) =>
-      at < branches.size and branches[at].edit_leaf_on(route, depth + 1, change)
+      at < branches.size and branches[at].edit_leaf_on(target, depth + 1, kind, width)
   }
+}
+
+table Edit | growth: Int {
+  add      | 1
+  remove   | -1
+}
+
+// Gives up unless the entry surely belongs in this leaf, which then needs no split or merge.
+inline fn edit_in_place(edit leaf: Strip, target: Target, kind: Edit, width: Width) -> Bool {
+  claim leaf.size == old leaf.size + if result { kind.growth } else { 0 }
+
+  if kind == :remove {
+    return leaf.size > width / 4 + 1 and leaf.remove_entry(target.key, target.slot)
+  }
+
+  // An entry that's between two of a leaf's belongs in that leaf.
+  at = leaf.position(target.key, target.slot)
+  if not 0 < at < leaf.size < width { return false }
+  leaf.insert(at, target.key, target.slot)
+  true
 }
 
 // This may leave the branch one over its width, for its parent to split.
 fn Branch.add(edit self, key: [u8], slot: u32, width: Width) {
+  claim @children.total() == (old @children).total() + 1
+
   at = @fences.position(key, slot)
   match edit @children {
     :leaves(leaves) => leaves[at].insert(leaves[at].position(key, slot), key, slot)
@@ -262,6 +298,8 @@ fn Branch.add(edit self, key: [u8], slot: u32, width: Width) {
 }
 
 fn Branch.remove(edit self, key: [u8], slot: u32, width: Width) {
+  claim @children.total() == (old @children).total() - 1
+
   at = @fences.position(key, slot)
   match edit @children {
     :leaves(leaves) => if not leaves[at].remove_entry(key, slot) {
@@ -285,6 +323,8 @@ fn Branch.walk(self, key: [u8], slot: Size, visit: fn(Strip, Int) -> Bool) -> Bo
 
 // Moves the upper half of a child to a new one beside it.
 fn Branch.split_child(edit self, at: Size) {
+  claim @children.total() == (old @children).total()
+
   half = @child_size(at) / 2
   entries = match edit @children {
     :leaves(leaves) => {
@@ -311,6 +351,8 @@ fn Branch.split_child(edit self, at: Size) {
 
 // Joins a child with the next one, and divides them evenly if they don't fit in one node.
 fn Branch.merge_children(edit self, at: Size, width: Width) {
+  claim @children.total() == (old @children).total()
+
   match edit @children {
     :leaves(leaves) => {
       var entries = leaves[at].entries()
@@ -333,6 +375,8 @@ fn Branch.merge_children(edit self, at: Size, width: Width) {
 }
 
 fn Children.append(edit self, take upper: Children) {
+  claim @total() == (old self).total() + upper.total()
+
   match take upper {
     :leaves(moved) => {
       :leaves(lower) = edit self else panic("all leaves are at one depth")

@@ -23,6 +23,8 @@ pub fn Run.insert(edit self, at: Int, key: [u8], slot: u32) {
 pub fn Run.push(edit self, key: [u8], slot: u32) { @insert(@size(), key, slot) }
 
 pub fn Run.extend(edit self, more: Run) {
+  claim @size() == (old self).size() + more.size()
+
   offset = @bytes.size
   @bytes.extend(more.bytes)
   for span in more.spans {

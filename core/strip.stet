@@ -30,11 +30,16 @@ pub type Strip {
   slot_width: u8 = 1,
 }
 
-pub fn Strip.empty() -> Strip { Strip.blank([], [], 0, 0, 0) }
+pub fn Strip.empty() -> Strip {
+  claim result.size == 0
+
+  Strip.blank([], [], 0, 0, 0)
+}
 
 // Takes the entries from `start` up to `end`, which must ascend, with `lead` before each key.
 pub fn Strip.of(entries: Run, start: Int, end: Int, lead: [u8] = []) -> Strip {
   require lead.size <= longest_lead
+  claim result.size == end - start
 
   if start == end { return Strip.empty() }
   spans = entries.spans[start..end]
@@ -73,6 +78,7 @@ pub fn Strip.of(entries: Run, start: Int, end: Int, lead: [u8] = []) -> Strip {
 // The same for entries that are each a word, with four bytes of key above the slot.
 pub fn Strip.of_short(entries: [u64], lead: [u8]) -> Strip {
   require not entries.is_empty(), lead.size <= longest_lead
+  claim result.size == entries.size
 
   var bits: u64 = 0
   for entry in entries { bits |= entry }
@@ -123,6 +129,8 @@ pub fn Strip.key_into(self, at: Int, edit out: List<u8>) {
 }
 
 pub fn Strip.entries(self) -> Run {
+  claim result.size() == @size
+
   var entries = Run {}, key = List<u8>()
   entries.spans.reserve(@size + 1)
   for at in 0..@size {
@@ -172,6 +180,8 @@ pub fn Strip.position(self, key: [u8], slot: Size) -> Int {
 
 // `at` must be the entry's position.
 pub fn Strip.insert(edit self, at: Int, key: [u8], slot: u32) {
+  claim @size == old @size + 1
+
   if not @can_hold(key, slot) {
     var entries = @entries()
     entries.insert(at, key, slot)
@@ -200,6 +210,8 @@ pub fn Strip.insert(edit self, at: Int, key: [u8], slot: u32) {
 
 // Returns false if the entry isn't here.
 pub fn Strip.remove_entry(edit self, key: [u8], slot: u32) -> Bool {
+  claim if result { @size == old @size - 1 } else { identical(self, old self) }
+
   at = @position(key, slot)
   if at == @size or @slot_at(at) != slot or not @has_key_at(at, key) { return false }
   @remove(at)
