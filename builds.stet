@@ -189,6 +189,10 @@ internal fn Table.publish(edit self, job: Job, take entries: Entries<K>) uses ta
   }
 
   at = @position_of(job) else return
+  if entries.packed_size() is some(size) and size != @rows.size {
+    panic("the index has lost or gained an entry")
+  }
+
   key_of = @builds[at].build.key_of
   @indexes.push(Index { name: job.name, key_of, is_unique: job.is_unique, entries })
   @end_build(at)

@@ -547,3 +547,17 @@ test "a builder that's stopped while it has borrowed rows loses no write" {
   build(Pairs, create_left_index(true))
   expect Pairs.range("left", Range {}).map(found => found.id) == [ids[0], ids[1], added]
 }
+
+// It's a table of the task's own, since a panic under a port's lock would end the program.
+fn publish_nothing_for_a_row() {
+  var table = Table<Pair, Int>.new()
+  _ = table.try_write(:insert(pair(1)))
+  job = table.create_index(IndexPlan { name: "left", key_of: key_in(_, Field.left) })
+  packer = Packer<Int>.of_type() else return
+  table.publish(job, Draft.of_scan(:packed(packer, Sorter.new([])), false).into_entries())
+}
+
+test "a packed index that lacks an entry is never published" {
+  sim.allow_panics(1)
+  expect tasks.isolated(publish_nothing_for_a_row) fails tasks.StopReport(_)
+}

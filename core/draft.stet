@@ -247,7 +247,14 @@ pub fn Draft.breaks_uniqueness(self) -> Bool {
   @repeats > 0
 }
 
-// Returns the slots of each key that rows share, in order of the keys.
-pub fn Draft.duplicates(self) -> List<List<u32>> { @entries.duplicates() }
+// Returns the slots of each key that rows share in a unique index, in order of the keys.
+pub fn Draft.duplicates(self) -> List<List<u32>> {
+  require @is_unique
+
+  // A packed index's count isn't proved, and a build must never fail for duplicates that it lacks.
+  groups = @entries.duplicates()
+  if groups.sum(slots => slots.size - 1) != @repeats { panic("the count of repeats is wrong") }
+  groups
+}
 
 pub fn Draft.into_entries(take self) -> Entries<K> { take @entries }

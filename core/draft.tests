@@ -1,4 +1,6 @@
 import random { Rng }
+import sim
+import tasks
 import ./rows { Rows }
 
 type Row = (Int, Text)
@@ -42,4 +44,13 @@ test "a packed draft agrees with a plain one" (seed: u64) {
     packed.apply([change])
     plain.apply([change])
   }
+}
+
+test "a wrong count of repeats stops the builder, and isn't reported as duplicates" {
+  var rows = Rows<Row>.new()
+  rows.insert((1, ""))
+  packer = Packer<Row>.of_type() else panic("a tuple can be packed")
+  draft = Draft { ..draft_of(edit rows, :packed(packer, Sorter.new([]))), repeats: 1 }
+  sim.allow_panics(1)
+  expect tasks.isolated(() => draft.duplicates()) fails tasks.StopReport(_)
 }

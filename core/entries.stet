@@ -165,6 +165,11 @@ pub fn Entries.slots_in(
   }
 }
 
+// A plain index is proved to have the right entries, so only a packed one keeps count.
+pub fn Entries.packed_size(self) -> Size? {
+  if self is :packed(_, tree) { tree.size } else { none }
+}
+
 // Returns the slots of each key that rows share, in order of the keys.
 pub fn Entries.duplicates(self) -> List<List<u32>> {
   claim if self is :plain(tree) { tree.has_as_duplicates(result) }
