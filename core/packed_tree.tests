@@ -1,5 +1,5 @@
 import random
-import ./keys { PlainEntry, random_entries, random_entry, run_of }
+import ./keys { PlainEntry, plain, random_entries, random_entry, run_of }
 import ./tree { Entry, Tree }
 
 fn PackedTree.entries(self) -> List<PlainEntry> {
@@ -56,32 +56,63 @@ test "a tree holds what it was loaded with, in any number of parts" {
 test "a packed tree agrees with a plain one as it grows and then empties" (seed: u64, style: u8) {
   var rng = random.new(seed), model = random_entries(edit rng, style, rng.below(30))
   width: Width = [4, 9][rng.below(2)]
-  var plain = Tree.of_sorted(model, width), step = 0
+  var plain_tree = Tree.of_sorted(model, width), step = 0
   var tree = level_of(model, [], width).into_tree()
   while step < 50 or not model.is_empty() {
     entry = random_entry(edit rng, style)
     if model.is_empty() or rng.chance(if step < 50 { 0.8 } else { 0.1 }) {
       if not model.has(entry) {
         tree.add(tree.target_for(entry, edit rng))
-        plain.add(entry)
+        plain_tree.add(entry)
         model.push(entry)
       }
     } else {
       gone = model.swap_remove(rng.below(model.size))
       tree.remove(tree.target_for(gone, edit rng))
-      plain.remove(gone)
+      plain_tree.remove(gone)
     }
 
     low = random_entry(edit rng, style)
     limit = rng.below(12)
-    expect tree.slot_with(tree.target_for(low, edit rng)) == plain.slot_with(low.key)
+    expect tree.slot_with(tree.target_for(low, edit rng)) == plain_tree.slot_with(low.key)
     expect tree.slots_in(low.key, low.slot, entry.key, limit)
-      == plain.slots_in(low.key, low.slot, entry.key, limit)
-    expect tree.slots_in(low.key, 0, none, limit) == plain.slots_in(low.key, 0, none, limit)
+      == plain_tree.slots_in(low.key, low.slot, entry.key, limit)
+    expect tree.slots_in(low.key, 0, none, limit) == plain_tree.slots_in(low.key, 0, none, limit)
     if step % 8 == 0 { expect tree.entries() == model.sorted() }
     _ = tree.root.checked_depth(width)
     step += 1
   }
 
   expect tree.root.checked_depth(width) == 2 and tree.root.size() == 1
+}
+
+fn numbered_entries(count: Size) -> List<PlainEntry> {
+  List.filled_by(count, n => Entry { key: [u8(1 + n)].list(), slot: u32(n) })
+}
+
+// A wrong route gives the right answers too, but only after a second search.
+test "a route leads to its entry's leaf, at any depth" {
+  entries = numbered_entries(200)
+  var tree = level_of(entries, [], 8).into_tree()
+  expect tree.root.checked_depth(8) == 4
+  entry = entries[7 * each(0..28)]
+  var target = tree.aim(entry.key, entry.slot)
+  tree.narrow(edit target)
+  expect tree.root.leaf_on(target.route, 0) is some(leaf) and plain(leaf.entries()).has(entry)
+  var root = take tree.root
+  expect root.edit_leaf_on(target, 0, :remove, 8)
+}
+
+test "a query reads no further than its limit or its last key" {
+  var tree = level_of(numbered_entries(64), [], 8).into_tree()
+
+  // A walk that reaches this branch panics, since it has a fence and no children.
+  :branches(branches) = edit tree.root.children else panic("the tree has three levels")
+  branches.push(Branch {
+    fences: Strip.of(run_of(numbered_entries(1)), 0, 1),
+    children: :leaves([]),
+  })
+
+  expect tree.slots_in([2], 0, none, 3) == [1, 2, 3]
+  expect tree.slots_in([2], 0, [u8(3)].list(), 99) == [1, 2]
 }

@@ -53,6 +53,11 @@ test "any texts and lists keep their order" (keys: List<(Text, List<u8>, Char, B
   expect_all_in_order(keys.first_items(6).map(key => key.1))
 }
 
+test "there's room for a long list of empty parts" {
+  expect_all_in_order([40, 41].map(size => List<Text>.filled(size, "")))
+  expect_all_in_order([40, 41].map(size => List.filled(size, List<u8>())))
+}
+
 type Price = Decimal(2)
 
 test "decimals, times and arrays keep their order" (

@@ -49,3 +49,8 @@ test "a key may be the greatest that a word can hold" {
   keys = [7, 8, 9].map(size => List.filled(size, u8(255))) + [[1].map(u8)]
   expect_plain_order(keys, keys.repeat(each(0, 1, 6)), 4)
 }
+
+test "keys may be of any size, such as the first whose header is longer" {
+  keys = List.filled_by(300, size => List.filled(size, u8(1 + size % 7)))
+  expect_plain_order(keys + keys, keys.repeat(each(0, 1)), 250)
+}

@@ -40,7 +40,7 @@ test "a page goes on with the row that has taken the place of the last one" {
   newer = liveindex.insert(Homes, Home { price: 1 })
   expect Homes.range("price", after_gone).map(found => found.id) == [newer, ids[2]]
 
-  beyond = RowId { slot: u32.max_value(), generation: 0 }
+  beyond = RowId { slot: each(3, u32.max_value()), generation: 0 }
   expect prices_in(Range { after: (1, beyond) }).is_empty()
   expect prices_in(Range { after: (0, beyond) }) == [1, 1, 1]
   expect prices_in(Range { after: (1, ids[0]), at_least: 2 }).is_empty()
