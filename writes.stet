@@ -77,6 +77,13 @@ pub fn Table.try_write(edit self, take write: Write<Row>) -> Attempt<Row> fails 
     identical(@rows, old @rows) and identical(@indexes, old @indexes)
   }
 
+  // A write is only refused for a row that's not there, a full table or a unique index.
+  claim if fails {
+    (write is :update(id, _) | :remove(id) and not (old @rows).has(id))
+      or (write is :insert(_) and old @rows.slot_count >= 1 << 32)
+      or any index in old @indexes { index.is_unique }
+  }
+
   // Only a build that's under way holds a write back, and only if it's slowing writers.
   claim if succeeds and result is :held(job, returned) {
     identical(returned, write)
@@ -85,7 +92,12 @@ pub fn Table.try_write(edit self, take write: Write<Row>) -> Attempt<Row> fails 
 
   // A write that's done is in the rows, and no other row has changed.
   claim if succeeds and result is :done(id, previous) {
-    identical(previous, (old @rows).row_at(id.slot))
+    (if write is :update(asked, _) | :remove(asked) {
+      id == asked and (old @rows).has(id)
+    } else {
+      previous is none
+    })
+      and identical(previous, (old @rows).row_at(id.slot))
       and identical(@rows.get(id), write.new_row())
       and identical(@rows.row_at(id.slot), write.new_row())
       and @rows.differs_only_in(id.slot, old @rows)
