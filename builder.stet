@@ -147,13 +147,6 @@ proof fn names_a_group<Row: Owned + Copy, K: Key + Ordered + Copy + Owned>(
   }
 
   claim snapshot.has_duplicate(duplicate)
-
-  prove every id in duplicate.rows { slots.has(id.slot) }
-  prove every id: RowId {
-    if snapshot.rows.has(id) and slots.has(id.slot) { duplicate.rows.has(id) }
-  } by {
-    if slots.find(id.slot) is some(at) { prove duplicate.rows[at] == id }
-  }
 }
 
 fn Snapshot.duplicate_in<Row, K: Equal + Copy>(self, slots: [u32]) -> Duplicate<K> {

@@ -158,14 +158,6 @@ internal fn switches(
         draft.entries.has_only(slot, table.key_in(job, table.rows.row_at(slot)))
       }
     }
-
-    prove if stage is :switching(draft) {
-      every slot: u32 {
-        if table.key_in(job, table.rows.row_at(slot)) is some(key) {
-          draft.entries.has(Entry { key, slot })
-        }
-      }
-    }
   }
 
   with Numbers = take table {

@@ -225,11 +225,7 @@ inline fn make_moves<Row: Owned + Copy, K: Key + Ordered + Copy + Owned>(
   proved require moves.size == indexes.size
   claim every at, index in indexes { index.follows((old indexes)[at], moves[at]) }
 
-  spec all = moves
   for at, move in take moves {
-    invariant every n in 0..at { indexes[n].follows((old indexes)[n], all[n]) }
-    invariant every n in at..indexes.size { identical(indexes[n], (old indexes)[n]) }
-
     indexes[at].entries.remove_stale(move)
     indexes[at].entries.add_fresh(move)
   }

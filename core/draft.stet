@@ -65,7 +65,6 @@ fn Found.add<K: Equal + Owned, Row: Owned + Copy>(
   }
 
   rows.each_slot(rows.start, rows.end, (slot, contents) => {
-    invariant every entry in @entries { entry.slot < slot }
     invariant every entry: Entry<K> {
       @entries.has(entry)
         == ((old @entries).has(entry)
@@ -118,11 +117,7 @@ fn count_repeats<K: Key + Ordered + Copy + Owned>(entries: [Entry<K>]) -> Size {
   claim result == repeats_in(entries)
 
   var repeats = 0
-  for at, entry in entries {
-    invariant repeats == repeats_in(entries[..at])
-
-    repeats += Int(at > 0 and entries[at - 1].key == entry.key)
-  }
+  for at, entry in entries { repeats += Int(at > 0 and entries[at - 1].key == entry.key) }
 
   repeats
 }
@@ -145,7 +140,6 @@ pub fn Draft.apply(edit self, take changes: List<Change<K>>) {
   spec all = changes
   var moves = List<Move<K>>()
   for at, change in take changes {
-    invariant moves.size <= at and @entries.is_plain() == (old @entries).is_plain()
     invariant if @entries.is_plain() {
       every n, move in moves { move.makes(all[at - moves.size + n]) }
     }
@@ -211,8 +205,6 @@ inline fn Draft.remove_stale(edit self, move: Move<K>) {
   proof if @entries.is_plain() {
     if move.stale_entry() is some(entry) {
       one_more_entry(@entries.listed(), (old @entries).listed(), entry)
-    } else {
-      same_entries(@entries.listed(), (old @entries).listed())
     }
   }
 
@@ -233,8 +225,6 @@ inline fn Draft.add_fresh(edit self, take move: Move<K>) {
   proof if @entries.is_plain() {
     if fresh is some(entry) {
       one_more_entry((old @entries).listed(), @entries.listed(), entry)
-    } else {
-      same_entries(@entries.listed(), (old @entries).listed())
     }
   }
 }

@@ -154,11 +154,7 @@ pub fn PackedTree.remove(edit self, target: Target) {
   @size -= 1
   if @root.edit_leaf_on(target, 0, :remove, @width) { return }
   @root.remove(target.key, target.slot, @width)
-  while edit @root.children is :branches(below) and below.size == 1 {
-    invariant @size == @root.children.total()
-
-    @root = below.remove(0)
-  }
+  while edit @root.children is :branches(below) and below.size == 1 { @root = below.remove(0) }
 }
 
 // Returns the slots of at most `limit` entries, from the key `low` in `low_slot` to the key `high`.

@@ -144,7 +144,6 @@ inline fn put_text(edit out: [u8], at: Size, text: Str) -> Size {
   var offset = 0
   while offset < text.size {
     invariant offset >= 0 and (at + offset <= out.size or offset == 0)
-    invariant every n in 0..min(at, out.size) { out[n] == (old out)[n] }
     invariant every n in 0..offset { out[at + n] == byte_at(text.bytes, n) + 1 }
 
     out.store_be64(at + offset, each_byte_plus_one(word_at(text.bytes, offset)))

@@ -29,11 +29,7 @@ pub proof fn one_more_entry<K: Key + Ordered + Copy + Owned>(
   require every entry: Entry<K> { more.has(entry) == (entry == added or fewer.has(entry)) }
   claim repeats_in(more) == repeats_in(fewer) + Int(fewer.any(entry => entry.key == added.key))
 
-  prove more.has(added)
-
   if more.find(added) is some(at) {
-    prove every entry in more.without(at) { fewer.has(entry) }
-    prove every entry in fewer { more.has(entry) and more.without(at).has(entry) }
     same_members_sorted(more.without(at), fewer, (one, other) => one < other)
     one_entry_less(more, at)
   }
@@ -48,10 +44,7 @@ proof fn one_entry_less<K: Key + Ordered + Copy + Owned>(entries: [Entry<K>], at
     )
 
   last = entries.size - 1
-  if at < last {
-    one_entry_less(entries[..last], at)
-    prove entries.without(at)[..last - 1] == entries[..last].without(at)
-  }
+  if at < last { one_entry_less(entries[..last], at) }
 }
 
 pub proof fn same_entries<K: Key + Ordered + Copy + Owned>(one: [Entry<K>], other: [Entry<K>]) {

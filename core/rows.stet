@@ -188,9 +188,7 @@ pub fn Rows.lend(edit self, start: Size, end: Size) -> (Loan<Row>, Receipt) {
   receipt = Receipt { first_page: start / page_size, end_page: end.ceil_div(page_size) }
   var pages = List<Page<Row>>()
   for number in receipt.first_page..receipt.end_page {
-    invariant have_same_slots(@pages, old @pages)
     invariant pages.size == number - receipt.first_page
-    invariant every n, page in pages { page.reads_as((old @pages)[receipt.first_page + n]) }
 
     pages.push(@pages[number].lend())
   }
@@ -206,9 +204,7 @@ pub fn Rows.take_back(edit self, edit receipt: Receipt, enough: Int = Int.max_va
 
   var stored = 0
   while receipt.first_page < receipt.end_page and stored < enough {
-    invariant have_same_slots(@pages, old @pages)
     invariant stored == (old self).waiting() - @pages.sum(page => page.waiting())
-    invariant enough <= 0 or stored < enough + page_size
 
     stored += @pages[receipt.first_page].take_back()
     receipt.first_page += 1
@@ -251,8 +247,4 @@ fn Rows.replace(edit self, slot: u32, take contents: Slot<Row>) -> Slot<Row> {
   claim @differs_only_in(slot, old self)
 
   @pages[slot / page_size].replace(slot % page_size, contents)
-}
-
-spec fn have_same_slots<Row: Owned + Copy>(pages: [Page<Row>], others: [Page<Row>]) -> Bool {
-  pages.size == others.size and every number, page in pages { page.reads_as(others[number]) }
 }

@@ -39,10 +39,7 @@ proof fn last_batch_is_last<K: Owned>(batches: [List<Record<K>>]) {
     records_in(batches[..batches.size - 1]) + batches[batches.size - 1],
   )
 
-  if batches.size > 1 {
-    last_batch_is_last(batches[1..])
-    prove identical(batches[1..][..batches.size - 2], batches[..batches.size - 1][1..])
-  }
+  if batches.size > 1 { last_batch_is_last(batches[1..]) }
 }
 
 pub spec fn has_slot<K: Owned>(records: [Record<K>], slot: u32) -> Bool {
@@ -128,10 +125,7 @@ pub fn SideLog.take_batch(edit self) -> List<Record<K>> {
     )
   }
 
-  spec before = @batches.items()
   batch = @batches.pop_front() else return []
-  prove identical(@batches.items(), before[1..])
-  prove identical(records_in(before), batch + records_in(@batches.items()))
   remove_all(edit @slots, batch)
   @size -= batch.size
   proof parts_share_no_slot(batch, records_in(@batches.items()))
@@ -143,13 +137,7 @@ fn remove_all<K: Owned>(edit slots: SlotSet, records: [Record<K>]) {
     slots.has(slot) == ((old slots).has(slot) and not has_slot(records, slot))
   }
 
-  for at, record in records {
-    invariant every slot: u32 {
-      slots.has(slot) == ((old slots).has(slot) and not has_slot(records[..at], slot))
-    }
-
-    slots.remove(record.slot)
-  }
+  for record in records { slots.remove(record.slot) }
 }
 
 pub proof fn parts_share_no_slot<K: Owned>(first: [Record<K>], rest: [Record<K>]) {
@@ -158,7 +146,4 @@ pub proof fn parts_share_no_slot<K: Owned>(first: [Record<K>], rest: [Record<K>]
   claim every slot: u32 {
     has_slot(rest, slot) == (has_slot(first + rest, slot) and not has_slot(first, slot))
   }
-
-  prove every i in 0..first.size { (first + rest)[i].slot == first[i].slot }
-  prove every i in 0..rest.size { (first + rest)[first.size + i].slot == rest[i].slot }
 }

@@ -50,15 +50,9 @@ pub fn Tree.of_sorted(take entries: List<Entry<K>>, width: Width = default_width
   require every at in 1..entries.size { entries[at - 1] < entries[at] }
   claim every entry: Entry<K> { result.has(entry) == entries.has(entry) }
 
-  proof neighbors_ascend(entries)
-  spec all = entries
   fill = width - width / 4
   var level = leaves_of(entries, fill, width)
-  while level.size > 1 {
-    invariant is_level(level), every entry: Entry<K> { any_has(level, entry) == all.has(entry) }
-
-    level = parents_of(level, fill)
-  }
+  while level.size > 1 { level = parents_of(level, fill) }
 
   Tree { root: level.remove(0), width }
 }
@@ -210,6 +204,7 @@ fn Node.first_from(self, key: K) -> read Entry<K>? {
     :leaf(entries) => entries.get(search(entries, entry => entry.key < key))
     :branch(branch) => {
       for at in search(branch.fences, fence => fence.key < key)..branch.children.size {
+        // The children that were passed over have only lesser keys.
         invariant every n in 0..at {
           every entry: Entry<K> {
             if branch.children[n].has(entry) { entry.key < key }
@@ -287,6 +282,7 @@ fn parent_of<K: Key + Ordered + Copy + Owned>(take children: List<Node<K>>) -> N
 
   var fences = List<Entry<K>>()
   for at, child in children[1..] {
+    // Each fence is the least entry of the child after it.
     invariant fences.size == at
     invariant every n, fence in fences {
       children[n + 1].has(fence) and children[n + 1].is_from(fence)

@@ -50,9 +50,6 @@ pub proof fn numbers_keep_their_order(
     prove byte_of(low.0, n) < byte_of(high.0, n) by bits
     at = n - 7 + size_of_number(low.0, low.1)
     prove first[..at] == second[..at] and first[at] < second[at]
-  } else {
-    prove first[0] < second[0]
-    prove first[..0] == second[..0]
   }
 }
 
@@ -88,8 +85,6 @@ pub proof fn keys_keep_their_order(
     if parts.0[..at] == parts.1[..at] and parts.0[at] < parts.1[at] { first.less(second) }
   } by {
     end = before.size + at
-    prove (before + parts.1 + after.1)[end] > 0 and end < second.size
-    prove (before + parts.0 + after.0)[..end] == (before + parts.1 + after.1)[..end]
     less_past(first, second, min(end, first.size))
   }
 }

@@ -100,10 +100,6 @@ proof fn lists_its_entries<K: Key + Ordered + Copy + Owned>(node: Node<K>) {
       lists_its_entries(child)
     }
 
-    prove every j in 0..branch.children.size {
-      every i in 0..j { branch.children[i].precedes(branch.children[j]) }
-    }
-
     lists_nodes_in_order(branch.children)
   }
 }
@@ -125,11 +121,4 @@ proof fn lists_nodes_in_order<K: Key + Ordered + Copy + Owned>(nodes: [Node<K>])
   claim is_ascending(nodes.flat_map(node => node.listed()))
 
   if nodes.size > 0 { lists_nodes_in_order(nodes[..nodes.size - 1]) }
-}
-
-proof fn neighbors_ascend<K: Key + Ordered + Copy + Owned>(entries: [Entry<K>]) {
-  require every at in 1..entries.size { entries[at - 1] < entries[at] }
-  claim is_ascending(entries)
-
-  if entries.size > 1 { neighbors_ascend(entries[..entries.size - 1]) }
 }
