@@ -162,6 +162,12 @@ internal fn Table.drain(edit self, job: Job) -> Batch<Change<K>>? uses tasks {
       }
   }
 
+  // The lock is held for one batch of changes, and for taking back about as many.
+  claim if result is some(batch) and (old self).position_of(job) is some(at) {
+    batch.items.size <= (old @builds)[at].build.batch_size()
+      and (old @rows).waiting() - @rows.waiting() < (old @builds)[at].build.batch_size() + 4096
+  }
+
   // With its last batch, the builder has been given every live row's key, and no other.
   claim if result is some(batch) and batch.is_last {
     every slot: u32 { @key_given(job, slot) == @key_in(job, @rows.row_at(slot)) }
@@ -174,7 +180,8 @@ internal fn Table.drain(edit self, job: Job) -> Batch<Change<K>>? uses tasks {
 }
 
 internal fn Table.publish(edit self, job: Job, take entries: Entries<K>) uses tasks {
-  // If the entries are the keys that the builder was given, there's exactly one for each live row.
+  // If plain entries are the keys that the builder was given, there's exactly one for each live
+  // row.
   claim if (old self).position_of(job) is some(at) {
     @indexes.last() is some(index)
       and identical(@indexes, old @indexes + [index])
@@ -219,6 +226,10 @@ internal fn Table.call_off_switch(edit self, job: Job) -> Snapshot<Row, K>? uses
 }
 
 internal fn Table.end_without_index(edit self, job: Job, take status: Status<K>) uses tasks {
+  claim if (old self).position_of(job) is not none {
+    identical(@failures.get(job.name), some(status))
+  }
+
   at = @position_of(job) else return
   @end_build(at)
   @failures[job.name] = status
@@ -226,6 +237,11 @@ internal fn Table.end_without_index(edit self, job: Job, take status: Status<K>)
 
 // A builder calls this after its build has ended, until it gets the build to drop.
 internal fn Table.leave(edit self, job: Job) -> Build<Row, K>? uses tasks {
+  claim any pending in old @leaving {
+    pending.signal == job.signal
+      and (old @rows).waiting() - @rows.waiting() < pending.build.batch_size() + 4096
+  }
+
   at = @leaving.find_where(pending => pending.signal == job.signal)
     else panic("a builder leaves once")
   if not @leaving[at].build.return_rows(edit @rows) { return none }

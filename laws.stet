@@ -94,7 +94,12 @@ internal fn scans_in_step(
 
   with Numbers = take table {
     next = next_stage(Numbers, job, stage)
-    (Numbers.seen(), next)
+    seen = Numbers.seen()
+
+    // The two cases are much quicker to prove apart.
+    prove if next is :scanning(_) { seen.is_in_step(job, next) }
+    prove if next is :catching_up(draft) { seen.has_given(job, draft.entries) }
+    (seen, next)
   }
 }
 

@@ -12,7 +12,7 @@
 
 pub module
 
-part writes, queries, builds, builder, laws
+part writes, queries, builds, builder, snapshot, terms, laws
 
 import tasks
 import ./core/build as building { Batch, Build, Stretch }
@@ -71,64 +71,12 @@ pub port type Table<Row: Owned + Copy, K: Key + Ordered + Copy + Owned> {
     }
   }
 
-spec fn Table.has_other_builds_of(self, earlier: Table<Row, K>, job: Job) -> Bool {
-  @builds.size == earlier.builds.size and every at, pending in @builds {
-    at == earlier.position_of(job) or pending.continues(@rows, earlier.builds[at], earlier.rows)
-  }
-}
-
-// Whether the job's build is the one that it was, and is now in this phase.
-spec fn Table.has_moved_on(self, earlier: Table<Row, K>, job: Job, phase: Phase) -> Bool {
-  @position_of(job) is some(at)
-    and earlier.position_of(job) == at
-    and @builds[at].build.phase == phase
-    and identical(@builds[at].build.key_of, earlier.builds[at].build.key_of)
-}
-
-// The key that this job's builder has been given for a slot.
-spec fn Table.key_given(self, job: Job, slot: u32) -> K? {
-  @builds[try @position_of(job)].build.key_given_in(@rows, slot)
-}
-
-spec fn Table.has_given(self, job: Job, entries: Entries<K>) -> Bool {
-  entries.is_plain() and every slot: u32 { entries.has_only(slot, @key_given(job, slot)) }
-}
-
-spec fn Table.key_in(self, job: Job, row: Row?) -> K? {
-  @builds[try @position_of(job)].build.key_in(row)
-}
-
-spec fn Pending.continues(
-  self,
-  rows: Rows<Row>,
-  earlier: Pending<Row, K>,
-  earlier_rows: Rows<Row>,
-) -> Bool {
-  @name == earlier.name
-    and @signal == earlier.signal
-    and @is_unique == earlier.is_unique
-    and identical(@build.key_of, earlier.build.key_of)
-    and (@build.phase == earlier.build.phase or earlier.build.phase == :queued)
-    and every slot: u32 {
-      @build.key_given_in(rows, slot) == earlier.build.key_given_in(earlier_rows, slot)
-    }
-}
-
 // A published index. Every write keeps it up to date.
 type Index<Row: Owned + Copy, K: Key + Ordered + Copy + Owned> {
   name: Text,
   key_of: fn(Row) -> K,
   is_unique: Bool,
   entries: Entries<K>,
-}
-
-// Whether there's one entry for each live row, under its key, and no other.
-spec fn Index.is_exact(self, rows: Rows<Row>) -> Bool {
-  @entries.is_plain() and every slot: u32 { @entries.has_only(slot, @key_in(rows.row_at(slot))) }
-}
-
-spec fn Index.key_in(self, row: Row?) -> K? {
-  if row is some(live) { @key_of(live) } else { none }
 }
 
 // A build. Tasks wait on `signal`, which also tells this build from any other.

@@ -103,11 +103,11 @@ pub fn Table.try_write(edit self, take write: Write<Row>) -> Attempt<Row> fails 
       and @rows.differs_only_in(id.slot, old @rows)
   }
 
-  // Every index that had exactly one entry for each live row still has, and a unique one gets no
-  // duplicate.
+  // Every plain index that had exactly one entry for each live row still has, and a unique one gets
+  // no duplicate.
   claim @indexes.size == old @indexes.size
   claim every at, earlier in old @indexes {
-    @indexes[at].name == earlier.name and @indexes[at].is_unique == earlier.is_unique
+    identical(@indexes[at], Index { ..earlier, entries: @indexes[at].entries })
   }
 
   claim every at, earlier in old @indexes {

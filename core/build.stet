@@ -52,6 +52,8 @@ spec fn is_behind(phase: Phase, slots_scanned: Int, slot: u32) -> Bool {
   phase is :sorting | :catching_up | :switching or (phase == :scanning and slot < slots_scanned)
 }
 
+pub spec fn Build.batch_size(self) -> Int { @log.batch_size }
+
 pub spec fn Build.key_in(self, row: Row?) -> K? {
   if row is some(live) { @key_of(live) } else { none }
 }
@@ -70,7 +72,7 @@ pub spec fn Build.key_given_in(self, rows: Rows<Row>, slot: u32) -> K? {
 }
 
 pub fn Build.new(take key_of: fn(Row) -> K, batch_size: BatchSize) -> Build<Row, K> {
-  claim result.phase == :queued
+  claim result.phase == :queued and result.batch_size() == batch_size
 
   Build { key_of, phase: :queued, log: SideLog.new(batch_size), pace: Pace.new() }
 }
@@ -204,7 +206,8 @@ pub fn Build.note_write(edit self, rows: Rows<Row>, id: RowId, row: read Row?) {
   require not @holds_back(rows, id, row)
 
   // Only a write behind the scan is logged, and none is once the switch has begun.
-  claim if @phase is :queued | :switching or (@phase == :scanning and id.slot >= @slots_scanned) {
+  claim if @phase is :queued | :switching | :listing_duplicates
+      or (@phase == :scanning and id.slot >= @slots_scanned) {
     identical(@log, old @log)
   }
 
