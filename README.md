@@ -69,19 +69,41 @@ test/site.stet fills a table, and builds three indexes in turn among two writers
 The longest waits are mostly the machine's, which stalled a bare loop for up to 2 ms too. The memory includes the test's own lists of ids, which are 70 MB for the listings and 240 MB for the numbers. A builder also uses cores that have no thread, and with the machine to itself it's about twice as fast.
 
 ## What's proved
-These are proved of each call under the table's lock, for the rows and keys of the demo and the programs in test/.
+The proofs are about calls that return, for the rows, keys and key functions of the demo, the programs in test/ and laws.stet. A program that imports the package doesn't have to prove anything.
+
+**For every index, packed or not:**
 - A query succeeds exactly when a published index has that name.
-- A write that's refused or held back leaves the rows and the published indexes as they were. So does a cancel.
-- When a build is told of a write, it logs nothing if the row is ahead of the scan, or the switch has begun. A row that's behind the scan ends up in the log, unless the write keeps its key. That the table tells every build of every write is only tested.
+- A write that's done changes the row that it names, and no other. One that's refused or held back leaves the rows and the published indexes as they were. No other call changes what's in the rows, so neither does a cancel.
+- A write is refused only if its row isn't there, the table is full or there's a unique index. It's held back only by a build that's slowing writers.
+- Every build is told of every write, however many builds there are. The scan and the batches hand a builder each change once, and with its last batch it has been given the current key of every live row, and no other.
+- A write is logged only if the scan has passed its row, and never once the switch has begun.
+- Borrowed rows are as they were when they were lent, and taking them back loses no write.
+- Whenever a build ends or stops holding writers, the table wakes the tasks that wait for it. After a cancel, they find that the build is gone. That they then go on is only tested.
 - Once writers are slowed while the log is drained, every batch brings the switch closer, and no write puts it off.
 - Every batch has at most `batch_size` changes, and the switch begins with the one that empties the log.
+- A stretch of the scan has at most 131,072 slots, or `batch_size` if that's more. While a builder drains or leaves, each call that takes its loan back stores fewer than `batch_size` + 4,096 changes. The next stretch, the start of a list of duplicates, or clearing up after a stopped builder takes the rest back at once.
+
+**For an index whose keys aren't packed,** the two main rules are proved too:
+- It's published with exactly one entry for each live row, under that row's key, and every write keeps it so. A unique one never has a duplicate.
+- A unique build fails exactly if two rows share a key at the switch. It then names every such key, each with just the rows that had it.
+
+laws.stet proves those a step at a time, on the real builder and table, with any other calls between the steps. The loop in `build` that takes the steps is only tested.
+
+**For a packed index,** which is what most keys get, those two rules are tested and not proved. It goes through the same table, log and count of repeats, but the proofs stop at its sort and its tree. Only these parts are proved:
+- A lesser Int or Text packs to lesser bytes.
+- Adding or removing an entry changes the number in the tree by exactly one, whatever it splits or merges. That it's the right entry, in the right place, is only tested.
+
+## What's checked at run time
+- A packed index isn't published unless it has as many entries as the table has rows.
+- A failed build's list accounts for all of the repeats that it counted.
+- An entry is in its index before it's removed. A plain tree also checks that it's loaded in order, and that no entry is added twice.
+- Indexes into lists, and sums, that aren't proved safe.
 
 ## What's only tested
-- That a published index has exactly one entry for each live row, and that a unique build reports exactly the duplicates at the switch. The table is compared with a plain Map while writes, builders' steps and cancels interleave at random, and the plain tree with a sorted list. Races are simulated, and the programs in test/ check up to a million rows on real threads.
-- That packed keys keep their order, and that their sort and their tree agree with the plain ones.
-- That borrowed rows stay as they were lent, and that no write to them is lost.
-- That a cancel, a publish, a batch or a stopped builder wakes the writers that wait for it.
+- The two main rules for a packed index. The table is compared with a plain Map while writes, cancels and the steps of up to four builds interleave at random. That's done with numbers, text and records as keys, on small tables and on ones of several pages and many leaves. Races are simulated with both kinds of index, and the programs in test/ check up to a million rows on real threads.
+- That other types of key, such as tuples and lists, keep their order when they're packed, and that the packed sort and tree agree with the plain ones.
+- Which rows `find` and `range` return, and in what order, for either kind of index.
+- That a unique index refuses only real duplicates, and names the row that's in the way.
+- That a woken writer goes on, and that a builder that was stopped is noticed.
 - When writers begin to be slowed, and that the scan ends against writers that keep inserting.
-- Progress, ranges, and finding a row by its id or in the log, which the proofs rely on.
-
-Indexes into lists, and sums, that aren't proved safe are checked at run time. So is that an entry is in its index before it's removed.
+- Progress, the table's size, and that an id is never given twice.
