@@ -160,15 +160,23 @@ pub fn PackedTree.remove(edit self, target: Target) {
 // Returns the slots of at most `limit` entries, from the key `low` in `low_slot` to the key `high`.
 pub fn PackedTree.slots_in(self, low: [u8], low_slot: Size, high: [u8]?, limit: Size) -> List<u32> {
   var slots = List<u32>()
-  _ = @root.walk(low, low_slot, (leaf, start) => {
-    end = if high is some(key) { leaf.position(key, past_every_slot) } else { Int(leaf.size) }
-    count = (end - start).clamp(0, limit - slots.size)
-    slots.reserve(count)
-    for at in start..start + count { slots.push(leaf.slot_at(at)) }
-    end == leaf.size and slots.size < limit
-  })
-
+  _ = @root.walk(low, low_slot, (leaf, start) => add_slots(edit slots, leaf, start, high, limit))
   slots
+}
+
+// Adds a leaf's slots from `start` on. Returns whether the next leaf may have more that are wanted.
+inline fn add_slots(
+  edit slots: List<u32>,
+  leaf: Strip,
+  start: Int,
+  high: [u8]?,
+  limit: Size,
+) -> Bool {
+  end = if high is some(key) { leaf.position(key, past_every_slot) } else { Int(leaf.size) }
+  count = (end - start).clamp(0, limit - slots.size)
+  slots.reserve(count)
+  for at in start..start + count { slots.push(leaf.slot_at(at)) }
+  end == leaf.size and slots.size < limit
 }
 
 // Returns the first slot that has the target's key.

@@ -103,16 +103,14 @@ test "a route leads to its entry's leaf, at any depth" {
   expect root.edit_leaf_on(target, 0, :remove, 8)
 }
 
+fn goes_past(leaf: Strip, high: List<u8>?, limit: Size) -> Bool {
+  var slots = List<u32>()
+  add_slots(edit slots, leaf, 1, high, limit)
+}
+
+// Reading on would give the same answer, but only after a walk through the rest of the index.
 test "a query reads no further than its limit or its last key" {
-  var tree = level_of(numbered_entries(64), [], 8).into_tree()
-
-  // A walk that reaches this branch panics, since it has a fence and no children.
-  :branches(branches) = edit tree.root.children else panic("the tree has three levels")
-  branches.push(Branch {
-    fences: Strip.of(run_of(numbered_entries(1)), 0, 1),
-    children: :leaves([]),
-  })
-
-  expect tree.slots_in([2], 0, none, 3) == [1, 2, 3]
-  expect tree.slots_in([2], 0, [u8(3)].list(), 99) == [1, 2]
+  leaf = Strip.of(run_of(numbered_entries(4)), 0, 4)
+  expect goes_past(leaf, none, 4) and not goes_past(leaf, none, 3)
+  expect goes_past(leaf, [u8(4)].list(), 99) and not goes_past(leaf, [u8(3)].list(), 99)
 }
