@@ -548,6 +548,20 @@ test "a builder that's stopped while it has borrowed rows loses no write" {
   expect Pairs.range("left", Range {}).map(found => found.id) == [ids[0], ids[1], added]
 }
 
+test "the row that stopped a builder can be mended straight away" {
+  ids = [1, -1].map(left => insert(Pairs, pair(left)))
+  job = Pairs.create_index(IndexPlan { name: "left", key_of: left_unless_negative })
+  sim.allow_panics(1)
+  expect tasks.isolated(() => build(Pairs, job)) fails tasks.StopReport(_)
+  expect update(Pairs, ids[1], pair(2)) == pair(-1)
+  expect Pairs.status("left") == :canceled
+}
+
+test "a query doesn't say that a stopped builder is still building" {
+  crash_in_switch(create_left_index(false))
+  expect Pairs.find("left", 1) fails :no_such_index
+}
+
 // It's a table of the task's own, since a panic under a port's lock would end the program.
 fn publish_nothing_for_a_row() {
   var table = Table<Pair, Int>.new()
