@@ -562,6 +562,43 @@ test "a query doesn't say that a stopped builder is still building" {
   expect Pairs.find("left", 1) fails :no_such_index
 }
 
+// Stops a builder in this phase. Its unit of work ends without leaving, as it would in a panic.
+// Rows are inserted meanwhile, so that it may be holding writers.
+fn stop_builder_in(phase: Phase, job: Job, inserts_per_step: Int) {
+  tasks.isolated(() => {
+    var stage = begin(job)
+    loop {
+      stage = next_stage(Pairs, job, stage)
+      for _ in 0..inserts_per_step { _ = Pairs.try_write(:insert(pair(9))) }
+      some(:building(progress)) = Pairs.status(job.name) else panic("the build is under way")
+      if progress.phase == phase { break }
+      if progress.phase == :sorting {
+        for _ in 0..3 { insert(Pairs, pair(9)) }
+      }
+    }
+  })
+}
+
+type Call = insert | update | remove | find | range | status | wait | create_index
+
+// The writes have rows that have no key, so they'd panic if the build were told of them.
+test "whichever call comes first finds a stopped builder's build canceled, in any phase" {
+  ids = [1, 1, 2, 3, 4].map(left => insert(Pairs, pair(left)))
+  plan = IndexPlan { name: "left", key_of: left_unless_negative, is_unique: true, batch_size: 2 }
+  job = Pairs.create_index(plan)
+  stop_builder_in(each(Phase.all[1..]), job, inserts_per_step: each(0, 3))
+  match each(Call.all) {
+    :insert => expect Pairs.try_write(:insert(pair(-1))) is :done(_, _)
+    :update => expect Pairs.try_write(:update(ids[0], pair(-1))) is :done(_, _)
+    :remove => expect Pairs.try_write(:remove(ids[0])) is :done(_, _)
+    :find => expect Pairs.find("left", 1) fails :no_such_index
+    :range => expect Pairs.range("left", Range {}) fails :no_such_index
+    :status => expect Pairs.status("left") == :canceled
+    :wait => expect wait(Pairs, job) == :canceled
+    :create_index => expect Pairs.create_index(plan) succeeds
+  }
+}
+
 // It's a table of the task's own, since a panic under a port's lock would end the program.
 fn publish_nothing_for_a_row() {
   var table = Table<Pair, Int>.new()
