@@ -506,10 +506,7 @@ test "a stopped builder is noticed even if nobody was waiting" {
   plan = IndexPlan { name: "left", key_of: key_in(_, Field.left) }
   crash_in_switch(Pairs.create_index(plan))
   match each("write", "status", "create") {
-    "write" => {
-      _ = Pairs.try_write(:insert(pair(1)))
-      expect Pairs.try_write(:insert(pair(1))) is :done(_, _)
-    }
+    "write" => expect Pairs.try_write(:insert(pair(1))) is :done(_, _)
     "status" => expect Pairs.status("left") == :canceled
     else => expect Pairs.create_index(plan) succeeds
   }

@@ -28,7 +28,7 @@ pub fn Table.size(self) -> Size { @rows.size }
 pub fn Table.get(self, id: RowId) -> Row? { copy try @rows.get(id) }
 
 // Returns the rows that have this key, in order of their ids.
-pub fn Table.find(self, index: Str, key: K) -> List<Match<Row, K>> fails QueryError {
+pub fn Table.find(self, index: Str, key: K) -> List<Match<Row, K>> fails QueryError uses tasks {
   claim succeeds == @indexes.any(published => published.name == index)
 
   slots = @published(index).entries.slots_in(key, 0, key, @rows.size)
@@ -37,7 +37,8 @@ pub fn Table.find(self, index: Str, key: K) -> List<Match<Row, K>> fails QueryEr
 
 // Returns rows in order of their keys, and then of their ids. Writers wait while the rows are
 // copied, so read a large range in pages.
-pub fn Table.range(self, index: Str, range: Range<K>) -> List<Match<Row, K>> fails QueryError {
+pub fn Table.range(self, index: Str, range: Range<K>) -> List<Match<Row, K>> fails QueryError
+    uses tasks {
   claim succeeds == @indexes.any(published => published.name == index)
 
   published = @published(index)
@@ -59,7 +60,10 @@ fn Range.start<K: Ordered, Row: Owned + Copy>(self, rows: Rows<Row>) -> (read K?
 
 fn Table.published(self, name: Str) -> read Index<Row, K> {
   if @indexes.first_where(index => index.name == name) is some(index) { return index }
-  if @builds.any(pending => pending.name == name) { fail QueryError.still_building }
+  if @builds.any(pending => pending.name == name and not pending.is_abandoned()) {
+    fail QueryError.still_building
+  }
+
   fail QueryError.no_such_index
 }
 

@@ -120,11 +120,15 @@ pub fn Table.try_write(edit self, take write: Write<Row>) -> Attempt<Row> fails 
     }
   }
 
-  // Every build is told of it.
+  // Every build that goes on is told of it.
   claim if succeeds and result is :done(_, _) {
-    @builds.size == old @builds.size
-      and every at, pending in @builds { pending.continues(@rows, (old @builds)[at], old @rows) }
+    every pending in @builds {
+      any earlier in old @builds { pending.continues(@rows, earlier, old @rows) }
+    }
   }
+
+  // A builder may have been stopped by a panic in its `key_of`, which mustn't run again here.
+  @cancel_abandoned_builds()
 
   id = @target_of(write)
   row = write.new_row()
@@ -133,13 +137,7 @@ pub fn Table.try_write(edit self, take write: Write<Row>) -> Attempt<Row> fails 
   refuse_duplicates(@indexes, @rows, moves)
 
   for pending in @builds {
-    if pending.build.holds_back(@rows, id, row) {
-      job = pending.job()
-
-      // If its builder is gone, this lets the next try through.
-      @cancel_abandoned_builds()
-      return :held(job, write)
-    }
+    if pending.build.holds_back(@rows, id, row) { return :held(pending.job(), write) }
   }
 
   tell_builds(edit @builds, @rows, id, row)
