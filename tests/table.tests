@@ -81,6 +81,20 @@ test "a build that's canceled in the queue never runs, and its name is free agai
   expect ids_priced(10) == ids
 }
 
+test "a wait doesn't go on to a later build of the same name" {
+  first = Homes.create_index(price_plan())
+  (status, _) = tasks.all(
+    () => liveindex.wait(Homes, first),
+    () => {
+      _ = tasks.sleep(1s)
+      expect Homes.cancel("price")
+      _ = Homes.create_index(price_plan())
+    },
+  )
+
+  expect status is not :building(_)
+}
+
 test "a builder that passes its deadline cancels its build" {
   _ = add_homes([10])
   job = Homes.create_index(price_plan())

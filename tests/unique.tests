@@ -22,6 +22,14 @@ test "a failed build names every row that's in its way, and can be tried again" 
   expect Homes.status("price") == :published
 }
 
+test "a failed build isn't called published when a plain index takes its name" {
+  _ = add_homes([10, 10])
+  failed = Homes.create_index(IndexPlan { ..price_plan(), is_unique: true })
+  liveindex.build(Homes, failed)
+  liveindex.build(Homes, Homes.create_index(price_plan()))
+  expect liveindex.wait(Homes, failed) != :published
+}
+
 test "a published unique index refuses a duplicate, and the write changes nothing" {
   ids = add_homes([10, 20])
   build_unique()
