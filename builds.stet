@@ -16,11 +16,13 @@ pub data IndexPlan<Row, K> {
 pub type Job { pub readonly name: Text, is_unique: Bool, signal: tasks.Notify }
 
 // `duplicates` means that a unique build failed. It has each key that rows shared at the switch.
+// Only `wait` gives `replaced`: the job ended without an index, and a later build has its name.
 pub type Status<K: Owned> =
   | building(Progress)
   | published
   | duplicates(Frozen<List<Duplicate<K>>>)
   | canceled
+  | replaced
 
 // Two or more rows that share a key.
 pub data Duplicate<K> { key: K, rows: List<RowId> }

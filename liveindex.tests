@@ -45,6 +45,9 @@ type Model<K: Key + Ordered + Copy + Owned> {
   states: List<State<K>>,
   duplicates_at_switch: List<List<Duplicate<K>>>,
   canceled: List<(Job, Stage<Pair, K>)> = [],
+
+  // What a wait has to give for each job that has ended.
+  endings: List<(Job, Status<K>)> = [],
 }
 
 fn Model.new(take keys: List<fn(Pair) -> K>) -> Model<K> {
@@ -96,6 +99,7 @@ fn Model.forbids(self, write: Write<Pair>) -> Bool {
 fn Model.check(self, table: port Table<Pair, K>) {
   expect table.size() == @rows.size
   for id, row in @rows { expect table.get(id) == row }
+  for (job, ending) in @endings { expect wait(table, job) == ending }
   for field in Field.all {
     match @states[Int(field)] {
       :absent => expect table.range(field.name, Range {}) fails :no_such_index
@@ -142,6 +146,10 @@ fn Model.advance(
     :absent => {
       plan = IndexPlan { name: field.name, key_of: @keys[Int(field)], is_unique, batch_size }
       job = table.create_index(plan)
+      for edit ended in @endings {
+        if ended.0.name == job.name { ended.1 = :replaced }
+      }
+
       :building(job, begin_on(table, job))
     }
     :building(job, stage) => {
@@ -149,7 +157,7 @@ fn Model.advance(
       next = next_stage(table, job, stage)
       if next is :ended {
         leave(table, job)
-        @outcome_of(table, job, field)
+        @note_ending(table, job, field)
       } else {
         :building(job, next)
       }
@@ -166,6 +174,7 @@ fn Model.cancel(edit self, table: port Table<Pair, K>, field: Field) {
 
   expect table.cancel(field.name) and table.status(field.name) == :canceled
   @canceled.push((job, stage))
+  @endings.push((job, :canceled))
   @states[Int(field)] = :absent
 }
 
@@ -176,15 +185,13 @@ fn Model.step_canceled_builder(edit self, table: port Table<Pair, K>) {
   if next is :ended { leave(table, job) } else { @canceled.push((job, next)) }
 }
 
-fn Model.outcome_of(self, table: port Table<Pair, K>, job: Job, field: Field) -> State<K> {
+fn Model.note_ending(edit self, table: port Table<Pair, K>, job: Job, field: Field) -> State<K> {
   duplicates = @duplicates_at_switch[Int(field)]
-  if job.is_unique and not duplicates.is_empty() {
-    expect table.status(job.name) == :duplicates(Frozen.of(duplicates))
-    :absent
-  } else {
-    expect table.status(job.name) == :published
-    :published(job)
-  }
+  has_failed = job.is_unique and not duplicates.is_empty()
+  ending: Status<K> = if has_failed { :duplicates(Frozen.of(duplicates)) } else { :published }
+  expect table.status(job.name) == ending
+  @endings.push((job, ending))
+  if has_failed { :absent } else { :published(job) }
 }
 
 // How a run picks its steps. They build the first `field_count` fields.
