@@ -23,7 +23,7 @@
 - The side log has each row at most once, so it never outgrows the table.
 - Duplicates are allowed until a unique index is published. After that, a write that would make one fails and names the row that has the key.
 - A failed build lists its duplicates as they were at the switch. Writers are released before the list is made, so some may have been mended since.
-- Several builds can run at once. A name is free again once its build has failed or been canceled, and `status` gives the latest build of that name.
+- Several builds can run at once. A name is free again once its build has failed or been canceled.
 - A build is canceled if its builder's task is canceled, passes its deadline or is stopped. A cancel releases writers at once, but a builder that's sorting returns only after the sort.
 - `update` replaces a whole row, and the last one wins. A row's id is never given to another row.
 - A table has at most 2^32 slots.

@@ -48,7 +48,8 @@ demo/main.stet also shows progress, a unique build that fails and is mended, and
 | `table.find(name, key)`, `range(name, Range { … })` | Query a published index. They fail with `:still_building` for an unfinished one. |
 | `table.create_index(IndexPlan { name, key_of, is_unique })` | Queues a build, and returns its job. |
 | `liveindex.build(table, job)` | Runs the builder on the calling thread. |
-| `table.status(name)`, `liveindex.wait(table, job, timeout)` | Give `:building(progress)`, `:published`, `:duplicates(list)` or `:canceled`. |
+| `table.status(name)` | Gives `:building(progress)`, `:published`, `:duplicates(list)` or `:canceled`, for the latest build of that name. |
+| `liveindex.wait(table, job, timeout)` | Waits for that job, and gives the same. It gives `:replaced` if the job ended without an index, and its name has been used again since. |
 | `table.cancel(name)` | Ends a build, and releases the writers that it holds. |
 
 - A table's indexes share one key type. To index both numbers and text, use a tuple such as `(Int, Text)`.

@@ -45,6 +45,7 @@ pub fn Table.create_index(edit self, take plan: IndexPlan<Row, K>) -> Job fails 
 
   _ = @failures.swap_remove(name)
   signal = tasks.Notify.new()
+  @latest[name] = signal
   pending = Pending { name, is_unique, signal, build: Build.new(key_of, batch_size) }
   job = pending.job()
   @builds.push(pending)
@@ -79,7 +80,7 @@ pub fn Table.cancel(edit self, name: Str) -> Bool uses tasks {
   true
 }
 
-// Waits until the job has ended, or for at most `timeout`, and returns the status of its name.
+// Waits until the job has ended, or for at most `timeout`, and returns its status.
 pub fn wait<Row: Owned + Copy, K: Key + Ordered + Copy + Owned>(
   table: port Table<Row, K>,
   job: Job,
@@ -87,7 +88,12 @@ pub fn wait<Row: Owned + Copy, K: Key + Ordered + Copy + Owned>(
 ) -> Status<K> fails tasks.CancelReason uses tasks {
   has_ended = job.signal.wait_until(timeout, () => not table.is_pending(job))
   if not has_ended and tasks.cancel_reason() is some(reason) { fail reason }
-  table.status(job.name) else panic("the job is from another table")
+  table.status_of(job)
+}
+
+internal fn Table.status_of(edit self, job: Job) -> Status<K> uses tasks {
+  status = @status(job.name) else panic("the job is from another table")
+  if @latest.get(job.name) == job.signal { status } else { :replaced }
 }
 
 // Returns none if the job isn't waiting for a builder.

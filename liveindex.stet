@@ -42,6 +42,9 @@ pub port type Table<Row: Owned + Copy, K: Key + Ordered + Copy + Owned> {
 
   // How the latest build of each name ended, if that was without an index.
   failures: Map<Text, Status<K>> = Map(),
+
+  // The signal of the latest build of each name, so that no job is given another's status.
+  latest: Map<Text, tasks.Notify> = Map(),
 }
   // No two builds have one name.
   claim every j in 0..@builds.size {

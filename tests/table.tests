@@ -92,7 +92,7 @@ test "a wait doesn't go on to a later build of the same name" {
     },
   )
 
-  expect status is not :building(_)
+  expect status == :replaced
 }
 
 test "a builder that passes its deadline cancels its build" {

@@ -27,7 +27,7 @@ test "a failed build isn't called published when a plain index takes its name" {
   failed = Homes.create_index(IndexPlan { ..price_plan(), is_unique: true })
   liveindex.build(Homes, failed)
   liveindex.build(Homes, Homes.create_index(price_plan()))
-  expect liveindex.wait(Homes, failed) != :published
+  expect liveindex.wait(Homes, failed) == :replaced
 }
 
 test "a published unique index refuses a duplicate, and the write changes nothing" {
