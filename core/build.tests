@@ -7,11 +7,11 @@ fn id(slot: u32) -> RowId { RowId { slot, generation: 0 } }
 
 fn entry(key: Int, slot: u32) -> Entry<Int> { Entry { key, slot } }
 
-// A build that works two rows at a time, on rows whose keys are their slots.
+// A build on rows whose keys are their slots.
 type Fixture { rows: Rows<Int>, build: Build<Int, Int> }
 
-fn Fixture.new(size: Size) -> Fixture {
-  var rows = Rows<Int>.new(), build = Build<Int, Int>.new(tens, 2)
+fn Fixture.new(size: Size, batch_size: BatchSize = 2) -> Fixture {
+  var rows = Rows<Int>.new(), build = Build<Int, Int>.new(tens, batch_size)
   for slot in 0..size { rows.insert(slot * 10) }
   expect build.begin()
   Fixture { rows, build }
@@ -114,6 +114,21 @@ test "writers that keep up with the builder get one change for every two of its 
 
   _ = fixture.drain()
   expect fixture.update(9, 500) and not fixture.update(10, 500)
+}
+
+test "slowed writers aren't stopped altogether if a batch is one change" {
+  var fixture = Fixture.new(12, batch_size: 1)
+  fixture.finish_scan()
+  for slot in 0..6 { expect fixture.update(u32(slot), 500) }
+  _ = fixture.drain()
+  expect fixture.update(6, 500)
+
+  for slot in 7..10 {
+    _ = fixture.drain()
+    expect not fixture.update(u32(slot), 500)
+    _ = fixture.drain()
+    expect fixture.update(u32(slot), 500)
+  }
 }
 
 test "inserts that outrun the scan are slowed, but not during the sort" {
