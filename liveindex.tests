@@ -410,7 +410,7 @@ test "progress follows the builder through its phases" {
   expect Pairs.status("left") == :published
 }
 
-// Leaves the build in this phase with no allowance for writers, by inserting rows behind it.
+// Leaves the build in this phase with no credit for writers, by inserting rows behind it.
 fn stall_in(phase: Phase) -> (Job, Stage<Pair, Int>) {
   for left in 0..6 { insert(Pairs, pair(left)) }
   job = Pairs.create_index(IndexPlan { name: "left", key_of: key_in(_, Field.left), batch_size: 2 })

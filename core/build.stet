@@ -84,7 +84,7 @@ pub fn Build.progress(self, rows: Rows<Row>) -> Progress {
     slots_to_scan: if @phase is :queued | :scanning { rows.slot_count } else { @slots_scanned },
     changes_taken: @changes_taken,
     changes_waiting: @log.size,
-    is_slowing_writers: @phase == :switching or @pace.allowance is not none,
+    is_slowing_writers: @phase == :switching or @pace.credit is not none,
   }
 }
 
@@ -168,8 +168,8 @@ pub fn Build.drain(edit self, rows: Rows<Row>) -> Batch<Change<K>> {
   }
 
   // Each batch brings slowed writers closer to the switch.
-  claim if (old self).most_changes_left() is some(before) and not result.is_last {
-    @most_changes_left() is some(after) and after < before
+  claim if (old self).work_left() is some(before) and not result.is_last {
+    @work_left() is some(after) and after < before
   }
 
   backlog = @log.size
@@ -228,9 +228,9 @@ pub fn Build.note_write(edit self, rows: Rows<Row>, id: RowId, row: read Row?) {
   }
 
   // Slowed writers can't put the switch off.
-  claim if @phase == :catching_up { @most_changes_left() == (old self).most_changes_left() }
+  claim if @phase == :catching_up { @work_left() == (old self).work_left() }
 
-  if @pace.allowance is not none and @adds_to_backlog(rows, id, row) { @pace.spend() }
+  if @pace.credit is not none and @adds_to_backlog(rows, id, row) { @pace.spend() }
   if @needs_record(rows, id, row) {
     @log.append(Record { slot: id.slot, stale: rows.get(id).map(before => @key_of(before)) })
   }
@@ -296,5 +296,5 @@ fn Build.needs_record(self, rows: Rows<Row>, id: RowId, row: read Row?) -> Bool 
   @key_of(before) != @key_of(after)
 }
 
-// Once writers are slowed, what's in the log and all that they may add to it before the next batch.
-spec fn Build.most_changes_left(self) -> Int? { @log.size + try @pace.allowance }
+// Once writers are slowed, what's in the log and all that they've earned, in halves of a change.
+spec fn Build.work_left(self) -> Int? { 2 * @log.size + try @pace.credit }

@@ -95,7 +95,7 @@ test "writers aren't slowed while the builder gains on them" {
   for slot in 0..6 { expect fixture.update(u32(slot), 500) }
   while not fixture.drain().is_last {
     expect fixture.insert(600)
-    expect fixture.build.pace.allowance is none
+    expect fixture.build.pace.credit is none
   }
 }
 

@@ -3,36 +3,38 @@
 // Writers run freely while the backlog shrinks from one batch to the next. Once it doesn't, they
 // may add only one item to it for every two that the builder takes.
 
+const cost_of_write = 2
+
 pub type Pace {
   last_backlog: Size? = none,
 
-  // How many items writers may still add. It's none until they're slowed.
-  pub readonly allowance: Size? = none,
+  // Writers earn one for each item that the builder takes. It's none until they're slowed.
+  pub readonly credit: Size? = none,
 }
 
 pub fn Pace.new() -> Pace { Pace {} }
 
 // The builder found `backlog` items waiting, and took `taken` of them.
 pub fn Pace.note_batch(edit self, backlog: Size, taken: Size) {
-  claim (@allowance is not none)
-    == (old @allowance is not none or (old @last_backlog is some(last) and backlog >= last))
-  claim if @allowance is some(granted) { 2 * (granted - (old @allowance else 0)) <= taken }
+  claim (@credit is not none)
+    == (old @credit is not none or (old @last_backlog is some(last) and backlog >= last))
+  claim if @credit is some(earned) { earned == (old @credit else 0) + taken }
 
   // Slowed writers stay slowed, or they could win back the builder's gains for ever.
-  if @allowance is some(unspent) {
-    @allowance = unspent + taken / 2
+  if @credit is some(unspent) {
+    @credit = unspent + taken
   } else if @last_backlog is some(last) and backlog >= last {
-    @allowance = taken / 2
+    @credit = taken
   }
 
   @last_backlog = backlog
 }
 
-pub fn Pace.is_used_up(self) -> Bool { @allowance == 0 }
+pub fn Pace.is_used_up(self) -> Bool { @credit is some(unspent) and unspent < cost_of_write }
 
 // A writer has added one item to the backlog.
 pub fn Pace.spend(edit self) {
   require not @is_used_up()
 
-  if @allowance is some(unspent) { @allowance = unspent - 1 }
+  if @credit is some(unspent) { @credit = unspent - cost_of_write }
 }
