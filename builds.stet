@@ -37,6 +37,16 @@ NameInUse is Shown {
 // Queues a build. It costs writers nothing until some thread calls `build` with the job.
 pub fn Table.create_index(edit self, take plan: IndexPlan<Row, K>) -> Job fails NameInUse
     uses tasks {
+  // The other claims speak of the build and its job, so these have to be what the caller asked for.
+  claim if succeeds {
+    result.name == plan.name
+      and result.is_unique == plan.is_unique
+      and @builds.last() is some(queued)
+      and queued.job() == result
+      and identical(queued.build.key_of, plan.key_of)
+      and queued.build.batch_size() == plan.batch_size
+  }
+
   IndexPlan { name, key_of, is_unique, batch_size } = take plan
   @clear_abandoned_builds()
   if @indexes.any(index => index.name == name) or @builds.any(other => other.name == name) {

@@ -73,6 +73,7 @@ pub spec fn Build.key_given_in(self, rows: Rows<Row>, slot: u32) -> K? {
 
 pub fn Build.new(take key_of: fn(Row) -> K, batch_size: BatchSize) -> Build<Row, K> {
   claim result.phase == :queued and result.batch_size() == batch_size
+  claim identical(result.key_of, key_of)
 
   Build { key_of, phase: :queued, log: SideLog.new(batch_size), pace: Pace.new() }
 }
