@@ -2,7 +2,11 @@
 
 ## Open questions
 - **Who starts the builder's thread?** SPEC.md asks for a background thread, but a package may start threads only if its users trust it with all of their program's rights. So the package supplies the builder, and the program calls it on a thread of its own.
-- **What is "losing ground"?** Here it means that the builder comes back for a batch and finds no less work waiting than the time before.
+- **What is "losing ground"?** Here it means that the builder comes back for a batch and finds no less work waiting than the time before. So writers that stay just under its pace aren't slowed, and can draw a build out.
+- **Does the switch have to be brief for a builder inside a request or `tasks.isolated`?** Here it isn't: README.md has the times. Yet only there does the program survive a panic in the scan's `key_of`. The alternative is to refuse to build there.
+- **Should a panic in `key_of` during a write end the program?** It does, since it's under the table's lock, so one bad row loses the table. The alternative is to work out keys before a write takes the lock, which costs a second turn at it.
+- **Must every pause be short, or just the switch?** A cancel during the switch, and the retry of a build with many duplicates, free memory under the lock (see README.md). The alternative is to hand that memory back to the caller to free.
+- **How long are a failed build's duplicates kept?** Until its name is used again, after which `wait` gives `:replaced`. So if two callers share a name, one may never see its list. The alternative is to keep every list for as long as the table lasts.
 
 ## Rules that must always hold
 1. A published index holds exactly one entry for each live row, under that row's current key.
@@ -24,6 +28,6 @@
 - Duplicates are allowed until a unique index is published. After that, a write that would make one fails and names the row that has the key.
 - A failed build lists its duplicates as they were at the switch. Writers are released before the list is made, so some may have been mended since.
 - Several builds can run at once. A name is free again once its build has failed or been canceled.
-- A build is canceled if its builder's task is canceled, passes its deadline or is stopped. A cancel releases writers at once, but a builder that's sorting returns only after the sort.
+- A build is canceled if its builder's task is canceled, passes its deadline or is stopped. No later write runs its `key_of`. A cancel releases writers at once, but a builder that's sorting returns only after the sort.
 - `update` replaces a whole row, and the last one wins. A row's id is never given to another row.
 - A table has at most 2^32 slots.

@@ -54,8 +54,9 @@ demo/main.stet also shows progress, a unique build that fails and is mended, and
 
 - A table's indexes share one key type. To index both numbers and text, use a tuple such as `(Int, Text)`.
 - Indexes are quickest and smallest if their keys can be packed into bytes. Integers of up to 64 bits, Decimals, Moments, Durations, Bool, Char and Text can, and so can tuples, lists and arrays of those. Any other key, such as a record or a refined or distinct type, gives the same answers from a plain tree. So do keys that average over 128 bytes when a large table's build begins.
-- `key_of` runs under the table's lock for each write, and for each row that `range` returns. Keep it quick, and note that a panic there ends the program.
-- Call `build` on a plain thread, as above. Inside a server's request, a pool task or `tasks.isolated`, the runtime copies the finished index into the table, so the pause grows with the table.
+- `key_of` runs under the table's lock for each write, for each row that `range` returns, and for the rows that a builder samples or takes from the log. Keep it quick, and note that a panic there can end the program.
+- Call `build` on a plain thread, as above. Inside a server's request, a pool task or `tasks.isolated`, the runtime copies the finished index into the table, so the pause grows with the table. At 3M rows it was 45 ms with packed keys, and 210 ms without.
+- A few rare calls free a lot of memory under the lock. At 3M rows, a cancel that landed in the switch held the table for 110 ms, and reusing the name of a build with 1.5M duplicates held it for 13 ms.
 
 ## Speed
 test/site.stet fills a table, and builds three indexes in turn among two writers and a reader: `stet build test/site.stet -o tmp/site && tmp/site listings 3000000`. A listing has a reference, a postcode and an address as text, and a price. These are medians on four cores:
@@ -70,13 +71,14 @@ test/site.stet fills a table, and builds three indexes in turn among two writers
 The longest waits are mostly the machine's, which stalled a bare loop for up to 2 ms too. The memory includes the test's own lists of ids, which are 70 MB for the listings and 240 MB for the numbers. A builder also uses cores that have no thread, and with the machine to itself it's about twice as fast.
 
 ## What's proved
-The proofs are about calls that return, for the rows, keys and key functions of the demo, the programs in test/ and laws.stet. A program that imports the package doesn't have to prove anything.
+The proofs are about calls that return, for the rows, keys and key functions of the demo, the programs in test/ and laws.stet. A program that imports the package doesn't have to prove anything. What's said of writes is proved of `try_write`, which `insert`, `update` and `remove` call.
 
 **For every index, packed or not:**
+- A build gets the name, key function, uniqueness and batch size of its plan.
 - A query succeeds exactly when a published index has that name.
 - A write that's done changes the row that it names, and no other. One that's refused or held back leaves the rows and the published indexes as they were. No other call changes what's in the rows, so neither does a cancel.
 - A write is refused only if its row isn't there, the table is full or there's a unique index. It's held back only by a build that's slowing writers.
-- Every build is told of every write, however many builds there are. The scan and the batches hand a builder each change once, and with its last batch it has been given the current key of every live row, and no other.
+- Until it ends, a build is told of every write, however many builds there are. The scan and the batches hand a builder each change once, and with its last batch it has been given the current key of every live row, and no other.
 - A write is logged only if the scan has passed its row, and never once the switch has begun.
 - Borrowed rows are as they were when they were lent, and taking them back loses no write.
 - Whenever a build ends or stops holding writers, the table wakes the tasks that wait for it. After a cancel, they find that the build is gone. That they then go on is only tested.
@@ -105,6 +107,8 @@ laws.stet proves those a step at a time, on the real builder and table, with any
 - That other types of key, such as tuples and lists, keep their order when they're packed, and that the packed sort and tree agree with the plain ones.
 - Which rows `find` and `range` return, and in what order, for either kind of index.
 - That a unique index refuses only real duplicates, and names the row that's in the way.
-- That a woken writer goes on, and that a builder that was stopped is noticed.
-- When writers begin to be slowed, and that the scan ends against writers that keep inserting.
+- That `insert`, `update` and `remove` wait and try again, and that a woken writer goes on.
+- That a builder that was stopped is noticed, and that a write or a call for the status ends no other build.
+- What `status` and `wait` report.
+- When writers begin to be slowed, that they get their share, and that the scan ends against writers that keep inserting.
 - Progress, the table's size, and that an id is never given twice.
