@@ -1,12 +1,7 @@
 # Notes
 
 ## Open questions
-- **Who starts the builder's thread?** SPEC.md asks for a background thread, but a package may start threads only if its users trust it with all of their program's rights. So the package supplies the builder, and the program calls it on a thread of its own.
-- **What is "losing ground"?** Here it means that the builder comes back for a batch and finds no less work waiting than the time before. So writers that stay just under its pace aren't slowed, and can draw a build out.
-- **Does the switch have to be brief for a builder inside a request or `tasks.isolated`?** Here it isn't: README.md has the times. Yet only there does the program survive a panic in the scan's `key_of`. The alternative is to refuse to build there.
-- **Should a panic in `key_of` during a write end the program?** It does, since it's under the table's lock, so one bad row loses the table. The alternative is to work out keys before a write takes the lock, which costs a second turn at it.
-- **Must every pause be short, or just the switch?** A cancel during the switch, and the retry of a build with many duplicates, free memory under the lock (see README.md). The alternative is to hand that memory back to the caller to free.
-- **How long are a failed build's duplicates kept?** Until its name is used again, after which `wait` gives `:replaced`. So if two callers share a name, one may never see its list. The alternative is to keep every list for as long as the table lasts.
+None.
 
 ## Rules that must always hold
 1. A published index holds exactly one entry for each live row, under that row's current key.
@@ -17,8 +12,17 @@
 6. A build ends however fast the writers are, and its switch has at most one batch of changes to apply.
 7. A write that's refused or held back changes nothing.
 8. Whether an index's keys are packed changes no answer, and callers need no trait for it.
+9. From its publishing until it's dropped, a name answers every query, wholly from the old index or wholly from the new, with exactly one entry for each live row.
+10. A replacement that doesn't publish leaves the old index as if it had never been tried.
+11. A drop changes no row and no other index, and releases every writer that its replacement slowed.
+12. A write ends no build, apart from clearing away those whose builders were stopped.
+13. An old index, the index of a build that's canceled in its switch, and a list of duplicates that's no longer needed are all freed. On plain threads that holds up no writer and no query, whatever the type of key.
 
 ## Other rules
+- The package supplies the builder, and the program calls it on a thread of its own. A package may start threads only if its users trust it with all of their program's rights.
+- A builder is losing ground when it comes back for a batch and finds no less work waiting than the time before. So writers that stay just under its pace aren't slowed, and can draw a build out.
+- A builder may run inside a request or `tasks.isolated`, but its switch needn't be brief there.
+- A panic in `key_of` during a write ends the program, since it's under the table's lock.
 - Slowed writers may add one item to the backlog for every two that the builder takes. They stay slowed until the scan ends, or if it has, until the build does. Nobody is slowed during the sort.
 - The backlog is the slots left to scan, and after the scan it's the side log. Only writes that would add to it ever wait, even during the switch. Queries don't wait for a build.
 - Held writers go on in no particular order.
@@ -27,7 +31,14 @@
 - The side log has each row at most once, so it never outgrows the table.
 - Duplicates are allowed until a unique index is published. After that, a write that would make one fails and names the row that has the key.
 - A failed build lists its duplicates as they were at the switch. Writers are released before the list is made, so some may have been mended since.
-- Several builds can run at once. A name is free again once its build has failed or been canceled.
+- A failed build's duplicates are kept until a later build takes its name, even if the name's index is dropped meanwhile. So if two callers share a name, one may never see its list.
+- Several builds can run at once, but only one for each name. A name is free when it has neither a published index nor an unfinished build.
+- A replacement is built like any other index, and may differ in its key and uniqueness. It's refused if the name has no published index, or is already being replaced.
+- Until a replacement's switch, the old index answers queries, follows writes and refuses duplicates, and the new one refuses nothing. The new one then takes over in one step, and no later write runs the old `key_of`.
+- A drop removes a published index at once, and cancels any replacement of it. Without a published index it changes nothing, so a first build goes on.
+- The list has each name with a published index or an unfinished build, as of one moment, in order of the names' bytes. A name that isn't serving is listed as not unique, whatever its build's plan says.
+- A name's status is that of its latest build, even while an older index serves. After a drop it's `:dropped`, until the name is used again.
+- A wait gives `:published` while that job's own index serves, and `:replaced` once it's swapped out. If it's dropped, the wait gives `:dropped`, and then `:replaced` once the name is used again. Any other job keeps its own ending until a later build takes the name.
 - A build is canceled if its builder's task is canceled, passes its deadline or is stopped. No later write runs its `key_of`. A cancel releases writers at once, but a builder that's sorting returns only after the sort.
 - `update` replaces a whole row, and the last one wins. A row's id is never given to another row.
 - A table has at most 2^32 slots.
