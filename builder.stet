@@ -10,6 +10,9 @@ pub fn build<Row: Owned + Copy, K: Key + Ordered + Copy + Owned>(
   table: port Table<Row, K>,
   job: Job,
 ) uses tasks {
+  // If the name's last build found duplicates, their list is waiting.
+  free_garbage(table)
+
   var stage = Stage<Row, K>.scanning(begin_scan(table, job) else return)
   while stage is not :ended {
     // Writers are waiting during the switch, so other tasks don't get a turn then.
@@ -22,6 +25,7 @@ pub fn build<Row: Owned + Copy, K: Key + Ordered + Copy + Owned>(
   }
 
   while table.leave(job) is none {}
+  free_garbage(table)
 }
 
 // What a builder is told as it begins.

@@ -53,7 +53,7 @@ pub fn Table.create_index(edit self, take plan: IndexPlan<Row, K>) -> Job fails 
     fail NameInUse { name }
   }
 
-  _ = @failures.swap_remove(name)
+  if take @failures.swap_remove(name) is some(failure) { @discard(failure) }
   signal = tasks.Notify.new()
   @latest[name] = signal
   pending = Pending { name, is_unique, signal, build: Build.new(key_of, batch_size) }
@@ -213,7 +213,11 @@ internal fn Table.publish(edit self, job: Job, take entries: Entries<K>) uses ta
     identical(@indexes, old @indexes)
   }
 
-  at = @position_of(job) else return
+  at = @position_of(job) else {
+    @garbage.push(:entries(Frozen.of(entries)))
+    return
+  }
+
   if entries.packed_size() is some(size) and size != @rows.size {
     panic("the index has lost or gained an entry")
   }
@@ -248,7 +252,7 @@ internal fn Table.end_without_index(edit self, job: Job, take status: Status<K>)
     identical(@failures.get(job.name), some(status))
   }
 
-  at = @position_of(job) else return
+  at = @position_of(job) else return @discard(status)
   @end_build(at)
   @failures[job.name] = status
 }

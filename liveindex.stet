@@ -12,7 +12,7 @@
 
 pub module
 
-part writes, queries, builds, builder, snapshot, terms, laws
+part writes, queries, builds, builder, snapshot, garbage, terms, laws
 
 import tasks
 import ./core/build as building { Batch, Build, Stretch }
@@ -45,6 +45,9 @@ pub port type Table<Row: Owned + Copy, K: Key + Ordered + Copy + Owned> {
 
   // The signal of the latest build of each name, so that no job is given another's status.
   latest: Map<Text, tasks.Notify> = Map(),
+
+  // What the table has finished with, until a caller comes to free it without the lock.
+  garbage: List<Garbage<Row, K>> = [],
 }
   // No two builds have one name.
   claim every j in 0..@builds.size {

@@ -616,3 +616,27 @@ test "a packed index that lacks an entry is never published" {
   sim.allow_panics(1)
   expect tasks.isolated(publish_nothing_for_a_row) fails tasks.StopReport(_)
 }
+
+test "what a builder brings too late for a cancel isn't freed under the lock" {
+  is_unique = each(false, true)
+  for _ in 0..2 { insert(Pairs, pair(1)) }
+  job = create_left_index(is_unique)
+  var stage = run_until_switch(job, begin(job))
+  if is_unique { stage = next_stage(Pairs, job, stage) }
+  expect Pairs.cancel("left")
+
+  _ = next_stage(Pairs, job, stage)
+  expect Pairs.status("left") == :canceled
+  expect if is_unique { Pairs.garbage is [:duplicates(_)] } else { Pairs.garbage is [:entries(_)] }
+}
+
+test "a name's old duplicates are freed by its next builder, even if that comes too late" {
+  for _ in 0..2 { insert(Pairs, pair(1)) }
+  build(Pairs, create_left_index(true))
+  job = create_left_index(false)
+  expect Pairs.garbage is [:duplicates(_)]
+
+  if each(false, true) { expect Pairs.cancel("left") }
+  build(Pairs, job)
+  expect Pairs.garbage.is_empty()
+}
