@@ -16,7 +16,7 @@ pub data IndexPlan<Row, K> {
 pub type Job { pub readonly name: Text, is_unique: Bool, signal: tasks.Notify }
 
 // `duplicates` means that a unique build failed. It has each key that rows shared at the switch.
-// Only `wait` gives `replaced`: the job ended without an index, and a later build has its name.
+// Only `wait` gives `replaced`: the job has no index that serves, and a later build has its name.
 pub type Status<K: Owned> =
   | building(Progress)
   | published
@@ -34,25 +34,46 @@ NameInUse is Shown {
   fn text(self) -> Text { "there's already an index named {@name}" }
 }
 
+pub type ReplaceError = not_published | already_being_replaced
+
+ReplaceError is Shown {
+  fn text(self) -> Text {
+    match self {
+      :not_published => "there's no published index to replace"
+      :already_being_replaced => "the index is already being replaced"
+    }
+  }
+}
+
 // Queues a build. It costs writers nothing until some thread calls `build` with the job.
 pub fn Table.create_index(edit self, take plan: IndexPlan<Row, K>) -> Job fails NameInUse
     uses tasks {
-  // The other claims speak of the build and its job, so these have to be what the caller asked for.
-  claim if succeeds {
-    result.name == plan.name
-      and result.is_unique == plan.is_unique
-      and @builds.last() is some(queued)
-      and queued.job() == result
-      and identical(queued.build.key_of, plan.key_of)
-      and queued.build.batch_size() == plan.batch_size
+  claim if succeeds { @has_queued(plan, result) }
+
+  @clear_abandoned_builds()
+  if @index_named(plan.name) is not none or @build_named(plan.name) is not none {
+    fail NameInUse { name: plan.name }
   }
+
+  @queue(plan)
+}
+
+// Queues a build that will take over from the published index of the plan's name. That index goes
+// on serving until the switch, or for good if the build ends without one.
+pub fn Table.replace_index(edit self, take plan: IndexPlan<Row, K>) -> Job fails ReplaceError
+    uses tasks {
+  claim if succeeds { @has_queued(plan, result) }
+
+  @clear_abandoned_builds()
+  if @index_named(plan.name) is none { fail :not_published }
+  if @build_named(plan.name) is not none { fail :already_being_replaced }
+  @queue(plan)
+}
+
+inline fn Table.queue(edit self, take plan: IndexPlan<Row, K>) -> Job {
+  proved require @build_named(plan.name) is none
 
   IndexPlan { name, key_of, is_unique, batch_size } = take plan
-  @clear_abandoned_builds()
-  if @indexes.any(index => index.name == name) or @builds.any(other => other.name == name) {
-    fail NameInUse { name }
-  }
-
   if take @failures.swap_remove(name) is some(failure) { @discard(failure) }
   signal = tasks.Notify.new()
   @latest[name] = signal
@@ -62,15 +83,17 @@ pub fn Table.create_index(edit self, take plan: IndexPlan<Row, K>) -> Job fails 
   job
 }
 
-// Returns none if no index of this name was ever created.
+// Returns the status of the name's latest build, even while an older index serves. Returns none if
+// no index of this name was ever created.
 pub fn Table.status(edit self, name: Str) -> Status<K>? uses tasks {
   @clear_abandoned_builds()
-  if @indexes.any(index => index.name == name) { return :published }
-  if @builds.first_where(pending => pending.name == name) is some(pending) {
-    return :building(pending.build.progress(@rows))
-  }
+  @latest_status(name)
+}
 
-  copy try @failures.get(name)
+fn Table.latest_status(self, name: Str) -> Status<K>? {
+  if not @latest.has(name) { return none }
+  if @build_named(name) is some(at) { return :building(@builds[at].build.progress(@rows)) }
+  if @failures.get(name) is some(failure) { copy failure } else { :published }
 }
 
 // Ends a build at once, and releases the writers that it holds back. Its builder returns at its
@@ -102,7 +125,9 @@ pub fn wait<Row: Owned + Copy, K: Key + Ordered + Copy + Owned>(
 }
 
 internal fn Table.status_of(edit self, job: Job) -> Status<K> uses tasks {
-  status = @status(job.name) else panic("the job is from another table")
+  @clear_abandoned_builds()
+  if @indexes.any(index => index.signal == job.signal) { return :published }
+  status = @latest_status(job.name) else panic("the job is from another table")
   if @latest.get(job.name) == job.signal { status } else { :replaced }
 }
 
@@ -201,9 +226,9 @@ internal fn Table.publish(edit self, job: Job, take entries: Entries<K>) uses ta
   // If plain entries are the keys that the builder was given, there's exactly one for each live
   // row.
   claim if (old self).position_of(job) is some(at) {
-    @indexes.last() is some(index)
-      and identical(@indexes, old @indexes + [index])
-      and index.name == job.name
+    @index_for(job.name) is some(index)
+      and @has_other_indexes_of(old self, job.name)
+      and index.signal == job.signal
       and index.is_unique == job.is_unique
       and identical(index.entries, entries)
       and identical(index.key_of, (old @builds)[at].build.key_of)
@@ -223,7 +248,13 @@ internal fn Table.publish(edit self, job: Job, take entries: Entries<K>) uses ta
   }
 
   key_of = @builds[at].build.key_of
-  @indexes.push(Index { name: job.name, key_of, is_unique: job.is_unique, entries })
+  index = Index { name: job.name, signal: job.signal, key_of, is_unique: job.is_unique, entries }
+  if @index_named(job.name) is some(place) {
+    @garbage.push(:index(Frozen.of(replace(edit @indexes[place], index))))
+  } else {
+    @indexes.push(index)
+  }
+
   @end_build(at)
 }
 
@@ -308,6 +339,10 @@ internal fn Table.is_pending(edit self, job: Job) -> Bool uses tasks {
   @cancel_abandoned_builds()
   @position_of(job) is not none
 }
+
+fn Table.index_named(self, name: Str) -> Int? { @indexes.find_where(index => index.name == name) }
+
+fn Table.build_named(self, name: Str) -> Int? { @builds.find_where(other => other.name == name) }
 
 // The signal is enough to tell builds apart, but a proof only knows that their names differ.
 fn Table.position_of(self, job: Job) -> Int? {

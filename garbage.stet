@@ -5,6 +5,7 @@ part of liveindex
 
 // Each is frozen, so that it isn't copied on its way out to a request or `tasks.isolated`.
 type Garbage<Row: Owned + Copy, K: Key + Ordered + Copy + Owned> =
+  | index(Frozen<Index<Row, K>>)
   | entries(Frozen<Entries<K>>)
   | duplicates(Frozen<List<Duplicate<K>>>)
 

@@ -146,8 +146,7 @@ internal fn switches(
   }
 
   claim if not is_refused {
-    result.0.indexes.last() is some(index)
-      and index.name == job.name
+    result.0.index_for(job.name) is some(index)
       and index.is_unique == job.is_unique
       and table.position_of(job) is some(at)
       and identical(index.key_of, table.builds[at].build.key_of)

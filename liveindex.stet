@@ -77,15 +77,17 @@ pub port type Table<Row: Owned + Copy, K: Key + Ordered + Copy + Owned> {
     }
   }
 
-// A published index. Every write keeps it up to date.
+// A published index. Every write keeps it up to date. `signal` is that of the build that made it.
 type Index<Row: Owned + Copy, K: Key + Ordered + Copy + Owned> {
   name: Text,
+  signal: tasks.Notify,
   key_of: fn(Row) -> K,
   is_unique: Bool,
   entries: Entries<K>,
 }
 
-// A build. Tasks wait on `signal`, which also tells this build from any other.
+// A build. Tasks wait on `signal`, which also tells this build from any other. If a published index
+// has its name, it's a replacement of that index.
 type Pending<Row: Owned + Copy, K: Key + Ordered + Copy + Owned> {
   name: Text,
   is_unique: Bool,

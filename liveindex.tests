@@ -640,3 +640,17 @@ test "a name's old duplicates are freed by its next builder, even if that comes 
   build(Pairs, job)
   expect Pairs.garbage.is_empty()
 }
+
+fn replace_left_index() -> Job {
+  Pairs.replace_index(IndexPlan { name: "left", key_of: key_in(_, Field.sum), batch_size: 2 })
+}
+
+test "an index that's swapped out is freed by the builder, and not under the lock" {
+  build(Pairs, create_left_index(false))
+  build(Pairs, replace_left_index())
+  expect Pairs.garbage.is_empty()
+
+  job = replace_left_index()
+  _ = next_stage(Pairs, job, run_until_switch(job, begin(job)))
+  expect Pairs.garbage is [:index(_)]
+}

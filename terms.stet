@@ -11,6 +11,29 @@ spec fn Index.key_in(self, row: Row?) -> K? {
   if row is some(live) { @key_of(live) } else { none }
 }
 
+// The index that answers queries under this name.
+spec fn Table.index_for(self, name: Str) -> Index<Row, K>? {
+  @indexes.first_where(index => index.name == name)
+}
+
+// Whether the indexes are the earlier ones, in the same order, but for one of this name.
+spec fn Table.has_other_indexes_of(self, earlier: Table<Row, K>, name: Str) -> Bool {
+  identical(
+    @indexes.filter(index => index.name != name),
+    earlier.indexes.filter(index => index.name != name),
+  )
+}
+
+// The other claims speak of a build and its job, so those have to be what the caller asked for.
+spec fn Table.has_queued(self, plan: IndexPlan<Row, K>, job: Job) -> Bool {
+  job.name == plan.name
+    and job.is_unique == plan.is_unique
+    and @builds.last() is some(queued)
+    and queued.job() == job
+    and identical(queued.build.key_of, plan.key_of)
+    and queued.build.batch_size() == plan.batch_size
+}
+
 // Whether every build but the job's is still there, and continues.
 spec fn Table.has_other_builds_of(self, earlier: Table<Row, K>, job: Job) -> Bool {
   @builds.size == earlier.builds.size and every at, pending in @builds {
