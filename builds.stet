@@ -23,6 +23,7 @@ pub type Status<K: Owned> =
   | duplicates(Frozen<List<Duplicate<K>>>)
   | canceled
   | replaced
+  | dropped
 
 // Two or more rows that share a key.
 pub data Duplicate<K> { key: K, rows: List<RowId> }
@@ -75,6 +76,7 @@ inline fn Table.queue(edit self, take plan: IndexPlan<Row, K>) -> Job {
 
   IndexPlan { name, key_of, is_unique, batch_size } = take plan
   if take @failures.swap_remove(name) is some(failure) { @discard(failure) }
+  _ = @dropped.swap_remove(name)
   signal = tasks.Notify.new()
   @latest[name] = signal
   pending = Pending { name, is_unique, signal, build: Build.new(key_of, batch_size) }
@@ -83,11 +85,11 @@ inline fn Table.queue(edit self, take plan: IndexPlan<Row, K>) -> Job {
   job
 }
 
-// Returns the status of the name's latest build, even while an older index serves. Returns none if
-// no index of this name was ever created.
+// Returns the status of the name's latest build, even while an older index serves, or `dropped`
+// from a drop until the next build. Returns none if no index of this name was ever created.
 pub fn Table.status(edit self, name: Str) -> Status<K>? uses tasks {
   @clear_abandoned_builds()
-  @latest_status(name)
+  if @dropped.has(name) { :dropped } else { @latest_status(name) }
 }
 
 fn Table.latest_status(self, name: Str) -> Status<K>? {
@@ -113,6 +115,26 @@ pub fn Table.cancel(edit self, name: Str) -> Bool uses tasks {
   true
 }
 
+// Removes a published index at once, and cancels any replacement of it. The calling thread then
+// frees the index, without the table's lock. Returns false if no published index has this name, and
+// a first build then goes on.
+pub fn drop_index<Row: Owned + Copy, K: Key + Ordered + Copy + Owned>(
+  table: port Table<Row, K>,
+  name: Str,
+) -> Bool uses tasks {
+  was_published = table.unpublish(name)
+  free_garbage(table)
+  was_published
+}
+
+internal fn Table.unpublish(edit self, name: Str) -> Bool uses tasks {
+  index = @indexes.remove(@index_named(name) else return false)
+  @dropped[name] = index.signal
+  @garbage.push(:index(Frozen.of(index)))
+  _ = @cancel(name)
+  true
+}
+
 // Waits until the job has ended, or for at most `timeout`, and returns its status.
 pub fn wait<Row: Owned + Copy, K: Key + Ordered + Copy + Owned>(
   table: port Table<Row, K>,
@@ -127,6 +149,7 @@ pub fn wait<Row: Owned + Copy, K: Key + Ordered + Copy + Owned>(
 internal fn Table.status_of(edit self, job: Job) -> Status<K> uses tasks {
   @clear_abandoned_builds()
   if @indexes.any(index => index.signal == job.signal) { return :published }
+  if @dropped.get(job.name) == job.signal { return :dropped }
   status = @latest_status(job.name) else panic("the job is from another table")
   if @latest.get(job.name) == job.signal { status } else { :replaced }
 }

@@ -46,6 +46,9 @@ pub port type Table<Row: Owned + Copy, K: Key + Ordered + Copy + Owned> {
   // The signal of the latest build of each name, so that no job is given another's status.
   latest: Map<Text, tasks.Notify> = Map(),
 
+  // The signal of each index that was dropped, until its name is used again.
+  dropped: Map<Text, tasks.Notify> = Map(),
+
   // What the table has finished with, until a caller comes to free it without the lock.
   garbage: List<Garbage<Row, K>> = [],
 }
@@ -54,9 +57,9 @@ pub port type Table<Row: Owned + Copy, K: Key + Ordered + Copy + Owned> {
     every i in 0..j { @builds[i].name != @builds[j].name }
   }
 
-  // Only a write changes the rows, and only a write or a publish changes the indexes.
+  // Only a write changes the rows, and only a write, a publish or a drop changes the indexes.
   claim every method except [try_write] { @rows.reads_as(old @rows) }
-  claim every method except [try_write, publish] { identical(@indexes, old @indexes) }
+  claim every method except [try_write, publish, unpublish] { identical(@indexes, old @indexes) }
 
   // Whatever else happens, each build knows which keys its builder has, so it misses no write.
   claim every method except [scan, drain, call_off_switch] {

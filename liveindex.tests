@@ -412,14 +412,18 @@ test "progress follows the builder through its phases" {
 
 // Leaves the build in this phase with no credit for writers, by inserting rows behind it.
 fn stall_in(phase: Phase) -> (Job, Stage<Pair, Int>) {
-  for left in 0..6 { insert(Pairs, pair(left)) }
   job = Pairs.create_index(IndexPlan { name: "left", key_of: key_in(_, Field.left), batch_size: 2 })
+  (job, stall(job, phase))
+}
+
+fn stall(job: Job, phase: Phase) -> Stage<Pair, Int> {
+  for left in 0..6 { insert(Pairs, pair(left)) }
   var stage = begin(job)
   loop {
     stage = next_stage(Pairs, job, stage)
     some(:building(progress)) = Pairs.status("left") else panic("the build is under way")
     for _ in 0..5 { _ = Pairs.try_write(:insert(pair(9))) }
-    if progress.phase == phase and Pairs.is_holding_writers(job) { return (job, stage) }
+    if progress.phase == phase and Pairs.is_holding_writers(job) { return stage }
   }
 }
 
@@ -653,4 +657,33 @@ test "an index that's swapped out is freed by the builder, and not under the loc
   job = replace_left_index()
   _ = next_stage(Pairs, job, run_until_switch(job, begin(job)))
   expect Pairs.garbage is [:index(_)]
+}
+
+test "a drop cancels a replacement, and releases every writer that it held" {
+  first = create_left_index(false)
+  build(Pairs, first)
+  second = replace_left_index()
+  stage = stall(second, each(Phase.scanning, :catching_up, :switching))
+  before = every_row()
+  (_, ending, ids) = simulate(
+    only: [],
+    () => tasks.all(
+      () => {
+        _ = tasks.sleep(1h)
+        expect every_row() == before
+        expect drop_index(Pairs, "left") and Pairs.garbage.is_empty()
+      },
+      () => wait(Pairs, second),
+      () => tasks.map_index(3, n => insert(Pairs, pair(100 + n))),
+    ),
+  )
+
+  expect Pairs.size() == before.size + 3 and before.all(((id, row)) => Pairs.get(id) == row)
+  for n, id in ids { expect Pairs.get(id) == pair(100 + n) }
+
+  expect next_stage(Pairs, second, stage) is :ended
+  leave(Pairs, second)
+  expect Pairs.find("left", 1) fails :no_such_index
+  expect ending == :canceled and wait(Pairs, second) == :canceled
+  expect wait(Pairs, first) == :dropped and Pairs.status("left") == :dropped
 }
