@@ -12,7 +12,7 @@
 
 pub module
 
-part writes, queries, builds, builder, snapshot, garbage, terms, laws
+part writes, queries, builds, builder, catalog, snapshot, garbage, terms, laws
 
 import tasks
 import ./core/build as building { Batch, Build, Stretch }

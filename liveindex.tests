@@ -587,7 +587,7 @@ fn stop_builder_in(phase: Phase, job: Job, inserts_per_step: Int) {
   })
 }
 
-type Call = insert | update | remove | find | range | status | wait | create_index
+type Call = insert | update | remove | find | range | status | wait | create_index | list_indexes
 
 // The writes have rows that have no key, so they'd panic if the build were told of them.
 test "whichever call comes first finds a stopped builder's build canceled, in any phase" {
@@ -604,6 +604,7 @@ test "whichever call comes first finds a stopped builder's build canceled, in an
     :status => expect Pairs.status("left") == :canceled
     :wait => expect wait(Pairs, job) == :canceled
     :create_index => expect Pairs.create_index(plan) succeeds
+    :list_indexes => expect Pairs.list_indexes().is_empty()
   }
 }
 
@@ -686,4 +687,5 @@ test "a drop cancels a replacement, and releases every writer that it held" {
   expect Pairs.find("left", 1) fails :no_such_index
   expect ending == :canceled and wait(Pairs, second) == :canceled
   expect wait(Pairs, first) == :dropped and Pairs.status("left") == :dropped
+  expect Pairs.list_indexes().is_empty()
 }
