@@ -32,18 +32,24 @@ fn leave<K: Key + Ordered + Copy + Owned>(table: port Table<Pair, K>, job: Job) 
   while table.leave(job) is none {}
 }
 
-// What the test knows of the index on one field.
-type State<K: Key + Ordered + Copy + Owned> =
-  | absent
-  | building(Job, Stage<Pair, K>)
-  | published(Job)
+// A job, and the field that its index is keyed on.
+data Keyed { job: Job, field: Field }
+
+// What the test knows of one name. Each is a field's name, and its first build is on that field.
+type State<K: Key + Ordered + Copy + Owned> {
+  serving: Keyed? = none,
+  building: (Keyed, Stage<Pair, K>)? = none,
+  duplicates_at_switch: List<Duplicate<K>> = [],
+
+  // The name's status whenever it has no build.
+  status: Status<K>? = none,
+}
 
 // `keys` has the function that gives each field's key.
 type Model<K: Key + Ordered + Copy + Owned> {
   keys: List<fn(Pair) -> K>,
   rows: Map<RowId, Pair> = Map(),
   states: List<State<K>>,
-  duplicates_at_switch: List<List<Duplicate<K>>>,
   canceled: List<(Job, Stage<Pair, K>)> = [],
 
   // What a wait has to give for each job that has ended.
@@ -51,11 +57,7 @@ type Model<K: Key + Ordered + Copy + Owned> {
 }
 
 fn Model.new(take keys: List<fn(Pair) -> K>) -> Model<K> {
-  Model {
-    states: keys.map(_ => State<K>.absent),
-    duplicates_at_switch: keys.map(_ => List<Duplicate<K>>()),
-    keys,
-  }
+  Model { states: keys.map(_ => State<K> {}), keys }
 }
 
 fn Model.key(self, row: Pair, field: Field) -> K {
@@ -89,8 +91,8 @@ fn Model.forbids(self, write: Write<Pair>) -> Bool {
     :remove(_) => return false
   }
 
-  Field.all.any(
-    field => @states[Int(field)] is :published(job)
+  @states.any(
+    state => state.serving is some(Keyed { job, field })
       and job.is_unique
       and @rows.any((id, other) => own_id != id and @key(other, field) == @key(row, field))
   )
@@ -100,13 +102,31 @@ fn Model.check(self, table: port Table<Pair, K>) {
   expect table.size() == @rows.size
   for id, row in @rows { expect table.get(id) == row }
   for (job, ending) in @endings { expect wait(table, job) == ending }
-  for field in Field.all {
-    match @states[Int(field)] {
-      :absent => expect table.range(field.name, Range {}) fails :no_such_index
-      :building(_, _) => expect table.range(field.name, Range {}) fails :still_building
-      :published(_) => expect table.range(field.name, Range {}) == @index_on(field)
+
+  var list = List<IndexInfo>()
+  for name in Field.all.sorted_by(field => field.name) {
+    state = @states[Int(name)]
+    if state.serving is some(serving) {
+      expect table.range(name.name, Range {}) == @index_on(serving.field)
+    } else if state.building is not none {
+      expect table.range(name.name, Range {}) fails :still_building
+    } else {
+      expect table.range(name.name, Range {}) fails :no_such_index
+    }
+
+    status = table.status(name.name)
+    expect if state.building is none { status == state.status } else { status is :building(_) }
+    if state.serving is not none or state.building is not none {
+      list.push(IndexInfo {
+        name: name.name,
+        is_serving: state.serving is not none,
+        is_unique: state.serving is some(serving) and serving.job.is_unique,
+        progress: if status is :building(progress) { progress } else { none },
+      })
     }
   }
+
+  expect table.list_indexes() == list
 }
 
 fn Model.random_write(self, edit rng: random.Rng, key_count: Int) -> Write<Pair> {
@@ -134,48 +154,72 @@ fn Model.write(edit self, table: port Table<Pair, K>, write: Write<Pair>) {
   }
 }
 
-// Starts the field's build, or takes its next step.
-fn Model.advance(
+// Starts a first build, or a replacement on `new_field` if the name has an index.
+fn Model.start(
   edit self,
   table: port Table<Pair, K>,
-  field: Field,
+  name: Field,
+  new_field: Field,
   is_unique: Bool,
   batch_size: BatchSize,
 ) {
-  @states[Int(field)] = match take replace(edit @states[Int(field)], :absent) {
-    :absent => {
-      plan = IndexPlan { name: field.name, key_of: @keys[Int(field)], is_unique, batch_size }
-      job = table.create_index(plan)
-      for edit ended in @endings {
-        if ended.0.name == job.name { ended.1 = :replaced }
-      }
+  is_replacement = @states[Int(name)].serving is not none
+  field = if is_replacement { new_field } else { name }
+  plan = IndexPlan { name: name.name, key_of: @keys[Int(field)], is_unique, batch_size }
+  job = if is_replacement { table.replace_index(plan) } else { table.create_index(plan) }
+  expect table.create_index(plan) fails NameInUse { .. }
+  refusal: ReplaceError = if is_replacement { :already_being_replaced } else { :not_published }
+  expect table.replace_index(plan) fails refusal
 
-      :building(job, begin_on(table, job))
-    }
-    :building(job, stage) => {
-      if stage is :switching(_) { @duplicates_at_switch[Int(field)] = @duplicates_on(field) }
-      next = next_stage(table, job, stage)
-      if next is :ended {
-        leave(table, job)
-        @note_ending(table, job, field)
-      } else {
-        :building(job, next)
-      }
-    }
-    :published(job) => :published(job)
+  for edit ended in @endings {
+    if ended.0.name == job.name and ended.1 != :published { ended.1 = :replaced }
+  }
+
+  @states[Int(name)].building = (Keyed { job, field }, begin_on(table, job))
+}
+
+// Takes the next step of the name's build, if it has one.
+fn Model.advance(edit self, table: port Table<Pair, K>, name: Field) {
+  (keyed, stage) = @states[Int(name)].building.take() else return
+  if stage is :switching(_) {
+    @states[Int(name)].duplicates_at_switch = @duplicates_on(keyed.field)
+  }
+
+  next = next_stage(table, keyed.job, stage)
+  if next is :ended {
+    leave(table, keyed.job)
+    @note_ending(table, keyed, name)
+  } else {
+    @states[Int(name)].building = (keyed, next)
   }
 }
 
-fn Model.cancel(edit self, table: port Table<Pair, K>, field: Field) {
-  :building(job, stage) = @states[Int(field)] else {
-    expect not table.cancel(field.name)
-    return
-  }
+fn Model.cancel(edit self, table: port Table<Pair, K>, name: Field) {
+  expect table.cancel(name.name) == (@states[Int(name)].building is not none)
+  @note_cancel(name)
+  expect table.status(name.name) == @states[Int(name)].status
+}
 
-  expect table.cancel(field.name) and table.status(field.name) == :canceled
-  @canceled.push((job, stage))
-  @endings.push((job, :canceled))
-  @states[Int(field)] = :absent
+fn Model.note_cancel(edit self, name: Field) {
+  (keyed, stage) = @states[Int(name)].building.take() else return
+  @canceled.push((keyed.job, stage))
+  @endings.push((keyed.job, :canceled))
+  @states[Int(name)].status = :canceled
+}
+
+fn Model.drop(edit self, table: port Table<Pair, K>, name: Field) {
+  expect drop_index(table, name.name) == (@states[Int(name)].serving is not none)
+  if @states[Int(name)].serving is none { return }
+  @note_cancel(name)
+  @stop_serving(name, :dropped)
+  @states[Int(name)].status = :dropped
+}
+
+fn Model.stop_serving(edit self, name: Field, ending: Status<K>) {
+  serving = @states[Int(name)].serving.take() else return
+  for edit ended in @endings {
+    if ended.0 == serving.job { ended.1 = ending }
+  }
 }
 
 // A canceled builder may take its next step after a new build has begun under the same name.
@@ -185,36 +229,44 @@ fn Model.step_canceled_builder(edit self, table: port Table<Pair, K>) {
   if next is :ended { leave(table, job) } else { @canceled.push((job, next)) }
 }
 
-fn Model.note_ending(edit self, table: port Table<Pair, K>, job: Job, field: Field) -> State<K> {
-  duplicates = @duplicates_at_switch[Int(field)]
-  has_failed = job.is_unique and not duplicates.is_empty()
+fn Model.note_ending(edit self, table: port Table<Pair, K>, keyed: Keyed, name: Field) {
+  duplicates = @states[Int(name)].duplicates_at_switch
+  has_failed = keyed.job.is_unique and not duplicates.is_empty()
   ending: Status<K> = if has_failed { :duplicates(Frozen.of(duplicates)) } else { :published }
-  expect table.status(job.name) == ending
-  @endings.push((job, ending))
-  if has_failed { :absent } else { :published(job) }
+  expect table.status(name.name) == ending
+  @endings.push((keyed.job, ending))
+  @states[Int(name)].status = ending
+  if not has_failed {
+    @stop_serving(name, :replaced)
+    @states[Int(name)].serving = keyed
+  }
 }
 
-// How a run picks its steps. They build the first `field_count` fields.
+// How a run picks its steps. They use the names of the first `field_count` fields.
 data Mix { key_count: Int, field_count: Int, batch_size: BatchSize, share_of_writes: F64 }
 
 fn Model.take_any_step(edit self, table: port Table<Pair, K>, edit rng: random.Rng, mix: Mix) {
-  field = Field.all[rng.below(mix.field_count)]
+  name = Field.all[rng.below(mix.field_count)]
   if rng.chance(mix.share_of_writes) {
     @write(table, @random_write(edit rng, mix.key_count))
   } else if rng.chance(0.05) {
-    @cancel(table, field)
+    @cancel(table, name)
+  } else if rng.chance(0.07) {
+    @drop(table, name)
   } else if rng.chance(0.1) {
     @step_canceled_builder(table)
+  } else if @states[Int(name)].building is none {
+    @start(table, name, Field.all[rng.below(Field.all.size)], rng.chance(0.6), mix.batch_size)
   } else {
-    @advance(table, field, rng.chance(0.6), mix.batch_size)
+    @advance(table, name)
   }
 }
 
 // Writes go on until the last build has ended, and then some more reach the published indexes.
 fn Model.finish(edit self, table: port Table<Pair, K>, edit rng: random.Rng, mix: Mix) {
-  while @states.any(state => state is :building(_, _)) {
-    for field in Field.all {
-      if @states[Int(field)] is :building(_, _) { @advance(table, field, false, mix.batch_size) }
+  while @states.any(state => state.building is not none) {
+    for name in Field.all {
+      @advance(table, name)
       @write(table, @random_write(edit rng, mix.key_count))
     }
   }
@@ -240,7 +292,7 @@ fn run_small_table<K: Key + Ordered + Copy + Owned>(
     model.write(table, model.random_write(edit rng, mix.key_count))
   }
 
-  for _ in 0..80 {
+  for _ in 0..120 {
     model.take_any_step(table, edit rng, mix)
     model.check(table)
   }
@@ -249,7 +301,8 @@ fn run_small_table<K: Key + Ordered + Copy + Owned>(
 }
 
 // The rows end just short of a third page, so inserts start one during the builds. All four builds
-// begin together, and so borrow the same pages. Only `right` starts with duplicates.
+// begin together, and so borrow the same pages. Only `right` starts with duplicates. Last, `left`
+// is replaced by an index on that field.
 fn run_large_table<K: Key + Ordered + Copy + Owned>(
   table: port Table<Pair, K>,
   take keys: List<fn(Pair) -> K>,
@@ -268,11 +321,14 @@ fn run_large_table<K: Key + Ordered + Copy + Owned>(
     model.write(table, :insert(Pair { left: n * 7919 % 10_007 * 4096, right: n % 4000 }))
   }
 
-  for field in Field.all {
-    model.advance(table, field, field != :left and rng.chance(0.7), mix.batch_size)
+  for name in Field.all {
+    model.start(table, name, name, name != :left and rng.chance(0.7), mix.batch_size)
   }
 
   for _ in 0..100 { model.take_any_step(table, edit rng, mix) }
+  model.finish(table, edit rng, mix)
+
+  model.start(table, :left, :right, rng.chance(0.5), mix.batch_size)
   model.finish(table, edit rng, mix)
 }
 

@@ -17,7 +17,7 @@ with Homes = Table<Home, Int>.new(), Tagged = Table<Home, Tag>.new()
 
 fn tag_plan() -> IndexPlan<Home, Tag> { IndexPlan { name: "price", key_of: tag, batch_size: 2 } }
 
-type Role = builder(Job) | writer(Int) | reader | canceler
+type Role = builder(Job) | writer(Int) | reader | canceler | dropper | reader_of_both
 
 // Each writer has four rows of its own. Returns the price and id of each row that it leaves.
 fn write<K: Key + Ordered + Copy + Owned>(
@@ -55,6 +55,27 @@ fn query<K: Key + Ordered + Copy + Owned>(
   }
 }
 
+// While another index replaces the plan's, every query succeeds, and is wholly from one of the two.
+// They have different keys for every row, and the plan's never comes back.
+fn query_both<K: Key + Ordered + Copy + Owned>(
+  table: port Table<Home, K>,
+  plan: IndexPlan<Home, K>,
+  ids: [RowId],
+) {
+  var is_switched = false
+  for _ in 0..4 {
+    found = table.range("price", Range {})
+    if found[0].key != plan.key_of(found[0].row) { is_switched = true }
+    expect found.all(
+      home => home.key == plan.key_of(if is_switched { negated(home.row) } else { home.row })
+    )
+    expect found.any(home => home.id == ids.last())
+    expect Set.of(found.map(home => home.id)).size == found.size
+  }
+}
+
+fn negated(home: Home) -> Home { Home { price: -home.price } }
+
 // Returns what the table should hold afterward, in order of price. `gap` dear homes, which nobody
 // changes, come before each of the nine that the race is about.
 fn race<K: Key + Ordered + Copy + Owned>(
@@ -77,7 +98,9 @@ fn race<K: Key + Ordered + Copy + Owned>(
       :builder(job) => liveindex.build(table, job)
       :writer(number) => return write(table, number, ids)
       :reader => query(table, plan, ids)
+      :reader_of_both => query_both(table, plan, ids)
       :canceler => _ = table.cancel("price")
+      :dropper => expect liveindex.drop_index(table, "price")
     }
 
     List<(Int, RowId)>()
@@ -166,4 +189,53 @@ fn share_pages<K: Key + Ordered + Copy + Owned>(
 test "three builds that borrow the same pages miss no write, though one is canceled" {
   set_time_limit(120s)
   if each(false, true) { share_pages(Homes, price_plan()) } else { share_pages(Tagged, tag_plan()) }
+}
+
+// Publishes the plan's index, and queues a replacement that has the opposite order.
+fn queue_replacement<K: Key + Ordered + Copy + Owned>(
+  table: port Table<Home, K>,
+  plan: IndexPlan<Home, K>,
+  take opposite: fn(Home) -> K,
+) -> Job {
+  liveindex.build(table, table.create_index(plan))
+  table.replace_index(IndexPlan { ..plan, key_of: opposite, is_unique: true })
+}
+
+fn replace_among_writers<K: Key + Ordered + Copy + Owned>(
+  table: port Table<Home, K>,
+  plan: IndexPlan<Home, K>,
+  take opposite: fn(Home) -> K,
+) {
+  job = queue_replacement(table, plan, opposite)
+  last: Role = if each(false, true) { :canceler } else { :reader_of_both }
+  expected = race(table, plan, [:builder(job), :writer(0), :writer(1), :reader_of_both, last])
+  if last is :canceler and liveindex.wait(table, job) == :canceled {
+    expect_index(table, plan, expected)
+  } else {
+    expect liveindex.wait(table, job) == :published
+    expect_index(table, IndexPlan { ..plan, key_of: opposite }, expected.reversed())
+  }
+}
+
+fn negated_price(home: Home) -> Int { -home.price }
+fn negated_tag(home: Home) -> Tag { tag(negated(home)) }
+
+test "a name answers every query while it's replaced, whether or not that's canceled" {
+  replace_among_writers(Homes, price_plan(), negated_price)
+}
+
+test "and so does one whose keys aren't packed" {
+  replace_among_writers(Tagged, tag_plan(), negated_tag)
+}
+
+test "a drop at any moment of a replacement loses no write, and leaves no writer waiting" {
+  other = IndexPlan { ..price_plan(), name: "other" }
+  job = queue_replacement(Homes, price_plan(), negated_price)
+  liveindex.build(Homes, Homes.create_index(other))
+  expected = race(Homes, price_plan(), [:builder(job), :writer(0), :writer(1), :dropper])
+
+  expect liveindex.wait(Homes, job) is :canceled | :dropped
+  expect Homes.status("price") == :dropped
+  expect Homes.list_indexes().map(info => info.name) == ["other"]
+  expect_index(Homes, other, expected)
 }
