@@ -346,6 +346,11 @@ fn Table.cancel_abandoned_builds(edit self) {
     any earlier in old @builds { identical(pending, earlier) }
   }
 
+  claim every earlier in old @builds {
+    has_stopped(earlier.builder) returned true
+      or any pending in @builds { identical(pending, earlier) }
+  }
+
   while @builds.first_where(pending => pending.is_abandoned()) is some(abandoned) {
     @end_without_index(abandoned.job(), :canceled)
   }
@@ -380,6 +385,8 @@ fn Pending.wake_held_writers(self) {
 // Claims can name this call, as they can't name std's.
 fn wake(signal: tasks.Notify) { signal.wake_all() }
 
-fn Pending.is_abandoned(self) -> Bool { @builder is some(worker) and worker.unit.has_ended() }
+fn Pending.is_abandoned(self) -> Bool { has_stopped(@builder) }
+
+fn has_stopped(builder: Builder?) -> Bool { builder is some(worker) and worker.unit.has_ended() }
 
 fn Pending.job(self) -> Job { Job { name: @name, is_unique: @is_unique, signal: @signal } }

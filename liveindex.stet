@@ -58,8 +58,10 @@ pub port type Table<Row: Owned + Copy, K: Key + Ordered + Copy + Owned> {
   }
 
   // Only a write changes the rows, and only a write, a publish or a drop changes the indexes.
-  claim every method except [try_write] { @rows.reads_as(old @rows) }
-  claim every method except [try_write, publish, unpublish] { identical(@indexes, old @indexes) }
+  claim every method except [try_write, make_write] { @rows.reads_as(old @rows) }
+  claim every method except [try_write, make_write, publish, unpublish] {
+    identical(@indexes, old @indexes)
+  }
 
   // Whatever else happens, each build knows which keys its builder has, so it misses no write.
   claim every method except [scan, drain, call_off_switch] {

@@ -120,6 +120,12 @@ pub fn Table.try_write(edit self, take write: Write<Row>) -> Attempt<Row> fails 
     }
   }
 
+  // It ends no build but one whose builder was stopped.
+  claim every earlier in old @builds {
+    has_stopped(earlier.builder) returned true
+      or any pending in @builds { pending.continues(@rows, earlier, old @rows) }
+  }
+
   // Every build that goes on is told of it.
   claim if succeeds and result is :done(_, _) {
     every pending in @builds {
@@ -129,6 +135,20 @@ pub fn Table.try_write(edit self, take write: Write<Row>) -> Attempt<Row> fails 
 
   // A builder may have been stopped by a panic in its `key_of`, which mustn't run again here.
   @cancel_abandoned_builds()
+  @make_write(write)
+}
+
+// All of a write but its clearing away of stopped builders.
+fn Table.make_write(edit self, take write: Write<Row>) -> Attempt<Row> {
+  // It ends no build, and each is told of a write that's done.
+  claim @builds.size == old @builds.size
+  claim every at, earlier in old @builds { @builds[at].continues(@rows, earlier, old @rows) }
+
+  // Nor does it let held writers go, so it needn't wake them.
+  claim every at, earlier in old @builds {
+    @builds[at].signal == earlier.signal
+      and (@builds[at].build.is_holding_writers() or not earlier.build.is_holding_writers())
+  }
 
   id = @target_of(write)
   row = write.new_row()

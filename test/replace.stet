@@ -34,7 +34,7 @@ locked port Round = Rounds
 
 // Each round gives every row another key.
 fn plot(listing: Listing, round: Int) -> Plot {
-  Plot { street: listing.street, number: listing.number + round }
+  Plot { street: listing.street, number: listing.number ^ round }
 }
 
 fn any_listing(edit rng: random.Rng) -> Listing {
