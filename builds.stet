@@ -51,6 +51,9 @@ pub fn Table.create_index(edit self, take plan: IndexPlan<Row, K>) -> Job fails 
     uses tasks {
   claim if succeeds { @has_queued(plan, result) }
 
+  // So it never replaces an index.
+  claim if any index in old @indexes { index.name == plan.name } { fails }
+
   @clear_abandoned_builds()
   if @index_named(plan.name) is not none or @build_named(plan.name) is not none {
     fail NameInUse { name: plan.name }
@@ -64,6 +67,10 @@ pub fn Table.create_index(edit self, take plan: IndexPlan<Row, K>) -> Job fails 
 pub fn Table.replace_index(edit self, take plan: IndexPlan<Row, K>) -> Job fails ReplaceError
     uses tasks {
   claim if succeeds { @has_queued(plan, result) }
+  claim (fails :not_published) == not any index in @indexes { index.name == plan.name }
+  claim if fails :already_being_replaced {
+    any pending in @builds { pending.name == plan.name }
+  }
 
   @clear_abandoned_builds()
   if @index_named(plan.name) is none { fail :not_published }
@@ -128,6 +135,20 @@ pub fn drop_index<Row: Owned + Copy, K: Key + Ordered + Copy + Owned>(
 }
 
 internal fn Table.unpublish(edit self, name: Str) -> Bool uses tasks {
+  claim result == (old @indexes).any(index => index.name == name)
+  claim result or identical(self, old self)
+  claim every index in @indexes { index.name != name }
+  claim identical(@rows, old @rows) and @has_other_indexes_of(old self, name)
+
+  // The writers that its replacement held are woken, and find that it's gone. Other builds go on.
+  claim every pending in old @builds {
+    if result and pending.name == name {
+      wake(pending.signal) called and @position_of(pending.job()) is none
+    } else {
+      any later in @builds { identical(later, pending) }
+    }
+  }
+
   index = @indexes.remove(@index_named(name) else return false)
   @dropped[name] = index.signal
   @garbage.push(:index(Frozen.of(index)))

@@ -8,9 +8,24 @@ pub data IndexInfo { name: Text, is_serving: Bool, is_unique: Bool, progress: Pr
 
 // Returns each name that has a published index or an unfinished build, in order of name.
 pub fn Table.list_indexes(edit self) -> List<IndexInfo> uses tasks {
+  claim every at in 1..result.size { result[at - 1].name < result[at].name }
+  claim every index in @indexes {
+    any info in result { info.name == index.name }
+  }
+
+  claim every pending in @builds {
+    any info in result { info.name == pending.name }
+  }
+
+  claim every info in result {
+    (info.is_serving or info.progress is not none)
+      and info.is_serving == (any index in @indexes { index.name == info.name })
+      and info.is_unique == (any index in @indexes { index.name == info.name and index.is_unique })
+      and (info.progress is not none) == (any pending in @builds { pending.name == info.name })
+  }
+
   @clear_abandoned_builds()
-  var names = Set.of(@indexes.map(index => index.name))
-  for pending in @builds { names.add(pending.name) }
+  names = Set.of(@indexes.map(index => index.name) + @builds.map(pending => pending.name))
   names.keys().sorted().map(name => @info_on(name))
 }
 

@@ -52,7 +52,10 @@ pub port type Table<Row: Owned + Copy, K: Key + Ordered + Copy + Owned> {
   // What the table has finished with, until a caller comes to free it without the lock.
   garbage: List<Garbage<Row, K>> = [],
 }
-  // No two builds have one name.
+  // No two indexes have one name, and nor do two builds.
+  claim every j in 0..@indexes.size {
+    every i in 0..j { @indexes[i].name != @indexes[j].name }
+  }
   claim every j in 0..@builds.size {
     every i in 0..j { @builds[i].name != @builds[j].name }
   }
@@ -61,6 +64,13 @@ pub port type Table<Row: Owned + Copy, K: Key + Ordered + Copy + Owned> {
   claim every method except [try_write, make_write] { @rows.reads_as(old @rows) }
   claim every method except [try_write, make_write, publish, unpublish] {
     identical(@indexes, old @indexes)
+  }
+
+  // Only a drop leaves a published name without an index to answer its queries.
+  claim every method except [unpublish] {
+    every at, earlier in old @indexes {
+      @indexes.get(at) is some(index) and index.name == earlier.name
+    }
   }
 
   // Whatever else happens, each build knows which keys its builder has, so it misses no write.
