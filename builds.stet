@@ -100,9 +100,9 @@ pub fn Table.status(edit self, name: Str) -> Status<K>? uses tasks {
 }
 
 fn Table.latest_status(self, name: Str) -> Status<K>? {
-  if not @latest.has(name) { return none }
   if @build_named(name) is some(at) { return :building(@builds[at].build.progress(@rows)) }
-  if @failures.get(name) is some(failure) { copy failure } else { :published }
+  if @failures.get(name) is some(failure) { return copy failure }
+  if @index_named(name) is none { none } else { :published }
 }
 
 // Ends a build at once, and releases the writers that it holds back. Its builder returns at its
@@ -171,8 +171,9 @@ internal fn Table.status_of(edit self, job: Job) -> Status<K> uses tasks {
   @clear_abandoned_builds()
   if @indexes.any(index => index.signal == job.signal) { return :published }
   if @dropped.get(job.name) == job.signal { return :dropped }
-  status = @latest_status(job.name) else panic("the job is from another table")
-  if @latest.get(job.name) == job.signal { status } else { :replaced }
+  latest = @latest.get(job.name) else panic("the job is from another table")
+  if latest != job.signal { return :replaced }
+  @latest_status(job.name) else panic("a job that has no index is building or has failed")
 }
 
 // Returns none if the job isn't waiting for a builder.
