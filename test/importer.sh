@@ -34,8 +34,10 @@ fn main() {
     )
     plan = IndexPlan { name: "place", key_of: place, is_unique: true }
     liveindex.build(Homes, Homes.create_index(plan))
+    liveindex.build(Homes, Homes.replace_index(plan))
     liveindex.remove(Homes, ids[0])
     for found in Homes.range("place", Range {}) { Console.print(found.key.street) }
+    for info in Homes.list_indexes() { _ = liveindex.drop_index(Homes, info.name) }
   }
 }
 END
