@@ -32,6 +32,8 @@ None.
 - Duplicates are allowed until a unique index is published. After that, a write that would make one fails and names the row that has the key.
 - A failed build lists its duplicates as they were at the switch. Writers are released before the list is made, so some may have been mended since.
 - A failed build's duplicates are kept until a later build takes its name, even if the name's index is dropped meanwhile. So if two callers share a name, one may never see its list.
+- `build` and `drop_index` free what the table has finished with, on their callers' threads. So if a name with duplicates is used again and that job is never given to `build`, the list stays in memory until the next of those calls.
+- A write that would break several unique indexes is refused by the one whose name was published first. A replacement keeps its name's place.
 - Several builds can run at once, but only one for each name. A name is free when it has neither a published index nor an unfinished build.
 - A replacement is built like any other index, and may differ in its key and uniqueness. It's refused if the name has no published index, or is already being replaced.
 - Until a replacement's switch, the old index answers queries, follows writes and refuses duplicates, and the new one refuses nothing. The new one then takes over in one step, and no later write runs the old `key_of`.

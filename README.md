@@ -3,6 +3,8 @@ An in-memory table that builds a new index on a background thread while writers 
 
 The builder borrows the table's rows a stretch at a time, scans them without the table's lock, and sorts what it finds. Meanwhile, a write goes in a side log only if it changes the key of a row that the scan has passed, or adds or removes one there. The builder then drains that log, slows writers if it's losing ground, and publishes the index in one short pause. A unique build fails only for duplicates that are still there at that pause, and names their rows.
 
+A published index can be replaced under its own name, or dropped, while the table is in use.
+
 ## Using it
 Add the package with `stet add PATH/TO/THIS/FOLDER acme/liveindex`, and give its entry in package.stet the line `may use tasks`. The package starts no threads, so you supply the builder's.
 
@@ -47,16 +49,28 @@ demo/main.stet also shows progress, a unique build that fails and is mended, and
 | `table.get(id)`, `size()` | Read without an index. |
 | `table.find(name, key)`, `range(name, Range { … })` | Query a published index. They fail with `:still_building` for an unfinished one. |
 | `table.create_index(IndexPlan { name, key_of, is_unique })` | Queues a build, and returns its job. |
+| `table.replace_index(plan)` | Does the same for a name that has a published index. It fails with `:not_published` or `:already_being_replaced`. |
 | `liveindex.build(table, job)` | Runs the builder on the calling thread. |
-| `table.status(name)` | Gives `:building(progress)`, `:published`, `:duplicates(list)` or `:canceled`, for the latest build of that name. |
-| `liveindex.wait(table, job, timeout)` | Waits for that job, and gives the same. It gives `:replaced` if the job ended without an index, and its name has been used again since. |
-| `table.cancel(name)` | Ends a build, and releases the writers that it holds. |
+| `table.status(name)` | Gives `:building(progress)`, `:published`, `:duplicates(list)` or `:canceled`, for the latest build of that name, even while an older index serves. After a drop it gives `:dropped`, until the name is used again. |
+| `liveindex.wait(table, job, timeout)` | Waits for that job. It gives `:published` while the job's own index serves, `:dropped` if that was dropped, or how the job failed. It gives `:replaced` once that index is swapped out, or if the job has no index and its name has been used again. |
+| `table.cancel(name)` | Ends a first build or a replacement, and releases the writers that it holds. |
+| `liveindex.drop_index(table, name)` | Removes a published index, cancels any replacement of it, and says whether there was one. A first build goes on. |
+| `table.list_indexes()` | Gives an `IndexInfo { name, is_serving, is_unique, progress }` for each name with a published index or an unfinished build, in order of name. |
 
 - A table's indexes share one key type. To index both numbers and text, use a tuple such as `(Int, Text)`.
 - Indexes are quickest and smallest if their keys can be packed into bytes. Integers of up to 64 bits, Decimals, Moments, Durations, Bool, Char and Text can, and so can tuples, lists and arrays of those. Any other key, such as a record or a refined or distinct type, gives the same answers from a plain tree. So do keys that average over 128 bytes when a large table's build begins.
 - `key_of` runs under the table's lock for each write, for each row that `range` returns, and for the rows that a builder samples or takes from the log. Keep it quick, and note that a panic there can end the program.
 - Call `build` on a plain thread, as above. Inside a server's request, a pool task or `tasks.isolated`, the runtime copies the finished index into the table, so the pause grows with the table. At 3M rows it was 45 ms with packed keys, and 210 ms without.
-- A few rare calls free a lot of memory under the lock. At 3M rows, a cancel that landed in the switch held the table for 110 ms, and reusing the name of a build with 1.5M duplicates held it for 13 ms.
+- `build` and `drop_index` free an old index on the calling thread, without the table's lock. With 3M record keys that can take a third of a second. A failed build's duplicates are freed by the first of those calls after its name is used again. The runtime may keep freed memory for later use, so the process needn't shrink.
+
+### Replacing an index
+```stet
+job = Listings.replace_index(IndexPlan { name: "price", key_of: price_with_fees })
+if not Builders.start(job) { liveindex.build(Listings, job) }
+```
+The key and uniqueness may both change. Until the switch, the old index answers queries, follows writes and refuses duplicates, and the new one refuses nothing. The new one then takes over in one step. If the replacement finds duplicates or is canceled, or its builder is stopped, the old index goes on serving and can be replaced again. Meanwhile the table needs memory for both.
+
+**Paging across a switch may skip or repeat rows.** A page that's asked for after the switch goes on from the given key and id in the new index, where the rows may be in another order. If that matters, start again from the first page when a wait for the old index's job gives `:replaced`.
 
 ## Speed
 test/site.stet fills a table, and builds three indexes in turn among two writers and a reader: `stet build test/site.stet -o tmp/site && tmp/site listings 3000000`. A listing has a reference, a postcode and an address as text, and a price. These are medians on four cores:
@@ -70,24 +84,31 @@ test/site.stet fills a table, and builds three indexes in turn among two writers
 
 The longest waits are mostly the machine's, which stalled a bare loop for up to 2 ms too. The memory includes the test's own lists of ids, which are 70 MB for the listings and 240 MB for the numbers. A builder also uses cores that have no thread, and with the machine to itself it's about twice as fast.
 
+test/replace.stet builds an index of 3M record keys, replaces it three times and drops it, among two writers and a reader that rest for 0.1 ms between calls. The longest write or query was 1 to 5 ms, in the first build and in a replacement alike, and under 1 ms in the drop. Peak memory was 780 MB with no replacement, 1,145 MB with one, and 1,160 MB with three or with eight. With such keys, threads that never rest keep each other from the lock for up to about 130 ms, in a first build too.
+
 ## What's proved
-The proofs are about calls that return, for the rows, keys and key functions of the demo, the programs in test/ and laws.stet. A program that imports the package doesn't have to prove anything. What's said of writes is proved of `try_write`, which `insert`, `update` and `remove` call.
+The proofs are about calls that return, for the rows, keys and key functions of the demo, the programs in test/ and laws.stet. A program that imports the package doesn't have to prove anything. What's said of writes is proved of `try_write`, which `insert`, `update` and `remove` call. What's said of drops is proved of the one method that `drop_index` calls to make them.
 
 **For every index, packed or not:**
 - A build gets the name, key function, uniqueness and batch size of its plan.
-- A query succeeds exactly when a published index has that name.
+- A query succeeds exactly when a published index has that name. No two have one name, and only a drop leaves a published name without one.
+- Creating fails if the name has a published index. Replacing fails with `:not_published` exactly if it has none, and with `:already_being_replaced` only if it has a build.
+- Only a write, a switch that publishes and a drop change a published index. So a replacement that doesn't publish never changes the old one. One that does takes its place in one call, and changes no other.
+- A drop says whether the name had an index, and changes nothing if it hadn't. Otherwise it removes that index and ends any replacement, and changes no row, other index or other build.
+- The list has just the names with an index or a build, once each and in order. It's right about which are serving, which of those are unique, and which have a build.
 - A write that's done changes the row that it names, and no other. One that's refused or held back leaves the rows and the published indexes as they were. No other call changes what's in the rows, so neither does a cancel.
 - A write is refused only if its row isn't there, the table is full or there's a unique index. It's held back only by a build that's slowing writers.
+- A write ends no build, apart from clearing away those whose builders it finds to be stopped.
 - Until it ends, a build is told of every write, however many builds there are. The scan and the batches hand a builder each change once, and with its last batch it has been given the current key of every live row, and no other.
 - A write is logged only if the scan has passed its row, and never once the switch has begun.
 - Borrowed rows are as they were when they were lent, and taking them back loses no write.
-- Whenever a build ends or stops holding writers, the table wakes the tasks that wait for it. After a cancel, they find that the build is gone. That they then go on is only tested.
+- Whenever a build ends or stops holding writers, the table wakes the tasks that wait for it. After a cancel or a drop, they find that the build is gone. That they then go on is only tested.
 - Once writers are slowed while the log is drained, every batch brings the switch closer, and no write puts it off.
 - Every batch has at most `batch_size` changes, and the switch begins with the one that empties the log.
 - A stretch of the scan has at most 131,072 slots, or `batch_size` if that's more. While a builder drains or leaves, each call that takes its loan back stores fewer than `batch_size` + 4,096 changes. The next stretch, the start of a list of duplicates, or clearing up after a stopped builder takes the rest back at once.
 
 **For an index whose keys aren't packed,** the two main rules are proved too:
-- It's published with exactly one entry for each live row, under that row's key, and every write keeps it so. A unique one never has a duplicate.
+- It's published, by a first build or a replacement, with exactly one entry for each live row, under that row's key, and every write keeps it so. A unique one never has a duplicate.
 - A unique build fails exactly if two rows share a key at the switch. It then names every such key, each with just the rows that had it.
 
 laws.stet proves those a step at a time, on the real builder and table, with any other calls between the steps. The loop in `build` that takes the steps is only tested.
@@ -103,12 +124,13 @@ laws.stet proves those a step at a time, on the real builder and table, with any
 - Indexes into lists, and sums, that aren't proved safe.
 
 ## What's only tested
-- The two main rules for a packed index. The table is compared with a plain Map while writes, cancels and the steps of up to four builds interleave at random. That's done with numbers, text and records as keys, on small tables and on ones of several pages and many leaves. Races are simulated with both kinds of index, and the programs in test/ check up to a million rows on real threads.
+- The two main rules for a packed index. The table is compared with a plain Map while writes, cancels, drops and the steps of up to four builds or replacements interleave at random. That's done with numbers, text and records as keys, on small tables and on ones of several pages and many leaves. Races are simulated with both kinds of index, and the programs in test/ check whole indexes of up to a million rows on real threads.
 - That other types of key, such as tuples and lists, keep their order when they're packed, and that the packed sort and tree agree with the plain ones.
-- Which rows `find` and `range` return, and in what order, for either kind of index.
+- Which rows `find` and `range` return, and in what order, for either kind of index. That includes each answer being wholly from the old index or the new during a replacement.
 - That a unique index refuses only real duplicates, and names the row that's in the way.
 - That `insert`, `update` and `remove` wait and try again, and that a woken writer goes on.
-- That a builder that was stopped is noticed, and that a write or a call for the status ends no other build.
-- What `status` and `wait` report.
+- That a builder that was stopped is noticed, that a live one is never taken for stopped, and that calls other than writes end no other build as they clear it away.
+- What `status` and `wait` report, and that a free name can be created.
+- That old indexes and duplicates are set aside under the lock, and freed after it. The pauses and the memory were measured by hand.
 - When writers begin to be slowed, that they get their share, and that the scan ends against writers that keep inserting.
 - Progress, the table's size, and that an id is never given twice.
