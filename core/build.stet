@@ -85,7 +85,7 @@ pub fn Build.progress(self, rows: Rows<Row>) -> Progress {
     slots_to_scan: if @phase is :queued | :scanning { rows.slot_count } else { @slots_scanned },
     changes_taken: @changes_taken,
     changes_waiting: @log.size,
-    is_slowing_writers: @phase == :switching or @pace.credit is not none,
+    is_slowing_writers: @is_slowing_writers(),
   }
 }
 
@@ -194,8 +194,18 @@ pub fn Build.call_off_switch(edit self, edit rows: Rows<Row>) -> Loan<Row> {
   @borrow(edit rows, 0, rows.slot_count)
 }
 
-// Whether a write that adds to the backlog has to wait.
-pub fn Build.is_holding_writers(self) -> Bool { @phase == :switching or @pace.is_used_up() }
+// Whether there's any limit on what writers may add to the backlog.
+pub fn Build.is_slowing_writers(self) -> Bool { @phase == :switching or @pace.credit is not none }
+
+// Whether a write that adds `count` items to the backlog has to wait.
+pub fn Build.is_holding_writers(self, count: Size = 1) -> Bool {
+  (@phase == :switching and count > 0) or @pace.is_used_up(count)
+}
+
+// Returns how many items it would add to the backlog to remove the rows in these slots.
+pub fn Build.cost_of_removing(self, rows: Rows<Row>, slots: [u32]) -> Size {
+  slots.count(slot => @adds_to_backlog(rows, rows.id_at(slot), none))
+}
 
 // Whether the write that puts `row` under `id`, or removes the row that's there, has to wait.
 pub fn Build.holds_back(self, rows: Rows<Row>, id: RowId, row: read Row?) -> Bool {

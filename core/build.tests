@@ -49,6 +49,16 @@ fn Fixture.insert(edit self, row: Int) -> Bool {
   true
 }
 
+fn Fixture.remove_all(edit self, slots: [u32]) -> Bool {
+  if @build.is_holding_writers(@build.cost_of_removing(@rows, slots)) { return false }
+  for slot in slots {
+    @build.note_write(@rows, id(slot), none)
+    _ = @rows.remove(id(slot))
+  }
+
+  true
+}
+
 test "a build begins only once" {
   var fixture = Fixture.new(1)
   expect not fixture.build.begin()
@@ -129,6 +139,40 @@ test "slowed writers aren't stopped altogether if a batch is one change" {
     _ = fixture.drain()
     expect fixture.update(u32(slot), 500)
   }
+}
+
+test "slowed writers remove several rows at once only when they've earned them all" {
+  var fixture = Fixture.new(20)
+  fixture.finish_scan()
+  for slot in 0..12 { expect fixture.update(u32(slot), 500) }
+  _ = fixture.drain()
+  expect fixture.remove_all([12, 13])
+
+  // Slot 11 is in the log already, so it's free.
+  for _ in 0..2 {
+    _ = fixture.drain()
+    expect not fixture.remove_all([11, 14, 15, 16])
+  }
+
+  _ = fixture.drain()
+  expect not fixture.remove_all([14, 15, 16, 17])
+  expect fixture.remove_all([11, 14, 15, 16]) and not fixture.remove_all([17])
+}
+
+test "the switch holds back a removal of any rows, but not of none" {
+  var fixture = Fixture.new(2)
+  fixture.finish_scan()
+  expect fixture.drain().is_last
+  expect not fixture.remove_all([1]) and fixture.remove_all([])
+}
+
+test "removals leave the scan no more to do, so it never holds them back" {
+  var fixture = Fixture.new(6)
+  _ = fixture.scan()
+  expect fixture.insert(1) and fixture.insert(2)
+  _ = fixture.scan()
+  expect fixture.insert(3) and not fixture.insert(4)
+  expect fixture.remove_all([2, 3, 4, 5]) and fixture.build.log.size == 2
 }
 
 test "inserts that outrun the scan are slowed, but not during the sort" {

@@ -30,7 +30,10 @@ pub fn Pace.note_batch(edit self, backlog: Size, taken: Size) {
   @last_backlog = backlog
 }
 
-pub fn Pace.is_used_up(self) -> Bool { @credit is some(unspent) and unspent < cost_of_write }
+// Whether writers have too little credit to add `count` items to the backlog.
+pub fn Pace.is_used_up(self, count: Size = 1) -> Bool {
+  @credit is some(unspent) and unspent < count * cost_of_write
+}
 
 // A writer has added one item to the backlog.
 pub fn Pace.spend(edit self) {
