@@ -378,11 +378,11 @@ fn Table.cancel_abandoned_builds(edit self) {
   }
 }
 
-internal fn Table.is_holding_writers(edit self, job: Job) -> Bool uses tasks {
+internal fn Table.is_holding_writers(edit self, job: Job, count: Size) -> Bool uses tasks {
   claim if (old self).position_of(job) is none { not result }
 
   @cancel_abandoned_builds()
-  @position_of(job) is some(at) and @builds[at].build.is_holding_writers()
+  @position_of(job) is some(at) and @builds[at].build.is_holding_writers(count)
 }
 
 internal fn Table.is_pending(edit self, job: Job) -> Bool uses tasks {
@@ -400,8 +400,9 @@ fn Table.position_of(self, job: Job) -> Int? {
 }
 
 // Each batch may let them go on. They can't look until the lock is free, so they see its effect.
+// A range removal may be held even while there's room for a single write.
 fn Pending.wake_held_writers(self) {
-  if @build.is_holding_writers() { wake(@signal) }
+  if @build.is_slowing_writers() { wake(@signal) }
 }
 
 // Claims can name this call, as they can't name std's.

@@ -12,7 +12,7 @@
 
 pub module
 
-part writes, queries, builds, builder, catalog, snapshot, garbage, terms, laws
+part writes, removals, queries, builds, builder, catalog, snapshot, garbage, terms, laws
 
 import tasks
 import ./core/build as building { Batch, Build, Stretch }
@@ -61,10 +61,18 @@ pub port type Table<Row: Owned + Copy, K: Key + Ordered + Copy + Owned> {
   }
 
   // Only a write changes the rows, and only a write, a publish or a drop changes the indexes.
-  claim every method except [try_write, make_write] { @rows.reads_as(old @rows) }
-  claim every method except [try_write, make_write, publish, unpublish] {
-    identical(@indexes, old @indexes)
+  claim every method except [try_write, make_write, try_remove_range, remove_rows, remove_row] {
+    @rows.reads_as(old @rows)
   }
+  claim every method except [
+    try_write,
+    make_write,
+    try_remove_range,
+    remove_rows,
+    remove_row,
+    publish,
+    unpublish,
+  ] { identical(@indexes, old @indexes) }
 
   // Only a drop leaves a published name without an index to answer its queries.
   claim every method except [unpublish] {

@@ -479,7 +479,7 @@ fn stall(job: Job, phase: Phase) -> Stage<Pair, Int> {
     stage = next_stage(Pairs, job, stage)
     some(:building(progress)) = Pairs.status("left") else panic("the build is under way")
     for _ in 0..5 { _ = Pairs.try_write(:insert(pair(9))) }
-    if progress.phase == phase and Pairs.is_holding_writers(job) { return stage }
+    if progress.phase == phase and Pairs.is_holding_writers(job, 1) { return stage }
   }
 }
 
@@ -561,7 +561,7 @@ test "a builder that's stopped releases the writers and callers that wait for it
     () => wait(Pairs, job),
     () => tasks.each_index(3, n => {
       _ = tasks.sleep(1m)
-      expect Pairs.is_holding_writers(job)
+      expect Pairs.is_holding_writers(job, 1)
       insert(Pairs, pair(n))
     }),
   )

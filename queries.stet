@@ -42,9 +42,13 @@ pub fn Table.range(self, index: Str, range: Range<K>) -> List<Match<Row, K>> fai
   claim succeeds == @indexes.any(published => published.name == index)
 
   published = @published(index)
-  (low, low_slot) = range.start(@rows)
-  slots = published.entries.slots_in(low, low_slot, range.at_most, range.limit else @rows.size)
-  @matches_in(slots, row => published.key_of(row))
+  @matches_in(published.slots_in(@rows, range), row => published.key_of(row))
+}
+
+// Returns the slots of the rows that the range takes in, in the index's order.
+inline fn Index.slots_in(self, rows: Rows<Row>, range: Range<K>) -> List<u32> {
+  (low, low_slot) = range.start(rows)
+  @entries.slots_in(low, low_slot, range.at_most, range.limit else rows.size)
 }
 
 // Returns the least key and slot that the range takes in.

@@ -61,11 +61,20 @@ fn write_when_allowed<Row: Owned + Copy, K: Key + Ordered + Copy + Owned>(
       :done(id, previous) => return (id, previous)
       :held(job, returned) => {
         unmade = returned
-        if not job.signal.wait_until(() => not table.is_holding_writers(job)) {
-          fail WriteError.interrupted
-        }
+        wait_for_room(table, job, 1)
       }
     }
+  }
+}
+
+// Waits until the job's build would let a write add `count` items to its backlog.
+fn wait_for_room<Row: Owned + Copy, K: Key + Ordered + Copy + Owned>(
+  table: port Table<Row, K>,
+  job: Job,
+  count: Size,
+) {
+  if not job.signal.wait_until(() => not table.is_holding_writers(job, count)) {
+    fail WriteError.interrupted
   }
 }
 
