@@ -643,7 +643,17 @@ fn stop_builder_in(phase: Phase, job: Job, inserts_per_step: Int) {
   })
 }
 
-type Call = insert | update | remove | find | range | status | wait | create_index | list_indexes
+type Call =
+  | insert
+  | update
+  | remove
+  | remove_range
+  | find
+  | range
+  | status
+  | wait
+  | create_index
+  | list_indexes
 
 // The writes have rows that have no key, so they'd panic if the build were told of them.
 test "whichever call comes first finds a stopped builder's build canceled, in any phase" {
@@ -655,6 +665,7 @@ test "whichever call comes first finds a stopped builder's build canceled, in an
     :insert => expect Pairs.try_write(:insert(pair(-1))) is :done(_, _)
     :update => expect Pairs.try_write(:update(ids[0], pair(-1))) is :done(_, _)
     :remove => expect Pairs.try_write(:remove(ids[0])) is :done(_, _)
+    :remove_range => expect remove_range(Pairs, "left", Range {}) fails :no_such_index
     :find => expect Pairs.find("left", 1) fails :no_such_index
     :range => expect Pairs.range("left", Range {}) fails :no_such_index
     :status => expect Pairs.status("left") == :canceled
@@ -744,4 +755,163 @@ test "a drop cancels a replacement, and releases every writer that it held" {
   expect ending == :canceled and wait(Pairs, second) == :canceled
   expect wait(Pairs, first) == :dropped and Pairs.status("left") == :dropped
   expect Pairs.list_indexes().is_empty()
+}
+
+fn publish_right_index() {
+  build(Pairs, Pairs.create_index(IndexPlan { name: "right", key_of: key_in(_, Field.right) }))
+}
+
+// Row n has n in both fields, and "right" is published. A build of "left" has the first 20 rows
+// waiting in its log, and has just begun to slow writers. Each batch lets them add one more.
+fn slow_writers() -> (List<RowId>, Job, Stage<Pair, Int>) {
+  ids = List.filled_by(30, n => insert(Pairs, Pair { left: n, right: n }))
+  publish_right_index()
+  job = Pairs.create_index(IndexPlan { name: "left", key_of: key_in(_, Field.left), batch_size: 2 })
+  var stage = begin(job)
+  while stage is :scanning(_) { stage = next_stage(Pairs, job, stage) }
+  for n in 0..20 { update(Pairs, ids[n], Pair { left: -1, right: n }) }
+  for _ in 0..2 {
+    stage = next_stage(Pairs, job, stage)
+    if progress_of_left().is_slowing_writers { break }
+    for n in 0..2 { update(Pairs, ids[n], Pair { left: -2, right: n }) }
+  }
+
+  expect progress_of_left().is_slowing_writers and progress_of_left().changes_waiting == 18
+  (ids, job, stage)
+}
+
+fn progress_of_left() -> Progress {
+  some(:building(progress)) = Pairs.status("left") else panic("the build is under way")
+  progress
+}
+
+fn remove_from(right: Int) -> List<RowId> {
+  remove_range(Pairs, "right", Range { at_least: right }).map(found => found.id)
+}
+
+fn finish_build(job: Job, take from: Stage<Pair, Int>) {
+  var stage = from
+  while stage is not :ended { stage = next_stage(Pairs, job, stage) }
+  leave(Pairs, job)
+}
+
+fn ids_by(index: Str) -> List<RowId> {
+  Pairs.range(index, Range {}).map(found => found.id).sorted()
+}
+
+test "a slowed range removal waits whole, for just the batches that earn its rows" {
+  (ids, job, slowed) = slow_writers()
+  (stage, removed) = tasks.all(
+    () => {
+      var next = slowed
+      for _ in 0..3 {
+        _ = tasks.sleep(1m)
+        expect Pairs.size() == 30
+        next = next_stage(Pairs, job, next)
+      }
+
+      next
+    },
+    () => remove_from(26),
+  )
+
+  expect removed == ids[26..] and Pairs.is_holding_writers(job, 1)
+  finish_build(job, stage)
+  expect ids_by("left") == ids[..26]
+}
+
+test "a range removal doesn't wait for rows that are in the log already" {
+  (ids, job, stage) = slow_writers()
+  expect remove_range(Pairs, "right", Range { at_least: 10, at_most: 20 }).size == 11
+  finish_build(job, stage)
+  expect ids_by("left") == ids[..10] + ids[21..]
+}
+
+test "a range removal that's too large to earn goes on when the build ends, however it does" {
+  (ids, job, stage) = slow_writers()
+  is_canceled = each(false, true)
+  (_, removed) = tasks.all(
+    () => {
+      _ = tasks.sleep(1h)
+      expect Pairs.size() == 30
+      if is_canceled { expect Pairs.cancel("left") }
+      finish_build(job, stage)
+    },
+    () => remove_from(0),
+  )
+
+  expect removed == ids and Pairs.size() == 0
+  expect if is_canceled { wait(Pairs, job) == :canceled } else { ids_by("left").is_empty() }
+}
+
+test "a range removal that has waited keeps a row that was renewed, and takes one that came" {
+  (ids, job, stage) = slow_writers()
+  (_, removed) = tasks.all(
+    () => {
+      _ = tasks.sleep(1h)
+      update(Pairs, ids[27], Pair { left: 27, right: 0 })
+      update(Pairs, ids[25], Pair { left: 25, right: 99 })
+      finish_build(job, stage)
+    },
+    () => remove_from(26),
+  )
+
+  expect removed == [ids[26], ids[28], ids[29], ids[25]]
+  expect ids_by("left") == ids[..25] + [ids[27]]
+}
+
+test "a held range removal removes nothing if it runs out of time, or its index is dropped" {
+  (_, job, stage) = slow_writers()
+  (rows, progress) = (every_row(), progress_of_left())
+  expect tasks.limit_waits(1s, () => remove_from(26)) fails :interrupted
+  expect every_row() == rows and progress_of_left() == progress
+
+  _ = tasks.all(
+    () => {
+      _ = tasks.sleep(1h)
+      expect drop_index(Pairs, "right")
+      finish_build(job, stage)
+    },
+    () => { expect remove_from(26) fails :no_such_index },
+  )
+
+  expect every_row() == rows
+}
+
+test "a switch holds back a range removal, unless it has no rows or fails" {
+  id = insert(Pairs, pair(1))
+  publish_right_index()
+  job = create_left_index(true)
+  switching = run_until_switch(job, begin(job))
+  expect remove_from(1).is_empty()
+  expect remove_range(Pairs, "left", Range {}) fails :still_building
+  expect Pairs.try_remove_range("right", Range {}) is :held(_, 1)
+
+  finish_build(job, switching)
+  expect remove_from(0) == [id] and ids_by("left").is_empty()
+}
+
+test "a range removal that waits for a replacement's switch goes by the new index" {
+  ids = [Pair { left: 1, right: 8 }, Pair { left: 5, right: 0 }].map(row => insert(Pairs, row))
+  build(Pairs, create_left_index(false))
+  job = replace_left_index()
+  switching = run_until_switch(job, begin(job))
+  (_, removed) = tasks.all(
+    () => {
+      _ = tasks.sleep(1m)
+      finish_build(job, switching)
+    },
+    () => remove_range(Pairs, "left", Range { limit: 1 }),
+  )
+
+  expect removed.map(found => (found.key, found.id)) == [(5, ids[1])]
+}
+
+test "a stopped builder neither holds a range removal back nor is told of it" {
+  for left in [1, 1, 2, 3, 4] { insert(Pairs, pair(left)) }
+  publish_right_index()
+  plan = IndexPlan { name: "left", key_of: left_unless_negative, is_unique: true, batch_size: 2 }
+  stop_builder_in(each(Phase.all[1..]), Pairs.create_index(plan), inserts_per_step: each(0, 3))
+  expect Pairs.try_remove_range("right", Range {}) is :done(_)
+  expect Pairs.size() == 0 and Pairs.builds.is_empty()
 }
