@@ -154,6 +154,60 @@ fn Model.write(edit self, table: port Table<Pair, K>, write: Write<Pair>) {
   }
 }
 
+// Each part is there half of the time, and `after` may have the id of a row that's gone.
+fn Model.random_range(self, edit rng: random.Rng, field: Field, key_count: Int) -> Range<K> {
+  rows = List.filled_by(3, _ => Pair { left: rng.below(key_count), right: rng.below(key_count) })
+  keys = rows.map(row => @key(row, field))
+  var range = Range<K> {}
+  if rng.chance(0.5) { range.at_least = keys[0] }
+  if rng.chance(0.5) { range.at_most = keys[1] }
+  if rng.chance(0.5) { range.limit = rng.below(@rows.size / 3 + 2) }
+  if rng.chance(0.5) {
+    id = RowId { slot: u32(rng.below(@rows.size + 2)), generation: u32(rng.below(2)) }
+    range.after = (@rows.get(id).map(row => @key(row, field)) else keys[2], id)
+  }
+
+  range
+}
+
+fn Model.rows_in(self, field: Field, range: Range<K>) -> List<Match<Pair, K>> {
+  var wanted = @index_on(field)
+  if range.at_least is some(low) { wanted.retain(found => found.key >= low) }
+  if range.at_most is some(high) { wanted.retain(found => found.key <= high) }
+  if range.after is some(last) { wanted.retain(found => (found.key, found.id) > last) }
+  if range.limit is some(limit) { wanted.truncate(limit) }
+  wanted
+}
+
+fn Model.remove_any_range(
+  edit self,
+  table: port Table<Pair, K>,
+  name: Field,
+  edit rng: random.Rng,
+  key_count: Int,
+) {
+  serving = @states[Int(name)].serving else {
+    is_building = @states[Int(name)].building is not none
+    refusal: QueryError = if is_building { :still_building } else { :no_such_index }
+    expect table.try_remove_range(name.name, Range {}) fails refusal
+    return
+  }
+
+  range = @random_range(edit rng, serving.field, key_count)
+  wanted = @rows_in(serving.field, range)
+  before = table.list_indexes()
+  match table.try_remove_range(name.name, range) {
+    :done(removed) => {
+      expect removed == wanted
+      for found in removed { _ = @rows.swap_remove(found.id) }
+    }
+    :held(job, count) => {
+      expect 1 <= count <= wanted.size and table.list_indexes() == before
+      expect table.status(job.name) is some(:building(progress)) and progress.is_slowing_writers
+    }
+  }
+}
+
 // Starts a first build, or a replacement on `new_field` if the name has an index.
 fn Model.start(
   edit self,
@@ -243,12 +297,21 @@ fn Model.note_ending(edit self, table: port Table<Pair, K>, keyed: Keyed, name: 
 }
 
 // How a run picks its steps. They use the names of the first `field_count` fields.
-data Mix { key_count: Int, field_count: Int, batch_size: BatchSize, share_of_writes: F64 }
+// `share_of_ranges` is how many of the steps that aren't single writes remove a range.
+data Mix {
+  key_count: Int,
+  field_count: Int,
+  batch_size: BatchSize,
+  share_of_writes: F64,
+  share_of_ranges: F64,
+}
 
 fn Model.take_any_step(edit self, table: port Table<Pair, K>, edit rng: random.Rng, mix: Mix) {
   name = Field.all[rng.below(mix.field_count)]
   if rng.chance(mix.share_of_writes) {
     @write(table, @random_write(edit rng, mix.key_count))
+  } else if rng.chance(mix.share_of_ranges) {
+    @remove_any_range(table, name, edit rng, mix.key_count)
   } else if rng.chance(0.05) {
     @cancel(table, name)
   } else if rng.chance(0.07) {
@@ -286,6 +349,7 @@ fn run_small_table<K: Key + Ordered + Copy + Owned>(
     field_count: rng.between(2, 4),
     batch_size: rng.between(1, 4),
     share_of_writes: 0.3 + rng.float() * 0.6,
+    share_of_ranges: [0.0, 0.1, 0.3][rng.below(3)],
   }
 
   for _ in 0..rng.below(12) {
@@ -301,8 +365,8 @@ fn run_small_table<K: Key + Ordered + Copy + Owned>(
 }
 
 // The rows end just short of a third page, so inserts start one during the builds. All four builds
-// begin together, and so borrow the same pages. Only `right` starts with duplicates. Last, `left`
-// is replaced by an index on that field.
+// begin together, and so borrow the same pages. Only `right` starts with duplicates. Then `left`
+// is replaced by an index on that field, and again while ranges are removed.
 fn run_large_table<K: Key + Ordered + Copy + Owned>(
   table: port Table<Pair, K>,
   take keys: List<fn(Pair) -> K>,
@@ -315,6 +379,7 @@ fn run_large_table<K: Key + Ordered + Copy + Owned>(
     field_count: 4,
     batch_size: [2, 1500, page_size + 500][rng.below(3)],
     share_of_writes: 0.7,
+    share_of_ranges: 0.0,
   }
 
   for n in 0..size {
@@ -329,6 +394,14 @@ fn run_large_table<K: Key + Ordered + Copy + Owned>(
   model.finish(table, edit rng, mix)
 
   model.start(table, :left, :right, rng.chance(0.5), mix.batch_size)
+  model.finish(table, edit rng, mix)
+
+  model.start(table, :left, :sum, false, mix.batch_size)
+  for _ in 0..4 {
+    model.advance(table, :left)
+    model.remove_any_range(table, :left, edit rng, mix.key_count)
+  }
+
   model.finish(table, edit rng, mix)
 }
 
