@@ -1,3 +1,4 @@
+import cores
 import liveindex { Conflict, IndexPlan, Range, RowId, Table, build, insert, remove_range }
 
 data Listing { price: Int, reference: Int }
@@ -94,4 +95,69 @@ test "an open range empties the table, and the indexes stay" {
 
   added = add(200, 6)
   expect Listings.find("price", 200).map(found => found.id) == [added]
+}
+
+test "a reader finds all of a range's rows or none" {
+  (a, b, c, d, e) = open_site()
+  dear = List.filled_by(1_000, n => add(500, 6 + n))
+  simulate(only: [], () => cores.each(2, core => {
+    if core == 0 {
+      expect remove_range(Listings, "price", Range { at_least: 500 }).map(found => found.id) == dear
+    } else {
+      for _ in 0..5 { expect Listings.find("price", 500).size is 0 | 1_000 }
+    }
+  }))
+
+  expect Listings.size() == 5 and ids_by("reference") == [a, b, c, d, e]
+}
+
+type Role = builder(liveindex.Job) | sweeper(Size) | renewer(List<RowId>)
+
+// Returns the ids that it removed.
+fn sweep(limit: Size) -> List<RowId> {
+  var ids = List<RowId>()
+  loop {
+    piece = remove_range(Listings, "price", Range { at_most: 0, limit })
+    if piece.is_empty() { return ids }
+    expect piece.all(found => found.row.price == 0)
+    ids.extend(piece.map(found => found.id))
+  }
+}
+
+// Returns the ids that it was in time for.
+fn renew(ids: [RowId]) -> List<RowId> {
+  var renewed = List<RowId>()
+  for id in ids {
+    listing = Listing { price: 1, reference: Int(id.slot) }
+    _ = liveindex.update(Listings, id, listing) catch :no_such_row(_) { continue }
+    renewed.push(id)
+  }
+
+  renewed
+}
+
+test "each listing is either renewed or removed once, and a build among the writers misses neither" {
+  ids = List.filled_by(16, n => add(0, n))
+  build(Listings, Listings.create_index(IndexPlan { name: "price", key_of: price }))
+  plan = IndexPlan { name: each("price", "other"), key_of: price, batch_size: 2 }
+  job = if plan.name == "price" {
+    Listings.replace_index(plan)
+  } else {
+    Listings.create_index(plan)
+  }
+
+  roles: List<Role> = [:builder(job), :sweeper(2), :sweeper(3), :renewer(ids[4..].reversed())]
+  written = simulate(only: [], () => cores.map(roles, role => match role {
+    :builder(queued) => {
+      build(Listings, queued)
+      List<RowId>()
+    }
+    :sweeper(limit) => sweep(limit)
+    :renewer(own) => renew(own)
+  }))
+
+  renewed = written[3].sorted()
+  expect written.flatten().sorted() == ids
+  expect liveindex.wait(Listings, job) == :published and Listings.size() == renewed.size
+  expect ids_by("price") == renewed and ids_by(plan.name) == renewed
 }
