@@ -40,6 +40,9 @@ pub fn Table.find(self, index: Str, key: K) -> List<Match<Row, K>> fails QueryEr
 pub fn Table.range(self, index: Str, range: Range<K>) -> List<Match<Row, K>> fails QueryError
     uses tasks {
   claim succeeds == @indexes.any(published => published.name == index)
+  claim if succeeds and @index_for(index) is some(used) {
+    are_matches(result, @rows, used.slots_in(@rows, range), used.key_of)
+  }
 
   published = @published(index)
   @matches_in(published.slots_in(@rows, range), row => published.key_of(row))

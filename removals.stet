@@ -24,6 +24,36 @@ pub fn remove_range<Row: Owned + Copy, K: Key + Ordered + Copy + Owned>(
 
 internal fn Table.try_remove_range(edit self, index: Str, range: Range<K>) -> Removal<Row, K>
     fails QueryError uses tasks {
+  claim succeeds == (old @indexes).any(published => published.name == index)
+  claim if fails or result is :held(_, _) {
+    identical(@rows, old @rows) and identical(@indexes, old @indexes)
+  }
+
+  // Only a build that's slowing writers holds it back, and only if it has rows to remove.
+  claim if succeeds and result is :held(job, count) {
+    count > 0 and any pending in old @builds {
+      pending.job() == job and pending.build.is_holding_writers(count)
+    }
+  }
+
+  // It returns what `range` claims to, and those are just the rows that are gone.
+  claim if succeeds and result is :done(removed) and (old self).index_for(index) is some(used) {
+    are_matches(removed, old @rows, used.slots_in(old @rows, range), used.key_of)
+  }
+
+  claim if succeeds and result is :done(removed) { @has_lost_just(removed, old self) }
+  claim @has_kept_indexes_of(old self)
+
+  // It ends no build but one whose builder was stopped, and the rest are told of every row.
+  claim every earlier in old @builds {
+    has_stopped(earlier.builder) returned true
+      or any pending in @builds { pending.continues(@rows, earlier, old @rows) }
+  }
+
+  claim every pending in @builds {
+    any earlier in old @builds { pending.continues(@rows, earlier, old @rows) }
+  }
+
   @cancel_abandoned_builds()
   published = @published(index)
   slots = published.slots_in(@rows, range)
@@ -41,9 +71,17 @@ internal fn Table.try_remove_range(edit self, index: Str, range: Range<K>) -> Re
 
 // Each row is moved to the result, so none is copied or freed under the lock.
 fn Table.remove_rows(edit self, slots: [u32], key_of: fn(Row) -> K) -> List<Match<Row, K>> {
+  claim are_matches(result, old @rows, slots, key_of)
+  claim @has_lost_just(result, old self)
+  claim @has_kept_indexes_of(old self), @has_kept_builds_of(old self)
+
   var removed = List<Match<Row, K>>()
   removed.reserve(slots.size)
   for at, slot in slots {
+    invariant are_matches(removed, old @rows, slots[..at], key_of)
+    invariant @has_lost_just(removed, old self)
+    invariant @has_kept_indexes_of(old self), @has_kept_builds_of(old self)
+
     if slots.get(at + rows_ahead) is some(later) { @rows.prefetch(later) }
     (id, row) = @remove_row(slot)
     removed.push(Match { key: key_of(row), id, row })
@@ -53,7 +91,43 @@ fn Table.remove_rows(edit self, slots: [u32], key_of: fn(Row) -> K) -> List<Matc
 }
 
 fn Table.remove_row(edit self, slot: u32) -> (RowId, Row) {
+  claim result.0.slot == slot and (old @rows).has(result.0)
+  claim identical((old @rows).row_at(slot), some(result.1))
+  claim @rows.row_at(slot) is none and @rows.differs_only_in(slot, old @rows)
+  claim @rows.size == old @rows.size - 1
+  claim @has_kept_indexes_of(old self), @has_kept_builds_of(old self)
+
   attempt = @make_write(:remove(@rows.id_at(slot))) catch _ { panic("every entry has a live row") }
   :done(id, some(row)) = take attempt else panic("every build has room for the removal")
   (id, row)
+}
+
+// Whether these rows are gone, and every other slot is as it was.
+spec fn Table.has_lost_just(self, removed: [Match<Row, K>], earlier: Table<Row, K>) -> Bool {
+  @rows.size == earlier.rows.size - removed.size
+    and (every found in removed { @rows.row_at(found.id.slot) is none })
+    and every slot: u32 {
+      (any found in removed { found.id.slot == slot })
+        or identical(@rows.contents(slot), earlier.rows.contents(slot))
+    }
+}
+
+// Whether the indexes differ only in their entries, and each plain one that had exactly one entry
+// for each live row still has, with no new duplicate.
+spec fn Table.has_kept_indexes_of(self, earlier: Table<Row, K>) -> Bool {
+  @indexes.size == earlier.indexes.size and every at, was in earlier.indexes {
+    identical(@indexes[at], Index { ..was, entries: @indexes[at].entries })
+      and (not was.is_exact(earlier.rows) or @indexes[at].is_exact(@rows))
+      and (not was.is_exact(earlier.rows)
+        or was.entries.has_duplicates()
+        or not @indexes[at].entries.has_duplicates())
+  }
+}
+
+// Whether every build continues, and none has let held writers go.
+spec fn Table.has_kept_builds_of(self, earlier: Table<Row, K>) -> Bool {
+  @builds.size == earlier.builds.size and every at, was in earlier.builds {
+    @builds[at].continues(@rows, was, earlier.rows)
+      and (@builds[at].build.is_holding_writers() or not was.build.is_holding_writers())
+  }
 }

@@ -79,3 +79,18 @@ spec fn Pending.continues(
       @build.key_given_in(rows, slot) == earlier.build.key_given_in(earlier_rows, slot)
     }
 }
+
+// Whether the matches are the rows in these slots, in this order, each with its id and its key.
+spec fn are_matches<Row: Owned + Copy, K: Equal>(
+  matches: [Match<Row, K>],
+  rows: Rows<Row>,
+  slots: [u32],
+  key_of: fn(Row) -> K,
+) -> Bool {
+  matches.size == slots.size and every at, found in matches {
+    found.id.slot == slots[at]
+      and rows.has(found.id)
+      and identical(rows.row_at(slots[at]), some(found.row))
+      and found.key == key_of(found.row)
+  }
+}
