@@ -184,7 +184,8 @@ internal fn Table.begin<Row, K: Packable>(edit self, job: Job) -> Start<Row, K>?
   claim @builds.size == old @builds.size
   claim every n, pending in @builds {
     pending.signal == (old @builds)[n].signal
-      and pending.build.is_holding_writers() == (old @builds)[n].build.is_holding_writers()
+      and pending.build.holds_all_held_by((old @builds)[n].build)
+      and (old @builds)[n].build.holds_all_held_by(pending.build)
   }
 
   at = try @position_of(job)

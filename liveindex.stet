@@ -94,8 +94,7 @@ pub port type Table<Row: Owned + Copy, K: Key + Ordered + Copy + Owned> {
   claim every method except [begin] {
     every earlier in old @builds {
       wake(earlier.signal) called or any pending in @builds {
-        pending.signal == earlier.signal
-          and (pending.build.is_holding_writers() or not earlier.build.is_holding_writers())
+        pending.signal == earlier.signal and pending.build.holds_all_held_by(earlier.build)
       }
     }
   }

@@ -128,6 +128,6 @@ spec fn Table.has_kept_indexes_of(self, earlier: Table<Row, K>) -> Bool {
 spec fn Table.has_kept_builds_of(self, earlier: Table<Row, K>) -> Bool {
   @builds.size == earlier.builds.size and every at, was in earlier.builds {
     @builds[at].continues(@rows, was, earlier.rows)
-      and (@builds[at].build.is_holding_writers() or not was.build.is_holding_writers())
+      and @builds[at].build.holds_all_held_by(was.build)
   }
 }

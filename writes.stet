@@ -155,8 +155,7 @@ fn Table.make_write(edit self, take write: Write<Row>) -> Attempt<Row> {
 
   // Nor does it let held writers go, so it needn't wake them.
   claim every at, earlier in old @builds {
-    @builds[at].signal == earlier.signal
-      and (@builds[at].build.is_holding_writers() or not earlier.build.is_holding_writers())
+    @builds[at].signal == earlier.signal and @builds[at].build.holds_all_held_by(earlier.build)
   }
 
   id = @target_of(write)

@@ -202,6 +202,13 @@ pub fn Build.is_holding_writers(self, count: Size = 1) -> Bool {
   (@phase == :switching and count > 0) or @pace.is_used_up(count)
 }
 
+// Whether no write that the earlier build held back, of any size, may now go on.
+pub spec fn Build.holds_all_held_by(self, earlier: Build<Row, K>) -> Bool {
+  every count: Size {
+    @is_holding_writers(count) or not earlier.is_holding_writers(count)
+  }
+}
+
 // Returns how many items it would add to the backlog to remove the rows in these slots.
 pub fn Build.cost_of_removing(self, rows: Rows<Row>, slots: [u32]) -> Size {
   slots.count(slot => @adds_to_backlog(rows, rows.id_at(slot), none))
