@@ -29,10 +29,13 @@ internal fn Table.try_remove_range(edit self, index: Str, range: Range<K>) -> Re
     identical(@rows, old @rows) and identical(@indexes, old @indexes)
   }
 
-  // Only a build that's slowing writers holds it back, and only if it has rows to remove.
-  claim if succeeds and result is :held(job, count) {
-    count > 0 and any pending in old @builds {
-      pending.job() == job and pending.build.is_holding_writers(count)
+  // It's held back only by a build that has no room for the rows that it would add to the backlog.
+  claim if succeeds and result is :held(job, count) and @index_for(index) is some(used) {
+    any pending in old @builds {
+      pending.job() == job
+        and count == pending.build.charge_for(used.slots_in(@rows, range))
+        and count > 0
+        and pending.build.is_holding_writers(count)
     }
   }
 
@@ -69,8 +72,9 @@ internal fn Table.try_remove_range(edit self, index: Str, range: Range<K>) -> Re
   :done(@remove_rows(slots, key_of))
 }
 
-// Each row is moved to the result, so none is copied or freed under the lock.
+// Rows are moved to the result, so that they needn't be copied and then freed under the lock.
 fn Table.remove_rows(edit self, slots: [u32], key_of: fn(Row) -> K) -> List<Match<Row, K>> {
+  proved require every pending in @builds { pending.build.has_room_to_remove(slots) }
   claim are_matches(result, old @rows, slots, key_of)
   claim @has_lost_just(result, old self)
   claim @has_kept_indexes_of(old self), @has_kept_builds_of(old self)
@@ -78,12 +82,18 @@ fn Table.remove_rows(edit self, slots: [u32], key_of: fn(Row) -> K) -> List<Matc
   var removed = List<Match<Row, K>>()
   removed.reserve(slots.size)
   for at, slot in slots {
+    invariant every pending in @builds { pending.build.has_room_to_remove(slots[at..]) }
     invariant are_matches(removed, old @rows, slots[..at], key_of)
     invariant @has_lost_just(removed, old self)
     invariant @has_kept_indexes_of(old self), @has_kept_builds_of(old self)
 
     if slots.get(at + rows_ahead) is some(later) { @rows.prefetch(later) }
+    spec before = @builds
     (id, row) = @remove_row(slot)
+    prove every n in 0..@builds.size { @builds[n].build.has_room_to_remove(slots[at + 1..]) } by {
+      @builds[n].build.has_room_for_rest(before[n].build, slots[at..])
+    }
+
     removed.push(Match { key: key_of(row), id, row })
   }
 
@@ -91,6 +101,8 @@ fn Table.remove_rows(edit self, slots: [u32], key_of: fn(Row) -> K) -> List<Matc
 }
 
 fn Table.remove_row(edit self, slot: u32) -> (RowId, Row) {
+  proved require every pending in @builds { pending.build.has_room_to_remove([slot]) }
+  claim every at, earlier in old @builds { @builds[at].build.has_charged(earlier.build, slot) }
   claim result.0.slot == slot and (old @rows).has(result.0)
   claim identical((old @rows).row_at(slot), some(result.1))
   claim @rows.row_at(slot) is none and @rows.differs_only_in(slot, old @rows)
@@ -98,6 +110,9 @@ fn Table.remove_row(edit self, slot: u32) -> (RowId, Row) {
   claim @has_kept_indexes_of(old self), @has_kept_builds_of(old self)
 
   attempt = @make_write(:remove(@rows.id_at(slot))) catch _ { panic("every entry has a live row") }
+
+  // So a removal that has begun is never held back partway.
+  prove attempt is :done(_, some(_))
   :done(id, some(row)) = take attempt else panic("every build has room for the removal")
   (id, row)
 }

@@ -158,6 +158,15 @@ fn Table.make_write(edit self, take write: Write<Row>) -> Attempt<Row> {
     @builds[at].signal == earlier.signal and @builds[at].build.holds_all_held_by(earlier.build)
   }
 
+  // A removal that every build has room for isn't held back, and uses no more room than that.
+  claim if succeeds and write is :remove(gone) {
+    if every earlier in old @builds { earlier.build.has_room_to_remove([gone.slot]) } {
+      result is :done(_, _) and every at, earlier in old @builds {
+        @builds[at].build.has_charged(earlier.build, gone.slot)
+      }
+    }
+  }
+
   id = @target_of(write)
   row = write.new_row()
   before = @rows.get(id)
@@ -295,6 +304,9 @@ spec fn Pending.has_noted(
     and @is_unique == earlier.is_unique
     and identical(@build.key_of, earlier.build.key_of)
     and @build.phase == earlier.build.phase
+    and (row is not none
+      or id.slot >= rows.slot_count
+      or @build.has_charged(earlier.build, id.slot))
     and (not identical(rows.get(id), rows.row_at(id.slot))
       or @build.key_given(id.slot, row) == earlier.build.key_given_in(rows, id.slot))
     and every slot: u32 {

@@ -211,7 +211,40 @@ pub spec fn Build.holds_all_held_by(self, earlier: Build<Row, K>) -> Bool {
 
 // Returns how many items it would add to the backlog to remove the rows in these slots.
 pub fn Build.cost_of_removing(self, rows: Rows<Row>, slots: [u32]) -> Size {
+  claim result == @charge_for(slots)
+
   slots.count(slot => @adds_to_backlog(rows, rows.id_at(slot), none))
+}
+
+// Whether it adds to the backlog to remove the row in this slot.
+pub spec fn Build.charges_for(self, slot: u32) -> Bool {
+  @phase is :sorting | :catching_up | :switching and @log.record_for(slot) is none
+}
+
+pub spec fn Build.charge_for(self, slots: [u32]) -> Int { slots.count(slot => @charges_for(slot)) }
+
+pub spec fn Build.has_room_to_remove(self, slots: [u32]) -> Bool {
+  not (@phase == :switching and @charge_for(slots) > 0)
+    and not (@pace.credit is some(unspent) and unspent < 2 * @charge_for(slots))
+}
+
+// Whether the earlier build has been paid for one removal, which has made no other dearer.
+pub spec fn Build.has_charged(self, earlier: Build<Row, K>, slot: u32) -> Bool {
+  @phase == earlier.phase
+    and (every other: u32 { earlier.charges_for(other) or not @charges_for(other) })
+    and match earlier.pace.credit {
+      some(had) => @pace.credit is some(left) and left == had - 2 * Int(earlier.charges_for(slot))
+      none => @pace.credit is none
+    }
+}
+
+pub proof fn Build.has_room_for_rest(self, earlier: Build<Row, K>, slots: [u32]) {
+  require slots.size > 0, earlier.has_room_to_remove(slots), @has_charged(earlier, slots[0])
+  claim @has_room_to_remove(slots[1..])
+
+  prove earlier.charge_for(slots)
+    == Int(earlier.charges_for(slots[0])) + earlier.charge_for(slots[1..])
+  prove @charge_for(slots[1..]) <= earlier.charge_for(slots[1..])
 }
 
 // Whether the write that puts `row` under `id`, or removes the row that's there, has to wait.
@@ -244,6 +277,8 @@ pub fn Build.note_write(edit self, rows: Rows<Row>, id: RowId, row: read Row?) {
   claim every slot: u32 {
     slot == id.slot or @key_given_in(rows, slot) == (old self).key_given_in(rows, slot)
   }
+
+  claim if row is none and id.slot < rows.slot_count { @has_charged(old self, id.slot) }
 
   // Slowed writers can't put the switch off.
   claim if @phase == :catching_up { @work_left() == (old self).work_left() }
