@@ -304,6 +304,7 @@ spec fn Pending.has_noted(
     and @is_unique == earlier.is_unique
     and identical(@build.key_of, earlier.build.key_of)
     and @build.phase == earlier.build.phase
+    and @build.holds_all_held_by(earlier.build)
     and (row is not none
       or id.slot >= rows.slot_count
       or @build.has_charged(earlier.build, id.slot))

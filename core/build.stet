@@ -241,10 +241,6 @@ pub spec fn Build.has_charged(self, earlier: Build<Row, K>, slot: u32) -> Bool {
 pub proof fn Build.has_room_for_rest(self, earlier: Build<Row, K>, slots: [u32]) {
   require slots.size > 0, earlier.has_room_to_remove(slots), @has_charged(earlier, slots[0])
   claim @has_room_to_remove(slots[1..])
-
-  prove earlier.charge_for(slots)
-    == Int(earlier.charges_for(slots[0])) + earlier.charge_for(slots[1..])
-  prove @charge_for(slots[1..]) <= earlier.charge_for(slots[1..])
 }
 
 // Whether the write that puts `row` under `id`, or removes the row that's there, has to wait.
@@ -278,6 +274,8 @@ pub fn Build.note_write(edit self, rows: Rows<Row>, id: RowId, row: read Row?) {
     slot == id.slot or @key_given_in(rows, slot) == (old self).key_given_in(rows, slot)
   }
 
+  // It makes no room for other writes, and a removal takes only the room that it waited for.
+  claim @holds_all_held_by(old self)
   claim if row is none and id.slot < rows.slot_count { @has_charged(old self, id.slot) }
 
   // Slowed writers can't put the switch off.
