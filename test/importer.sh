@@ -29,13 +29,14 @@ fn place(home: Home) -> Place {
 
 fn main() {
   with Homes = liveindex.Table<Home, Place>.new() {
-    ids = ["Elm", "Ash"].map(
+    ids = ["Elm", "Ash", "Alder"].map(
       street => liveindex.insert(Homes, Home { rooms: Map(), area: 1.0, street })
     )
     plan = IndexPlan { name: "place", key_of: place, is_unique: true }
     liveindex.build(Homes, Homes.create_index(plan))
     liveindex.build(Homes, Homes.replace_index(plan))
     liveindex.remove(Homes, ids[0])
+    liveindex.remove_range(Homes, "place", Range { limit: 1 })
     for found in Homes.range("place", Range {}) { Console.print(found.key.street) }
     for info in Homes.list_indexes() { _ = liveindex.drop_index(Homes, info.name) }
   }
