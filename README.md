@@ -45,6 +45,7 @@ demo/main.stet also shows progress, a unique build that fails and is mended, and
 | Call | What it does |
 |-|-|
 | `liveindex.insert(table, row)`, `update(table, id, row)`, `remove(table, id)` | Write, and wait first if a build is slowing writers. |
+| `liveindex.remove_range(table, name, Range { … })` | Removes the rows that `range` would give, all at once, and returns them. It waits first if a build is slowing writers. |
 | `table.try_write(write)` | Writes without waiting, or hands the write back. |
 | `table.get(id)`, `size()` | Read without an index. |
 | `table.find(name, key)`, `range(name, Range { … })` | Query a published index. They fail with `:still_building` for an unfinished one. |
@@ -59,7 +60,7 @@ demo/main.stet also shows progress, a unique build that fails and is mended, and
 
 - A table's indexes share one key type. To index both numbers and text, use a tuple such as `(Int, Text)`.
 - Indexes are quickest and smallest if their keys can be packed into bytes. Integers of up to 64 bits, Decimals, Moments, Durations, Bool, Char and Text can, and so can tuples, lists and arrays of those. Any other key, such as a record or a refined or distinct type, gives the same answers from a plain tree. So do keys that average over 128 bytes when a large table's build begins.
-- `key_of` runs under the table's lock for each write, for each row that `range` returns, and for the rows that a builder samples or takes from the log. Keep it quick, and note that a panic there can end the program.
+- `key_of` runs under the table's lock for each write, for each row that `range` or `remove_range` returns, and for the rows that a builder samples or takes from the log. Keep it quick, and note that a panic there can end the program.
 - Call `build` on a plain thread, as above. Inside a server's request, a pool task or `tasks.isolated`, the runtime copies the finished index into the table, so the pause grows with the table. At 3M rows it was 45 ms with packed keys, and 210 ms without.
 - `build` and `drop_index` free an old index on the calling thread, without the table's lock. With 3M record keys that can take a third of a second. A failed build's duplicates are freed by the first of those calls after its name is used again. The runtime may keep freed memory for later use, so the process needn't shrink.
 
@@ -71,6 +72,24 @@ if not Builders.start(job) { liveindex.build(Listings, job) }
 The key and uniqueness may both change. Until the switch, the old index answers queries, follows writes and refuses duplicates, and the new one refuses nothing. The new one then takes over in one step. If the replacement finds duplicates or is canceled, or its builder is stopped, the old index goes on serving and can be replaced again. Meanwhile the table needs memory for both.
 
 **Paging across a switch may skip or repeat rows.** A page that's asked for after the switch goes on from the given key and id in the new index, where the rows may be in another order. If that matters, start again from the first page when a wait for the old index's job gives `:replaced`.
+
+### Removing a range
+```stet
+removed = liveindex.remove_range(Listings, "price", Range { at_least: 200, at_most: 300 })
+```
+It removes just the rows that the query would give at that moment, and returns them as the query would. No caller sees some gone and others still there. `Range {}` empties the table, and keeps its indexes. The call fails with the query's `:no_such_index` or `:still_building`, or with a write's `:interrupted`, and has then removed nothing.
+
+**Other callers wait while it works,** readers too. Removing a million of 4M rows with two indexes took 0.9 s. So clear a large range in pieces, by the limit:
+```stet
+piece = Range<Int> { at_most: 300, limit: 1_000 }
+while not liveindex.remove_range(Listings, "price", piece).is_empty() {
+  if tasks.sleep(100us) is not :woke { break }  // Others get a turn at the lock.
+}
+```
+The same million rows then took 1.4 s, at about 1 ms a piece, and the longest query was 7 to 11 ms on a noisy machine. Each piece goes whole, but callers can see the range partly cleared between pieces. To measure it: `stet build test/sweep.stet -o tmp/sweep && tmp/sweep 4000000`.
+
+- A build that's slowing writers counts each row as a write. The removal waits, without the lock, until there's room for all of its rows, and then runs its query afresh. Smaller writes can pass it, so among busy writers it may wait until the build ends.
+- A limit on a request or `tasks.isolated` can't stop a removal partway. If it stops the caller just afterward, the rows are all gone and their list is lost.
 
 ## Speed
 test/site.stet fills a table, and builds three indexes in turn among two writers and a reader: `stet build test/site.stet -o tmp/site && tmp/site listings 3000000`. A listing has a reference, a postcode and an address as text, and a price. These are medians on four cores:
@@ -87,28 +106,30 @@ The longest waits are mostly the machine's, which stalled a bare loop for up to 
 test/replace.stet builds an index of 3M record keys, replaces it three times and drops it, among two writers and a reader that rest for 0.1 ms between calls. The longest write or query was 1 to 5 ms, in the first build and in a replacement alike, and under 1 ms in the drop. Peak memory was 780 MB with no replacement, 1,145 MB with one, and 1,160 MB with three or with eight. With such keys, threads that never rest keep each other from the lock for up to about 130 ms, in a first build too.
 
 ## What's proved
-The proofs are about calls that return, for the rows, keys and key functions of the demo, the programs in test/ and laws.stet. A program that imports the package doesn't have to prove anything. What's said of writes is proved of `try_write`, which `insert`, `update` and `remove` call. What's said of drops is proved of the one method that `drop_index` calls to make them.
+The proofs are about calls that return, for the rows, keys and key functions of the demo, the programs in test/ and laws.stet. A program that imports the package doesn't have to prove anything. What's said of writes is proved of `try_write`, which `insert`, `update` and `remove` call. What's said of drops and of range removals is proved of the one method that `drop_index` or `remove_range` calls to make them.
 
 **For every index, packed or not:**
 - A build gets the name, key function, uniqueness and batch size of its plan.
 - A query succeeds exactly when a published index has that name. No two have one name, and only a drop leaves a published name without one.
 - Creating fails if the name has a published index. Replacing fails with `:not_published` exactly if it has none, and with `:already_being_replaced` only if it has a build.
-- Only a write, a switch that publishes and a drop change a published index. So a replacement that doesn't publish never changes the old one. One that does takes its place in one call, and changes no other.
+- Only a write, a range removal, a switch that publishes and a drop change a published index. So a replacement that doesn't publish never changes the old one. One that does takes its place in one call, and changes no other.
 - A drop says whether the name had an index, and changes nothing if it hadn't. Otherwise it removes that index and ends any replacement, and changes no row, other index or other build.
 - The list has just the names with an index or a build, once each and in order. It's right about which are serving, which of those are unique, and which have a build.
-- A write that's done changes the row that it names, and no other. One that's refused or held back leaves the rows and the published indexes as they were. No other call changes what's in the rows, so neither does a cancel.
+- A write that's done changes the row that it names, and no other. One that's refused or held back leaves the rows and the published indexes as they were. No other call but a range removal changes what's in the rows, so neither does a cancel.
 - A write is refused only if its row isn't there, the table is full or there's a unique index. It's held back only by a build that's slowing writers.
-- A write ends no build, apart from clearing away those whose builders it finds to be stopped.
-- Until it ends, a build is told of every write, however many builds there are. The scan and the batches hand a builder each change once, and with its last batch it has been given the current key of every live row, and no other.
+- A range removal that's done returns the rows, keys and ids that `range` would have, in the same order. Those rows are gone, and no other has changed. That they're the right rows for the range is only tested, as it is for `range`.
+- A range removal fails exactly when the query would. It's held back only by a build that has no room for its rows, and never partway. If it fails or is held back, the rows and the published indexes are as they were.
+- A write or a range removal ends no build, apart from clearing away those whose builders it finds to be stopped.
+- Until it ends, a build is told of every write and of every row in a range removal, however many builds there are. The scan and the batches hand a builder each change once, and with its last batch it has been given the current key of every live row, and no other.
 - A write is logged only if the scan has passed its row, and never once the switch has begun.
 - Borrowed rows are as they were when they were lent, and taking them back loses no write.
-- Whenever a build ends or stops holding writers, the table wakes the tasks that wait for it. After a cancel or a drop, they find that the build is gone. That they then go on is only tested.
+- Whenever a build ends or makes room for a held write of any size, the table wakes the tasks that wait for it. After a cancel or a drop, they find that the build is gone. That they then go on is only tested.
 - Once writers are slowed while the log is drained, every batch brings the switch closer, and no write puts it off.
 - Every batch has at most `batch_size` changes, and the switch begins with the one that empties the log.
 - A stretch of the scan has at most 131,072 slots, or `batch_size` if that's more. While a builder drains or leaves, each call that takes its loan back stores fewer than `batch_size` + 4,096 changes. The next stretch, the start of a list of duplicates, or clearing up after a stopped builder takes the rest back at once.
 
 **For an index whose keys aren't packed,** the two main rules are proved too:
-- It's published, by a first build or a replacement, with exactly one entry for each live row, under that row's key, and every write keeps it so. A unique one never has a duplicate.
+- It's published, by a first build or a replacement, with exactly one entry for each live row, under that row's key, and every write and range removal keeps it so. A unique one never has a duplicate.
 - A unique build fails exactly if two rows share a key at the switch. It then names every such key, each with just the rows that had it.
 
 laws.stet proves those a step at a time, on the real builder and table, with any other calls between the steps. The loop in `build` that takes the steps is only tested.
@@ -121,15 +142,17 @@ laws.stet proves those a step at a time, on the real builder and table, with any
 - A packed index isn't published unless it has as many entries as the table has rows.
 - A failed build's list accounts for all of the repeats that it counted.
 - An entry is in its index before it's removed. A plain tree also checks that it's loaded in order, and that no entry is added twice.
+- Each entry that a range removal finds has a live row.
 - Indexes into lists, and sums, that aren't proved safe.
 
 ## What's only tested
-- The two main rules for a packed index. The table is compared with a plain Map while writes, cancels, drops and the steps of up to four builds or replacements interleave at random. That's done with numbers, text and records as keys, on small tables and on ones of several pages and many leaves. Races are simulated with both kinds of index, and the programs in test/ check whole indexes of up to a million rows on real threads.
+- The two main rules for a packed index. The table is compared with a plain Map while writes, range removals, cancels, drops and the steps of up to four builds or replacements interleave at random. That's done with numbers, text and records as keys, on small tables and on ones of several pages and many leaves. Races are simulated with both kinds of index, and the programs in test/ check whole indexes of up to a million rows on real threads.
 - That other types of key, such as tuples and lists, keep their order when they're packed, and that the packed sort and tree agree with the plain ones.
 - Which rows `find` and `range` return, and in what order, for either kind of index. That includes each answer being wholly from the old index or the new during a replacement.
 - That a unique index refuses only real duplicates, and names the row that's in the way.
-- That `insert`, `update` and `remove` wait and try again, and that a woken writer goes on.
-- That a builder that was stopped is noticed, that a live one is never taken for stopped, and that calls other than writes end no other build as they clear it away.
+- That `insert`, `update`, `remove` and `remove_range` wait and try again, and that a woken writer goes on.
+- That no other thread sees part of a range removal. It rests on the table's lock, which is held for the whole of it.
+- That a builder that was stopped is noticed, that a live one is never taken for stopped, and that calls other than writes and range removals end no other build as they clear it away.
 - What `status` and `wait` report, and that a free name can be created.
 - That old indexes and duplicates are set aside under the lock, and freed after it. The pauses and the memory were measured by hand.
 - When writers begin to be slowed, that they get their share, and that the scan ends against writers that keep inserting.
