@@ -106,37 +106,50 @@ The longest waits are mostly the machine's, which stalled a bare loop for up to 
 test/replace.stet builds an index of 3M record keys, replaces it three times and drops it, among two writers and a reader that rest for 0.1 ms between calls. The longest write or query was 1 to 5 ms, in the first build and in a replacement alike, and under 1 ms in the drop. Peak memory was 780 MB with no replacement, 1,145 MB with one, and 1,160 MB with three or with eight. With such keys, threads that never rest keep each other from the lock for up to about 130 ms, in a first build too.
 
 ## What's proved
-The proofs are about calls that return, for the rows, keys and key functions of the demo, the programs in test/ and laws.stet. A program that imports the package doesn't have to prove anything. What's said of writes is proved of `try_write`, which `insert`, `update` and `remove` call. What's said of drops and of range removals is proved of the one method that `drop_index` or `remove_range` calls to make them.
+**The two main rules are proved only for keys that aren't packed.** Most keys are packed, numbers and text among them, and for those the rules are only tested. The rules are:
+- A published index has exactly one entry for each live row, under that row's key. That holds after a first build or a replacement, and after every write and range removal. A unique index never has a duplicate.
+- A unique build that reaches the switch fails exactly if two rows share a key then. It names every such key, each with just the rows that had it.
 
-**For every index, packed or not:**
+All of the proofs have these limits:
+- They're made for sample rows, keys and key functions, and not for yours, which run the same generic code. The samples are those of the demo, the programs in test/ and laws.stet. That file proves the builder's part in the two main rules, for Int rows with a record as the key. A program that imports the package doesn't have to prove anything.
+- They cover each of the builder's steps, with any other calls in between. The loop in `build` that takes the steps is only tested.
+- They cover one try at a write or a range removal. Waiting and trying again is only tested, and a wait can also fail with `:interrupted`.
+- They say nothing about a call that panics, or about how long a call takes.
+
+The rest of the rules are proved for every index, packed or not.
+
+**Queries and names**
+- A query succeeds exactly when a published index has that name. Which rows it returns is only tested.
+- No two published indexes have one name, and a name loses its index only by a drop.
 - A build gets the name, key function, uniqueness and batch size of its plan.
-- A query succeeds exactly when a published index has that name. No two have one name, and only a drop leaves a published name without one.
 - Creating fails if the name has a published index. Replacing fails with `:not_published` exactly if it has none, and with `:already_being_replaced` only if it has a build.
-- Only a write, a range removal, a switch that publishes and a drop change a published index. So a replacement that doesn't publish never changes the old one. One that does takes its place in one call, and changes no other.
+- Only a write, a range removal, a build's publishing and a drop change a published index. So a replacement that doesn't publish leaves the old index alone. One that does takes over in one step, and changes no other index.
 - A drop says whether the name had an index, and changes nothing if it hadn't. Otherwise it removes that index and ends any replacement, and changes no row, other index or other build.
-- The list has just the names with an index or a build, once each and in order. It's right about which are serving, which of those are unique, and which have a build.
-- A write that's done changes the row that it names, and no other. One that's refused or held back leaves the rows and the published indexes as they were. No other call but a range removal changes what's in the rows, so neither does a cancel.
-- A write is refused only if its row isn't there, the table is full or there's a unique index. It's held back only by a build that's slowing writers.
-- A range removal that's done returns the rows, keys and ids that `range` would have, in the same order. Those rows are gone, and no other has changed. That they're the right rows for the range is only tested, as it is for `range`.
-- A range removal fails exactly when the query would. It's held back only by a build that has no room for its rows, and never partway. If it fails or is held back, the rows and the published indexes are as they were.
-- A write or a range removal ends no build, apart from clearing away those whose builders it finds to be stopped.
-- Until it ends, a build is told of every write and of every row in a range removal, however many builds there are. The scan and the batches hand a builder each change once, and with its last batch it has been given the current key of every live row, and no other.
-- A write is logged only if the scan has passed its row, and never once the switch has begun.
-- Borrowed rows are as they were when they were lent, and taking them back loses no write.
-- Whenever a build ends or makes room for a held write of any size, the table wakes the tasks that wait for it. After a cancel or a drop, they find that the build is gone. That they then go on is only tested.
-- Once writers are slowed while the log is drained, every batch brings the switch closer, and no write puts it off.
-- Every batch has at most `batch_size` changes, and the switch begins with the one that empties the log.
-- A stretch of the scan has at most 131,072 slots, or `batch_size` if that's more. While a builder drains or leaves, each call that takes its loan back stores fewer than `batch_size` + 4,096 changes. The next stretch, the start of a list of duplicates, or clearing up after a stopped builder takes the rest back at once.
+- `list_indexes` gives just the names that have an index or a build, once each and in order. It's right about which are serving, which of those are unique, and which have a build.
 
-**For an index whose keys aren't packed,** the two main rules are proved too:
-- It's published, by a first build or a replacement, with exactly one entry for each live row, under that row's key, and every write and range removal keeps it so. A unique one never has a duplicate.
-- A unique build fails exactly if two rows share a key at the switch. It then names every such key, each with just the rows that had it.
+**Writes and range removals**
+- Nothing else changes the rows, so a build or a cancel leaves them intact.
+- A write that succeeds changes its own row, and no other.
+- A range removal that succeeds returns the rows, keys and ids that `range` would have, in the same order. Those rows are gone, and no other has changed.
+- If either one fails or is held back, the rows and the published indexes are as they were.
+- If the table has no unique index, a write is refused only because its row isn't there or the table is full. That a unique index refuses only real duplicates is only tested.
+- A range removal is refused exactly when the query would be.
+- A write is held back only by a build that's slowing writers. A range removal is held back only by a build that has no room for its rows, and never partway.
+- Neither one ends a build, unless it finds that the builder was stopped.
 
-laws.stet proves those a step at a time, on the real builder and table, with any other calls between the steps. The loop in `build` that takes the steps is only tested.
+**Building among writers**
+- A build misses no write or range removal, however many builds there are. By the switch, its builder has been handed the current key of every live row, and no other, and no change twice.
+- A write goes in the side log only if the scan has passed its row, and never once the switch has begun.
+- The scan sees the rows as they were when it borrowed them, and no write that's made meanwhile is lost.
+- Held writers are woken whenever their build ends or has room for them. After a cancel or a drop, they find that the build is gone. That they then go on is only tested.
+- Writers that are slowed while the log is drained can't put the switch off for ever. The log, counted with all that they may still add to it, shrinks with every batch, and no write makes that total grow.
+- The builder takes at most `batch_size` changes from the log at a time, and the switch begins with the batch that empties it.
+- The scan borrows at most 131,072 slots at a time, or `batch_size` if that's more.
+- Writes to borrowed rows are stored under the lock when the rows come back. While a builder drains the log or clears up, it stores fewer than `batch_size` + 4,096 at a time. They're stored all at once during the scan, before duplicates are listed, and after a builder was stopped.
 
-**For a packed index,** which is what most keys get, those two rules are tested and not proved. It goes through the same table, log and count of repeats, but the proofs stop at its sort and its tree. Only these parts are proved:
+**Packed keys**
 - A lesser Int or Text packs to lesser bytes.
-- Adding or removing an entry changes the number in the tree by exactly one, whatever it splits or merges. That it's the right entry, in the right place, is only tested.
+- Adding or removing an entry changes the number in a packed tree by exactly one. That it's the right entry, in the right place, is only tested.
 
 ## What's checked at run time
 - A packed index isn't published unless it has as many entries as the table has rows.
