@@ -964,20 +964,91 @@ test "a switch holds back a range removal, unless it has no rows or fails" {
   expect remove_from(0) == [id] and ids_by("left").is_empty()
 }
 
-test "a range removal that waits for a replacement's switch goes by the new index" {
-  ids = [Pair { left: 1, right: 8 }, Pair { left: 5, right: 0 }].map(row => insert(Pairs, row))
-  build(Pairs, create_left_index(false))
-  job = replace_left_index()
+fn thousands(row: Pair) -> Int { row.left / 1_000 }
+
+fn price_plan() -> IndexPlan<Pair, Int> {
+  IndexPlan { name: "price", key_of: key_in(_, Field.left) }
+}
+
+fn town_plan() -> IndexPlan<Pair, Int> {
+  IndexPlan { name: "town", key_of: key_in(_, Field.right) }
+}
+
+// Adds four listings, whose `left` is their price, and publishes "price".
+fn open_site() -> List<RowId> {
+  ids = [100, 200, 1_500, 2_500].map(price => insert(Pairs, pair(price)))
+  build(Pairs, Pairs.create_index(price_plan()))
+  ids
+}
+
+fn remove_up_to(price: Int) -> List<RowId> {
+  remove_range(Pairs, "price", Range { at_most: price }).map(found => found.id)
+}
+
+// Removes the listings up to 200, which has to wait for the job's switch. That goes on only after
+// `meanwhile`.
+fn remove_during_switch(job: Job, meanwhile: fn()) -> List<RowId> {
   switching = run_until_switch(job, begin(job))
   (_, removed) = tasks.all(
     () => {
       _ = tasks.sleep(1m)
+      expect Pairs.size() == 4
+      meanwhile()
       finish_build(job, switching)
     },
-    () => remove_range(Pairs, "left", Range { limit: 1 }),
+    () => remove_up_to(200),
   )
 
-  expect removed.map(found => (found.key, found.id)) == [(5, ids[1])]
+  removed
+}
+
+test "a range removal fails if its index is replaced while it waits, and a new one goes on" {
+  ids = open_site()
+  job = Pairs.replace_index(IndexPlan { name: "price", key_of: thousands })
+  expect remove_during_switch(job, () => {}) fails IndexReplaced { name: "price" }
+  expect ids_by("price") == ids
+  expect remove_up_to(0) == ids[..2]
+}
+
+test "it fails even if the new index has the same key" {
+  ids = open_site()
+  job = Pairs.replace_index(price_plan())
+  expect remove_during_switch(job, () => {}) fails IndexReplaced { name: "price" }
+  expect ids_by("price") == ids
+}
+
+test "a range removal goes on if the replacement that it waits for is canceled" {
+  ids = open_site()
+  job = Pairs.replace_index(IndexPlan { name: "price", key_of: thousands })
+  expect remove_during_switch(job, () => { expect Pairs.cancel("price") }) == ids[..2]
+  expect ids_by("price") == ids[2..]
+}
+
+test "a range removal goes on after another index is replaced" {
+  ids = open_site()
+  build(Pairs, Pairs.create_index(town_plan()))
+  job = Pairs.replace_index(town_plan())
+  expect remove_during_switch(job, () => {}) == ids[..2]
+  expect wait(Pairs, job) == :published and ids_by("town") == ids[2..]
+}
+
+test "a range removal fails if its index is dropped and published again while it waits" {
+  ids = open_site()
+  expect remove_during_switch(Pairs.create_index(town_plan()), () => {
+    expect drop_index(Pairs, "price")
+    build(Pairs, Pairs.create_index(price_plan()))
+  }) fails IndexReplaced { name: "price" }
+
+  expect ids_by("price") == ids
+}
+
+test "it finds no such index if that was only dropped" {
+  ids = open_site()
+  expect remove_during_switch(Pairs.create_index(town_plan()), () => {
+    expect drop_index(Pairs, "price")
+  }) fails :no_such_index
+
+  expect ids_by("town") == ids
 }
 
 test "a stopped builder neither holds a range removal back nor is told of it" {

@@ -6,6 +6,15 @@ part of liveindex
 // to that build's backlog.
 type Removal<Row, K> = done(List<Match<Row, K>>) | held(Job, Size)
 
+// While a removal waited, another index took the name of the one that its bounds were meant for.
+pub data IndexReplaced { name: Text }
+
+IndexReplaced is Shown {
+  fn text(self) -> Text {
+    "the index named {@name} was replaced while the removal waited"
+  }
+}
+
 // Removes the rows that `Table.range` would give, all at once, and returns them. Other callers wait
 // while it works, so clear a large range in pieces. It fails as the query would, or with
 // `interrupted`, and has then removed nothing.
@@ -13,7 +22,7 @@ pub fn remove_range<Row: Owned + Copy, K: Key + Ordered + Copy + Owned>(
   table: port Table<Row, K>,
   index: Str,
   range: Range<K>,
-) -> ignorable List<Match<Row, K>> fails QueryError | WriteError uses tasks {
+) -> ignorable List<Match<Row, K>> fails QueryError | IndexReplaced | WriteError uses tasks {
   loop {
     match take table.try_remove_range(index, range) {
       :done(removed) => return removed
