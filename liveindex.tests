@@ -447,6 +447,78 @@ test "a table of several pages and many leaves agrees with a Map" {
   }
 }
 
+type Outcome = removed(List<Match<Pair, Int>>) | refused(QueryError) | index_replaced
+
+// Where a removal that runs in a task of its own leaves its outcome.
+type Mailbox { outcome: Outcome? = none }
+
+fn Mailbox.post(edit self, take outcome: Outcome) { @outcome = outcome }
+fn Mailbox.collect(edit self) -> Outcome? { @outcome.take() }
+
+shared port Outcomes = Mailbox { post, collect }
+
+fn outcome_of_removing(name: Field, range: Range<Int>) -> Outcome {
+  :removed(remove_range(Pairs, name.name, range)) catch e {
+    match e {
+      QueryError(refusal) => :refused(refusal)
+      IndexReplaced(_) => :index_replaced
+      WriteError(_) => panic("nothing interrupts the removal")
+    }
+  }
+}
+
+// What a removal has to do if it goes on now. `meant` served when it was called.
+fn outcome_now(model: Model<Int>, name: Field, meant: Keyed, range: Range<Int>) -> Outcome {
+  state = model.states[Int(name)]
+  serving = state.serving
+    else return :refused(if state.building is none { :no_such_index } else { :still_building })
+  if serving == meant { :removed(model.rows_in(meant.field, range)) } else { :index_replaced }
+}
+
+// Calls a removal, and takes any steps for as long as it waits. It gets a turn after every few.
+fn remove_among_steps(edit model: Model<Int>, name: Field, edit rng: random.Rng, mix: Mix) {
+  meant = model.states[Int(name)].serving else return
+  range = model.random_range(edit rng, meant.field, mix.key_count)
+  _ = tasks.all(
+    () => loop {
+      _ = tasks.sleep(1m)
+      if Outcomes.collect() is some(outcome) {
+        expect outcome == outcome_now(model, name, meant, range)
+        if outcome is :removed(rows) {
+          for found in rows { _ = model.rows.swap_remove(found.id) }
+        }
+
+        break
+      }
+
+      for _ in 0..rng.between(1, 20) { model.take_any_step(Pairs, edit rng, mix) }
+    },
+    () => Outcomes.post(outcome_of_removing(name, range)),
+  )
+
+  model.check(Pairs)
+}
+
+test "a range removal goes by the index that it was called on, whatever happens while it waits" (
+  seed: u64,
+) with Outcomes = Mailbox {} {
+  var rng = random.new(seed), model = Model.new(Field.all.map(field => key_in(_, field)))
+  mix = Mix {
+    key_count: 60,
+    field_count: 2,
+    batch_size: rng.between(1, 4),
+    share_of_writes: 0.5,
+    share_of_ranges: 0.0,
+  }
+
+  for _ in 0..300 {
+    model.take_any_step(Pairs, edit rng, mix)
+    if model.states.any(state => state.building is some((_, :switching(_)))) {
+      remove_among_steps(edit model, Field.all[rng.below(mix.field_count)], edit rng, mix)
+    }
+  }
+}
+
 // Takes steps until the builder has fetched its last batch, and writers are held for the switch.
 fn run_until_switch(job: Job, take from: Stage<Pair, Int>) -> Stage<Pair, Int> {
   var stage = from
