@@ -19,6 +19,7 @@ None.
 13. An old index, the index of a build that's canceled in its switch, and a list of duplicates that's no longer needed are all freed. On plain threads that holds up no writer and no query, whatever the type of key.
 14. A range removal removes exactly the rows that it returns, and they're just those that the query would give as they're removed.
 15. A range removal removes all of its rows or none. No caller sees some gone and others still there, and one that fails removes nothing.
+16. A range removal takes rows only by the index that served when it was called.
 
 ## Other rules
 - The package supplies the builder, and the program calls it on a thread of its own. A package may start threads only if its users trust it with all of their program's rights.
@@ -28,7 +29,7 @@ None.
 - Slowed writers may add one item to the backlog for every two that the builder takes. They stay slowed until the scan ends, or if it has, until the build does. Nobody is slowed during the sort.
 - The backlog is the slots left to scan, and after the scan it's the side log. Only writes that would add to it ever wait, even during the switch. Queries don't wait for a build.
 - A range removal counts as one write for each row that it would add to a backlog. If slowed writers may not add that many yet, it waits whole until they may or the build stops slowing them. Smaller writes can pass it meanwhile.
-- A range removal that has waited runs its query again, so it keeps a row that has left the range, and fails if its index was dropped. Like any write, it fails with `:interrupted` if its task is canceled or passes its deadline while it waits.
+- A range removal that has waited runs its query again, so it keeps a row that has left the range. It fails with `IndexReplaced` if another index serves under the name by then, even with the same key. If none serves, it fails as the query would, so with `:still_building` if the name was dropped and is being built again. Like any write, it fails with `:interrupted` if its task is canceled or passes its deadline while it waits.
 - Held writers go on in no particular order.
 - The builder takes at most `batch_size` changes from the log at a time. It may scan more than that: a large table is scanned in about 32 stretches of at most 131,072 slots. Progress moves in those steps.
 - The scan calls `key_of` without the table's lock, perhaps on several cores. If it panics there inside a request or `tasks.isolated`, the build is canceled.

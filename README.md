@@ -77,7 +77,9 @@ The key and uniqueness may both change. Until the switch, the old index answers 
 ```stet
 removed = liveindex.remove_range(Listings, "price", Range { at_least: 200, at_most: 300 })
 ```
-It removes just the rows that the query would give at that moment, and returns them as the query would. No caller sees some gone and others still there. `Range {}` empties the table, and keeps its indexes. The call fails with the query's `:no_such_index` or `:still_building`, or with a write's `:interrupted`, and has then removed nothing.
+It removes just the rows that the query would give at that moment, and returns them as the query would. No caller sees some gone and others still there. `Range {}` empties the table, and keeps its indexes. The call fails with the query's `:no_such_index` or `:still_building`, with a write's `:interrupted`, or with `IndexReplaced`, and has then removed nothing.
+
+The bounds mean the index that serves when it's called, which is when it first gets the table's lock. If it then has to wait, and another index has taken that name by the time it would go on, it fails with `IndexReplaced`. That's so even if the key is the same.
 
 **Other callers wait while it works,** readers too. Removing a million of 4M rows with two indexes took 0.9 s. So clear a large range in pieces, by the limit:
 ```stet
@@ -87,6 +89,8 @@ while not liveindex.remove_range(Listings, "price", piece).is_empty() {
 }
 ```
 The same million rows then took 1.4 s, at about 1 ms a piece, and the longest query was 7 to 11 ms on a noisy machine. Each piece goes whole, but callers can see the range partly cleared between pieces. To measure it: `stet build test/sweep.stet -o tmp/sweep && tmp/sweep 4000000`.
+
+**Each piece is a new call, so a switch between pieces isn't noticed.** The later pieces then use their bounds on the new index's key. So don't replace an index while a range is being cleared by it.
 
 - A build that's slowing writers counts each row as a write. The removal waits, without the lock, until there's room for all of its rows, and then runs its query afresh. Smaller writes can pass it, so among busy writers it may wait until the build ends.
 - A limit on a request or `tasks.isolated` can't stop a removal partway. If it stops the caller just afterward, the rows are all gone and their list is lost.
@@ -133,7 +137,7 @@ The rest of the rules are proved for every index, packed or not.
 - A range removal that succeeds returns the rows, keys and ids that `range` would have, in the same order. Those rows are gone, and no other has changed.
 - If either one fails or is held back, the rows and the published indexes are as they were.
 - If the table has no unique index, a write is refused only because its row isn't there or the table is full. That a unique index refuses only real duplicates is only tested.
-- A range removal is refused exactly when the query would be.
+- A range removal's first try is refused exactly when the query would be. A later try is also refused exactly if the index that serves isn't the one that the first try found.
 - A write is held back only by a build that's slowing writers. A range removal is held back only by a build that has no room for its rows, and never partway.
 - Neither one ends a build, unless it finds that the builder was stopped.
 
@@ -163,7 +167,7 @@ The rest of the rules are proved for every index, packed or not.
 - That other types of key, such as tuples and lists, keep their order when they're packed, and that the packed sort and tree agree with the plain ones.
 - Which rows `find` and `range` return, and in what order, for either kind of index. That includes each answer being wholly from the old index or the new during a replacement.
 - That a unique index refuses only real duplicates, and names the row that's in the way.
-- That `insert`, `update`, `remove` and `remove_range` wait and try again, and that a woken writer goes on.
+- That `insert`, `update`, `remove` and `remove_range` wait and try again, and that a woken writer goes on. That includes `remove_range` telling each try which index the first one found.
 - That no other thread sees part of a range removal. It rests on the table's lock, which is held for the whole of it.
 - That a builder that was stopped is noticed, that a live one is never taken for stopped, and that calls other than writes and range removals end no other build as they clear it away.
 - What `status` and `wait` report, and that a free name can be created.

@@ -32,6 +32,18 @@ fn leave<K: Key + Ordered + Copy + Owned>(table: port Table<Pair, K>, job: Job) 
   while table.leave(job) is none {}
 }
 
+// A range removal's first try.
+fn try_removing<K: Key + Ordered + Copy + Owned>(
+  table: port Table<Pair, K>,
+  index: Str,
+  range: Range<K>,
+) -> Removal<Pair, K> {
+  var meant: tasks.Notify? = none
+  table.try_remove_range(index, edit meant, range) catch IndexReplaced(_) {
+    panic("a first try goes by the index that it finds")
+  }
+}
+
 // A job, and the field that its index is keyed on.
 data Keyed { job: Job, field: Field }
 
@@ -189,14 +201,14 @@ fn Model.remove_any_range(
   serving = @states[Int(name)].serving else {
     is_building = @states[Int(name)].building is not none
     refusal: QueryError = if is_building { :still_building } else { :no_such_index }
-    expect table.try_remove_range(name.name, Range {}) fails refusal
+    expect try_removing(table, name.name, Range {}) fails refusal
     return
   }
 
   range = @random_range(edit rng, serving.field, key_count)
   wanted = @rows_in(serving.field, range)
   before = table.list_indexes()
-  match table.try_remove_range(name.name, range) {
+  match try_removing(table, name.name, range) {
     :done(removed) => {
       expect removed == wanted
       for found in removed { _ = @rows.swap_remove(found.id) }
@@ -1030,7 +1042,7 @@ test "a switch holds back a range removal, unless it has no rows or fails" {
   switching = run_until_switch(job, begin(job))
   expect remove_from(1).is_empty()
   expect remove_range(Pairs, "left", Range {}) fails :still_building
-  expect Pairs.try_remove_range("right", Range {}) is :held(_, 1)
+  expect try_removing(Pairs, "right", Range {}) is :held(_, 1)
 
   finish_build(job, switching)
   expect remove_from(0) == [id] and ids_by("left").is_empty()
@@ -1128,6 +1140,6 @@ test "a stopped builder neither holds a range removal back nor is told of it" {
   publish_right_index()
   plan = IndexPlan { name: "left", key_of: left_unless_negative, is_unique: true, batch_size: 2 }
   stop_builder_in(each(Phase.all[1..]), Pairs.create_index(plan), inserts_per_step: each(0, 3))
-  expect Pairs.try_remove_range("right", Range {}) is :done(_)
+  expect try_removing(Pairs, "right", Range {}) is :done(_)
   expect Pairs.size() == 0 and Pairs.builds.is_empty()
 }

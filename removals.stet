@@ -17,23 +17,34 @@ IndexReplaced is Shown {
 
 // Removes the rows that `Table.range` would give, all at once, and returns them. Other callers wait
 // while it works, so clear a large range in pieces. It fails as the query would, or with
-// `interrupted`, and has then removed nothing.
+// `interrupted`, or if its index is replaced while it waits. It has then removed nothing.
 pub fn remove_range<Row: Owned + Copy, K: Key + Ordered + Copy + Owned>(
   table: port Table<Row, K>,
   index: Str,
   range: Range<K>,
 ) -> ignorable List<Match<Row, K>> fails QueryError | IndexReplaced | WriteError uses tasks {
+  var meant: tasks.Notify? = none
   loop {
-    match take table.try_remove_range(index, range) {
+    match take table.try_remove_range(index, edit meant, range) {
       :done(removed) => return removed
       :held(job, count) => wait_for_room(table, job, count)
     }
   }
 }
 
-internal fn Table.try_remove_range(edit self, index: Str, range: Range<K>) -> Removal<Row, K>
-    fails QueryError uses tasks {
-  claim succeeds == (old @indexes).any(published => published.name == index)
+// `meant` is the signal of the index that the range is meant for. A removal's first try sets it.
+internal fn Table.try_remove_range(
+  edit self,
+  index: Str,
+  edit meant: tasks.Notify?,
+  range: Range<K>,
+) -> Removal<Row, K> fails QueryError | IndexReplaced uses tasks {
+  // Every try goes by the index that the first one found, and fails just if that no longer serves.
+  spec serving = (old self).index_for(index).map(used => used.signal)
+  claim meant == ((old meant) else serving)
+  claim (fails QueryError(_)) == (serving is none)
+  claim (fails IndexReplaced(_)) == (serving is not none and serving != meant)
+
   claim if fails or result is :held(_, _) {
     identical(@rows, old @rows) and identical(@indexes, old @indexes)
   }
@@ -68,6 +79,8 @@ internal fn Table.try_remove_range(edit self, index: Str, range: Range<K>) -> Re
 
   @cancel_abandoned_builds()
   published = @published(index)
+  if meant is none { meant = published.signal }
+  if meant != published.signal { fail IndexReplaced { name: index } }
   slots = published.slots_in(@rows, range)
 
   // No row goes until every build has room for them all.

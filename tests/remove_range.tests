@@ -1,5 +1,7 @@
 import cores
-import liveindex { Conflict, IndexPlan, Range, RowId, Table, build, insert, remove_range }
+import liveindex {
+  Conflict, IndexPlan, IndexReplaced, Range, RowId, Table, build, insert, remove_range,
+}
 
 data Listing { price: Int, reference: Int }
 
@@ -113,11 +115,16 @@ test "a reader finds all of a range's rows or none" {
 
 type Role = builder(liveindex.Job) | sweeper(Size) | renewer(List<RowId>)
 
-// Returns the ids that it removed.
-fn sweep(limit: Size) -> List<RowId> {
-  var ids = List<RowId>()
+// Returns the ids that it removed. A replacement of "price" can fail one piece, as it publishes.
+fn sweep(limit: Size, job: liveindex.Job) -> List<RowId> {
+  var ids = List<RowId>(), may_fail = job.name == "price"
   loop {
-    piece = remove_range(Listings, "price", Range { at_most: 0, limit })
+    piece = remove_range(Listings, "price", Range { at_most: 0, limit }) catch IndexReplaced(_) {
+      expect may_fail and Listings.status("price") == :published
+      may_fail = false
+      continue
+    }
+
     if piece.is_empty() { return ids }
     expect piece.all(found => found.row.price == 0)
     ids.extend(piece.map(found => found.id))
@@ -152,7 +159,7 @@ test "each listing is either renewed or removed once, and a build among the writ
       build(Listings, queued)
       List<RowId>()
     }
-    :sweeper(limit) => sweep(limit)
+    :sweeper(limit) => sweep(limit, job)
     :renewer(own) => renew(own)
   }))
 
