@@ -1,7 +1,7 @@
 # Notes
 
 ## Open questions
-None.
+- Should `create_index` and `replace_index` become functions that take the table, as `drop_index` is? They're methods, so they can't free a refused plan's key function without the lock, and they leave it for the next `build` or `drop_index`. A program might never call one, so the table keeps at most 32 and frees any more under the lock, which breaks rule 17 to keep memory bounded. Functions would need no such exception, but every caller would have to change.
 
 ## Rules that must always hold
 1. A published index holds exactly one entry for each live row, under that row's current key.
@@ -20,6 +20,7 @@ None.
 14. A range removal removes exactly the rows that it returns, and they're just those that the query would give as they're removed.
 15. A range removal removes all of its rows or none. No caller sees some gone and others still there, and one that fails removes nothing.
 16. A range removal takes rows only by the index that served when it was called.
+17. On plain threads, the size of what a key function carries lengthens no write, removal or query, and no pause for other callers. The open question has the one exception.
 
 ## Other rules
 - The package supplies the builder, and the program calls it on a thread of its own. A package may start threads only if its users trust it with all of their program's rights.
@@ -37,7 +38,7 @@ None.
 - Duplicates are allowed until a unique index is published. After that, a write that would make one fails and names the row that has the key.
 - A failed build lists its duplicates as they were at the switch. Writers are released before the list is made, so some may have been mended since.
 - A failed build's duplicates are kept until a later build takes its name, even if the name's index is dropped meanwhile. So if two callers share a name, one may never see its list.
-- `build` and `drop_index` free what the table has finished with, on their callers' threads. So if a name with duplicates is used again and that job is never given to `build`, the list stays in memory until the next of those calls.
+- `build` and `drop_index` free what the table has finished with, on their callers' threads. So if a name with duplicates is used again and that job is never given to `build`, the list stays in memory until the next of those calls. So does the key function of a refused plan, of a job that ended in the queue, or of a builder that was stopped.
 - A write that would break several unique indexes is refused by the one whose name was published first. A replacement keeps its name's place.
 - Several builds can run at once, but only one for each name. A name is free when it has neither a published index nor an unfinished build.
 - A replacement is built like any other index, and may differ in its key and uniqueness. It's refused if the name has no published index, or is already being replaced.

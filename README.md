@@ -61,7 +61,8 @@ demo/main.stet also shows progress, a unique build that fails and is mended, and
 - A table's indexes share one key type. To index both numbers and text, use a tuple such as `(Int, Text)`.
 - Indexes are quickest and smallest if their keys can be packed into bytes. Integers of up to 64 bits, Decimals, Moments, Durations, Bool, Char and Text can, and so can tuples, lists and arrays of those. Any other key, such as a record or a refined or distinct type, gives the same answers from a plain tree. So do keys that average over 128 bytes when a large table's build begins.
 - `key_of` runs under the table's lock for each write, for each row that `range` or `remove_range` returns, and for the rows that a builder samples or takes from the log. Keep it quick, and note that a panic there can end the program.
-- Call `build` on a plain thread, as above. Inside a server's request, a pool task or `tasks.isolated`, the runtime copies the finished index into the table, so the pause grows with the table. At 3M rows it was 45 ms with packed keys, and 210 ms without.
+- `key_of` may carry a large argument, as `district(_, postcodes)` does. The table shares it with its builders, so on plain threads its size holds nobody up. If its plan is refused, its job ends in the queue or its builder is stopped, it stays in memory until the next `build` or `drop_index`. The table keeps at most 32 such functions, and frees any more under its lock.
+- Call `build` on a plain thread, as above. Inside a server's request, a pool task or `tasks.isolated`, the runtime copies the finished index into the table, so the pause grows with the table. At 3M rows it was 45 ms with packed keys, and 210 ms without. There it also copies a plan's key function, as you create or replace an index.
 - `build` and `drop_index` free an old index on the calling thread, without the table's lock. With 3M record keys that can take a third of a second. A failed build's duplicates are freed by the first of those calls after its name is used again. The runtime may keep freed memory for later use, so the process needn't shrink.
 
 ### Replacing an index
@@ -172,5 +173,6 @@ The rest of the rules are proved for every index, packed or not.
 - That a builder that was stopped is noticed, that a live one is never taken for stopped, and that calls other than writes and range removals end no other build as they clear it away.
 - What `status` and `wait` report, and that a free name can be created.
 - That old indexes and duplicates are set aside under the lock, and freed after it. The pauses and the memory were measured by hand.
+- That what a key function carries holds nobody up. test/lookups.stet times that with 1.7M postcodes.
 - When writers begin to be slowed, that they get their share, and that the scan ends against writers that keep inserting.
 - Progress, the table's size, and that an id is never given twice.

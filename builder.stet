@@ -29,9 +29,9 @@ pub fn build<Row: Owned + Copy, K: Key + Ordered + Copy + Owned>(
 }
 
 // What a builder is told as it begins.
-type Start<Row, K> { key_of: fn(Row) -> K, packer: Packer<K>?, slot_count: Size }
+type Start<Row, K> { key_of: KeyOf<Row, K>, packer: Packer<K>?, slot_count: Size }
 
-type Scan<Row, K: Owned> { key_of: fn(Row) -> K, found: Scanned<K> }
+type Scan<Row, K: Owned> { key_of: KeyOf<Row, K>, found: Scanned<K> }
 
 const samples_at_a_time = 256
 
@@ -79,7 +79,7 @@ inline fn next_stage<Row: Owned + Copy, K: Key + Ordered + Copy + Owned>(
     :scanning(scanned) => {
       Stretch { rows, is_last } = table.scan(job) else return :ended
       var scan = scanned
-      scan.found.add(rows, row => scan.key_of(row))
+      scan.found.add(rows, row => scan.key_of.call(row))
       if not is_last { return :scanning(scan) }
       :catching_up(Draft.of_scan(take scan.found, job.is_unique))
     }

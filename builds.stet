@@ -56,6 +56,7 @@ pub fn Table.create_index(edit self, take plan: IndexPlan<Row, K>) -> Job fails 
 
   @clear_abandoned_builds()
   if @index_named(plan.name) is not none or @build_named(plan.name) is not none {
+    @discard_key_of(share(take plan.key_of))
     fail NameInUse { name: plan.name }
   }
 
@@ -73,8 +74,12 @@ pub fn Table.replace_index(edit self, take plan: IndexPlan<Row, K>) -> Job fails
   }
 
   @clear_abandoned_builds()
-  if @index_named(plan.name) is none { fail :not_published }
-  if @build_named(plan.name) is not none { fail :already_being_replaced }
+  is_published = @index_named(plan.name) is not none
+  if not is_published or @build_named(plan.name) is not none {
+    @discard_key_of(share(take plan.key_of))
+    fail if is_published { :already_being_replaced } else { :not_published }
+  }
+
   @queue(plan)
 }
 
@@ -86,7 +91,7 @@ inline fn Table.queue(edit self, take plan: IndexPlan<Row, K>) -> Job {
   _ = @dropped.swap_remove(name)
   signal = tasks.Notify.new()
   @latest[name] = signal
-  pending = Pending { name, is_unique, signal, build: Build.new(key_of, batch_size) }
+  pending = Pending { name, is_unique, signal, build: Build.new(share(key_of), batch_size) }
   job = pending.job()
   @builds.push(pending)
   job
@@ -199,7 +204,7 @@ internal fn Table.begin<Row, K: Packable>(edit self, job: Job) -> Start<Row, K>?
 internal fn Table.sample(self, job: Job, slots: [u32]) -> List<K> {
   build = @builds[@position_of(job) else return []].build
   for slot in slots { @rows.prefetch(slot) }
-  slots.filter_map(slot => @rows.in_slot(slot).map(row => build.key_of(row)))
+  slots.filter_map(slot => @rows.in_slot(slot).map(row => build.key_of.call(row)))
 }
 
 // This and the builder's other steps return none if the build has ended.
@@ -351,7 +356,7 @@ internal fn Table.leave(edit self, job: Job) -> Build<Row, K>? uses tasks {
 fn Table.end_build(edit self, at: Int) {
   pending = @builds.remove(at)
   wake(pending.signal)
-  worker = pending.builder else return
+  worker = pending.builder else return @discard_key_of(pending.build.key_of)
   worker.last_wake.cancel()
   @leaving.push(pending)
 }
@@ -360,7 +365,9 @@ fn Table.end_build(edit self, at: Int) {
 fn Table.clear_abandoned_builds(edit self) {
   @cancel_abandoned_builds()
   while @leaving.find_where(pending => pending.is_abandoned()) is some(at) {
-    if @leaving[at].build.return_rows(edit @rows) { _ = @leaving.swap_remove(at) }
+    if @leaving[at].build.return_rows(edit @rows) {
+      @discard_key_of(@leaving.swap_remove(at).build.key_of)
+    }
   }
 }
 

@@ -8,6 +8,11 @@ type Garbage<Row: Owned + Copy, K: Key + Ordered + Copy + Owned> =
   | index(Frozen<Index<Row, K>>)
   | entries(Frozen<Entries<K>>)
   | duplicates(Frozen<List<Duplicate<K>>>)
+  | key_of(KeyOf<Row, K>)
+
+// A program can have any number of plans refused, and never call a function that frees them. Past
+// this many they're freed under the lock, since a pause is better than running out of memory.
+const most_discarded_key_functions = 32
 
 fn free_garbage<Row: Owned + Copy, K: Key + Ordered + Copy + Owned>(table: port Table<Row, K>) {
   _ = table.take_garbage()
@@ -17,4 +22,11 @@ internal fn Table.take_garbage(edit self) -> List<Garbage<Row, K>> { @garbage.ta
 
 fn Table.discard(edit self, take status: Status<K>) {
   if take status is :duplicates(list) { @garbage.push(:duplicates(list)) }
+}
+
+// For a key function that no builder will come back for.
+fn Table.discard_key_of(edit self, take key_of: KeyOf<Row, K>) {
+  if @garbage.count(item => item is :key_of(_)) < most_discarded_key_functions {
+    @garbage.push(:key_of(key_of))
+  }
 }

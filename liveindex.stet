@@ -15,7 +15,7 @@ pub module
 part writes, removals, queries, builds, builder, catalog, snapshot, garbage, terms, laws
 
 import tasks
-import ./core/build as building { Batch, Build, Stretch }
+import ./core/build as building { Batch, Build, KeyOf, Stretch, share }
 import ./core/draft { Draft, Scanned }
 import ./core/entries { Change, Entries, Move, has_distinct_changes }
 import ./core/packing { Packable, Packer }
@@ -103,7 +103,7 @@ pub port type Table<Row: Owned + Copy, K: Key + Ordered + Copy + Owned> {
 type Index<Row: Owned + Copy, K: Key + Ordered + Copy + Owned> {
   name: Text,
   signal: tasks.Notify,
-  key_of: fn(Row) -> K,
+  key_of: KeyOf<Row, K>,
   is_unique: Bool,
   entries: Entries<K>,
 }

@@ -870,6 +870,15 @@ test "a name's old duplicates are freed by its next builder, even if that comes 
   expect Pairs.garbage.is_empty()
 }
 
+test "refused plans don't pile up without end, and the next build frees them" {
+  job = create_left_index(false)
+  for _ in 0..100 { expect create_left_index(false) fails NameInUse { .. } }
+  expect Pairs.garbage.size == 32
+
+  build(Pairs, job)
+  expect Pairs.garbage.is_empty()
+}
+
 fn replace_left_index() -> Job {
   Pairs.replace_index(IndexPlan { name: "left", key_of: key_in(_, Field.sum), batch_size: 2 })
 }

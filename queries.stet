@@ -41,11 +41,11 @@ pub fn Table.range(self, index: Str, range: Range<K>) -> List<Match<Row, K>> fai
     uses tasks {
   claim succeeds == @indexes.any(published => published.name == index)
   claim if succeeds and @index_for(index) is some(used) {
-    are_matches(result, @rows, used.slots_in(@rows, range), used.key_of)
+    are_matches(result, @rows, used.slots_in(@rows, range), used.key_of.call)
   }
 
   published = @published(index)
-  @matches_in(published.slots_in(@rows, range), row => published.key_of(row))
+  @matches_in(published.slots_in(@rows, range), row => published.key_of.call(row))
 }
 
 // Returns the slots of the rows that the range takes in, in the index's order.

@@ -61,7 +61,7 @@ internal fn Table.try_remove_range(
 
   // It returns what `range` claims to, and those are just the rows that are gone.
   claim if succeeds and result is :done(removed) and (old self).index_for(index) is some(used) {
-    are_matches(removed, old @rows, used.slots_in(old @rows, range), used.key_of)
+    are_matches(removed, old @rows, used.slots_in(old @rows, range), used.key_of.call)
   }
 
   claim if succeeds and result is :done(removed) { @has_lost_just(removed, old self) }
@@ -90,14 +90,13 @@ internal fn Table.try_remove_range(
     if pending.build.is_holding_writers(count) { return :held(pending.job(), count) }
   }
 
-  key_of = copy published.key_of
-  :done(@remove_rows(slots, key_of))
+  :done(@remove_rows(slots, published.key_of))
 }
 
 // Rows are moved to the result, so that they needn't be copied and then freed under the lock.
-fn Table.remove_rows(edit self, slots: [u32], key_of: fn(Row) -> K) -> List<Match<Row, K>> {
+fn Table.remove_rows(edit self, slots: [u32], key_of: KeyOf<Row, K>) -> List<Match<Row, K>> {
   proved require every pending in @builds { pending.build.has_room_to_remove(slots) }
-  claim are_matches(result, old @rows, slots, key_of)
+  claim are_matches(result, old @rows, slots, key_of.call)
   claim @has_lost_just(result, old self)
   claim @has_kept_indexes_of(old self), @has_kept_builds_of(old self)
 
@@ -105,7 +104,7 @@ fn Table.remove_rows(edit self, slots: [u32], key_of: fn(Row) -> K) -> List<Matc
   removed.reserve(slots.size)
   for at, slot in slots {
     invariant every pending in @builds { pending.build.has_room_to_remove(slots[at..]) }
-    invariant are_matches(removed, old @rows, slots[..at], key_of)
+    invariant are_matches(removed, old @rows, slots[..at], key_of.call)
     invariant @has_lost_just(removed, old self)
     invariant @has_kept_indexes_of(old self), @has_kept_builds_of(old self)
 
@@ -116,7 +115,7 @@ fn Table.remove_rows(edit self, slots: [u32], key_of: fn(Row) -> K) -> List<Matc
       @builds[n].build.has_room_for_rest(before[n].build, slots[at..])
     }
 
-    removed.push(Match { key: key_of(row), id, row })
+    removed.push(Match { key: key_of.call(row), id, row })
   }
 
   removed

@@ -3,10 +3,10 @@
 part of liveindex
 
 // The table as it was when a switch was called off.
-type Snapshot<Row: Owned + Copy, K: Owned> { rows: Loan<Row>, key_of: fn(Row) -> K }
+type Snapshot<Row: Owned + Copy, K: Owned> { rows: Loan<Row>, key_of: KeyOf<Row, K> }
 
 spec fn Snapshot.key_at<Row, K: Copy>(self, slot: u32) -> K? {
-  if @rows.row_at(slot) is some(row) { @key_of(row) } else { none }
+  if @rows.row_at(slot) is some(row) { @key_of.call(row) } else { none }
 }
 
 // Whether the duplicate names two or more rows, and they're just the ones that have its key.
@@ -98,6 +98,6 @@ proof fn names_a_group<Row: Owned + Copy, K: Key + Ordered + Copy + Owned>(
 fn Snapshot.duplicate_in<Row, K: Equal + Copy>(self, slots: [u32]) -> Duplicate<K> {
   claim @names(result, slots)
 
-  key = @key_of(@rows.row_in(slots[0]).1)
+  key = @key_of.call(@rows.row_in(slots[0]).1)
   Duplicate { key, rows: slots.map(slot => @rows.row_in(slot).0) }
 }

@@ -8,7 +8,7 @@ spec fn Index.is_exact(self, rows: Rows<Row>) -> Bool {
 }
 
 spec fn Index.key_in(self, row: Row?) -> K? {
-  if row is some(live) { @key_of(live) } else { none }
+  if row is some(live) { @key_of.call(live) } else { none }
 }
 
 // The index that answers queries under this name.
@@ -30,7 +30,7 @@ spec fn Table.has_queued(self, plan: IndexPlan<Row, K>, job: Job) -> Bool {
     and job.is_unique == plan.is_unique
     and @builds.last() is some(queued)
     and queued.job() == job
-    and identical(queued.build.key_of, plan.key_of)
+    and identical(queued.build.key_of.call, plan.key_of)
     and queued.build.batch_size() == plan.batch_size
 }
 

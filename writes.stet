@@ -334,8 +334,8 @@ fn Write.new_row(self) -> read Row? {
 
 // The change has no keys if the write keeps the row's key.
 fn Index.change_for(self, id: RowId, before: read Row?, after: read Row?) -> Change<K> {
-  stale = before.map(row => @key_of(row))
-  fresh = after.map(row => @key_of(row))
+  stale = before.map(row => @key_of.call(row))
+  fresh = after.map(row => @key_of.call(row))
   if stale == fresh { return Change { slot: id.slot, stale: none, fresh: none } }
   Change { slot: id.slot, stale, fresh }
 }

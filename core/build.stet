@@ -30,8 +30,17 @@ pub data Batch<T> { items: List<T>, is_last: Bool }
 // The same for the scan, whose rows are borrowed.
 pub data Stretch<Row: Owned + Copy> { rows: Loan<Row>, is_last: Bool }
 
+// A stored function owns its arguments, which may be a large lookup table. So the table, its builds
+// and their builders all share one, and nothing copies it.
+pub type KeyOf<Row, K> = Frozen<KeyFunction<Row, K>>
+pub data KeyFunction<Row, K> { call: fn(Row) -> K }
+
+pub fn share<Row, K>(take key_of: fn(Row) -> K) -> KeyOf<Row, K> {
+  Frozen.of(KeyFunction { call: key_of })
+}
+
 pub type Build<Row: Owned + Copy, K: Key + Ordered + Copy + Owned> {
-  pub readonly key_of: fn(Row) -> K,
+  pub readonly key_of: KeyOf<Row, K>,
   pub readonly phase: Phase,
   slots_scanned: Size = 0,
   changes_taken: Size = 0,
@@ -55,7 +64,7 @@ spec fn is_behind(phase: Phase, slots_scanned: Int, slot: u32) -> Bool {
 pub spec fn Build.batch_size(self) -> Int { @log.batch_size }
 
 pub spec fn Build.key_in(self, row: Row?) -> K? {
-  if row is some(live) { @key_of(live) } else { none }
+  if row is some(live) { @key_of.call(live) } else { none }
 }
 
 // The key that the builder has been given for a slot, as the table reckons it when `row` is there.
@@ -71,7 +80,7 @@ pub spec fn Build.key_given_in(self, rows: Rows<Row>, slot: u32) -> K? {
   @key_given(slot, rows.row_at(slot))
 }
 
-pub fn Build.new(take key_of: fn(Row) -> K, batch_size: BatchSize) -> Build<Row, K> {
+pub fn Build.new(take key_of: KeyOf<Row, K>, batch_size: BatchSize) -> Build<Row, K> {
   claim result.phase == :queued and result.batch_size() == batch_size
   claim identical(result.key_of, key_of)
 
@@ -262,7 +271,9 @@ pub fn Build.note_write(edit self, rows: Rows<Row>, id: RowId, row: read Row?) {
   claim if @phase is :sorting | :catching_up | :switching
       or (@phase == :scanning and id.slot < @slots_scanned) {
     @log.has(id.slot)
-      or (rows.get(id) is some(before) and row is some(after) and @key_of(before) == @key_of(after))
+      or (rows.get(id) is some(before)
+        and row is some(after)
+        and @key_of.call(before) == @key_of.call(after))
   }
 
   // The write doesn't make the table forget which key the builder has, for this row or another.
@@ -283,7 +294,7 @@ pub fn Build.note_write(edit self, rows: Rows<Row>, id: RowId, row: read Row?) {
 
   if @pace.credit is not none and @adds_to_backlog(rows, id, row) { @pace.spend() }
   if @needs_record(rows, id, row) {
-    @log.append(Record { slot: id.slot, stale: rows.get(id).map(before => @key_of(before)) })
+    @log.append(Record { slot: id.slot, stale: rows.get(id).map(before => @key_of.call(before)) })
   }
 }
 
@@ -312,7 +323,7 @@ fn Build.take_batch(edit self, rows: Rows<Row>) -> List<Change<K>> {
   for record in records { rows.prefetch(record.slot) }
   var changes = List<Change<K>>()
   for record in take records {
-    fresh = rows.in_slot(record.slot).map(row => @key_of(row))
+    fresh = rows.in_slot(record.slot).map(row => @key_of.call(row))
     changes.push(Change { slot: record.slot, stale: take record.stale, fresh })
   }
 
@@ -344,7 +355,7 @@ fn Build.needs_record(self, rows: Rows<Row>, id: RowId, row: read Row?) -> Bool 
   if not @has_passed(id.slot) or @log.has(id.slot) { return false }
   before = rows.get(id) else return true
   after = row else return true
-  @key_of(before) != @key_of(after)
+  @key_of.call(before) != @key_of.call(after)
 }
 
 // Once writers are slowed, what's in the log and all that they've earned, in halves of a change.

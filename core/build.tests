@@ -11,7 +11,7 @@ fn entry(key: Int, slot: u32) -> Entry<Int> { Entry { key, slot } }
 type Fixture { rows: Rows<Int>, build: Build<Int, Int> }
 
 fn Fixture.new(size: Size, batch_size: BatchSize = 2) -> Fixture {
-  var rows = Rows<Int>.new(), build = Build<Int, Int>.new(tens, batch_size)
+  var rows = Rows<Int>.new(), build = Build<Int, Int>.new(share(tens), batch_size)
   for slot in 0..size { rows.insert(slot * 10) }
   expect build.begin()
   Fixture { rows, build }
