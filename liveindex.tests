@@ -47,14 +47,25 @@ fn try_removing<K: Key + Ordered + Copy + Owned>(
 // A job, and the field that its index is keyed on.
 data Keyed { job: Job, field: Field }
 
+// A job that no builder has taken.
+data Queued { keyed: Keyed, has_request_ended: Bool }
+
 // What the test knows of one name. Each is a field's name, and its first build is on that field.
 type State<K: Key + Ordered + Copy + Owned> {
   serving: Keyed? = none,
+  queued: Queued? = none,
   building: (Keyed, Stage<Pair, K>)? = none,
   duplicates_at_switch: List<Duplicate<K>> = [],
 
   // The name's status whenever it has no build.
   status: Status<K>? = none,
+}
+
+fn State.has_build(self) -> Bool { @queued is not none or @building is not none }
+
+// Whether the name's build, if it has one, keeps out a new one.
+fn State.is_held(self) -> Bool {
+  @building is not none or (@queued is some(queued) and not queued.has_request_ended)
 }
 
 // `keys` has the function that gives each field's key.
@@ -120,15 +131,20 @@ fn Model.check(self, table: port Table<Pair, K>) {
     state = @states[Int(name)]
     if state.serving is some(serving) {
       expect table.range(name.name, Range {}) == @index_on(serving.field)
-    } else if state.building is not none {
+    } else if state.has_build() {
       expect table.range(name.name, Range {}) fails :still_building
     } else {
       expect table.range(name.name, Range {}) fails :no_such_index
     }
 
     status = table.status(name.name)
-    expect if state.building is none { status == state.status } else { status is :building(_) }
-    if state.serving is not none or state.building is not none {
+    expect if state.has_build() {
+      status is :building(progress) and (progress.phase == :queued) == (state.queued is not none)
+    } else {
+      status == state.status
+    }
+
+    if state.serving is not none or state.has_build() {
       list.push(IndexInfo {
         name: name.name,
         is_serving: state.serving is not none,
@@ -199,7 +215,7 @@ fn Model.remove_any_range(
   key_count: Int,
 ) {
   serving = @states[Int(name)].serving else {
-    is_building = @states[Int(name)].building is not none
+    is_building = @states[Int(name)].has_build()
     refusal: QueryError = if is_building { :still_building } else { :no_such_index }
     expect try_removing(table, name.name, Range {}) fails refusal
     return
@@ -220,7 +236,72 @@ fn Model.remove_any_range(
   }
 }
 
-// Starts a first build, or a replacement on `new_field` if the name has an index.
+// Queues a first build, or a replacement on `new_field` if the name has an index. That's done by
+// the test's own unit of work, or else in a request that then ends.
+fn Model.queue(
+  edit self,
+  table: port Table<Pair, K>,
+  name: Field,
+  new_field: Field,
+  is_unique: Bool,
+  batch_size: BatchSize,
+  is_in_request: Bool = false,
+) {
+  is_replacement = @states[Int(name)].serving is not none
+  field = if is_replacement { new_field } else { name }
+  plan = IndexPlan { name: name.name, key_of: @keys[Int(field)], is_unique, batch_size }
+  job = if is_in_request {
+    tasks.isolated(() => queue_on(table, plan, is_replacement))
+  } else {
+    queue_on(table, plan, is_replacement)
+  }
+
+  for edit ended in @endings {
+    if ended.0.name == job.name and ended.1 != :published { ended.1 = :replaced }
+  }
+
+  if @states[Int(name)].queued is some(earlier) {
+    @endings.push((earlier.keyed.job, :replaced))
+    build(table, earlier.keyed.job)
+  }
+
+  @states[Int(name)].queued = Queued {
+    keyed: Keyed { job, field },
+    has_request_ended: is_in_request,
+  }
+
+  @try_refused_plans(table, name)
+}
+
+fn queue_on<K: Key + Ordered + Copy + Owned>(
+  table: port Table<Pair, K>,
+  plan: IndexPlan<Pair, K>,
+  is_replacement: Bool,
+) -> Job {
+  if is_replacement { table.replace_index(plan) } else { table.create_index(plan) }
+}
+
+// Makes whichever of the two calls have to fail. They mustn't end a job that would give way.
+fn Model.try_refused_plans(self, table: port Table<Pair, K>, name: Field) {
+  state = @states[Int(name)]
+  plan = IndexPlan { name: name.name, key_of: @keys[Int(name)] }
+  if state.serving is not none or state.is_held() {
+    expect table.create_index(plan) fails NameInUse { .. }
+  }
+
+  if state.serving is none {
+    expect table.replace_index(plan) fails :not_published
+  } else if state.is_held() {
+    expect table.replace_index(plan) fails :already_being_replaced
+  }
+}
+
+fn Model.begin_queued(edit self, table: port Table<Pair, K>, name: Field) {
+  queued = @states[Int(name)].queued.take() else return
+  @states[Int(name)].building = (queued.keyed, begin_on(table, queued.keyed.job))
+  @try_refused_plans(table, name)
+}
+
 fn Model.start(
   edit self,
   table: port Table<Pair, K>,
@@ -229,24 +310,13 @@ fn Model.start(
   is_unique: Bool,
   batch_size: BatchSize,
 ) {
-  is_replacement = @states[Int(name)].serving is not none
-  field = if is_replacement { new_field } else { name }
-  plan = IndexPlan { name: name.name, key_of: @keys[Int(field)], is_unique, batch_size }
-  job = if is_replacement { table.replace_index(plan) } else { table.create_index(plan) }
-  expect table.create_index(plan) fails NameInUse { .. }
-  refusal: ReplaceError = if is_replacement { :already_being_replaced } else { :not_published }
-  expect table.replace_index(plan) fails refusal
-
-  for edit ended in @endings {
-    if ended.0.name == job.name and ended.1 != :published { ended.1 = :replaced }
-  }
-
-  @states[Int(name)].building = (Keyed { job, field }, begin_on(table, job))
+  @queue(table, name, new_field, is_unique, batch_size)
+  @begin_queued(table, name)
 }
 
 // Takes the next step of the name's build, if it has one.
 fn Model.advance(edit self, table: port Table<Pair, K>, name: Field) {
-  (keyed, stage) = @states[Int(name)].building.take() else return
+  (keyed, stage) = @states[Int(name)].building.take() else return @begin_queued(table, name)
   if stage is :switching(_) {
     @states[Int(name)].duplicates_at_switch = @duplicates_on(keyed.field)
   }
@@ -261,16 +331,18 @@ fn Model.advance(edit self, table: port Table<Pair, K>, name: Field) {
 }
 
 fn Model.cancel(edit self, table: port Table<Pair, K>, name: Field) {
-  expect table.cancel(name.name) == (@states[Int(name)].building is not none)
+  expect table.cancel(name.name) == @states[Int(name)].has_build()
   @note_cancel(name)
   expect table.status(name.name) == @states[Int(name)].status
 }
 
 fn Model.note_cancel(edit self, name: Field) {
-  (keyed, stage) = @states[Int(name)].building.take() else return
+  edit state = @states[Int(name)]
+  if state.has_build() { state.status = :canceled }
+  if state.queued.take() is some(queued) { @endings.push((queued.keyed.job, :canceled)) }
+  (keyed, stage) = state.building.take() else return
   @canceled.push((keyed.job, stage))
   @endings.push((keyed.job, :canceled))
-  @states[Int(name)].status = :canceled
 }
 
 fn Model.drop(edit self, table: port Table<Pair, K>, name: Field) {
@@ -309,13 +381,15 @@ fn Model.note_ending(edit self, table: port Table<Pair, K>, keyed: Keyed, name: 
 }
 
 // How a run picks its steps. They use the names of the first `field_count` fields.
-// `share_of_ranges` is how many of the steps that aren't single writes remove a range.
+// `share_of_ranges` is how many of the steps that aren't single writes remove a range, and
+// `share_left_queued` is how many jobs aren't begun at once.
 data Mix {
   key_count: Int,
   field_count: Int,
   batch_size: BatchSize,
   share_of_writes: F64,
   share_of_ranges: F64,
+  share_left_queued: F64 = 0.0,
 }
 
 fn Model.take_any_step(edit self, table: port Table<Pair, K>, edit rng: random.Rng, mix: Mix) {
@@ -330,16 +404,21 @@ fn Model.take_any_step(edit self, table: port Table<Pair, K>, edit rng: random.R
     @drop(table, name)
   } else if rng.chance(0.1) {
     @step_canceled_builder(table)
-  } else if @states[Int(name)].building is none {
-    @start(table, name, Field.all[rng.below(Field.all.size)], rng.chance(0.6), mix.batch_size)
-  } else {
+  } else if @states[Int(name)].is_held() or (@states[Int(name)].has_build() and rng.chance(0.5)) {
     @advance(table, name)
+  } else {
+    (field, is_unique) = (Field.all[rng.below(Field.all.size)], rng.chance(0.6))
+    if rng.chance(mix.share_left_queued) {
+      @queue(table, name, field, is_unique, mix.batch_size, is_in_request: rng.chance(0.7))
+    } else {
+      @start(table, name, field, is_unique, mix.batch_size)
+    }
   }
 }
 
 // Writes go on until the last build has ended, and then some more reach the published indexes.
 fn Model.finish(edit self, table: port Table<Pair, K>, edit rng: random.Rng, mix: Mix) {
-  while @states.any(state => state.building is not none) {
+  while @states.any(state => state.has_build()) {
     for name in Field.all {
       @advance(table, name)
       @write(table, @random_write(edit rng, mix.key_count))
@@ -362,6 +441,7 @@ fn run_small_table<K: Key + Ordered + Copy + Owned>(
     batch_size: rng.between(1, 4),
     share_of_writes: 0.3 + rng.float() * 0.6,
     share_of_ranges: [0.0, 0.1, 0.3][rng.below(3)],
+    share_left_queued: [0.0, 0.5][rng.below(2)],
   }
 
   for _ in 0..rng.below(12) {
@@ -483,7 +563,7 @@ fn outcome_of_removing(name: Field, range: Range<Int>) -> Outcome {
 fn outcome_now(model: Model<Int>, name: Field, meant: Keyed, range: Range<Int>) -> Outcome {
   state = model.states[Int(name)]
   serving = state.serving
-    else return :refused(if state.building is none { :no_such_index } else { :still_building })
+    else return :refused(if state.has_build() { :still_building } else { :no_such_index })
   if serving == meant { :removed(model.rows_in(meant.field, range)) } else { :index_replaced }
 }
 
