@@ -21,6 +21,7 @@
 15. A range removal removes all of its rows or none. No caller sees some gone and others still there, and one that fails removes nothing.
 16. A range removal takes rows only by the index that served when it was called.
 17. On plain threads, the size of what a key function carries lengthens no write, removal or query, and no pause for other callers. The open question has the one exception.
+18. A job that nobody has taken never holds its name after the request or thread that queued it has ended. A build that has begun never gives way.
 
 ## Other rules
 - The package supplies the builder, and the program calls it on a thread of its own. A package may start threads only if its users trust it with all of their program's rights.
@@ -40,13 +41,14 @@
 - A failed build's duplicates are kept until a later build takes its name, even if the name's index is dropped meanwhile. So if two callers share a name, one may never see its list.
 - `build` and `drop_index` free what the table has finished with, on their callers' threads. So if a name with duplicates is used again and that job is never given to `build`, the list stays in memory until the next of those calls. So does the key function of a refused plan, of a job that ended in the queue, or of a builder that was stopped.
 - A write that would break several unique indexes is refused by the one whose name was published first. A replacement keeps its name's place.
-- Several builds can run at once, but only one for each name. A name is free when it has neither a published index nor an unfinished build.
-- A replacement is built like any other index, and may differ in its key and uniqueness. It's refused if the name has no published index, or is already being replaced.
+- Several builds can run at once, but only one for each name. A name is free when it has neither a published index nor an unfinished build, apart from a job that gives way.
+- A job that would give way is an unfinished build in every other respect, until a later one is queued under its name. So it's listed, a query says `:still_building`, and a wait for it goes on.
+- A replacement is built like any other index, and may differ in its key and uniqueness. It's refused if the name has no published index, or is already being replaced by a build that doesn't give way.
 - Until a replacement's switch, the old index answers queries, follows writes and refuses duplicates, and the new one refuses nothing. The new one then takes over in one step, and no later write runs the old `key_of`.
 - A drop removes a published index at once, and cancels any replacement of it. Without a published index it changes nothing, so a first build goes on.
 - The list has each name with a published index or an unfinished build, as of one moment, in order of the names' bytes. A name that isn't serving is listed as not unique, whatever its build's plan says.
 - A name's status is that of its latest build, even while an older index serves. After a drop it's `:dropped`, until the name is used again.
 - A wait gives `:published` while that job's own index serves, and `:replaced` once it's swapped out. If it's dropped, the wait gives `:dropped`, and then `:replaced` once the name is used again. Any other job keeps its own ending until a later build takes the name.
-- A build is canceled if its builder's task is canceled, passes its deadline or is stopped. No later write runs its `key_of`. A cancel releases writers at once, but a builder that's sorting returns only after the sort.
+- A build that has begun is canceled if its builder's task is canceled, passes its deadline or is stopped. No later write runs its `key_of`. A cancel releases writers at once, but a builder that's sorting returns only after the sort.
 - `update` replaces a whole row, and the last one wins. A row's id is never given to another row.
 - A table has at most 2^32 slots.

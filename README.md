@@ -74,6 +74,11 @@ The key and uniqueness may both change. Until the switch, the old index answers 
 
 **Paging across a switch may skip or repeat rows.** A page that's asked for after the switch goes on from the given key and id in the new index, where the rows may be in another order. If that matters, start again from the first page when a wait for the old index's job gives `:replaced`.
 
+### A job that nobody takes
+A builder that's stopped before it has taken its job leaves that job queued, and so does a request that never hands it to one. Such a job gives way once the request or thread that queued it has ended, however it ended. Creating or replacing under its name then works as if the job weren't there. If that succeeds, a wait for the old job gives `:replaced`, and building it does nothing. Until then it stays queued, and can be built or canceled. A build that has begun never gives way.
+
+A request here is a server's request, a pool task or a `tasks.isolated` call. The threads of a `cores.Crew` last until `with_threads` returns, and main's until the program ends. So a job that one of those has queued and won't build needs a `cancel`.
+
 ### Removing a range
 ```stet
 removed = liveindex.remove_range(Listings, "price", Range { at_least: 200, at_most: 300 })
@@ -127,7 +132,8 @@ The rest of the rules are proved for every index, packed or not.
 - A query succeeds exactly when a published index has that name. Which rows it returns is only tested.
 - No two published indexes have one name, and a name loses its index only by a drop.
 - A build gets the name, key function, uniqueness and batch size of its plan.
-- Creating fails if the name has a published index. Replacing fails with `:not_published` exactly if it has none, and with `:already_being_replaced` only if it has a build.
+- Creating fails if the name has a published index. Replacing fails with `:not_published` exactly if it has none. Otherwise either one fails only if the name has a build that has begun, or a job whose request or thread was found to be still running.
+- A build that has begun never gives way to another. That a job keeps its name while its request runs is only tested.
 - Only a write, a range removal, a build's publishing and a drop change a published index. So a replacement that doesn't publish leaves the old index alone. One that does takes over in one step, and changes no other index.
 - A drop says whether the name had an index, and changes nothing if it hadn't. Otherwise it removes that index and ends any replacement, and changes no row, other index or other build.
 - `list_indexes` gives just the names that have an index or a build, once each and in order. It's right about which are serving, which of those are unique, and which have a build.
@@ -171,7 +177,8 @@ The rest of the rules are proved for every index, packed or not.
 - That `insert`, `update`, `remove` and `remove_range` wait and try again, and that a woken writer goes on. That includes `remove_range` telling each try which index the first one found.
 - That no other thread sees part of a range removal. It rests on the table's lock, which is held for the whole of it.
 - That a builder that was stopped is noticed, that a live one is never taken for stopped, and that calls other than writes and range removals end no other build as they clear it away.
-- What `status` and `wait` report, and that a free name can be created.
+- That the table notes which request or thread queued a job.
+- What `status` and `wait` report.
 - That old indexes and duplicates are set aside under the lock, and freed after it. The pauses and the memory were measured by hand.
 - That what a key function carries holds nobody up. test/lookups.stet times that with 1.7M postcodes.
 - When writers begin to be slowed, that they get their share, and that the scan ends against writers that keep inserting.

@@ -28,7 +28,7 @@ pub type Status<K: Owned> =
 // Two or more rows that share a key.
 pub data Duplicate<K> { key: K, rows: List<RowId> }
 
-// An index or an unfinished build already has this name.
+// An index already has this name, or an unfinished build that doesn't give way.
 pub data NameInUse { name: Text }
 
 NameInUse is Shown {
@@ -46,7 +46,8 @@ ReplaceError is Shown {
   }
 }
 
-// Queues a build. It costs writers nothing until some thread calls `build` with the job.
+// Queues a build. It costs writers nothing until some thread calls `build` with the job. If none
+// has by the time the calling request or thread ends, the job gives way to the next of its name.
 pub fn Table.create_index(edit self, take plan: IndexPlan<Row, K>) -> Job fails NameInUse
     uses tasks {
   claim if succeeds { @has_queued(plan, result) }
@@ -54,8 +55,16 @@ pub fn Table.create_index(edit self, take plan: IndexPlan<Row, K>) -> Job fails 
   // So it never replaces an index.
   claim if any index in old @indexes { index.name == plan.name } { fails }
 
+  // Nor is it refused for a job that gives way.
+  claim if fails {
+    (any index in @indexes { index.name == plan.name }) or any pending in @builds {
+      pending.name == plan.name
+        and (pending.build.phase != :queued or has_ended(pending.queued_by) returned false)
+    }
+  }
+
   @clear_abandoned_builds()
-  if @index_named(plan.name) is not none or @build_named(plan.name) is not none {
+  if @index_named(plan.name) is not none or @has_build_holding(plan.name) {
     @discard_key_of(share(take plan.key_of))
     fail NameInUse { name: plan.name }
   }
@@ -70,12 +79,15 @@ pub fn Table.replace_index(edit self, take plan: IndexPlan<Row, K>) -> Job fails
   claim if succeeds { @has_queued(plan, result) }
   claim (fails :not_published) == not any index in @indexes { index.name == plan.name }
   claim if fails :already_being_replaced {
-    any pending in @builds { pending.name == plan.name }
+    any pending in @builds {
+      pending.name == plan.name
+        and (pending.build.phase != :queued or has_ended(pending.queued_by) returned false)
+    }
   }
 
   @clear_abandoned_builds()
   is_published = @index_named(plan.name) is not none
-  if not is_published or @build_named(plan.name) is not none {
+  if not is_published or @has_build_holding(plan.name) {
     @discard_key_of(share(take plan.key_of))
     fail if is_published { :already_being_replaced } else { :not_published }
   }
@@ -84,14 +96,19 @@ pub fn Table.replace_index(edit self, take plan: IndexPlan<Row, K>) -> Job fails
 }
 
 inline fn Table.queue(edit self, take plan: IndexPlan<Row, K>) -> Job {
-  proved require @build_named(plan.name) is none
+  // A build that has begun never gives way.
+  proved require every pending in @builds {
+    pending.name != plan.name or pending.build.phase == :queued
+  }
 
   IndexPlan { name, key_of, is_unique, batch_size } = take plan
+  if @build_named(name) is some(at) { @end_build(at) }
   if take @failures.swap_remove(name) is some(failure) { @discard(failure) }
   _ = @dropped.swap_remove(name)
   signal = tasks.Notify.new()
   @latest[name] = signal
-  pending = Pending { name, is_unique, signal, build: Build.new(share(key_of), batch_size) }
+  build = Build.new(share(key_of), batch_size)
+  pending = Pending { name, is_unique, signal, build, queued_by: tasks.current_unit() }
   job = pending.job()
   @builds.push(pending)
   job
@@ -167,8 +184,8 @@ pub fn wait<Row: Owned + Copy, K: Key + Ordered + Copy + Owned>(
   job: Job,
   timeout: Duration = forever,
 ) -> Status<K> fails tasks.CancelReason uses tasks {
-  has_ended = job.signal.wait_until(timeout, () => not table.is_pending(job))
-  if not has_ended and tasks.cancel_reason() is some(reason) { fail reason }
+  is_over = job.signal.wait_until(timeout, () => not table.is_pending(job))
+  if not is_over and tasks.cancel_reason() is some(reason) { fail reason }
   table.status_of(job)
 }
 
@@ -402,6 +419,12 @@ fn Table.index_named(self, name: Str) -> Int? { @indexes.find_where(index => ind
 
 fn Table.build_named(self, name: Str) -> Int? { @builds.find_where(other => other.name == name) }
 
+// Whether the name has a build that won't give way to a new one.
+fn Table.has_build_holding(self, name: Str) -> Bool {
+  pending = @builds[@build_named(name) else return false]
+  pending.build.phase != :queued or not has_ended(pending.queued_by)
+}
+
 // The signal is enough to tell builds apart, but a proof only knows that their names differ.
 fn Table.position_of(self, job: Job) -> Int? {
   @builds.find_where(pending => pending.signal == job.signal and pending.name == job.name)
@@ -413,8 +436,9 @@ fn Pending.wake_held_writers(self) {
   if @build.is_slowing_writers() { wake(@signal) }
 }
 
-// Claims can name this call, as they can't name std's.
+// Claims can name these calls, as they can't name std's.
 fn wake(signal: tasks.Notify) { signal.wake_all() }
+fn has_ended(unit: tasks.UnitId) -> Bool { unit.has_ended() }
 
 fn Pending.is_abandoned(self) -> Bool { has_stopped(@builder) }
 

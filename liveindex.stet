@@ -115,6 +115,7 @@ type Pending<Row: Owned + Copy, K: Key + Ordered + Copy + Owned> {
   is_unique: Bool,
   signal: tasks.Notify,
   build: Build<Row, K>,
+  queued_by: tasks.UnitId,
   builder: Builder? = none,
 }
 

@@ -22,6 +22,7 @@ type Fate =
   | has_duplicates
   | canceled_in_queue
   | dropped_in_queue
+  | gave_way
   | name_in_use
   | not_published
   | already_being_replaced
@@ -106,6 +107,7 @@ locked port Watched = Watch
 fn longest_wait(fate: Fate, districts: Districts) -> Duration {
   with Listings = liveindex.Table<Listing, Int>.new(), Watched = Watch {} {
     ids = List.filled_by(row_count, number => liveindex.insert(Listings, listing(number / 2)))
+    if fate == :gave_way { queue_on_a_thread_that_ends(districts) }
     cores.each(2, core => if core == 0 {
       meet(fate, districts)
       Watched.end()
@@ -115,6 +117,10 @@ fn longest_wait(fate: Fate, districts: Districts) -> Duration {
 
     Watched.longest_time()
   }
+}
+
+fn queue_on_a_thread_that_ends(districts: Districts) {
+  cores.each(2, core => if core == 1 { _ = Listings.create_index(plan_with(districts)) })
 }
 
 // Makes each kind of write and query until the watch is over, and once more.
@@ -157,6 +163,7 @@ fn meet(fate: Fate, districts: Districts) {
       liveindex.build(Listings, Listings.create_index(small_plan()))
       _ = Listings.replace_index(plan)
     }
+    :gave_way => liveindex.build(Listings, Listings.create_index(plan))
     :name_in_use => {
       _ = Listings.create_index(small_plan())
       _ = Listings.create_index(plan) catch NameInUse(_) {}
