@@ -178,12 +178,19 @@ internal fn Table.unpublish(edit self, name: Str) -> Bool uses tasks {
   true
 }
 
+// The job was queued on a table other than the one that was asked about it.
+pub data JobOfAnotherTable { name: Text }
+
+JobOfAnotherTable is Shown {
+  fn text(self) -> Text { "the job for {@name} is another table's" }
+}
+
 // Waits until the job has ended, or for at most `timeout`, and returns its status.
 pub fn wait<Row: Owned + Copy, K: Key + Ordered + Copy + Owned>(
   table: port Table<Row, K>,
   job: Job,
   timeout: Duration = forever,
-) -> Status<K> fails tasks.CancelReason uses tasks {
+) -> Status<K> fails JobOfAnotherTable | tasks.CancelReason uses tasks {
   is_over = job.signal.wait_until(timeout, () => not table.is_pending(job))
   if not is_over and tasks.cancel_reason() is some(reason) { fail reason }
   table.status_of(job)
