@@ -77,10 +77,21 @@ type Model<K: Key + Ordered + Copy + Owned> {
 
   // What a wait has to give for each job that has ended.
   endings: List<(Job, Status<K>)> = [],
+
+  // Another table, and its latest job of each name. It queues one whenever the tested table does.
+  other: Table<Pair, K> = Table.new(),
+  other_jobs: Map<Field, Job> = Map(),
 }
 
 fn Model.new(take keys: List<fn(Pair) -> K>) -> Model<K> {
-  Model { states: keys.map(_ => State<K> {}), keys }
+  var model = Model { states: keys.map(_ => State<K> {}), keys }
+  model.queue_on_other(:left)
+  model
+}
+
+fn Model.queue_on_other(edit self, name: Field) {
+  _ = @other.cancel(name.name)
+  @other_jobs[name] = @other.create_index(IndexPlan { name: name.name, key_of: @keys[Int(name)] })
 }
 
 fn Model.key(self, row: Pair, field: Field) -> K {
@@ -122,6 +133,11 @@ fn Model.forbids(self, write: Write<Pair>) -> Bool {
 }
 
 fn Model.check(self, table: port Table<Pair, K>) {
+  for _, job in @other_jobs {
+    build(table, job)
+    expect wait(table, job) fails JobOfAnotherTable { name: job.name }
+  }
+
   expect table.size() == @rows.size
   for id, row in @rows { expect table.get(id) == row }
   for (job, ending) in @endings { expect wait(table, job) == ending }
@@ -260,6 +276,7 @@ fn Model.queue(
     if ended.0.name == job.name and ended.1 != :published { ended.1 = :replaced }
   }
 
+  @queue_on_other(name)
   if @states[Int(name)].queued is some(earlier) {
     @endings.push((earlier.keyed.job, :replaced))
     build(table, earlier.keyed.job)
