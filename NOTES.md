@@ -22,6 +22,7 @@
 16. A range removal takes rows only by the index that served when it was called.
 17. On plain threads, the size of what a key function carries lengthens no write, removal or query, and no pause for other callers. The open question has the one exception.
 18. A job that nobody has taken never holds its name after the request or thread that queued it has ended. A build that has begun never gives way.
+19. A table never answers for another table's job.
 
 ## Other rules
 - The package supplies the builder, and the program calls it on a thread of its own. A package may start threads only if its users trust it with all of their program's rights.
@@ -49,6 +50,7 @@
 - The list has each name with a published index or an unfinished build, as of one moment, in order of the names' bytes. A name that isn't serving is listed as not unique, whatever its build's plan says.
 - A name's status is that of its latest build, even while an older index serves. After a drop it's `:dropped`, until the name is used again.
 - A wait gives `:published` while that job's own index serves, and `:replaced` once it's swapped out. If it's dropped, the wait gives `:dropped`, and then `:replaced` once the name is used again. Any other job keeps its own ending until a later build takes the name.
+- A `Table` that's copied before it's given to a port isn't another table for the names that it had already used.
 - A build that has begun is canceled if its builder's task is canceled, passes its deadline or is stopped. No later write runs its `key_of`. A cancel releases writers at once, but a builder that's sorting returns only after the sort.
 - `update` replaces a whole row, and the last one wins. A row's id is never given to another row.
 - A table has at most 2^32 slots.

@@ -51,13 +51,14 @@ demo/main.stet also shows progress, a unique build that fails and is mended, and
 | `table.find(name, key)`, `range(name, Range { … })` | Query a published index. They fail with `:still_building` for an unfinished one. |
 | `table.create_index(IndexPlan { name, key_of, is_unique })` | Queues a build, and returns its job. |
 | `table.replace_index(plan)` | Does the same for a name that has a published index. It fails with `:not_published` or `:already_being_replaced`. |
-| `liveindex.build(table, job)` | Runs the builder on the calling thread. |
+| `liveindex.build(table, job)` | Runs the builder on the calling thread. It does nothing if the job has been taken, has ended or is another table's. |
 | `table.status(name)` | Gives `:building(progress)`, `:published`, `:duplicates(list)` or `:canceled`, for the latest build of that name, even while an older index serves. After a drop it gives `:dropped`, until the name is used again. |
-| `liveindex.wait(table, job, timeout)` | Waits for that job. It gives `:published` while the job's own index serves, `:dropped` if that was dropped, or how the job failed. It gives `:replaced` once that index is swapped out, or if the job has no index and its name has been used again. |
+| `liveindex.wait(table, job, timeout)` | Waits for that job. It gives `:published` while the job's own index serves, `:dropped` if that was dropped, or how the job failed. It gives `:replaced` once that index is swapped out, or if the job has no index and its name has been used again. It fails at once with `JobOfAnotherTable` if another table queued the job. |
 | `table.cancel(name)` | Ends a first build or a replacement, and releases the writers that it holds. |
 | `liveindex.drop_index(table, name)` | Removes a published index, cancels any replacement of it, and says whether there was one. A first build goes on. |
 | `table.list_indexes()` | Gives an `IndexInfo { name, is_serving, is_unique, progress }` for each name with a published index or an unfinished build, in order of name. |
 
+- **An id means something only in its own table.** In another it may name an unrelated row, which `get`, `update` or `remove` would then act on without a word.
 - A table's indexes share one key type. To index both numbers and text, use a tuple such as `(Int, Text)`.
 - Indexes are quickest and smallest if their keys can be packed into bytes. Integers of up to 64 bits, Decimals, Moments, Durations, Bool, Char and Text can, and so can tuples, lists and arrays of those. Any other key, such as a record or a refined or distinct type, gives the same answers from a plain tree. So do keys that average over 128 bytes when a large table's build begins.
 - `key_of` runs under the table's lock for each write, for each row that `range` or `remove_range` returns, and for the rows that a builder samples or takes from the log. Keep it quick, and note that a panic there can end the program.
@@ -178,7 +179,7 @@ The rest of the rules are proved for every index, packed or not.
 - That no other thread sees part of a range removal. It rests on the table's lock, which is held for the whole of it.
 - That a builder that was stopped is noticed, that a live one is never taken for stopped, and that calls other than writes and range removals end no other build as they clear it away.
 - That the table notes which request or thread queued a job.
-- What `status` and `wait` report.
+- What `status` and `wait` report, and that a table neither builds another's job nor answers for it.
 - That old indexes and duplicates are set aside under the lock, and freed after it. The pauses and the memory were measured by hand.
 - That what a key function carries holds nobody up. test/lookups.stet times that with 1.7M postcodes.
 - When writers begin to be slowed, that they get their share, and that the scan ends against writers that keep inserting.

@@ -4,9 +4,9 @@
 part of liveindex
 
 // Builds a queued index on the calling thread, which should be one that can be kept busy. It does
-// nothing if another call has already taken the job. If the calling task is canceled or passes its
-// deadline, or its unit of work is stopped, the build is canceled. But a builder that's stopped
-// before it has taken the job leaves it queued.
+// nothing if the job has been taken, has ended or is another table's. If the calling task is
+// canceled or passes its deadline, or its unit of work is stopped, the build is canceled. But a
+// builder that's stopped before it has taken the job leaves it queued.
 pub fn build<Row: Owned + Copy, K: Key + Ordered + Copy + Owned>(
   table: port Table<Row, K>,
   job: Job,

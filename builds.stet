@@ -13,7 +13,7 @@ pub data IndexPlan<Row, K> {
 }
 
 // Refers to one build. Pass it to `build`.
-pub type Job { pub readonly name: Text, is_unique: Bool, signal: tasks.Notify }
+pub type Job { pub readonly name: Text, is_unique: Bool, signal: tasks.Notify, first: tasks.Notify }
 
 // `duplicates` means that a unique build failed. It has each key that rows shared at the switch.
 // Only `wait` gives `replaced`: the job has no index that serves, and a later build has its name.
@@ -106,9 +106,10 @@ inline fn Table.queue(edit self, take plan: IndexPlan<Row, K>) -> Job {
   if take @failures.swap_remove(name) is some(failure) { @discard(failure) }
   _ = @dropped.swap_remove(name)
   signal = tasks.Notify.new()
-  @latest[name] = signal
+  first = @series.get(name)?.first else signal
+  @series[name] = Series { first, latest: signal }
   build = Build.new(share(key_of), batch_size)
-  pending = Pending { name, is_unique, signal, build, queued_by: tasks.current_unit() }
+  pending = Pending { name, is_unique, signal, first, build, queued_by: tasks.current_unit() }
   job = pending.job()
   @builds.push(pending)
   job
@@ -185,7 +186,8 @@ JobOfAnotherTable is Shown {
   fn text(self) -> Text { "the job for {@name} is another table's" }
 }
 
-// Waits until the job has ended, or for at most `timeout`, and returns its status.
+// Waits until the job has ended, or for at most `timeout`, and returns its status. It fails at once
+// if the job is another table's.
 pub fn wait<Row: Owned + Copy, K: Key + Ordered + Copy + Owned>(
   table: port Table<Row, K>,
   job: Job,
@@ -196,12 +198,13 @@ pub fn wait<Row: Owned + Copy, K: Key + Ordered + Copy + Owned>(
   table.status_of(job)
 }
 
-internal fn Table.status_of(edit self, job: Job) -> Status<K> uses tasks {
+internal fn Table.status_of(edit self, job: Job) -> Status<K> fails JobOfAnotherTable uses tasks {
+  if @series.get(job.name)?.first != job.first { fail JobOfAnotherTable { name: job.name } }
+
   @clear_abandoned_builds()
   if @indexes.any(index => index.signal == job.signal) { return :published }
   if @dropped.get(job.name) == job.signal { return :dropped }
-  latest = @latest.get(job.name) else panic("the job is from another table")
-  if latest != job.signal { return :replaced }
+  if @series.get(job.name)?.latest != job.signal { return :replaced }
   @latest_status(job.name) else panic("a job that has no index is building or has failed")
 }
 
@@ -451,4 +454,6 @@ fn Pending.is_abandoned(self) -> Bool { has_stopped(@builder) }
 
 fn has_stopped(builder: Builder?) -> Bool { builder is some(worker) and worker.unit.has_ended() }
 
-fn Pending.job(self) -> Job { Job { name: @name, is_unique: @is_unique, signal: @signal } }
+fn Pending.job(self) -> Job {
+  Job { name: @name, is_unique: @is_unique, signal: @signal, first: @first }
+}

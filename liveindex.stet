@@ -43,8 +43,8 @@ pub port type Table<Row: Owned + Copy, K: Key + Ordered + Copy + Owned> {
   // How the latest build of each name ended, if that was without an index.
   failures: Map<Text, Status<K>> = Map(),
 
-  // The signal of the latest build of each name, so that no job is given another's status.
-  latest: Map<Text, tasks.Notify> = Map(),
+  // The builds of each name that has had any, so that no job is given another's status.
+  series: Map<Text, Series> = Map(),
 
   // The signal of each index that was dropped, until its name is used again.
   dropped: Map<Text, tasks.Notify> = Map(),
@@ -114,10 +114,15 @@ type Pending<Row: Owned + Copy, K: Key + Ordered + Copy + Owned> {
   name: Text,
   is_unique: Bool,
   signal: tasks.Notify,
+  first: tasks.Notify,
   build: Build<Row, K>,
   queued_by: tasks.UnitId,
   builder: Builder? = none,
 }
+
+// The signals of a name's first and latest builds. Each of its jobs carries the first, which tells
+// them from the jobs that another table has queued under that name.
+type Series { first: tasks.Notify, latest: tasks.Notify }
 
 // A panic or a limit can stop a builder's unit of work. `last_wake` then wakes one waiting task,
 // which cancels the build and so wakes the rest.
