@@ -33,7 +33,7 @@ type Districts = Map<Text, Int>
 locked port Listings = liveindex.Table<Listing, Int>
 
 fn district(listing: Listing, districts: Districts) -> Int {
-  districts.get(listing.postcode) else panic("there's no such postcode")
+  districts.get(listing.postcode) else -1
 }
 
 fn plan_with(districts: Districts) -> IndexPlan<Listing, Int> {
@@ -106,7 +106,8 @@ locked port Watched = Watch
 
 fn longest_wait(fate: Fate, districts: Districts) -> Duration {
   with Listings = liveindex.Table<Listing, Int>.new(), Watched = Watch {} {
-    ids = List.filled_by(row_count, number => liveindex.insert(Listings, listing(number / 2)))
+    size = if fate == :builder_stopped { 1_000_000 } else { row_count }
+    ids = List.filled_by(size, number => liveindex.insert(Listings, listing(number / 2)))
     if fate == :gave_way { queue_on_a_thread_that_ends(districts) }
     cores.each(2, core => if core == 0 {
       meet(fate, districts)
@@ -175,11 +176,13 @@ fn meet(fate: Fate, districts: Districts) {
       _ = Listings.replace_index(plan) catch :already_being_replaced {}
     }
     :builder_stopped => {
-      // Its key function panics at this row. The next call clears its build away.
-      liveindex.insert(Listings, listing(postcode_count))
+      // The builder runs out of memory in its scan, and the next call clears its build away.
       job = Listings.create_index(plan)
-      tasks.isolated(() => liveindex.build(Listings, job)) catch tasks.StopReport(_) {}
-      _ = Listings.status("district")
+      limits = tasks.Limits { memory: 1 << 20 }
+      tasks.isolated(limits, () => liveindex.build(Listings, job)) catch tasks.StopReport(_) {}
+      if Listings.status("district") != :canceled {
+        fail Problem { what: "no builder was stopped" }
+      }
     }
   }
 
