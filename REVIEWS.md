@@ -1,4 +1,5 @@
 # Reviews
+Each review describes the package as it was then. Since the second, both of its bugs have been fixed, and the owner has decided its points 1 and 3, and the first review's points 1 and 4.
 
 ## 2027-01-09, at 5ca74d0
 **No bug found.**
