@@ -1,7 +1,7 @@
 import liveindex { IndexInfo, IndexPlan, Progress, Table, build }
-import ./postcodes { Listings, Listing, capitals_plan, open_site, written_plan }
+import ./listings { Addresses, Listing, capitals_plan, publish_postcodes, written_plan }
 
-with Listings = Table<Listing, Text>.new()
+with Addresses = Table<Listing, Text>.new()
 
 const queued = Progress {
   phase: :queued,
@@ -13,20 +13,20 @@ const queued = Progress {
 }
 
 test "the list has each name with an index or a build, in order" {
-  expect Listings.list_indexes().is_empty()
+  expect Addresses.list_indexes().is_empty()
 
-  _ = open_site()
+  _ = publish_postcodes()
   unique_plan = written_plan(is_unique: true)
-  build(Listings, Listings.create_index(IndexPlan { ..unique_plan, name: "reference" }))
-  _ = Listings.create_index(IndexPlan { ..written_plan(), name: "town" })
-  expect Listings.cancel("town")
-  _ = Listings.replace_index(capitals_plan(is_unique: true))
-  _ = Listings.create_index(IndexPlan {
+  build(Addresses, Addresses.create_index(IndexPlan { ..unique_plan, name: "reference" }))
+  _ = Addresses.create_index(IndexPlan { ..written_plan(), name: "town" })
+  expect Addresses.cancel("town")
+  _ = Addresses.replace_index(capitals_plan(is_unique: true))
+  _ = Addresses.create_index(IndexPlan {
     ..written_plan(is_unique: each(false, true)),
     name: "agent",
   })
 
-  expect Listings.list_indexes() == [
+  expect Addresses.list_indexes() == [
     IndexInfo { name: "agent", is_serving: false, is_unique: false, progress: queued },
     IndexInfo { name: "postcode", is_serving: true, is_unique: false, progress: queued },
     IndexInfo { name: "reference", is_serving: true, is_unique: true, progress: none },

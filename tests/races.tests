@@ -2,26 +2,26 @@
 
 import cores
 import liveindex { IndexPlan, Job, Range, RowId, Table }
-import ./helpers { Home, Homes, price_plan }
+import ./listings { Listing, Listings, price_plan }
 
 // A record can't be packed.
 data Tag { price: Int }
 
 Tag is Ordered
 
-fn tag(home: Home) -> Tag { Tag { price: home.price } }
+fn tag(listing: Listing) -> Tag { Tag { price: listing.price } }
 
-locked port Tagged = Table<Home, Tag>
+locked port Tagged = Table<Listing, Tag>
 
-with Homes = Table<Home, Int>.new(), Tagged = Table<Home, Tag>.new()
+with Listings = Table<Listing, Int>.new(), Tagged = Table<Listing, Tag>.new()
 
-fn tag_plan() -> IndexPlan<Home, Tag> { IndexPlan { name: "price", key_of: tag, batch_size: 2 } }
+fn tag_plan() -> IndexPlan<Listing, Tag> { IndexPlan { name: "price", key_of: tag, batch_size: 2 } }
 
 type Role = builder(Job) | writer(Int) | reader | canceler | dropper | reader_of_both
 
 // Each writer has four rows of its own. Returns the price and id of each row that it leaves.
 fn write<K: Key + Ordered + Copy + Owned>(
-  table: port Table<Home, K>,
+  table: port Table<Listing, K>,
   writer: Int,
   ids: [RowId],
 ) -> List<(Int, RowId)> {
@@ -31,11 +31,11 @@ fn write<K: Key + Ordered + Copy + Owned>(
     if n == 1 {
       liveindex.remove(table, id)
     } else {
-      liveindex.update(table, id, Home { price })
+      liveindex.update(table, id, Listing { price })
       left.push((price, id))
     }
 
-    left.push((price + 50, liveindex.insert(table, Home { price: price + 50 })))
+    left.push((price + 50, liveindex.insert(table, Listing { price: price + 50 })))
   }
 
   left
@@ -43,23 +43,23 @@ fn write<K: Key + Ordered + Copy + Owned>(
 
 // The last row is never written to, so any answer has to include it.
 fn query<K: Key + Ordered + Copy + Owned>(
-  table: port Table<Home, K>,
-  plan: IndexPlan<Home, K>,
+  table: port Table<Listing, K>,
+  plan: IndexPlan<Listing, K>,
   ids: [RowId],
 ) {
   for _ in 0..4 {
     found = table.range("price", Range { limit: 50 }) catch _ { continue }
-    expect found.any(home => home.id == ids.last())
-    expect found.all(home => home.key == plan.key_of(home.row))
-    expect Set.of(found.map(home => home.id)).size == found.size
+    expect found.any(entry => entry.id == ids.last())
+    expect found.all(entry => entry.key == plan.key_of(entry.row))
+    expect Set.of(found.map(entry => entry.id)).size == found.size
   }
 }
 
 // While another index replaces the plan's, every query succeeds, and is wholly from one of the two.
 // They have different keys for every row, and the plan's never comes back.
 fn query_both<K: Key + Ordered + Copy + Owned>(
-  table: port Table<Home, K>,
-  plan: IndexPlan<Home, K>,
+  table: port Table<Listing, K>,
+  plan: IndexPlan<Listing, K>,
   ids: [RowId],
 ) {
   var is_switched = false
@@ -67,30 +67,30 @@ fn query_both<K: Key + Ordered + Copy + Owned>(
     found = table.range("price", Range {})
     if found[0].key != plan.key_of(found[0].row) { is_switched = true }
     expect found.all(
-      home => home.key == plan.key_of(if is_switched { negated(home.row) } else { home.row })
+      entry => entry.key == plan.key_of(if is_switched { negated(entry.row) } else { entry.row })
     )
-    expect found.any(home => home.id == ids.last())
-    expect Set.of(found.map(home => home.id)).size == found.size
+    expect found.any(entry => entry.id == ids.last())
+    expect Set.of(found.map(entry => entry.id)).size == found.size
   }
 }
 
-fn negated(home: Home) -> Home { Home { price: -home.price } }
+fn negated(listing: Listing) -> Listing { Listing { price: -listing.price } }
 
-// Returns what the table should hold afterward, in order of price. `gap` dear homes, which nobody
-// changes, come before each of the nine that the race is about.
+// Returns what the table should hold afterward, in order of price. `gap` dear listings, which
+// nobody changes, come before each of the nine that the race is about.
 fn race<K: Key + Ordered + Copy + Owned>(
-  table: port Table<Home, K>,
-  plan: IndexPlan<Home, K>,
+  table: port Table<Listing, K>,
+  plan: IndexPlan<Listing, K>,
   roles: [Role],
   gap: Int = 0,
 ) -> List<(Int, RowId)> {
   var ids = List<RowId>(), dear = List<(Int, RowId)>()
   for price in 1..=9 {
     for _ in 0..gap {
-      dear.push((1000 + dear.size, liveindex.insert(table, Home { price: 1000 + dear.size })))
+      dear.push((1000 + dear.size, liveindex.insert(table, Listing { price: 1000 + dear.size })))
     }
 
-    ids.push(liveindex.insert(table, Home { price }))
+    ids.push(liveindex.insert(table, Listing { price }))
   }
 
   written = simulate(only: [], () => cores.map(roles, role => {
@@ -110,39 +110,39 @@ fn race<K: Key + Ordered + Copy + Owned>(
 }
 
 fn expect_index<K: Key + Ordered + Copy + Owned>(
-  table: port Table<Home, K>,
-  plan: IndexPlan<Home, K>,
+  table: port Table<Listing, K>,
+  plan: IndexPlan<Listing, K>,
   expected: [(Int, RowId)],
 ) {
   expect table.range(plan.name, Range {}).map(found => (found.key, found.id))
-    == expected.map(((price, id)) => (plan.key_of(Home { price }), id))
+    == expected.map(((price, id)) => (plan.key_of(Listing { price }), id))
   expect table.size() == expected.size
 }
 
 fn build_among_writers<K: Key + Ordered + Copy + Owned>(
-  table: port Table<Home, K>,
-  plan: IndexPlan<Home, K>,
+  table: port Table<Listing, K>,
+  plan: IndexPlan<Listing, K>,
 ) {
   job = table.create_index(IndexPlan { ..plan, is_unique: each(false, true) })
   expect_index(table, plan, race(table, plan, [:builder(job), :writer(0), :writer(1), :reader]))
 }
 
 test "an index that's built among writers has one entry for each row" {
-  build_among_writers(Homes, price_plan())
+  build_among_writers(Listings, price_plan())
 }
 
 test "so does one whose keys aren't packed" { build_among_writers(Tagged, tag_plan()) }
 
 test "two builders that get one job publish it once" {
-  job = Homes.create_index(price_plan())
-  expected = race(Homes, price_plan(), [:builder(job), :writer(0), :builder(job), :writer(1)])
-  expect_index(Homes, price_plan(), expected)
+  job = Listings.create_index(price_plan())
+  expected = race(Listings, price_plan(), [:builder(job), :writer(0), :builder(job), :writer(1)])
+  expect_index(Listings, price_plan(), expected)
 }
 
 // Builds the index again if the cancel came in time.
 fn expect_index_after_cancel<K: Key + Ordered + Copy + Owned>(
-  table: port Table<Home, K>,
-  plan: IndexPlan<Home, K>,
+  table: port Table<Listing, K>,
+  plan: IndexPlan<Listing, K>,
   expected: [(Int, RowId)],
 ) {
   if table.status("price") != :published {
@@ -154,8 +154,8 @@ fn expect_index_after_cancel<K: Key + Ordered + Copy + Owned>(
 }
 
 fn cancel_among_writers<K: Key + Ordered + Copy + Owned>(
-  table: port Table<Home, K>,
-  plan: IndexPlan<Home, K>,
+  table: port Table<Listing, K>,
+  plan: IndexPlan<Listing, K>,
 ) {
   expected =
     race(table, plan, [:builder(table.create_index(plan)), :writer(0), :writer(1), :canceler])
@@ -163,15 +163,15 @@ fn cancel_among_writers<K: Key + Ordered + Copy + Owned>(
 }
 
 test "a cancel at any moment loses no write, and leaves no writer waiting" {
-  cancel_among_writers(Homes, price_plan())
+  cancel_among_writers(Listings, price_plan())
 }
 
 test "nor does one of a build whose keys aren't packed" { cancel_among_writers(Tagged, tag_plan()) }
 
 // A page has 4,096 slots, so each builder's first loan has both pages, and the writers change both.
 fn share_pages<K: Key + Ordered + Copy + Owned>(
-  table: port Table<Home, K>,
-  take first: IndexPlan<Home, K>,
+  table: port Table<Listing, K>,
+  take first: IndexPlan<Listing, K>,
 ) {
   plans = ["price", "second", "third"].map(name => IndexPlan {
     ..first,
@@ -188,23 +188,27 @@ fn share_pages<K: Key + Ordered + Copy + Owned>(
 
 test "three builds that borrow the same pages miss no write, though one is canceled" {
   set_time_limit(120s)
-  if each(false, true) { share_pages(Homes, price_plan()) } else { share_pages(Tagged, tag_plan()) }
+  if each(false, true) {
+    share_pages(Listings, price_plan())
+  } else {
+    share_pages(Tagged, tag_plan())
+  }
 }
 
 // Publishes the plan's index, and queues a replacement that has the opposite order.
 fn queue_replacement<K: Key + Ordered + Copy + Owned>(
-  table: port Table<Home, K>,
-  plan: IndexPlan<Home, K>,
-  take opposite: fn(Home) -> K,
+  table: port Table<Listing, K>,
+  plan: IndexPlan<Listing, K>,
+  take opposite: fn(Listing) -> K,
 ) -> Job {
   liveindex.build(table, table.create_index(plan))
   table.replace_index(IndexPlan { ..plan, key_of: opposite, is_unique: true })
 }
 
 fn replace_among_writers<K: Key + Ordered + Copy + Owned>(
-  table: port Table<Home, K>,
-  plan: IndexPlan<Home, K>,
-  take opposite: fn(Home) -> K,
+  table: port Table<Listing, K>,
+  plan: IndexPlan<Listing, K>,
+  take opposite: fn(Listing) -> K,
 ) {
   job = queue_replacement(table, plan, opposite)
   last: Role = if each(false, true) { :canceler } else { :reader_of_both }
@@ -217,11 +221,11 @@ fn replace_among_writers<K: Key + Ordered + Copy + Owned>(
   }
 }
 
-fn negated_price(home: Home) -> Int { -home.price }
-fn negated_tag(home: Home) -> Tag { tag(negated(home)) }
+fn negated_price(listing: Listing) -> Int { -listing.price }
+fn negated_tag(listing: Listing) -> Tag { tag(negated(listing)) }
 
 test "a name answers every query while it's replaced, whether or not that's canceled" {
-  replace_among_writers(Homes, price_plan(), negated_price)
+  replace_among_writers(Listings, price_plan(), negated_price)
 }
 
 test "and so does one whose keys aren't packed" {
@@ -230,12 +234,12 @@ test "and so does one whose keys aren't packed" {
 
 test "a drop at any moment of a replacement loses no write, and leaves no writer waiting" {
   other = IndexPlan { ..price_plan(), name: "other" }
-  job = queue_replacement(Homes, price_plan(), negated_price)
-  liveindex.build(Homes, Homes.create_index(other))
-  expected = race(Homes, price_plan(), [:builder(job), :writer(0), :writer(1), :dropper])
+  job = queue_replacement(Listings, price_plan(), negated_price)
+  liveindex.build(Listings, Listings.create_index(other))
+  expected = race(Listings, price_plan(), [:builder(job), :writer(0), :writer(1), :dropper])
 
-  expect liveindex.wait(Homes, job) is :canceled | :dropped
-  expect Homes.status("price") == :dropped
-  expect Homes.list_indexes().map(info => info.name) == ["other"]
-  expect_index(Homes, other, expected)
+  expect liveindex.wait(Listings, job) is :canceled | :dropped
+  expect Listings.status("price") == :dropped
+  expect Listings.list_indexes().map(info => info.name) == ["other"]
+  expect_index(Listings, other, expected)
 }

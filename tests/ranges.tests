@@ -1,13 +1,15 @@
 import liveindex { IndexPlan, Range, RowId, Table }
-import ./helpers { Home, Homes, add_homes, price_plan }
+import ./listings { Listing, Listings, add_prices, price_plan }
 
-with Homes = Table<Home, Int>.new()
+with Listings = Table<Listing, Int>.new()
 
-fn prices_in(range: Range<Int>) -> List<Int> { Homes.range("price", range).map(found => found.key) }
+fn prices_in(range: Range<Int>) -> List<Int> {
+  Listings.range("price", range).map(found => found.key)
+}
 
 test "a range includes both of its ends, and either may be left open" {
-  _ = add_homes([40, 10, 30, 20, 30])
-  liveindex.build(Homes, Homes.create_index(price_plan()))
+  _ = add_prices([40, 10, 30, 20, 30])
+  liveindex.build(Listings, Listings.create_index(price_plan()))
   expect prices_in(Range {}) == [10, 20, 30, 30, 40]
   expect prices_in(Range { at_least: 20, at_most: 30 }) == [20, 30, 30]
   expect prices_in(Range { at_least: 31 }) == [40]
@@ -18,11 +20,11 @@ test "a range includes both of its ends, and either may be left open" {
 }
 
 test "pages give each row once, even if they end among equal keys" {
-  ids = add_homes([1, 1, 1, 1, 2, 2, 3])
-  liveindex.build(Homes, Homes.create_index(price_plan()))
+  ids = add_prices([1, 1, 1, 1, 2, 2, 3])
+  liveindex.build(Listings, Listings.create_index(price_plan()))
   var range = Range<Int> { limit: each(1..4) }, seen = List<RowId>()
   loop {
-    page = Homes.range("price", range)
+    page = Listings.range("price", range)
     last = page.last() else break
     seen.extend(page.map(found => found.id))
     range.after = (last.key, last.id)
@@ -32,13 +34,13 @@ test "pages give each row once, even if they end among equal keys" {
 }
 
 test "a page goes on with the row that has taken the place of the last one" {
-  ids = add_homes([1, 1, 1])
-  liveindex.build(Homes, Homes.create_index(price_plan()))
-  liveindex.remove(Homes, ids[1])
+  ids = add_prices([1, 1, 1])
+  liveindex.build(Listings, Listings.create_index(price_plan()))
+  liveindex.remove(Listings, ids[1])
   after_gone = Range<Int> { after: (1, ids[1]), at_least: each(0, 1) }
-  expect Homes.range("price", after_gone).map(found => found.id) == [ids[2]]
-  newer = liveindex.insert(Homes, Home { price: 1 })
-  expect Homes.range("price", after_gone).map(found => found.id) == [newer, ids[2]]
+  expect Listings.range("price", after_gone).map(found => found.id) == [ids[2]]
+  newer = liveindex.insert(Listings, Listing { price: 1 })
+  expect Listings.range("price", after_gone).map(found => found.id) == [newer, ids[2]]
 
   beyond = RowId { slot: each(3, u32.max_value()), generation: 0 }
   expect prices_in(Range { after: (1, beyond) }).is_empty()

@@ -2,21 +2,16 @@ import cores
 import liveindex {
   Conflict, IndexPlan, IndexReplaced, Range, RowId, Table, build, insert, remove_range,
 }
-
-data Listing { price: Int, reference: Int }
-
-locked port Listings = Table<Listing, Int>
+import ./listings { Listing, Listings, ids_by, price, reference }
 
 with Listings = Table<Listing, Int>.new()
-
-fn price(listing: Listing) -> Int { listing.price }
-fn reference(listing: Listing) -> Int { listing.reference }
 
 fn add(price: Int, reference: Int) -> ignorable RowId {
   insert(Listings, Listing { price, reference })
 }
 
-fn open_site() -> (RowId, RowId, RowId, RowId, RowId) {
+// Adds five rows that aren't in order of price, two of them at one price, and indexes both fields.
+fn publish_prices_and_references() -> (RowId, RowId, RowId, RowId, RowId) {
   ids = (add(300, 1), add(100, 2), add(200, 3), add(200, 4), add(400, 5))
   for plan in [
     IndexPlan { name: "price", key_of: price },
@@ -35,10 +30,8 @@ fn remove_by(index: Str, range: Range<Int>) -> List<(Int, RowId)> {
   expected.map(found => (found.key, found.id))
 }
 
-fn ids_by(index: Str) -> List<RowId> { Listings.range(index, Range {}).map(found => found.id) }
-
 test "the rows between two bounds are returned in order, and are gone from every index" {
-  (a, b, c, d, e) = open_site()
+  (a, b, c, d, e) = publish_prices_and_references()
   expect remove_by("price", Range { at_least: 200, at_most: 300 }) == [(200, c), (200, d), (300, a)]
   expect Listings.size() == 2 and Listings.get(c) is none
   expect liveindex.update(Listings, a, Listing { price: 1, reference: 1 }) fails :no_such_row(a)
@@ -46,7 +39,7 @@ test "the rows between two bounds are returned in order, and are gone from every
 }
 
 test "a limit clears a range in pieces" {
-  (a, b, c, d, e) = open_site()
+  (a, b, c, d, e) = publish_prices_and_references()
   piece = Range<Int> { at_most: 300, limit: 2 }
   expect remove_by("price", piece) == [(100, b), (200, c)]
   expect remove_by("price", piece) == [(200, d), (300, a)]
@@ -55,13 +48,13 @@ test "a limit clears a range in pieces" {
 }
 
 test "a removal can start after a key and an id" {
-  (a, b, c, d, e) = open_site()
+  (a, b, c, d, e) = publish_prices_and_references()
   expect remove_by("price", Range { after: (200, c) }) == [(200, d), (300, a), (400, e)]
   expect ids_by("price") == [b, c]
 }
 
 test "a range that has no rows removes none" {
-  _ = open_site()
+  _ = publish_prices_and_references()
   expect remove_by("price", Range { at_least: 210, at_most: 290 }).is_empty()
   expect remove_by("price", Range { at_least: 300, at_most: 200 }).is_empty()
   expect remove_by("price", Range { limit: 0 }).is_empty()
@@ -69,7 +62,7 @@ test "a range that has no rows removes none" {
 }
 
 test "a removed row's unique key is free again, and its id stays dead" {
-  (_, b, c, _, _) = open_site()
+  (_, b, c, _, _) = publish_prices_and_references()
   expect remove_by("reference", Range { at_least: 2, at_most: 2 }) == [(2, b)]
   expect add(100, 2) succeeds
   expect Listings.get(b) is none
@@ -77,7 +70,7 @@ test "a removed row's unique key is free again, and its id stays dead" {
 }
 
 test "a removal fails as the query would, and removes nothing" {
-  (a, b, c, d, e) = open_site()
+  (a, b, c, d, e) = publish_prices_and_references()
   expect remove_range(Listings, "town", Range {}) fails :no_such_index
   _ = Listings.create_index(IndexPlan { name: "agent", key_of: reference })
   expect remove_range(Listings, "agent", Range {}) fails :still_building
@@ -87,7 +80,7 @@ test "a removal fails as the query would, and removes nothing" {
 }
 
 test "an open range empties the table, and the indexes stay" {
-  (a, b, c, d, e) = open_site()
+  (a, b, c, d, e) = publish_prices_and_references()
   expect remove_by("price", Range { limit: each(none, some(1 << 56)) })
     == [(100, b), (200, c), (200, d), (300, a), (400, e)]
   expect Listings.size() == 0
@@ -100,7 +93,7 @@ test "an open range empties the table, and the indexes stay" {
 }
 
 test "a reader finds all of a range's rows or none" {
-  (a, b, c, d, e) = open_site()
+  (a, b, c, d, e) = publish_prices_and_references()
   dear = List.filled_by(1_000, n => add(500, 6 + n))
   simulate(only: [], () => cores.each(2, core => {
     if core == 0 {
