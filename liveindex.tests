@@ -541,7 +541,7 @@ test "a table agrees with a Map if its keys are text" (seed: u64) {
   run_small_table(Texts, Field.all.map(field => text_in(_, field)), seed)
 }
 
-test "a table agrees with a Map if its keys aren't packed" (seed: u64) {
+test "a table agrees with a Map if its indexes are plain" (seed: u64) {
   run_small_table(Plots, Field.all.map(field => plot_in(_, field)), seed)
 }
 
@@ -1200,7 +1200,7 @@ test "a range removal fails if its index is replaced while it waits, and a new o
   expect remove_up_to(0) == ids[..2]
 }
 
-test "it fails even if the new index has the same key" {
+test "a range removal fails if its index is replaced while it waits, even by one with the same key" {
   ids = open_site()
   job = Pairs.replace_index(price_plan())
   expect remove_during_switch(job, () => {}) fails IndexReplaced { name: "price" }
@@ -1232,7 +1232,7 @@ test "a range removal fails if its index is dropped and published again while it
   expect ids_by("price") == ids
 }
 
-test "it finds no such index if that was only dropped" {
+test "a range removal finds no such index if its index is dropped while it waits" {
   ids = open_site()
   expect remove_during_switch(Pairs.create_index(town_plan()), () => {
     expect drop_index(Pairs, "price")

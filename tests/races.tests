@@ -4,7 +4,7 @@ import cores
 import liveindex { IndexPlan, Job, Range, RowId, Table }
 import ./listings { Listing, Listings, price_plan }
 
-// A record can't be packed.
+// A record can't be packed, so its index is a plain one.
 data Tag { price: Int }
 
 Tag is Ordered
@@ -127,11 +127,13 @@ fn build_among_writers<K: Key + Ordered + Copy + Owned>(
   expect_index(table, plan, race(table, plan, [:builder(job), :writer(0), :writer(1), :reader]))
 }
 
-test "an index that's built among writers has one entry for each row" {
+test "a packed index that's built among writers has one entry for each row" {
   build_among_writers(Listings, price_plan())
 }
 
-test "so does one whose keys aren't packed" { build_among_writers(Tagged, tag_plan()) }
+test "a plain index that's built among writers has one entry for each row" {
+  build_among_writers(Tagged, tag_plan())
+}
 
 test "two builders that get one job publish it once" {
   job = Listings.create_index(price_plan())
@@ -162,11 +164,13 @@ fn cancel_among_writers<K: Key + Ordered + Copy + Owned>(
   expect_index_after_cancel(table, plan, expected)
 }
 
-test "a cancel at any moment loses no write, and leaves no writer waiting" {
+test "a cancel at any moment of a packed index's build loses no write, and leaves none waiting" {
   cancel_among_writers(Listings, price_plan())
 }
 
-test "nor does one of a build whose keys aren't packed" { cancel_among_writers(Tagged, tag_plan()) }
+test "a cancel at any moment of a plain index's build loses no write, and leaves none waiting" {
+  cancel_among_writers(Tagged, tag_plan())
+}
 
 // A page has 4,096 slots, so each builder's first loan has both pages, and the writers change both.
 fn share_pages<K: Key + Ordered + Copy + Owned>(
@@ -224,11 +228,11 @@ fn replace_among_writers<K: Key + Ordered + Copy + Owned>(
 fn negated_price(listing: Listing) -> Int { -listing.price }
 fn negated_tag(listing: Listing) -> Tag { tag(negated(listing)) }
 
-test "a name answers every query while it's replaced, whether or not that's canceled" {
+test "a name answers every query while its packed index is replaced, whether or not that's canceled" {
   replace_among_writers(Listings, price_plan(), negated_price)
 }
 
-test "and so does one whose keys aren't packed" {
+test "a name answers every query while its plain index is replaced, whether or not that's canceled" {
   replace_among_writers(Tagged, tag_plan(), negated_tag)
 }
 

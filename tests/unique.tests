@@ -22,7 +22,7 @@ test "a failed build names every row that's in its way, and can be tried again" 
   expect Listings.status("price") == :published
 }
 
-test "a failed build isn't called published when a plain index takes its name" {
+test "a failed build isn't called published when an index that isn't unique takes its name" {
   _ = add_prices([10, 10])
   failed = Listings.create_index(price_plan(is_unique: true))
   liveindex.build(Listings, failed)
