@@ -1207,6 +1207,13 @@ test "a range removal fails if its index is replaced while it waits, even by one
   expect ids_by("price") == ids
 }
 
+test "a range removal whose index was replaced names the index" {
+  _ = open_site()
+  job = Pairs.replace_index(price_plan())
+  message = ("{remove_during_switch(job, () => {})}") catch e { "{e}" }
+  expect message == "the index named price was replaced while the removal waited"
+}
+
 test "a range removal goes on if the replacement that it waits for is canceled" {
   ids = open_site()
   job = Pairs.replace_index(IndexPlan { name: "price", key_of: thousands })

@@ -1,5 +1,7 @@
 import liveindex { IndexInfo, IndexPlan, Progress, Table, build }
-import ./listings { Addresses, Listing, capitals_plan, publish_postcodes, written_plan }
+import ./listings {
+  Addresses, Listing, Listings, capitals_plan, price_plan, publish_postcodes, written_plan,
+}
 
 with Addresses = Table<Listing, Text>.new()
 
@@ -31,4 +33,18 @@ test "the list has each name with an index or a build, in order" {
     IndexInfo { name: "postcode", is_serving: true, is_unique: false, progress: queued },
     IndexInfo { name: "reference", is_serving: true, is_unique: true, progress: none },
   ]
+}
+
+test "names are listed in order of their bytes, and differ if their case does"
+    with Listings = Table<Listing, Int>.new() {
+  for name in ["école", "agent", "", "Zone", "Agent"] {
+    build(Listings, Listings.create_index(IndexPlan { ..price_plan(), name }))
+  }
+
+  expect Listings.list_indexes().map(info => info.name) == ["", "Agent", "Zone", "agent", "école"]
+
+  expect liveindex.drop_index(Listings, "agent")
+  expect Listings.status("agent") == :dropped and Listings.status("Agent") == :published
+  id = liveindex.insert(Listings, Listing { price: 100 })
+  expect Listings.find("", 100).map(found => found.id) == [id]
 }

@@ -18,6 +18,23 @@ pub fn price_plan(is_unique: Bool = false) -> IndexPlan<Listing, Int> {
   IndexPlan { name: "price", key_of: price, is_unique, batch_size: 2 }
 }
 
+fn thousands(listing: Listing) -> Int { listing.price / 1_000 }
+
+pub fn thousands_plan(is_unique: Bool = false) -> IndexPlan<Listing, Int> {
+  IndexPlan { name: "price", key_of: thousands, is_unique }
+}
+
+// Tests that use this need only a second name.
+pub fn town_plan() -> IndexPlan<Listing, Int> { IndexPlan { name: "town", key_of: reference } }
+
+// Adds four listings, and publishes "price". Returns them, and the job that published it.
+pub fn open_site() -> (List<RowId>, Job) {
+  ids = add_prices([100, 200, 1_500, 2_500])
+  job = Listings.create_index(price_plan())
+  build(Listings, job)
+  (ids, job)
+}
+
 pub fn add_prices(prices: [Int]) -> List<RowId> {
   prices.map(price => insert(Listings, Listing { price }))
 }

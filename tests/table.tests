@@ -1,6 +1,6 @@
-import liveindex { Match, NameInUse, Table }
+import liveindex { Match, NameInUse, Range, Table }
 import tasks
-import ./listings { Listing, Listings, add_prices, ids_priced, price_plan }
+import ./listings { Listing, Listings, add_prices, ids_priced, open_site, price_plan }
 
 with Listings = Table<Listing, Int>.new()
 
@@ -40,6 +40,18 @@ test "an index of an empty table follows later writes" {
   expect ids_priced(10).is_empty() and ids_priced(20) == ids
   liveindex.remove(Listings, ids[1])
   expect ids_priced(20) == [ids[0]]
+}
+
+test "an answer keeps its rows as they were, and the next has an update that kept the key" {
+  (ids, _) = open_site()
+  kept = Listings.find("price", 200)
+  changed = Listing { price: 200, reference: 7 }
+  liveindex.update(Listings, ids[1], changed)
+  expect kept == [Match { key: 200, id: ids[1], row: Listing { price: 200 } }]
+
+  current: List<Match<Listing, Int>> = [Match { key: 200, id: ids[1], row: changed }]
+  expect Listings.find("price", 200) == current
+  expect liveindex.remove_range(Listings, "price", Range { at_least: 200, limit: 1 }) == current
 }
 
 test "a name can't be used twice" {

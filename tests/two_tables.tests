@@ -1,6 +1,6 @@
-import liveindex { JobOfAnotherTable, Table, build, wait }
+import liveindex { JobOfAnotherTable, Table, build, drop_index, wait }
 import tasks
-import ./listings { Listing, Listings, price_plan }
+import ./listings { Listing, Listings, open_site, price_plan }
 
 locked port Flats = Table<Listing, Int>
 
@@ -18,4 +18,16 @@ test "a table neither builds another's job nor answers for it" {
 
   build(Flats, job)
   expect wait(Flats, job) == :published
+}
+
+test "a table doesn't answer for another's job, even once both have dropped the name" {
+  (_, own) = open_site()
+  other = Flats.create_index(price_plan())
+  build(Flats, other)
+  expect wait(Listings, other) fails JobOfAnotherTable { name: "price" }
+
+  expect drop_index(Listings, "price") and drop_index(Flats, "price")
+  expect wait(Listings, other) fails JobOfAnotherTable { name: "price" }
+  expect wait(Flats, own) fails JobOfAnotherTable { name: "price" }
+  expect wait(Listings, own) == :dropped and wait(Flats, other) == :dropped
 }
