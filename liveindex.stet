@@ -12,7 +12,9 @@
 
 pub module
 
-part writes, removals, queries, builds, builder, catalog, snapshot, garbage, terms, laws
+part writes, removals, queries, builds, status, catalog
+part builder, steps, snapshot, stopped, garbage
+part terms, laws
 
 import tasks
 import ./core/build as building { Batch, Build, KeyOf, Stretch, share }
@@ -124,8 +126,29 @@ type Pending<Row: Owned + Copy, K: Key + Ordered + Copy + Owned> {
 // them from the jobs that another table has queued under that name.
 type Series { first: tasks.Notify, latest: tasks.Notify }
 
-// A panic or a limit can stop a builder's unit of work. `last_wake` then wakes one waiting task,
-// which cancels the build and so wakes the rest.
-type Builder { unit: tasks.UnitId, last_wake: tasks.EndWake }
-
 pub fn Table.new() -> Table<Row, K> { Table { rows: Rows.new() } }
+
+fn Table.index_named(self, name: Str) -> Int? { @indexes.find_where(index => index.name == name) }
+
+fn Table.build_named(self, name: Str) -> Int? { @builds.find_where(other => other.name == name) }
+
+// The signal is enough to tell builds apart, but a proof only knows that their names differ.
+fn Table.position_of(self, job: Job) -> Int? {
+  @builds.find_where(pending => pending.signal == job.signal and pending.name == job.name)
+}
+
+fn Pending.job(self) -> Job {
+  Job { name: @name, is_unique: @is_unique, signal: @signal, first: @first }
+}
+
+// Every build ends here, so that no task is left waiting for it.
+fn Table.end_build(edit self, at: Int) {
+  pending = @builds.remove(at)
+  wake(pending.signal)
+  worker = pending.builder else return @discard_key_of(pending.build.key_of)
+  worker.last_wake.cancel()
+  @leaving.push(pending)
+}
+
+// Claims can name this call, as they can't name std's.
+fn wake(signal: tasks.Notify) { signal.wake_all() }

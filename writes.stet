@@ -78,6 +78,13 @@ fn wait_for_room<Row: Owned + Copy, K: Key + Ordered + Copy + Owned>(
   }
 }
 
+internal fn Table.is_holding_writers(edit self, job: Job, count: Size) -> Bool uses tasks {
+  claim if (old self).position_of(job) is none { not result }
+
+  @cancel_abandoned_builds()
+  @position_of(job) is some(at) and @builds[at].build.is_holding_writers(count)
+}
+
 // Makes a write unless a build holds it back. It's for callers that can't wait, such as an `atomic`
 // block that reads a row and then changes it.
 pub fn Table.try_write(edit self, take write: Write<Row>) -> Attempt<Row> fails WriteError
