@@ -47,7 +47,7 @@ pub fn Table.create_index(edit self, take plan: IndexPlan<Row, K>) -> Job fails 
     }
   }
 
-  @clear_abandoned_builds()
+  @clear_stopped_builds()
   if @index_named(plan.name) is not none or @has_build_holding(plan.name) {
     @discard_key_of(share(take plan.key_of))
     fail NameInUse { name: plan.name }
@@ -69,7 +69,7 @@ pub fn Table.replace_index(edit self, take plan: IndexPlan<Row, K>) -> Job fails
     }
   }
 
-  @clear_abandoned_builds()
+  @clear_stopped_builds()
   is_published = @index_named(plan.name) is not none
   if not is_published or @has_build_holding(plan.name) {
     @discard_key_of(share(take plan.key_of))

@@ -24,7 +24,7 @@ pub fn Table.list_indexes(edit self) -> List<IndexInfo> uses tasks {
       and (info.progress is not none) == (any pending in @builds { pending.name == info.name })
   }
 
-  @clear_abandoned_builds()
+  @clear_stopped_builds()
   names = Set.of(@indexes.map(index => index.name) + @builds.map(pending => pending.name))
   names.keys().sorted().map(name => @info_on(name))
 }

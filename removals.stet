@@ -77,7 +77,7 @@ internal fn Table.try_remove_range(
     any earlier in old @builds { pending.continues(@rows, earlier, old @rows) }
   }
 
-  @cancel_abandoned_builds()
+  @cancel_stopped_builds()
   published = @published(index)
   if meant is none { meant = published.signal }
   if meant != published.signal { fail IndexReplaced { name: index } }

@@ -21,7 +21,7 @@ pub data Duplicate<K> { key: K, rows: List<RowId> }
 // Returns the status of the name's latest build, even while an older index serves, or `dropped`
 // from a drop until the next build. Returns none if no index of this name was ever created.
 pub fn Table.status(edit self, name: Str) -> Status<K>? uses tasks {
-  @clear_abandoned_builds()
+  @clear_stopped_builds()
   if @dropped.has(name) { :dropped } else { @latest_status(name) }
 }
 
@@ -53,7 +53,7 @@ pub fn wait<Row: Owned + Copy, K: Key + Ordered + Copy + Owned>(
 internal fn Table.status_of(edit self, job: Job) -> Status<K> fails JobOfAnotherTable uses tasks {
   if @series.get(job.name)?.first != job.first { fail JobOfAnotherTable { name: job.name } }
 
-  @clear_abandoned_builds()
+  @clear_stopped_builds()
   if @indexes.any(index => index.signal == job.signal) { return :published }
   if @dropped.get(job.name) == job.signal { return :dropped }
   if @series.get(job.name)?.latest != job.signal { return :replaced }
@@ -61,6 +61,6 @@ internal fn Table.status_of(edit self, job: Job) -> Status<K> fails JobOfAnother
 }
 
 internal fn Table.is_pending(edit self, job: Job) -> Bool uses tasks {
-  @cancel_abandoned_builds()
+  @cancel_stopped_builds()
   @position_of(job) is not none
 }

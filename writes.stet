@@ -81,7 +81,7 @@ fn wait_for_room<Row: Owned + Copy, K: Key + Ordered + Copy + Owned>(
 internal fn Table.is_holding_writers(edit self, job: Job, count: Size) -> Bool uses tasks {
   claim if (old self).position_of(job) is none { not result }
 
-  @cancel_abandoned_builds()
+  @cancel_stopped_builds()
   @position_of(job) is some(at) and @builds[at].build.is_holding_writers(count)
 }
 
@@ -150,7 +150,7 @@ pub fn Table.try_write(edit self, take write: Write<Row>) -> Attempt<Row> fails 
   }
 
   // A builder may have been stopped by a panic in its `key_of`, which mustn't run again here.
-  @cancel_abandoned_builds()
+  @cancel_stopped_builds()
   @make_write(write)
 }
 
