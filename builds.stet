@@ -41,19 +41,11 @@ pub fn Table.create_index(edit self, take plan: IndexPlan<Row, K>) -> Job fails 
 
   // Nor is it refused for a job that gives way.
   claim if fails {
-    (any index in @indexes { index.name == plan.name }) or any pending in @builds {
-      pending.name == plan.name
-        and (pending.build.phase != :queued or has_ended(pending.queued_by) returned false)
-    }
+    (any index in @indexes { index.name == plan.name }) or @was_found_held(plan.name)
   }
 
-  @clear_stopped_builds()
-  if @index_named(plan.name) is not none or @has_build_holding(plan.name) {
-    @discard_key_of(share(take plan.key_of))
-    fail NameInUse { name: plan.name }
-  }
-
-  @queue(plan)
+  name = copy plan.name
+  @queue_unless_refused(plan, is_replacement: false) else fail NameInUse { name }
 }
 
 // Queues a build that will take over from the published index of the plan's name. That index goes
@@ -62,21 +54,25 @@ pub fn Table.replace_index(edit self, take plan: IndexPlan<Row, K>) -> Job fails
     uses tasks {
   claim if succeeds { @has_queued(plan, result) }
   claim (fails :not_published) == not any index in @indexes { index.name == plan.name }
-  claim if fails :already_being_replaced {
-    any pending in @builds {
-      pending.name == plan.name
-        and (pending.build.phase != :queued or has_ended(pending.queued_by) returned false)
-    }
-  }
+  claim if fails :already_being_replaced { @was_found_held(plan.name) }
 
+  is_published = @index_named(plan.name) is not none
+  @queue_unless_refused(plan, is_replacement: true)
+    else fail if is_published { :already_being_replaced } else { :not_published }
+}
+
+// A replacement needs its name to have a published index, and a first build needs it to have none.
+// Either is refused if another build holds the name.
+inline fn Table.queue_unless_refused(
+  edit self,
+  take plan: IndexPlan<Row, K>,
+  is_replacement: Bool,
+) -> Job? {
   @clear_stopped_builds()
   is_published = @index_named(plan.name) is not none
-  if not is_published or @has_build_holding(plan.name) {
-    @discard_key_of(share(take plan.key_of))
-    fail if is_published { :already_being_replaced } else { :not_published }
-  }
-
-  @queue(plan)
+  if is_published == is_replacement and not @has_build_holding(plan.name) { return @queue(plan) }
+  @discard_key_of(share(take plan.key_of))
+  none
 }
 
 inline fn Table.queue(edit self, take plan: IndexPlan<Row, K>) -> Job {

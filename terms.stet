@@ -34,6 +34,15 @@ spec fn Table.has_queued(self, plan: IndexPlan<Row, K>, job: Job) -> Bool {
     and queued.build.batch_size() == plan.batch_size
 }
 
+// Whether the name has a build that has begun, or a job whose request or thread was found to be
+// still running. Only those hold a name.
+spec fn Table.was_found_held(self, name: Str) -> Bool {
+  any pending in @builds {
+    pending.name == name
+      and (pending.build.phase != :queued or has_ended(pending.queued_by) returned false)
+  }
+}
+
 // Whether every build but the job's is still there, and continues.
 spec fn Table.has_other_builds_of(self, earlier: Table<Row, K>, job: Job) -> Bool {
   @builds.size == earlier.builds.size and every at, pending in @builds {
