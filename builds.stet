@@ -78,37 +78,36 @@ inline fn Table.queue_unless_refused(
 inline fn Table.queue(edit self, take plan: IndexPlan<Row, K>) -> Job {
   // A build that has begun never gives way.
   proved require every pending in @builds {
-    pending.name != plan.name or pending.build.phase == :queued
+    pending.job.name != plan.name or pending.build.phase == :queued
   }
 
   IndexPlan { name, key_of, is_unique, batch_size } = take plan
   if @build_named(name) is some(at) { @end_build(at) }
   if take @failures.swap_remove(name) is some(failure) { @discard(failure) }
   _ = @dropped.swap_remove(name)
-  signal = tasks.Notify.new()
-  first = @series.get(name)?.first else signal
-  @series[name] = Series { first, latest: signal }
+  id = BuildId { signal: tasks.Notify.new() }
+  mark = @series.get(name)?.mark else TableMark { first_build: id }
+  @series[name] = Series { mark, latest: id }
+  job = Job { name, is_unique, id, mark }
   build = Build.new(share(key_of), batch_size)
-  pending = Pending { name, is_unique, signal, first, build, queued_by: tasks.current_unit() }
-  job = pending.job()
-  @builds.push(pending)
+  @builds.push(Pending { job, build, queued_by: tasks.current_unit() })
   job
 }
 
 // Ends a build at once, and releases the writers that it holds back. Its builder returns at its
 // next step. Returns false if no build has this name, as when it's already been published.
 pub fn Table.cancel(edit self, name: Str) -> Bool uses tasks {
-  claim result == (old @builds).any(other => other.name == name)
+  claim result == (old @builds).any(other => other.job.name == name)
   claim identical(@rows, old @rows) and identical(@indexes, old @indexes)
   claim if result { @builds.size == old @builds.size - 1 }
 
   // The writers that it held are woken, and find that it's gone.
   claim every pending in old @builds {
-    pending.name != name or (wake(pending.signal) called and @position_of(pending.job()) is none)
+    pending.job.name != name or (wake(pending.job.id) called and @position_of(pending.job) is none)
   }
 
-  pending = @builds.first_where(other => other.name == name) else return false
-  @end_without_index(pending.job(), :canceled)
+  pending = @builds.first_where(other => other.job.name == name) else return false
+  @end_without_index(pending.job, :canceled)
   true
 }
 
@@ -132,15 +131,15 @@ internal fn Table.unpublish(edit self, name: Str) -> Bool uses tasks {
 
   // The writers that its replacement held are woken, and find that it's gone. Other builds go on.
   claim every pending in old @builds {
-    if result and pending.name == name {
-      wake(pending.signal) called and @position_of(pending.job()) is none
+    if result and pending.job.name == name {
+      wake(pending.job.id) called and @position_of(pending.job) is none
     } else {
       any later in @builds { identical(later, pending) }
     }
   }
 
   index = @indexes.remove(@index_named(name) else return false)
-  @dropped[name] = index.signal
+  @dropped[name] = index.id
   @garbage.push(:index(Frozen.of(index)))
   _ = @cancel(name)
   true

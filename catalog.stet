@@ -14,18 +14,18 @@ pub fn Table.list_indexes(edit self) -> List<IndexInfo> uses tasks {
   }
 
   claim every pending in @builds {
-    any info in result { info.name == pending.name }
+    any info in result { info.name == pending.job.name }
   }
 
   claim every info in result {
     (info.is_serving or info.progress is not none)
       and info.is_serving == (any index in @indexes { index.name == info.name })
       and info.is_unique == (any index in @indexes { index.name == info.name and index.is_unique })
-      and (info.progress is not none) == (any pending in @builds { pending.name == info.name })
+      and (info.progress is not none) == (any pending in @builds { pending.job.name == info.name })
   }
 
   @clear_stopped_builds()
-  names = Set.of(@indexes.map(index => index.name) + @builds.map(pending => pending.name))
+  names = Set.of(@indexes.map(index => index.name) + @builds.map(pending => pending.job.name))
   names.keys().sorted().map(name => @info_on(name))
 }
 

@@ -48,8 +48,8 @@ pub port type Table<Row: Owned + Copy, K: Key + Ordered + Copy + Owned> {
   // The builds of each name that has had any, so that no job is given another's status.
   series: Map<Text, Series> = Map(),
 
-  // The signal of each index that was dropped, until its name is used again.
-  dropped: Map<Text, tasks.Notify> = Map(),
+  // Each index that was dropped, until its name is used again.
+  dropped: Map<Text, IndexId> = Map(),
 
   // What the table has finished with, until a caller comes to free it without the lock.
   garbage: List<Garbage<Row, K>> = [],
@@ -59,7 +59,7 @@ pub port type Table<Row: Owned + Copy, K: Key + Ordered + Copy + Owned> {
     every i in 0..j { @indexes[i].name != @indexes[j].name }
   }
   claim every j in 0..@builds.size {
-    every i in 0..j { @builds[i].name != @builds[j].name }
+    every i in 0..j { @builds[i].job.name != @builds[j].job.name }
   }
 
   // Only a write changes the rows, and only a write, a publish or a drop changes the indexes.
@@ -95,60 +95,63 @@ pub port type Table<Row: Owned + Copy, K: Key + Ordered + Copy + Owned> {
   // proof can't follow `begin` through its trait, so that claims instead that it does neither.
   claim every method except [begin] {
     every earlier in old @builds {
-      wake(earlier.signal) called or any pending in @builds {
-        pending.signal == earlier.signal and pending.build.holds_all_held_by(earlier.build)
+      wake(earlier.job.id) called or any pending in @builds {
+        pending.job.id == earlier.job.id and pending.build.holds_all_held_by(earlier.build)
       }
     }
   }
 
-// A published index. Every write keeps it up to date. `signal` is that of the build that made it.
+// Tells a build from every other, on any table. Tasks that wait for the build wait on its signal.
+type BuildId { signal: tasks.Notify }
+
+// Tells an index from every other that has had its name.
+type IndexId { built_by: BuildId }
+
+// Tells one table's jobs of some name from another's. A table has no id of its own, since copies of
+// an empty one would share it.
+type TableMark { first_build: BuildId }
+
+// A published index. Every write keeps it up to date.
 type Index<Row: Owned + Copy, K: Key + Ordered + Copy + Owned> {
   name: Text,
-  signal: tasks.Notify,
+  id: IndexId,
   key_of: KeyOf<Row, K>,
   is_unique: Bool,
   entries: Entries<K>,
 }
 
-// A build. Tasks wait on `signal`, which also tells this build from any other. If a published index
-// has its name, it's a replacement of that index.
+// A build. If a published index has its job's name, it's a replacement of that index.
 type Pending<Row: Owned + Copy, K: Key + Ordered + Copy + Owned> {
-  name: Text,
-  is_unique: Bool,
-  signal: tasks.Notify,
-  first: tasks.Notify,
+  job: Job,
   build: Build<Row, K>,
   queued_by: tasks.UnitId,
   builder: Builder? = none,
 }
 
-// The signals of a name's first and latest builds. Each of its jobs carries the first, which tells
-// them from the jobs that another table has queued under that name.
-type Series { first: tasks.Notify, latest: tasks.Notify }
+// The mark that a name's jobs carry, and the latest of them.
+type Series { mark: TableMark, latest: BuildId }
 
 pub fn Table.new() -> Table<Row, K> { Table { rows: Rows.new() } }
 
 fn Table.index_named(self, name: Str) -> Int? { @indexes.find_where(index => index.name == name) }
 
-fn Table.build_named(self, name: Str) -> Int? { @builds.find_where(other => other.name == name) }
-
-// The signal is enough to tell builds apart, but a proof only knows that their names differ.
-fn Table.position_of(self, job: Job) -> Int? {
-  @builds.find_where(pending => pending.signal == job.signal and pending.name == job.name)
+fn Table.build_named(self, name: Str) -> Int? {
+  @builds.find_where(pending => pending.job.name == name)
 }
 
-fn Pending.job(self) -> Job {
-  Job { name: @name, is_unique: @is_unique, signal: @signal, first: @first }
+// The id is enough to tell builds apart, but a proof only knows that their names differ.
+fn Table.position_of(self, job: Job) -> Int? {
+  @builds.find_where(pending => pending.job.id == job.id and pending.job.name == job.name)
 }
 
 // Every build ends here, so that no task is left waiting for it.
 fn Table.end_build(edit self, at: Int) {
   pending = @builds.remove(at)
-  wake(pending.signal)
+  wake(pending.job.id)
   worker = pending.builder else return @discard_key_of(pending.build.key_of)
   worker.last_wake.cancel()
   @leaving.push(pending)
 }
 
 // Claims can name this call, as they can't name std's.
-fn wake(signal: tasks.Notify) { signal.wake_all() }
+fn wake(build: BuildId) { build.signal.wake_all() }

@@ -38,7 +38,7 @@ fn try_removing<K: Key + Ordered + Copy + Owned>(
   index: Str,
   range: Range<K>,
 ) -> Removal<Pair, K> {
-  var meant: tasks.Notify? = none
+  var meant: IndexId? = none
   table.try_remove_range(index, edit meant, range) catch IndexReplaced(_) {
     panic("a first try goes by the index that it finds")
   }

@@ -67,7 +67,7 @@ fn Range.start<K: Ordered, Row: Owned + Copy>(self, rows: Rows<Row>) -> (read K?
 
 fn Table.published(self, name: Str) -> read Index<Row, K> {
   if @indexes.first_where(index => index.name == name) is some(index) { return index }
-  if @builds.any(pending => pending.name == name and not pending.is_stopped()) {
+  if @builds.any(pending => pending.job.name == name and not pending.is_stopped()) {
     fail QueryError.still_building
   }
 

@@ -23,7 +23,7 @@ pub fn remove_range<Row: Owned + Copy, K: Key + Ordered + Copy + Owned>(
   index: Str,
   range: Range<K>,
 ) -> ignorable List<Match<Row, K>> fails QueryError | IndexReplaced | WriteError uses tasks {
-  var meant: tasks.Notify? = none
+  var meant: IndexId? = none
   loop {
     match take table.try_remove_range(index, edit meant, range) {
       :done(removed) => return removed
@@ -32,15 +32,15 @@ pub fn remove_range<Row: Owned + Copy, K: Key + Ordered + Copy + Owned>(
   }
 }
 
-// `meant` is the signal of the index that the range is meant for. A removal's first try sets it.
+// `meant` is the index that the range is meant for. A removal's first try sets it.
 internal fn Table.try_remove_range(
   edit self,
   index: Str,
-  edit meant: tasks.Notify?,
+  edit meant: IndexId?,
   range: Range<K>,
 ) -> Removal<Row, K> fails QueryError | IndexReplaced uses tasks {
   // Every try goes by the index that the first one found, and fails just if that no longer serves.
-  spec serving = (old self).index_for(index).map(used => used.signal)
+  spec serving = (old self).index_for(index).map(used => used.id)
   claim meant == ((old meant) else serving)
   claim (fails QueryError(_)) == (serving is none)
   claim (fails IndexReplaced(_)) == (serving is not none and serving != meant)
@@ -52,7 +52,7 @@ internal fn Table.try_remove_range(
   // It's held back only by a build that has no room for the rows that it would add to the backlog.
   claim if succeeds and result is :held(job, count) and @index_for(index) is some(used) {
     any pending in old @builds {
-      pending.job() == job
+      pending.job == job
         and count == pending.build.charge_for(used.slots_in(@rows, range))
         and count > 0
         and pending.build.is_holding_writers(count)
@@ -79,15 +79,15 @@ internal fn Table.try_remove_range(
 
   @cancel_stopped_builds()
   published = @published(index)
-  if meant is none { meant = published.signal }
-  if meant != published.signal { fail IndexReplaced { name: index } }
+  if meant is none { meant = published.id }
+  if meant != published.id { fail IndexReplaced { name: index } }
   slots = published.slots_in(@rows, range)
 
   // No row goes until every build has room for them all.
   for pending in @builds {
     if not pending.build.is_slowing_writers() { continue }
     count = pending.build.cost_of_removing(@rows, slots)
-    if pending.build.is_holding_writers(count) { return :held(pending.job(), count) }
+    if pending.build.is_holding_writers(count) { return :held(pending.job, count) }
   }
 
   :done(@remove_rows(slots, published.key_of))

@@ -3,7 +3,10 @@
 part of liveindex
 
 // Refers to one build. Pass it to `build`.
-pub type Job { pub readonly name: Text, is_unique: Bool, signal: tasks.Notify, first: tasks.Notify }
+pub type Job { pub readonly name: Text, is_unique: Bool, id: BuildId, mark: TableMark }
+
+// The id that the job's index has, if it's published.
+fn Job.index_id(self) -> IndexId { IndexId { built_by: @id } }
 
 // `duplicates` means that a unique build failed. It has each key that rows shared at the switch.
 // Only `wait` gives `replaced`: the job has no index that serves, and a later build has its name.
@@ -45,18 +48,18 @@ pub fn wait<Row: Owned + Copy, K: Key + Ordered + Copy + Owned>(
   job: Job,
   timeout: Duration = forever,
 ) -> Status<K> fails JobOfAnotherTable | tasks.CancelReason uses tasks {
-  is_over = job.signal.wait_until(timeout, () => not table.is_pending(job))
+  is_over = job.id.signal.wait_until(timeout, () => not table.is_pending(job))
   if not is_over and tasks.cancel_reason() is some(reason) { fail reason }
   table.status_of(job)
 }
 
 internal fn Table.status_of(edit self, job: Job) -> Status<K> fails JobOfAnotherTable uses tasks {
-  if @series.get(job.name)?.first != job.first { fail JobOfAnotherTable { name: job.name } }
+  if @series.get(job.name)?.mark != job.mark { fail JobOfAnotherTable { name: job.name } }
 
   @clear_stopped_builds()
-  if @indexes.any(index => index.signal == job.signal) { return :published }
-  if @dropped.get(job.name) == job.signal { return :dropped }
-  if @series.get(job.name)?.latest != job.signal { return :replaced }
+  if @indexes.any(index => index.id == job.index_id()) { return :published }
+  if @dropped.get(job.name) == job.index_id() { return :dropped }
+  if @series.get(job.name)?.latest != job.id { return :replaced }
   @latest_status(job.name) else panic("a job that has no index is building or has failed")
 }
 

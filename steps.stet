@@ -9,7 +9,7 @@ part of liveindex
 internal fn Table.begin<Row, K: Packable>(edit self, job: Job) -> Start<Row, K>? uses tasks {
   claim @builds.size == old @builds.size
   claim every n, pending in @builds {
-    pending.signal == (old @builds)[n].signal
+    pending.job.id == (old @builds)[n].job.id
       and pending.build.holds_all_held_by((old @builds)[n].build)
       and (old @builds)[n].build.holds_all_held_by(pending.build)
   }
@@ -17,7 +17,11 @@ internal fn Table.begin<Row, K: Packable>(edit self, job: Job) -> Start<Row, K>?
   at = try @position_of(job)
   edit pending = @builds[at]
   if not pending.build.begin() { return none }
-  pending.builder = Builder { unit: tasks.current_unit(), last_wake: job.signal.wake_one_at_end() }
+  pending.builder = Builder {
+    unit: tasks.current_unit(),
+    last_wake: job.id.signal.wake_one_at_end(),
+  }
+
   Start { key_of: pending.build.key_of, packer: Packer<K>.of_type(), slot_count: @rows.slot_count }
 }
 
@@ -100,7 +104,7 @@ internal fn Table.publish(edit self, job: Job, take entries: Entries<K>) uses ta
   claim if (old self).position_of(job) is some(at) {
     @index_for(job.name) is some(index)
       and @has_other_indexes_of(old self, job.name)
-      and index.signal == job.signal
+      and index.id == job.index_id()
       and index.is_unique == job.is_unique
       and identical(index.entries, entries)
       and identical(index.key_of, (old @builds)[at].build.key_of)
@@ -120,7 +124,7 @@ internal fn Table.publish(edit self, job: Job, take entries: Entries<K>) uses ta
   }
 
   key_of = @builds[at].build.key_of
-  index = Index { name: job.name, signal: job.signal, key_of, is_unique: job.is_unique, entries }
+  index = Index { name: job.name, id: job.index_id(), key_of, is_unique: job.is_unique, entries }
   if @index_named(job.name) is some(place) {
     @garbage.push(:index(Frozen.of(replace(edit @indexes[place], index))))
   } else {
@@ -145,7 +149,7 @@ internal fn Table.call_off_switch(edit self, job: Job) -> Snapshot<Row, K>? uses
   }
 
   at = try @position_of(job)
-  wake(job.signal)
+  wake(job.id)
   edit build = @builds[at].build
   Snapshot { rows: build.call_off_switch(edit @rows), key_of: build.key_of }
 }
@@ -163,12 +167,11 @@ internal fn Table.end_without_index(edit self, job: Job, take status: Status<K>)
 // A builder calls this after its build has ended, until it gets the build to drop.
 internal fn Table.leave(edit self, job: Job) -> Build<Row, K>? uses tasks {
   claim any pending in old @leaving {
-    pending.signal == job.signal
+    pending.job.id == job.id
       and (old @rows).waiting() - @rows.waiting() < pending.build.batch_size() + 4096
   }
 
-  at = @leaving.find_where(pending => pending.signal == job.signal)
-    else panic("a builder leaves once")
+  at = @leaving.find_where(pending => pending.job.id == job.id) else panic("a builder leaves once")
   if not @leaving[at].build.return_rows(edit @rows) { return none }
   take @leaving.swap_remove(at).build
 }
@@ -176,5 +179,5 @@ internal fn Table.leave(edit self, job: Job) -> Build<Row, K>? uses tasks {
 // Each batch may let them go on. They can't look until the lock is free, so they see its effect.
 // A range removal may be held even while there's room for a single write.
 fn Pending.wake_held_writers(self) {
-  if @build.is_slowing_writers() { wake(@signal) }
+  if @build.is_slowing_writers() { wake(@job.id) }
 }

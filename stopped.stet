@@ -26,7 +26,7 @@ fn Table.cancel_stopped_builds(edit self) {
   }
 
   while @builds.first_where(pending => pending.is_stopped()) is some(stopped) {
-    @end_without_index(stopped.job(), :canceled)
+    @end_without_index(stopped.job, :canceled)
   }
 }
 

@@ -29,7 +29,7 @@ spec fn Table.has_queued(self, plan: IndexPlan<Row, K>, job: Job) -> Bool {
   job.name == plan.name
     and job.is_unique == plan.is_unique
     and @builds.last() is some(queued)
-    and queued.job() == job
+    and queued.job == job
     and identical(queued.build.key_of.call, plan.key_of)
     and queued.build.batch_size() == plan.batch_size
 }
@@ -38,7 +38,7 @@ spec fn Table.has_queued(self, plan: IndexPlan<Row, K>, job: Job) -> Bool {
 // still running. Only those hold a name.
 spec fn Table.was_found_held(self, name: Str) -> Bool {
   any pending in @builds {
-    pending.name == name
+    pending.job.name == name
       and (pending.build.phase != :queued or has_ended(pending.queued_by) returned false)
   }
 }
@@ -79,9 +79,7 @@ spec fn Pending.continues(
   earlier: Pending<Row, K>,
   earlier_rows: Rows<Row>,
 ) -> Bool {
-  @name == earlier.name
-    and @signal == earlier.signal
-    and @is_unique == earlier.is_unique
+  @job == earlier.job
     and identical(@build.key_of, earlier.build.key_of)
     and (@build.phase == earlier.build.phase or earlier.build.phase == :queued)
     and every slot: u32 {

@@ -73,7 +73,7 @@ fn wait_for_room<Row: Owned + Copy, K: Key + Ordered + Copy + Owned>(
   job: Job,
   count: Size,
 ) {
-  if not job.signal.wait_until(() => not table.is_holding_writers(job, count)) {
+  if not job.id.signal.wait_until(() => not table.is_holding_writers(job, count)) {
     fail WriteError.interrupted
   }
 }
@@ -103,7 +103,7 @@ pub fn Table.try_write(edit self, take write: Write<Row>) -> Attempt<Row> fails 
   // Only a build that's under way holds a write back, and only if it's slowing writers.
   claim if succeeds and result is :held(job, returned) {
     identical(returned, write)
-      and any pending in old @builds { pending.job() == job and pending.build.is_holding_writers() }
+      and any pending in old @builds { pending.job == job and pending.build.is_holding_writers() }
   }
 
   // A write that's done is in the rows, and no other row has changed.
@@ -162,7 +162,7 @@ fn Table.make_write(edit self, take write: Write<Row>) -> Attempt<Row> {
 
   // Nor does it let held writers go, so it needn't wake them.
   claim every at, earlier in old @builds {
-    @builds[at].signal == earlier.signal and @builds[at].build.holds_all_held_by(earlier.build)
+    @builds[at].job.id == earlier.job.id and @builds[at].build.holds_all_held_by(earlier.build)
   }
 
   // A removal that every build has room for isn't held back, and uses no more room than that.
@@ -181,7 +181,7 @@ fn Table.make_write(edit self, take write: Write<Row>) -> Attempt<Row> {
   refuse_duplicates(@indexes, @rows, moves)
 
   for pending in @builds {
-    if pending.build.holds_back(@rows, id, row) { return :held(pending.job(), write) }
+    if pending.build.holds_back(@rows, id, row) { return :held(pending.job, write) }
   }
 
   tell_builds(edit @builds, @rows, id, row)
@@ -306,9 +306,7 @@ spec fn Pending.has_noted(
   id: RowId,
   row: Row?,
 ) -> Bool {
-  @name == earlier.name
-    and @signal == earlier.signal
-    and @is_unique == earlier.is_unique
+  @job == earlier.job
     and identical(@build.key_of, earlier.build.key_of)
     and @build.phase == earlier.build.phase
     and @build.holds_all_held_by(earlier.build)
