@@ -83,11 +83,8 @@ inline fn Table.queue(edit self, take plan: IndexPlan<Row, K>) -> Job {
 
   IndexPlan { name, key_of, is_unique, batch_size } = take plan
   if @build_named(name) is some(at) { @end_build(at) }
-  if take @failures.swap_remove(name) is some(failure) { @discard(failure) }
-  _ = @dropped.swap_remove(name)
   id = BuildId { signal: tasks.Notify.new() }
-  mark = @series.get(name)?.mark else TableMark { first_build: id }
-  @series[name] = Series { mark, latest: id }
+  mark = @restart_history(name, id)
   job = Job { name, is_unique, id, mark }
   build = Build.new(share(key_of), batch_size)
   @builds.push(Pending { job, build, queued_by: tasks.current_unit() })
@@ -139,7 +136,7 @@ internal fn Table.unpublish(edit self, name: Str) -> Bool uses tasks {
   }
 
   index = @indexes.remove(@index_named(name) else return false)
-  @dropped[name] = index.id
+  history_in(edit @histories, name).dropped = index.id
   @garbage.push(:index(Frozen.of(index)))
   _ = @cancel(name)
   true

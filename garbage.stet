@@ -20,8 +20,8 @@ fn free_garbage<Row: Owned + Copy, K: Key + Ordered + Copy + Owned>(table: port 
 
 internal fn Table.take_garbage(edit self) -> List<Garbage<Row, K>> { @garbage.take() }
 
-fn Table.discard(edit self, take status: Status<K>) {
-  if take status is :duplicates(list) { @garbage.push(:duplicates(list)) }
+fn Table.discard(edit self, take failure: Failure<K>) {
+  if take failure is :duplicates(list) { @garbage.push(:duplicates(list)) }
 }
 
 // For a key function that no builder will come back for.

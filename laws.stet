@@ -187,7 +187,9 @@ internal fn names_the_duplicates(
 ) -> Seen {
   proved require table.is_in_step(job, stage)
   claim if stage is :listing_duplicates(_, snapshot) {
-    result.failures.get(job.name) is some(:duplicates(named))
+    result.histories.get(job.name) is some(history)
+      and history.failed is some((build, :duplicates(named)))
+      and build == job.id
       and snapshot.has_as_duplicates(named.value)
   }
 

@@ -42,14 +42,8 @@ pub port type Table<Row: Owned + Copy, K: Key + Ordered + Copy + Owned> {
   // free, and no rows are taken back while a builder is still reading them.
   leaving: List<Pending<Row, K>> = [],
 
-  // How the latest build of each name ended, if that was without an index.
-  failures: Map<Text, Status<K>> = Map(),
-
-  // The builds of each name that has had any, so that no job is given another's status.
-  series: Map<Text, Series> = Map(),
-
-  // Each index that was dropped, until its name is used again.
-  dropped: Map<Text, IndexId> = Map(),
+  // One for each name that has ever had a job.
+  histories: Map<Text, History<K>> = Map(),
 
   // What the table has finished with, until a caller comes to free it without the lock.
   garbage: List<Garbage<Row, K>> = [],
@@ -127,9 +121,6 @@ type Pending<Row: Owned + Copy, K: Key + Ordered + Copy + Owned> {
   queued_by: tasks.UnitId,
   builder: Builder? = none,
 }
-
-// The mark that a name's jobs carry, and the latest of them.
-type Series { mark: TableMark, latest: BuildId }
 
 pub fn Table.new() -> Table<Row, K> { Table { rows: Rows.new() } }
 

@@ -21,17 +21,54 @@ pub type Status<K: Owned> =
 // Two or more rows that share a key.
 pub data Duplicate<K> { key: K, rows: List<RowId> }
 
+// What a table remembers of a name, besides any index or build that it has now. Each job that's
+// queued starts it afresh, with the same mark.
+type History<K: Owned> {
+  mark: TableMark,
+
+  // The name's latest build, if that ended without an index.
+  failed: (BuildId, Failure<K>)? = none,
+
+  // The name's index, if that has been dropped since the latest build was queued.
+  dropped: IndexId? = none,
+}
+
+type Failure<K: Owned> = canceled | duplicates(Frozen<List<Duplicate<K>>>)
+
+fn Failure.status(self) -> Status<K> {
+  match self {
+    :canceled => :canceled
+    :duplicates(list) => :duplicates(list)
+  }
+}
+
+// The name's status while it has no build.
+fn History.status(self) -> Status<K> {
+  match (@dropped, @failed) {
+    (some(_), _) => :dropped
+    (none, some((_, failure))) => failure.status()
+    (none, none) => :published
+  }
+}
+
+// Starts the name's history afresh for a new build, and returns the mark for its job.
+fn Table.restart_history(edit self, name: Str, build: BuildId) -> TableMark {
+  edit history = @histories.get_or_insert(name, History { mark: TableMark { first_build: build } })
+  earlier = replace(edit history, History { mark: history.mark })
+  if earlier.failed is some((_, failure)) { @discard(failure) }
+  earlier.mark
+}
+
+fn history_in<K: Owned>(histories: Map<Text, History<K>>, name: Str) -> edit History<K> {
+  histories.get(name) else panic("a name that has had a job has a history")
+}
+
 // Returns the status of the name's latest build, even while an older index serves, or `dropped`
 // from a drop until the next build. Returns none if no index of this name was ever created.
 pub fn Table.status(edit self, name: Str) -> Status<K>? uses tasks {
   @clear_stopped_builds()
-  if @dropped.has(name) { :dropped } else { @latest_status(name) }
-}
-
-fn Table.latest_status(self, name: Str) -> Status<K>? {
-  if @build_named(name) is some(at) { return :building(@builds[at].build.progress(@rows)) }
-  if @failures.get(name) is some(failure) { return copy failure }
-  if @index_named(name) is none { none } else { :published }
+  at = @build_named(name) else return @histories.get(name).map(history => history.status())
+  :building(@builds[at].build.progress(@rows))
 }
 
 // The job was queued on a table other than the one that was asked about it.
@@ -54,13 +91,17 @@ pub fn wait<Row: Owned + Copy, K: Key + Ordered + Copy + Owned>(
 }
 
 internal fn Table.status_of(edit self, job: Job) -> Status<K> fails JobOfAnotherTable uses tasks {
-  if @series.get(job.name)?.mark != job.mark { fail JobOfAnotherTable { name: job.name } }
+  if @histories.get(job.name)?.mark != job.mark { fail JobOfAnotherTable { name: job.name } }
 
   @clear_stopped_builds()
+  history = history_in(@histories, job.name)
+
+  // A job is in at most one of these places, so their order doesn't matter.
+  if @position_of(job) is some(at) { return :building(@builds[at].build.progress(@rows)) }
   if @indexes.any(index => index.id == job.index_id()) { return :published }
-  if @dropped.get(job.name) == job.index_id() { return :dropped }
-  if @series.get(job.name)?.latest != job.id { return :replaced }
-  @latest_status(job.name) else panic("a job that has no index is building or has failed")
+  if history.dropped == job.index_id() { return :dropped }
+  if history.failed is some((build, failure)) and build == job.id { return failure.status() }
+  :replaced
 }
 
 internal fn Table.is_pending(edit self, job: Job) -> Bool uses tasks {

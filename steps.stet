@@ -154,14 +154,14 @@ internal fn Table.call_off_switch(edit self, job: Job) -> Snapshot<Row, K>? uses
   Snapshot { rows: build.call_off_switch(edit @rows), key_of: build.key_of }
 }
 
-internal fn Table.end_without_index(edit self, job: Job, take status: Status<K>) uses tasks {
+internal fn Table.end_without_index(edit self, job: Job, take failure: Failure<K>) uses tasks {
   claim if (old self).position_of(job) is not none {
-    identical(@failures.get(job.name), some(status))
+    @histories.get(job.name) is some(history) and identical(history.failed, some((job.id, failure)))
   }
 
-  at = @position_of(job) else return @discard(status)
+  at = @position_of(job) else return @discard(failure)
   @end_build(at)
-  @failures[job.name] = status
+  history_in(edit @histories, job.name).failed = (job.id, failure)
 }
 
 // A builder calls this after its build has ended, until it gets the build to drop.
