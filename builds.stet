@@ -144,6 +144,10 @@ internal fn Table.unpublish(edit self, name: Str) -> Bool uses tasks {
 
 // Whether the name has a build that won't give way to a new one.
 fn Table.has_build_holding(self, name: Str) -> Bool {
+  claim if result { @was_found_held(name) }
+  claim result
+    or every pending in @builds { pending.job.name != name or pending.build.phase == :queued }
+
   pending = @builds[@build_named(name) else return false]
   pending.build.phase != :queued or not has_ended(pending.queued_by)
 }

@@ -65,17 +65,10 @@ internal fn Table.try_remove_range(
   }
 
   claim if succeeds and result is :done(removed) { @has_lost_just(removed, old self) }
-  claim @has_kept_indexes_of(old self)
+  claim @has_kept_indexes_of(old self), @has_no_new_duplicates_since(old self)
 
   // It ends no build but one whose builder was stopped, and the rest are told of every row.
-  claim every earlier in old @builds {
-    has_stopped(earlier.builder) returned true
-      or any pending in @builds { pending.continues(@rows, earlier, old @rows) }
-  }
-
-  claim every pending in @builds {
-    any earlier in old @builds { pending.continues(@rows, earlier, old @rows) }
-  }
+  claim @has_kept_live_builds_of(old self), @has_only_builds_of(old self)
 
   @cancel_stopped_builds()
   published = @published(index)
@@ -98,7 +91,8 @@ fn Table.remove_rows(edit self, slots: [u32], key_of: KeyOf<Row, K>) -> List<Mat
   proved require every pending in @builds { pending.build.has_room_to_remove(slots) }
   claim are_matches(result, old @rows, slots, key_of.call)
   claim @has_lost_just(result, old self)
-  claim @has_kept_indexes_of(old self), @has_kept_builds_of(old self)
+  claim @has_kept_indexes_of(old self), @has_no_new_duplicates_since(old self)
+  claim @has_kept_builds_of(old self)
 
   var removed = List<Match<Row, K>>()
   removed.reserve(slots.size)
@@ -106,7 +100,8 @@ fn Table.remove_rows(edit self, slots: [u32], key_of: KeyOf<Row, K>) -> List<Mat
     invariant every pending in @builds { pending.build.has_room_to_remove(slots[at..]) }
     invariant are_matches(removed, old @rows, slots[..at], key_of.call)
     invariant @has_lost_just(removed, old self)
-    invariant @has_kept_indexes_of(old self), @has_kept_builds_of(old self)
+    invariant @has_kept_indexes_of(old self), @has_no_new_duplicates_since(old self)
+    invariant @has_kept_builds_of(old self)
 
     if slots.get(at + rows_ahead) is some(later) { @rows.prefetch(later) }
     spec before = @builds
@@ -128,7 +123,8 @@ fn Table.remove_row(edit self, slot: u32) -> (RowId, Row) {
   claim identical((old @rows).row_at(slot), some(result.1))
   claim @rows.row_at(slot) is none and @rows.differs_only_in(slot, old @rows)
   claim @rows.size == old @rows.size - 1
-  claim @has_kept_indexes_of(old self), @has_kept_builds_of(old self)
+  claim @has_kept_indexes_of(old self), @has_no_new_duplicates_since(old self)
+  claim @has_kept_builds_of(old self)
 
   attempt = @make_write(:remove(@rows.id_at(slot))) catch _ { panic("every entry has a live row") }
 
@@ -136,34 +132,4 @@ fn Table.remove_row(edit self, slot: u32) -> (RowId, Row) {
   prove attempt is :done(_, some(_))
   :done(id, some(row)) = take attempt else panic("every build has room for the removal")
   (id, row)
-}
-
-// Whether these rows are gone, and every other slot is as it was.
-spec fn Table.has_lost_just(self, removed: [Match<Row, K>], earlier: Table<Row, K>) -> Bool {
-  @rows.size == earlier.rows.size - removed.size
-    and (every found in removed { @rows.row_at(found.id.slot) is none })
-    and every slot: u32 {
-      (any found in removed { found.id.slot == slot })
-        or identical(@rows.contents(slot), earlier.rows.contents(slot))
-    }
-}
-
-// Whether the indexes differ only in their entries, and each plain one that had exactly one entry
-// for each live row still has, with no new duplicate.
-spec fn Table.has_kept_indexes_of(self, earlier: Table<Row, K>) -> Bool {
-  @indexes.size == earlier.indexes.size and every at, was in earlier.indexes {
-    identical(@indexes[at], Index { ..was, entries: @indexes[at].entries })
-      and (not was.is_exact(earlier.rows) or @indexes[at].is_exact(@rows))
-      and (not was.is_exact(earlier.rows)
-        or was.entries.has_duplicates()
-        or not @indexes[at].entries.has_duplicates())
-  }
-}
-
-// Whether every build continues, and none has let held writers go.
-spec fn Table.has_kept_builds_of(self, earlier: Table<Row, K>) -> Bool {
-  @builds.size == earlier.builds.size and every at, was in earlier.builds {
-    @builds[at].continues(@rows, was, earlier.rows)
-      and @builds[at].build.holds_all_held_by(was.build)
-  }
 }

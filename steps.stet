@@ -159,6 +159,15 @@ internal fn Table.end_without_index(edit self, job: Job, take failure: Failure<K
     @histories.get(job.name) is some(history) and identical(history.failed, some((job.id, failure)))
   }
 
+  // It ends no other build.
+  claim every pending in @builds {
+    any earlier in old @builds { identical(pending, earlier) }
+  }
+
+  claim every earlier in old @builds {
+    earlier.job.name == job.name or any pending in @builds { identical(pending, earlier) }
+  }
+
   at = @position_of(job) else return @discard(failure)
   @end_build(at)
   history_in(edit @histories, job.name).failed = (job.id, failure)

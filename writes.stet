@@ -119,35 +119,10 @@ pub fn Table.try_write(edit self, take write: Write<Row>) -> Attempt<Row> fails 
       and @rows.differs_only_in(id.slot, old @rows)
   }
 
-  // Every plain index that had exactly one entry for each live row still has, and a unique one gets
-  // no duplicate.
-  claim @indexes.size == old @indexes.size
-  claim every at, earlier in old @indexes {
-    identical(@indexes[at], Index { ..earlier, entries: @indexes[at].entries })
-  }
+  claim @has_kept_indexes_of(old self)
 
-  claim every at, earlier in old @indexes {
-    if earlier.is_exact(old @rows) { @indexes[at].is_exact(@rows) }
-  }
-
-  claim every at, earlier in old @indexes {
-    if earlier.is_unique and earlier.is_exact(old @rows) and not earlier.entries.has_duplicates() {
-      not @indexes[at].entries.has_duplicates()
-    }
-  }
-
-  // It ends no build but one whose builder was stopped.
-  claim every earlier in old @builds {
-    has_stopped(earlier.builder) returned true
-      or any pending in @builds { pending.continues(@rows, earlier, old @rows) }
-  }
-
-  // Every build that goes on is told of it.
-  claim if succeeds and result is :done(_, _) {
-    every pending in @builds {
-      any earlier in old @builds { pending.continues(@rows, earlier, old @rows) }
-    }
-  }
+  // It ends no build but one whose builder was stopped, and the rest are told of it.
+  claim @has_kept_live_builds_of(old self), @has_only_builds_of(old self)
 
   // A builder may have been stopped by a panic in its `key_of`, which mustn't run again here.
   @cancel_stopped_builds()
@@ -156,14 +131,9 @@ pub fn Table.try_write(edit self, take write: Write<Row>) -> Attempt<Row> fails 
 
 // All of a write but its clearing away of stopped builders.
 fn Table.make_write(edit self, take write: Write<Row>) -> Attempt<Row> {
-  // It ends no build, and each is told of a write that's done.
-  claim @builds.size == old @builds.size
-  claim every at, earlier in old @builds { @builds[at].continues(@rows, earlier, old @rows) }
-
-  // Nor does it let held writers go, so it needn't wake them.
-  claim every at, earlier in old @builds {
-    @builds[at].job.id == earlier.job.id and @builds[at].build.holds_all_held_by(earlier.build)
-  }
+  // It ends no build, and each is told of a write that's done. Nor does it let held writers go, so
+  // it needn't wake them.
+  claim @has_kept_builds_of(old self)
 
   // A removal that every build has room for isn't held back, and uses no more room than that.
   claim if succeeds and write is :remove(gone) {
@@ -227,19 +197,6 @@ inline fn plan_moves<Row: Owned + Copy, K: Key + Ordered + Copy + Owned>(
   moves
 }
 
-// Whether the move takes the slot from the key of one row to that of the other.
-spec fn Index.is_kept_by(self, move: Move<K>, slot: u32, before: Row?, after: Row?) -> Bool {
-  (stale, fresh) = (@key_in(before), @key_in(after))
-  not @entries.is_plain()
-    or move.makes(
-      if stale == fresh {
-        Change { slot, stale: none, fresh: none }
-      } else {
-        Change { slot, stale, fresh }
-      }
-    )
-}
-
 inline fn refuse_duplicates<Row: Owned + Copy, K: Key + Ordered + Copy + Owned>(
   indexes: [Index<Row, K>],
   rows: Rows<Row>,
@@ -250,14 +207,6 @@ inline fn refuse_duplicates<Row: Owned + Copy, K: Key + Ordered + Copy + Owned>(
   }
 
   for at, index in indexes { index.refuse_duplicate(rows, moves[at]) }
-}
-
-spec fn Index.allows(self, move: Move<K>) -> Bool {
-  not @is_unique or every added: Entry<K> {
-    every slot: u32 {
-      not (move.adds(added) and @entries.has(Entry { key: added.key, slot }))
-    }
-  }
 }
 
 inline fn make_moves<Row: Owned + Copy, K: Key + Ordered + Copy + Owned>(
@@ -271,16 +220,6 @@ inline fn make_moves<Row: Owned + Copy, K: Key + Ordered + Copy + Owned>(
     indexes[at].entries.remove_stale(move)
     indexes[at].entries.add_fresh(move)
   }
-}
-
-// Whether this is the earlier index with the move made.
-spec fn Index.follows(self, earlier: Index<Row, K>, move: Move<K>) -> Bool {
-  identical(self, Index { ..earlier, entries: @entries })
-    and @entries.is_plain() == earlier.entries.is_plain()
-    and (not @entries.is_plain() or every entry: Entry<K> {
-      @entries.has(entry)
-        == (move.adds(entry) or (earlier.entries.has(entry) and not move.removes(entry)))
-    })
 }
 
 fn tell_builds<Row: Owned + Copy, K: Key + Ordered + Copy + Owned>(
@@ -297,27 +236,6 @@ fn tell_builds<Row: Owned + Copy, K: Key + Ordered + Copy + Owned>(
 
     builds[at].build.note_write(rows, id, row)
   }
-}
-
-spec fn Pending.has_noted(
-  self,
-  earlier: Pending<Row, K>,
-  rows: Rows<Row>,
-  id: RowId,
-  row: Row?,
-) -> Bool {
-  @job == earlier.job
-    and identical(@build.key_of, earlier.build.key_of)
-    and @build.phase == earlier.build.phase
-    and @build.holds_all_held_by(earlier.build)
-    and (row is not none
-      or id.slot >= rows.slot_count
-      or @build.has_charged(earlier.build, id.slot))
-    and (not identical(rows.get(id), rows.row_at(id.slot))
-      or @build.key_given(id.slot, row) == earlier.build.key_given_in(rows, id.slot))
-    and every slot: u32 {
-      slot == id.slot or @build.key_given_in(rows, slot) == earlier.build.key_given_in(rows, slot)
-    }
 }
 
 fn Table.target_of(self, write: Write<Row>) -> RowId {
