@@ -81,7 +81,8 @@ internal fn Table.drain(edit self, job: Job) -> Batch<Change<K>>? uses tasks {
       }
   }
 
-  // The lock is held for one batch of changes, and for taking back about as many.
+  // The lock is held for one batch of changes, and for taking back as many and at most a page more.
+  // A page's 4,096 slots are written out, so that a change to `page_size` can't change the rule.
   claim if result is some(batch) and (old self).position_of(job) is some(at) {
     batch.items.size <= (old @builds)[at].build.batch_size()
       and (old @rows).waiting() - @rows.waiting() < (old @builds)[at].build.batch_size() + 4096
@@ -175,6 +176,8 @@ internal fn Table.end_without_index(edit self, job: Job, take failure: Failure<K
 
 // A builder calls this after its build has ended, until it gets the build to drop.
 internal fn Table.leave(edit self, job: Job) -> Build<Row, K>? uses tasks {
+  // Each call takes back a batch of changes and at most a page more. As in `drain`, a page's 4,096
+  // slots are written out.
   claim any pending in old @leaving {
     pending.job.id == job.id
       and (old @rows).waiting() - @rows.waiting() < pending.build.batch_size() + 4096

@@ -11,8 +11,17 @@ import ./strip { Strip }
 import ./tree { Width }
 import ./words { first_bytes, word_at, word_in }
 
-// In place of a key's size, this says that the size is in the next eight bytes.
+// A long entry's header is four bytes of slot, and then one of size.
+const header_size = 4 + 1
+
+// In place of a key's size, this says that the header is a wide one, and has the size in eight more
+// bytes.
 const size_follows = 255
+const wide_header_size = header_size + 8
+
+// What an entry needs besides its key: a wide header, in two words, and one more word, since keys
+// are stored a word at a time and the last may run on.
+const spare_room = 3 * 8
 
 // Collects entries for a bucket. `long` is kept at its greatest size, and `used` says how much of
 // it has entries, since that's quicker than pushing them.
@@ -30,15 +39,14 @@ pub inline fn Bin.add(edit self, bytes: [u8], start: Size, end: Size, slot: u32)
   size = end - start
   if size <= 4 { return @short.push(word_in(bytes, start, end) | slot) }
 
-  // There has to be room for the longest header, and for the last word to run on.
-  if @long.size - @used < size + 24 { @long.grow_to(2 * (@used + size + 24), 0) }
+  if @long.size - @used < size + spare_room { @long.grow_to(2 * (@used + size + spare_room), 0) }
 
   edit out = @long[@used..]
   out.store_le64(0, u64(slot) | (u64(min(size, size_follows)) << 32))
-  header_size = if size < size_follows { 5 } else { 13 }
-  out.store_le64(5, u64(size))
-  for at in 0..size by 8 { out.store_be64(header_size + at, word_at(bytes, start + at)) }
-  @used += header_size + size
+  key_start = if size < size_follows { header_size } else { wide_header_size }
+  out.store_le64(header_size, u64(size))
+  for at in 0..size by 8 { out.store_be64(key_start + at, word_at(bytes, start + at)) }
+  @used += key_start + size
 }
 
 // Entries are kept in pieces of just the size that they need.
@@ -93,10 +101,10 @@ fn run_of(take long: List<u8>, short: [u64]) -> Run {
   var spans = List<Span>(), at = 0
   while at < long.size {
     header = long.load_le64(at)
-    var start = at + 5, size = Int((header >> 32) & 255)
+    var start = at + header_size, size = Int((header >> 32) & 255)
     if size == size_follows {
       size = Int(long.load_le64(start))
-      start += 8
+      start = at + wide_header_size
     }
 
     at = start + size

@@ -150,7 +150,9 @@ pub fn Build.scan(edit self, edit rows: Rows<Row>) -> Stretch<Row> {
 pub fn Build.return_rows(edit self, edit rows: Rows<Row>) -> Bool {
   claim rows.reads_as(old rows)
 
-  // It stops at the end of the page where it has stored a batch of changes, and no sooner.
+  // It stops at the end of the page where it has stored a batch of changes, and no sooner. A page
+  // has 4,096 slots. The number is written out, so that a change to `page_size` can't change the
+  // rule.
   claim (old rows).waiting() - rows.waiting() < @log.batch_size + 4096
   claim result or (old rows).waiting() - rows.waiting() >= @log.batch_size
 
@@ -232,12 +234,16 @@ pub spec fn Build.charges_for(self, slot: u32) -> Bool {
 
 pub spec fn Build.charge_for(self, slots: [u32]) -> Int { slots.count(slot => @charges_for(slot)) }
 
+// Slowed writers need two credits for each item that they add, and earn one for each that the
+// builder takes. Here, in `has_charged` and in `work_left`, the 2 is written out, so that a change
+// to pace.stet's `cost_of_write` can't change the rule.
 pub spec fn Build.has_room_to_remove(self, slots: [u32]) -> Bool {
   not (@phase == :switching and @charge_for(slots) > 0)
     and not (@pace.credit is some(unspent) and unspent < 2 * @charge_for(slots))
 }
 
-// Whether the earlier build has been paid for one removal, which has made no other dearer.
+// Whether the earlier build has been paid any two credits that one removal costs, and that has made
+// no other dearer.
 pub spec fn Build.has_charged(self, earlier: Build<Row, K>, slot: u32) -> Bool {
   @phase == earlier.phase
     and (every other: u32 { earlier.charges_for(other) or not @charges_for(other) })
@@ -358,5 +364,6 @@ fn Build.needs_record(self, rows: Rows<Row>, id: RowId, row: read Row?) -> Bool 
   @key_of.call(before) != @key_of.call(after)
 }
 
-// Once writers are slowed, what's in the log and all that they've earned, in halves of a change.
+// Once writers are slowed, what's in the log and all that they've earned. It's counted in credits,
+// and a change costs two.
 spec fn Build.work_left(self) -> Int? { 2 * @log.size + try @pace.credit }
