@@ -2,7 +2,11 @@
 
 part of liveindex
 
-// `key_of` runs under the table's lock, so it should be quick, and a panic in it ends the program.
+// `key_of` runs under the table's lock for writes, ranges and some of the builder's steps. So it
+// should be quick, and a panic there ends the program. The scan runs it without the lock, perhaps
+// on several cores. If the builder is in a request or `tasks.isolated`, a panic in the scan only
+// cancels the build.
+//
 // `batch_size` is the most changes that the builder takes at a time, and so has to apply during the
 // switch. It scans that many rows at a time too, or more if the table is large.
 pub data IndexPlan<Row, K> {

@@ -17,9 +17,10 @@ part builder, steps, snapshot, stopped, garbage
 part terms, laws
 
 import tasks
-import ./core/build as building { Batch, Build, KeyOf, Stretch, share }
+import ./core/build as building { Batch, Build, Stretch }
 import ./core/draft { Draft, Scanned }
 import ./core/entries { Change, Entries, Move, has_distinct_changes }
+import ./core/key_function { KeyOf, share }
 import ./core/packing { Packable, Packer }
 import ./core/rows as storage { Loan, Rows, rows_ahead }
 import ./core/side_log

@@ -2,6 +2,7 @@
 // unfinished entries are not here. The builder keeps them, where no query can reach them.
 
 import ./entries { Change, has_distinct_changes }
+import ./key_function { KeyOf }
 import ./pace { Pace }
 import ./rows { Loan, Receipt, RowId, Rows }
 import ./side_log { BatchSize, Record, SideLog }
@@ -29,15 +30,6 @@ pub data Batch<T> { items: List<T>, is_last: Bool }
 
 // The same for the scan, whose rows are borrowed.
 pub data Stretch<Row: Owned + Copy> { rows: Loan<Row>, is_last: Bool }
-
-// A stored function owns its arguments, which may be a large lookup table. So the table, its builds
-// and their builders all share one, and nothing copies it.
-pub type KeyOf<Row, K> = Frozen<KeyFunction<Row, K>>
-pub data KeyFunction<Row, K> { call: fn(Row) -> K }
-
-pub fn share<Row, K>(take key_of: fn(Row) -> K) -> KeyOf<Row, K> {
-  Frozen.of(KeyFunction { call: key_of })
-}
 
 pub type Build<Row: Owned + Copy, K: Key + Ordered + Copy + Owned> {
   pub readonly key_of: KeyOf<Row, K>,

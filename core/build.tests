@@ -1,3 +1,4 @@
+import ./key_function { share }
 import ./page { page_size }
 import ./tree { Entry }
 
