@@ -45,7 +45,7 @@ inline fn begin_scan<Row: Owned + Copy, K: Key + Ordered + Copy + Owned>(
   job: Job,
 ) -> Scan<Row, K>? {
   Start { key_of, packer: any_packer, slot_count } = try table.begin(job)
-  packer = any_packer else return Scan { key_of, found: Scanned<K>.unpacked() }
+  packer = any_packer else return Scan { key_of, found: Scanned<K>.new_plain() }
 
   // One slot from each equal part of the table, and not always from the same place in it.
   count = sample_size(slot_count)
@@ -57,7 +57,7 @@ inline fn begin_scan<Row: Owned + Copy, K: Key + Ordered + Copy + Owned>(
   }
 
   is_worth_packing = sample.sum(key => key.size) <= sample.size * longest_usual_key
-  if not is_worth_packing { return Scan { key_of, found: Scanned<K>.unpacked() } }
+  if not is_worth_packing { return Scan { key_of, found: Scanned<K>.new_plain() } }
   Scan { key_of, found: :packed(packer, Sorter.new(sample)) }
 }
 

@@ -2,25 +2,26 @@
 //
 // A builder starts *in step* with its build, and stays so through its own steps and through
 // whatever else is done to the table between them. Its last steps then give the rules.
-// - They cover an index whose keys aren't packed. A packed one is only tested to agree with that.
+// - They cover a plain index. A packed one is only tested to agree with that.
 // - They're proved for rows that are Ints, and keys that are records.
 
 part of liveindex
 
-data Unpacked { bits: Int }
+// A record can't be packed.
+data PlainKey { bits: Int }
 
-Unpacked is Ordered
+PlainKey is Ordered
 
-fn masked(row: Int, mask: Int) -> Unpacked { Unpacked { bits: row & mask } }
+fn masked(row: Int, mask: Int) -> PlainKey { PlainKey { bits: row & mask } }
 
 // A proof only covers the key functions that some code stores.
-internal fn plan_with(take name: Text, mask: Int) -> IndexPlan<Int, Unpacked> {
+internal fn plan_with(take name: Text, mask: Int) -> IndexPlan<Int, PlainKey> {
   IndexPlan { name, key_of: masked(_, mask) }
 }
 
-port Numbers = Table<Int, Unpacked>
+port Numbers = Table<Int, PlainKey>
 
-type Seen = ProofOnly<Table<Int, Unpacked>>
+type Seen = ProofOnly<Table<Int, PlainKey>>
 
 // A port owns its table, so this is how a law sees what has become of it.
 internal fn Table.seen(self) -> ProofOnly<Table<Row, K>> {
@@ -58,9 +59,9 @@ spec fn Table.is_in_step(self, job: Job, stage: Stage<Row, K>) -> Bool {
 }
 
 internal fn starts_in_step(
-  take table: Table<Int, Unpacked>,
+  take table: Table<Int, PlainKey>,
   job: Job,
-) -> (Seen, Scan<Int, Unpacked>?) {
+) -> (Seen, Scan<Int, PlainKey>?) {
   claim if result.1 is some(scan) and scan.found is :plain(_) {
     result.0.is_in_step(job, :scanning(scan))
   }
@@ -73,22 +74,22 @@ internal fn starts_in_step(
 
 // The table's claims say that a build `continues` through every call but its own builder's.
 internal proof fn others_leave_it_in_step(
-  earlier: Pending<Int, Unpacked>,
+  earlier: Pending<Int, PlainKey>,
   earlier_rows: Rows<Int>,
-  later: Pending<Int, Unpacked>,
+  later: Pending<Int, PlainKey>,
   rows: Rows<Int>,
   job: Job,
-  stage: Stage<Int, Unpacked>,
+  stage: Stage<Int, PlainKey>,
 ) {
   require earlier.is_in_step(earlier_rows, job, stage), later.continues(rows, earlier, earlier_rows)
   claim later.is_in_step(rows, job, stage)
 }
 
 internal fn scans_in_step(
-  take table: Table<Int, Unpacked>,
+  take table: Table<Int, PlainKey>,
   job: Job,
-  take stage: Stage<Int, Unpacked>,
-) -> (Seen, Stage<Int, Unpacked>) {
+  take stage: Stage<Int, PlainKey>,
+) -> (Seen, Stage<Int, PlainKey>) {
   proved require table.is_in_step(job, stage), stage is :scanning(_)
   claim result.0.is_in_step(job, result.1) and result.1 is :scanning(_) | :catching_up(_)
 
@@ -104,10 +105,10 @@ internal fn scans_in_step(
 }
 
 internal fn catches_up_in_step(
-  take table: Table<Int, Unpacked>,
+  take table: Table<Int, PlainKey>,
   job: Job,
-  take stage: Stage<Int, Unpacked>,
-) -> (Seen, Stage<Int, Unpacked>) {
+  take stage: Stage<Int, PlainKey>,
+) -> (Seen, Stage<Int, PlainKey>) {
   proved require table.is_in_step(job, stage), stage is :catching_up(_)
   claim result.0.is_in_step(job, result.1) and result.1 is :catching_up(_) | :switching(_)
 
@@ -130,10 +131,10 @@ internal fn catches_up_in_step(
 // The switch publishes an index with exactly one entry for each live row, unless it's unique and
 // two rows have one key just then. In that case the builder gets the table as it is, to list them.
 internal fn switches(
-  take table: Table<Int, Unpacked>,
+  take table: Table<Int, PlainKey>,
   job: Job,
-  take stage: Stage<Int, Unpacked>,
-) -> (Seen, Stage<Int, Unpacked>) {
+  take stage: Stage<Int, PlainKey>,
+) -> (Seen, Stage<Int, PlainKey>) {
   proved require table.is_in_step(job, stage), stage is :switching(_)
   spec is_refused = job.is_unique and (old table).has_duplicates(job)
   claim if is_refused { result.0.is_in_step(job, result.1) }
@@ -181,9 +182,9 @@ spec fn Table.has_duplicates(self, job: Job) -> Bool {
 }
 
 internal fn names_the_duplicates(
-  take table: Table<Int, Unpacked>,
+  take table: Table<Int, PlainKey>,
   job: Job,
-  take stage: Stage<Int, Unpacked>,
+  take stage: Stage<Int, PlainKey>,
 ) -> Seen {
   proved require table.is_in_step(job, stage)
   claim if stage is :listing_duplicates(_, snapshot) {

@@ -23,7 +23,7 @@ pub spec fn Scanned.has<K: Equal + Owned>(self, entry: Entry<K>) -> Bool {
   self is :plain(found) and found.entries.has(entry)
 }
 
-pub fn Scanned.unpacked() -> Scanned<K> { :plain(Found {}) }
+pub fn Scanned.new_plain() -> Scanned<K> { :plain(Found {}) }
 
 // The rows must come after any that were added before.
 pub fn Scanned.add<K: Equal + Owned, Row: Owned + Copy>(

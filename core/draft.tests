@@ -28,7 +28,7 @@ test "a packed draft agrees with a plain one" (seed: u64) {
   packer = Packer<Row>.of_type() else panic("a tuple can be packed")
   sample = List.filled_by(rng.below(30), _ => packer.pack(random_row(edit rng)))
   var packed = draft_of(edit rows, :packed(packer, Sorter.new(sample)))
-  var plain = draft_of(edit rows, Scanned<Row>.unpacked())
+  var plain = draft_of(edit rows, Scanned<Row>.new_plain())
   for _ in 0..20 {
     live = keys.filter_map(key => key)
     expect packed.repeats == live.size - Set.of(live).size and plain.repeats == packed.repeats

@@ -1,4 +1,6 @@
-// An index's entries: packed if their keys can be, and otherwise in a plain tree.
+// An index's entries. There are two kinds of index. A *packed* one stores its keys as bytes. A
+// *plain* one stores them as they are, and is for keys that can't be packed or are too long to gain
+// by it.
 
 import ./packed_tree { PackedTree, Target }
 import ./packing { Packer }

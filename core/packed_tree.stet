@@ -1,4 +1,4 @@
-// An index's entries, in a B+ tree of packed keys. tree.stet is the plain version.
+// A packed index's entries, in a B+ tree of their keys' bytes. A plain index has tree.stet.
 
 import ./run { Run }
 import ./strip { Strip }

@@ -1,4 +1,5 @@
-// An index's entries, in a B+ tree that can be loaded from a sorted list in one pass.
+// A plain index's entries, in a B+ tree that can be loaded from a sorted list in one pass. A packed
+// index has packed_tree.stet.
 
 part proofs/tree
 
@@ -295,7 +296,7 @@ fn parent_of<K: Key + Ordered + Copy + Owned>(take children: List<Node<K>>) -> N
 }
 
 // Returns how many entries pass the test. A node is rarely in the cache, so this asks for all of
-// it at once, where a plain binary search would wait for each line in turn.
+// it at once, where an ordinary binary search would wait for each line in turn.
 inline fn search<K: Key + Ordered + Copy + Owned>(
   entries: [Entry<K>],
   is_before: fn(Entry<K>) -> Bool,
