@@ -62,7 +62,7 @@ inline fn begin_scan<Row: Owned + Copy, K: Key + Ordered + Copy + Owned>(
 }
 
 // The builder's next step, and what it has made so far.
-type Stage<Row: Owned + Copy, K: Key + Ordered + Copy + Owned> =
+internal type Stage<Row: Owned + Copy, K: Key + Ordered + Copy + Owned> =
   | scanning(Scan<Row, K>)
   | catching_up(Draft<K>)
   | switching(Draft<K>)
@@ -71,7 +71,7 @@ type Stage<Row: Owned + Copy, K: Key + Ordered + Copy + Owned> =
 
 // Calls the table once, so a test can put any other call between two of the builder's. This and
 // `begin_scan` are inline so that laws.stet can follow them.
-inline fn next_stage<Row: Owned + Copy, K: Key + Ordered + Copy + Owned>(
+internal inline fn next_stage<Row: Owned + Copy, K: Key + Ordered + Copy + Owned>(
   table: port Table<Row, K>,
   job: Job,
   take stage: Stage<Row, K>,

@@ -1,13 +1,11 @@
-// Runs a table beside a plain Map, with the builders' steps in any order among the writes.
+// Tests that take a builder's steps one at a time.
 
-import random
 import sim
-import ./core/page { page_size }
 
-data Pair { left: Int, right: Int }
-type Field = left | right | sum | left_again
+pub data Pair { left: Int, right: Int }
+pub type Field = left | right | sum | left_again
 
-fn key_in(row: Pair, field: Field) -> Int {
+pub fn key_in(row: Pair, field: Field) -> Int {
   match field {
     :left | :left_again => row.left
     :right => row.right
@@ -15,616 +13,32 @@ fn key_in(row: Pair, field: Field) -> Int {
   }
 }
 
-locked port Pairs = Table<Pair, Int>
+pub locked port Pairs = Table<Pair, Int>
 
 with Pairs = Table<Pair, Int>.new()
 
 fn begin(job: Job) -> Stage<Pair, Int> { begin_on(Pairs, job) }
 
-fn begin_on<K: Key + Ordered + Copy + Owned>(
+pub fn begin_on<K: Key + Ordered + Copy + Owned>(
   table: port Table<Pair, K>,
   job: Job,
 ) -> Stage<Pair, K> {
   :scanning(begin_scan(table, job) else panic("the job is waiting for a builder"))
 }
 
-fn leave<K: Key + Ordered + Copy + Owned>(table: port Table<Pair, K>, job: Job) {
+pub fn leave<K: Key + Ordered + Copy + Owned>(table: port Table<Pair, K>, job: Job) {
   while table.leave(job) is none {}
 }
 
 // A range removal's first try.
-fn try_removing<K: Key + Ordered + Copy + Owned>(
+pub fn try_removing<K: Key + Ordered + Copy + Owned>(
   table: port Table<Pair, K>,
   index: Str,
   range: Range<K>,
-) -> Removal<Pair, K> {
+) -> Removal<Pair, K> fails QueryError {
   var meant: IndexId? = none
   table.try_remove_range(index, edit meant, range) catch IndexReplaced(_) {
     panic("a first try goes by the index that it finds")
-  }
-}
-
-// A job, and the field that its index is keyed on.
-data Keyed { job: Job, field: Field }
-
-// A job that no builder has taken.
-data Queued { keyed: Keyed, has_request_ended: Bool }
-
-// What the test knows of one name. Each is a field's name, and its first build is on that field.
-type State<K: Key + Ordered + Copy + Owned> {
-  serving: Keyed? = none,
-  queued: Queued? = none,
-  building: (Keyed, Stage<Pair, K>)? = none,
-  duplicates_at_switch: List<Duplicate<K>> = [],
-
-  // The name's status whenever it has no build.
-  status: Status<K>? = none,
-}
-
-fn State.has_build(self) -> Bool { @queued is not none or @building is not none }
-
-// Whether the name's build, if it has one, keeps out a new one.
-fn State.is_held(self) -> Bool {
-  @building is not none or (@queued is some(queued) and not queued.has_request_ended)
-}
-
-// `keys` has the function that gives each field's key.
-type Model<K: Key + Ordered + Copy + Owned> {
-  keys: List<fn(Pair) -> K>,
-  rows: Map<RowId, Pair> = Map(),
-  states: List<State<K>>,
-  canceled: List<(Job, Stage<Pair, K>)> = [],
-
-  // What a wait has to give for each job that has ended.
-  endings: List<(Job, Status<K>)> = [],
-
-  // Another table, and its latest job of each name. It queues one whenever the tested table does.
-  other: Table<Pair, K> = Table.new(),
-  other_jobs: Map<Field, Job> = Map(),
-}
-
-fn Model.new(take keys: List<fn(Pair) -> K>) -> Model<K> {
-  var model = Model { states: keys.map(_ => State<K> {}), keys }
-  model.queue_on_other(:left)
-  model
-}
-
-fn Model.queue_on_other(edit self, name: Field) {
-  _ = @other.cancel(name.name)
-  @other_jobs[name] = @other.create_index(IndexPlan { name: name.name, key_of: @keys[Int(name)] })
-}
-
-fn Model.key(self, row: Pair, field: Field) -> K {
-  key_of = @keys[Int(field)]
-  key_of(row)
-}
-
-// The plain version of an index: every row, sorted.
-fn Model.index_on(self, field: Field) -> List<Match<Pair, K>> {
-  @rows
-    .map((id, row) => Match { key: @key(row, field), id, row })
-    .sorted_by(found => (found.key, found.id))
-}
-
-fn Model.duplicates_on(self, field: Field) -> List<Duplicate<K>> {
-  var duplicates = List<Duplicate<K>>()
-  for key, group in @index_on(field).group_by(found => found.key) {
-    if group.size > 1 {
-      duplicates.push(Duplicate { key, rows: group.map(found => found.id) })
-    }
-  }
-
-  duplicates
-}
-
-// Whether the write would give two rows one key in a published unique index.
-fn Model.forbids(self, write: Write<Pair>) -> Bool {
-  (own_id, row): (RowId?, Pair) = match write {
-    :insert(added) => (none, added)
-    :update(id, changed) => (id, changed)
-    :remove(_) => return false
-  }
-
-  @states.any(
-    state => state.serving is some(Keyed { job, field })
-      and job.is_unique
-      and @rows.any((id, other) => own_id != id and @key(other, field) == @key(row, field))
-  )
-}
-
-fn Model.check(self, table: port Table<Pair, K>) {
-  for _, job in @other_jobs {
-    build(table, job)
-    expect wait(table, job) fails JobOfAnotherTable { name: job.name }
-  }
-
-  expect table.size() == @rows.size
-  for id, row in @rows { expect table.get(id) == row }
-  for (job, ending) in @endings { expect wait(table, job) == ending }
-
-  var list = List<IndexInfo>()
-  for name in Field.all.sorted_by(field => field.name) {
-    state = @states[Int(name)]
-    if state.serving is some(serving) {
-      expect table.range(name.name, Range {}) == @index_on(serving.field)
-    } else if state.has_build() {
-      expect table.range(name.name, Range {}) fails :still_building
-    } else {
-      expect table.range(name.name, Range {}) fails :no_such_index
-    }
-
-    status = table.status(name.name)
-    expect if state.has_build() {
-      status is :building(progress) and (progress.phase == :queued) == (state.queued is not none)
-    } else {
-      status == state.status
-    }
-
-    if state.serving is not none or state.has_build() {
-      list.push(IndexInfo {
-        name: name.name,
-        is_serving: state.serving is not none,
-        is_unique: state.serving is some(serving) and serving.job.is_unique,
-        progress: if status is :building(progress) { progress } else { none },
-      })
-    }
-  }
-
-  expect table.list_indexes() == list
-}
-
-fn Model.random_write(self, edit rng: random.Rng, key_count: Int) -> Write<Pair> {
-  row = Pair { left: rng.below(key_count), right: rng.below(key_count) }
-  if @rows.is_empty() { return :insert(row) }
-  id = @rows.key_at(rng.below(@rows.size))
-  match rng.below(5) {
-    0 | 1 => :insert(row)
-    2 => :remove(id)
-    else => :update(id, row)
-  }
-}
-
-fn Model.write(edit self, table: port Table<Pair, K>, write: Write<Pair>) {
-  if @forbids(write) {
-    expect table.try_write(write) fails :duplicate(_)
-    return
-  }
-
-  :done(id, previous) = table.try_write(write) else return
-  expect previous == @rows.get(id)
-  match write {
-    :insert(row) | :update(_, row) => @rows[id] = row
-    :remove(_) => _ = @rows.swap_remove(id)
-  }
-}
-
-// Each part is there half of the time, and `after` may have the id of a row that's gone.
-fn Model.random_range(self, edit rng: random.Rng, field: Field, key_count: Int) -> Range<K> {
-  rows = List.filled_by(3, _ => Pair { left: rng.below(key_count), right: rng.below(key_count) })
-  keys = rows.map(row => @key(row, field))
-  var range = Range<K> {}
-  if rng.chance(0.5) { range.at_least = keys[0] }
-  if rng.chance(0.5) { range.at_most = keys[1] }
-  if rng.chance(0.5) { range.limit = rng.below(@rows.size / 3 + 2) }
-  if rng.chance(0.5) {
-    id = RowId { slot: u32(rng.below(@rows.size + 2)), generation: u32(rng.below(2)) }
-    range.after = (@rows.get(id).map(row => @key(row, field)) else keys[2], id)
-  }
-
-  range
-}
-
-fn Model.rows_in(self, field: Field, range: Range<K>) -> List<Match<Pair, K>> {
-  var wanted = @index_on(field)
-  if range.at_least is some(low) { wanted.retain(found => found.key >= low) }
-  if range.at_most is some(high) { wanted.retain(found => found.key <= high) }
-  if range.after is some(last) { wanted.retain(found => (found.key, found.id) > last) }
-  if range.limit is some(limit) { wanted.truncate(limit) }
-  wanted
-}
-
-fn Model.remove_any_range(
-  edit self,
-  table: port Table<Pair, K>,
-  name: Field,
-  edit rng: random.Rng,
-  key_count: Int,
-) {
-  serving = @states[Int(name)].serving else {
-    is_building = @states[Int(name)].has_build()
-    refusal: QueryError = if is_building { :still_building } else { :no_such_index }
-    expect try_removing(table, name.name, Range {}) fails refusal
-    return
-  }
-
-  range = @random_range(edit rng, serving.field, key_count)
-  wanted = @rows_in(serving.field, range)
-  before = table.list_indexes()
-  match try_removing(table, name.name, range) {
-    :done(removed) => {
-      expect removed == wanted
-      for found in removed { _ = @rows.swap_remove(found.id) }
-    }
-    :held(job, count) => {
-      expect 1 <= count <= wanted.size and table.list_indexes() == before
-      expect table.status(job.name) is some(:building(progress)) and progress.is_slowing_writers
-    }
-  }
-}
-
-// Queues a first build, or a replacement on `new_field` if the name has an index. That's done by
-// the test's own unit of work, or else in a request that then ends.
-fn Model.queue(
-  edit self,
-  table: port Table<Pair, K>,
-  name: Field,
-  new_field: Field,
-  is_unique: Bool,
-  batch_size: BatchSize,
-  is_in_request: Bool = false,
-) {
-  is_replacement = @states[Int(name)].serving is not none
-  field = if is_replacement { new_field } else { name }
-  plan = IndexPlan { name: name.name, key_of: @keys[Int(field)], is_unique, batch_size }
-  job = if is_in_request {
-    tasks.isolated(() => queue_on(table, plan, is_replacement))
-  } else {
-    queue_on(table, plan, is_replacement)
-  }
-
-  for edit ended in @endings {
-    if ended.0.name == job.name and ended.1 != :published { ended.1 = :replaced }
-  }
-
-  @queue_on_other(name)
-  if @states[Int(name)].queued is some(earlier) {
-    @endings.push((earlier.keyed.job, :replaced))
-    build(table, earlier.keyed.job)
-  }
-
-  @states[Int(name)].queued = Queued {
-    keyed: Keyed { job, field },
-    has_request_ended: is_in_request,
-  }
-
-  @try_refused_plans(table, name)
-}
-
-fn queue_on<K: Key + Ordered + Copy + Owned>(
-  table: port Table<Pair, K>,
-  plan: IndexPlan<Pair, K>,
-  is_replacement: Bool,
-) -> Job {
-  if is_replacement { table.replace_index(plan) } else { table.create_index(plan) }
-}
-
-// Makes whichever of the two calls have to fail. They mustn't end a job that would give way.
-fn Model.try_refused_plans(self, table: port Table<Pair, K>, name: Field) {
-  state = @states[Int(name)]
-  plan = IndexPlan { name: name.name, key_of: @keys[Int(name)] }
-  if state.serving is not none or state.is_held() {
-    expect table.create_index(plan) fails NameInUse { .. }
-  }
-
-  if state.serving is none {
-    expect table.replace_index(plan) fails :not_published
-  } else if state.is_held() {
-    expect table.replace_index(plan) fails :already_being_replaced
-  }
-}
-
-fn Model.begin_queued(edit self, table: port Table<Pair, K>, name: Field) {
-  queued = @states[Int(name)].queued.take() else return
-  @states[Int(name)].building = (queued.keyed, begin_on(table, queued.keyed.job))
-  @try_refused_plans(table, name)
-}
-
-fn Model.start(
-  edit self,
-  table: port Table<Pair, K>,
-  name: Field,
-  new_field: Field,
-  is_unique: Bool,
-  batch_size: BatchSize,
-) {
-  @queue(table, name, new_field, is_unique, batch_size)
-  @begin_queued(table, name)
-}
-
-// Takes the next step of the name's build, if it has one.
-fn Model.advance(edit self, table: port Table<Pair, K>, name: Field) {
-  (keyed, stage) = @states[Int(name)].building.take() else return @begin_queued(table, name)
-  if stage is :switching(_) {
-    @states[Int(name)].duplicates_at_switch = @duplicates_on(keyed.field)
-  }
-
-  next = next_stage(table, keyed.job, stage)
-  if next is :ended {
-    leave(table, keyed.job)
-    @note_ending(table, keyed, name)
-  } else {
-    @states[Int(name)].building = (keyed, next)
-  }
-}
-
-fn Model.cancel(edit self, table: port Table<Pair, K>, name: Field) {
-  expect table.cancel(name.name) == @states[Int(name)].has_build()
-  @note_cancel(name)
-  expect table.status(name.name) == @states[Int(name)].status
-}
-
-fn Model.note_cancel(edit self, name: Field) {
-  edit state = @states[Int(name)]
-  if state.has_build() { state.status = :canceled }
-  if state.queued.take() is some(queued) { @endings.push((queued.keyed.job, :canceled)) }
-  (keyed, stage) = state.building.take() else return
-  @canceled.push((keyed.job, stage))
-  @endings.push((keyed.job, :canceled))
-}
-
-fn Model.drop(edit self, table: port Table<Pair, K>, name: Field) {
-  expect drop_index(table, name.name) == (@states[Int(name)].serving is not none)
-  if @states[Int(name)].serving is none { return }
-  @note_cancel(name)
-  @stop_serving(name, :dropped)
-  @states[Int(name)].status = :dropped
-}
-
-fn Model.stop_serving(edit self, name: Field, ending: Status<K>) {
-  serving = @states[Int(name)].serving.take() else return
-  for edit ended in @endings {
-    if ended.0 == serving.job { ended.1 = ending }
-  }
-}
-
-// A canceled builder may take its next step after a new build has begun under the same name.
-fn Model.step_canceled_builder(edit self, table: port Table<Pair, K>) {
-  (job, stage) = @canceled.pop() else return
-  next = next_stage(table, job, stage)
-  if next is :ended { leave(table, job) } else { @canceled.push((job, next)) }
-}
-
-fn Model.note_ending(edit self, table: port Table<Pair, K>, keyed: Keyed, name: Field) {
-  duplicates = @states[Int(name)].duplicates_at_switch
-  has_failed = keyed.job.is_unique and not duplicates.is_empty()
-  ending: Status<K> = if has_failed { :duplicates(Frozen.of(duplicates)) } else { :published }
-  expect table.status(name.name) == ending
-  @endings.push((keyed.job, ending))
-  @states[Int(name)].status = ending
-  if not has_failed {
-    @stop_serving(name, :replaced)
-    @states[Int(name)].serving = keyed
-  }
-}
-
-// How a run picks its steps. They use the names of the first `field_count` fields.
-// `share_of_ranges` is how many of the steps that aren't single writes remove a range, and
-// `share_left_queued` is how many jobs aren't begun at once.
-data Mix {
-  key_count: Int,
-  field_count: Int,
-  batch_size: BatchSize,
-  share_of_writes: F64,
-  share_of_ranges: F64,
-  share_left_queued: F64 = 0.0,
-}
-
-fn Model.take_any_step(edit self, table: port Table<Pair, K>, edit rng: random.Rng, mix: Mix) {
-  name = Field.all[rng.below(mix.field_count)]
-  if rng.chance(mix.share_of_writes) {
-    @write(table, @random_write(edit rng, mix.key_count))
-  } else if rng.chance(mix.share_of_ranges) {
-    @remove_any_range(table, name, edit rng, mix.key_count)
-  } else if rng.chance(0.05) {
-    @cancel(table, name)
-  } else if rng.chance(0.07) {
-    @drop(table, name)
-  } else if rng.chance(0.1) {
-    @step_canceled_builder(table)
-  } else if @states[Int(name)].is_held() or (@states[Int(name)].has_build() and rng.chance(0.5)) {
-    @advance(table, name)
-  } else {
-    (field, is_unique) = (Field.all[rng.below(Field.all.size)], rng.chance(0.6))
-    if rng.chance(mix.share_left_queued) {
-      @queue(table, name, field, is_unique, mix.batch_size, is_in_request: rng.chance(0.7))
-    } else {
-      @start(table, name, field, is_unique, mix.batch_size)
-    }
-  }
-}
-
-// Writes go on until the last build has ended, and then some more reach the published indexes.
-fn Model.finish(edit self, table: port Table<Pair, K>, edit rng: random.Rng, mix: Mix) {
-  while @states.any(state => state.has_build()) {
-    for name in Field.all {
-      @advance(table, name)
-      @write(table, @random_write(edit rng, mix.key_count))
-    }
-  }
-
-  for _ in 0..10 { @write(table, @random_write(edit rng, mix.key_count)) }
-  @check(table)
-}
-
-fn run_small_table<K: Key + Ordered + Copy + Owned>(
-  table: port Table<Pair, K>,
-  take keys: List<fn(Pair) -> K>,
-  seed: u64,
-) {
-  var rng = random.new(seed), model = Model.new(keys)
-  mix = Mix {
-    key_count: rng.between(1, 60),
-    field_count: rng.between(2, 4),
-    batch_size: rng.between(1, 4),
-    share_of_writes: 0.3 + rng.float() * 0.6,
-    share_of_ranges: [0.0, 0.1, 0.3][rng.below(3)],
-    share_left_queued: [0.0, 0.5][rng.below(2)],
-  }
-
-  for _ in 0..rng.below(12) {
-    model.write(table, model.random_write(edit rng, mix.key_count))
-  }
-
-  for _ in 0..120 {
-    model.take_any_step(table, edit rng, mix)
-    model.check(table)
-  }
-
-  model.finish(table, edit rng, mix)
-}
-
-// The rows end just short of a third page, so inserts start one during the builds. All four builds
-// begin together, and so borrow the same pages. Only `right` starts with duplicates. Then `left`
-// is replaced by an index on that field, and again while ranges are removed.
-fn run_large_table<K: Key + Ordered + Copy + Owned>(
-  table: port Table<Pair, K>,
-  take keys: List<fn(Pair) -> K>,
-  seed: u64,
-) {
-  var rng = random.new(seed), model = Model.new(keys)
-  size = 2 * page_size - rng.between(1, 4)
-  mix = Mix {
-    key_count: size * [1, 1000][rng.below(2)],
-    field_count: 4,
-    batch_size: [2, 1500, page_size + 500][rng.below(3)],
-    share_of_writes: 0.7,
-    share_of_ranges: 0.0,
-  }
-
-  for n in 0..size {
-    model.write(table, :insert(Pair { left: n * 7919 % 10_007 * 4096, right: n % 4000 }))
-  }
-
-  for name in Field.all {
-    model.start(table, name, name, name != :left and rng.chance(0.7), mix.batch_size)
-  }
-
-  for _ in 0..100 { model.take_any_step(table, edit rng, mix) }
-  model.finish(table, edit rng, mix)
-
-  model.start(table, :left, :right, rng.chance(0.5), mix.batch_size)
-  model.finish(table, edit rng, mix)
-
-  model.start(table, :left, :sum, false, mix.batch_size)
-  for _ in 0..4 {
-    model.advance(table, :left)
-    model.remove_any_range(table, :left, edit rng, mix.key_count)
-  }
-
-  model.finish(table, edit rng, mix)
-}
-
-// A record can't be packed.
-data Plot { block: Int, number: Int }
-
-Plot is Ordered
-
-fn plot_in(row: Pair, field: Field) -> Plot {
-  Plot { block: key_in(row, field) % 7, number: key_in(row, field) }
-}
-
-// These are packed, and some are long enough to need tails.
-fn text_in(row: Pair, field: Field) -> Text {
-  "{"ab".repeat(key_in(row, field) % 5 * 6)}{key_in(row, field)}"
-}
-
-locked port Plots = Table<Pair, Plot>
-locked port Texts = Table<Pair, Text>
-
-with Plots = Table<Pair, Plot>.new(), Texts = Table<Pair, Text>.new()
-
-test "a table agrees with a Map, however writes and builds interleave" (seed: u64) {
-  run_small_table(Pairs, Field.all.map(field => key_in(_, field)), seed)
-}
-
-test "a table agrees with a Map if its keys are text" (seed: u64) {
-  run_small_table(Texts, Field.all.map(field => text_in(_, field)), seed)
-}
-
-test "a table agrees with a Map if its indexes are plain" (seed: u64) {
-  run_small_table(Plots, Field.all.map(field => plot_in(_, field)), seed)
-}
-
-// Each run is slow, so there are few.
-test "a table of several pages and many leaves agrees with a Map" {
-  set_time_limit(120s)
-  seed = u64(each(0..4))
-  match each("numbers", "text", "records") {
-    "numbers" => run_large_table(Pairs, Field.all.map(field => key_in(_, field)), seed)
-    "text" => run_large_table(Texts, Field.all.map(field => text_in(_, field)), seed + 4)
-    else => run_large_table(Plots, Field.all.map(field => plot_in(_, field)), seed + 8)
-  }
-}
-
-type Outcome = removed(List<Match<Pair, Int>>) | refused(QueryError) | index_replaced
-
-// Where a removal that runs in a task of its own leaves its outcome.
-type Mailbox { outcome: Outcome? = none }
-
-fn Mailbox.post(edit self, take outcome: Outcome) { @outcome = outcome }
-fn Mailbox.collect(edit self) -> Outcome? { @outcome.take() }
-
-shared port Outcomes = Mailbox { post, collect }
-
-fn outcome_of_removing(name: Field, range: Range<Int>) -> Outcome {
-  :removed(remove_range(Pairs, name.name, range)) catch e {
-    match e {
-      QueryError(refusal) => :refused(refusal)
-      IndexReplaced(_) => :index_replaced
-      WriteError(_) => panic("nothing interrupts the removal")
-    }
-  }
-}
-
-// What a removal has to do if it goes on now. `meant` served when it was called.
-fn outcome_now(model: Model<Int>, name: Field, meant: Keyed, range: Range<Int>) -> Outcome {
-  state = model.states[Int(name)]
-  serving = state.serving
-    else return :refused(if state.has_build() { :still_building } else { :no_such_index })
-  if serving == meant { :removed(model.rows_in(meant.field, range)) } else { :index_replaced }
-}
-
-// Calls a removal, and takes any steps for as long as it waits. It gets a turn after every few.
-fn remove_among_steps(edit model: Model<Int>, name: Field, edit rng: random.Rng, mix: Mix) {
-  meant = model.states[Int(name)].serving else return
-  range = model.random_range(edit rng, meant.field, mix.key_count)
-  _ = tasks.all(
-    () => loop {
-      _ = tasks.sleep(1m)
-      if Outcomes.collect() is some(outcome) {
-        expect outcome == outcome_now(model, name, meant, range)
-        if outcome is :removed(rows) {
-          for found in rows { _ = model.rows.swap_remove(found.id) }
-        }
-
-        break
-      }
-
-      for _ in 0..rng.between(1, 20) { model.take_any_step(Pairs, edit rng, mix) }
-    },
-    () => Outcomes.post(outcome_of_removing(name, range)),
-  )
-
-  model.check(Pairs)
-}
-
-test "a range removal goes by the index that it was called on, whatever happens while it waits" (
-  seed: u64,
-) with Outcomes = Mailbox {} {
-  var rng = random.new(seed), model = Model.new(Field.all.map(field => key_in(_, field)))
-  mix = Mix {
-    key_count: 60,
-    field_count: 2,
-    batch_size: rng.between(1, 4),
-    share_of_writes: 0.5,
-    share_of_ranges: 0.0,
-  }
-
-  for _ in 0..300 {
-    model.take_any_step(Pairs, edit rng, mix)
-    if model.states.any(state => state.building is some((_, :switching(_)))) {
-      remove_among_steps(edit model, Field.all[rng.below(mix.field_count)], edit rng, mix)
-    }
   }
 }
 

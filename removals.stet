@@ -4,7 +4,7 @@ part of liveindex
 
 // A removal that's held back gives the build that holds it, and how many items it would have added
 // to that build's backlog.
-type Removal<Row, K> = done(List<Match<Row, K>>) | held(Job, Size)
+internal type Removal<Row, K> = done(List<Match<Row, K>>) | held(Job, Size)
 
 // While a removal waited, another index took the name of the one that its bounds were meant for.
 pub data IndexReplaced { name: Text }
