@@ -1,6 +1,9 @@
 // Tests that take a builder's steps one at a time.
 
 import sim
+import ./tests/listings {
+  Listing, Listings, ids_by, open_site, price_plan, thousands_plan, town_plan,
+}
 
 pub data Pair { left: Int, right: Int }
 pub type Field = left | right | sum | left_again
@@ -15,18 +18,60 @@ pub fn key_in(row: Pair, field: Field) -> Int {
 
 pub locked port Pairs = Table<Pair, Int>
 
-with Pairs = Table<Pair, Int>.new()
+with Pairs = Table<Pair, Int>.new(), Listings = Table<Listing, Int>.new()
 
-fn begin(job: Job) -> Stage<Pair, Int> { begin_on(Pairs, job) }
+fn pair(left: Int) -> Pair { Pair { left, right: 0 } }
 
-pub fn begin_on<K: Key + Ordered + Copy + Owned>(
-  table: port Table<Pair, K>,
+// The index has its field's name.
+fn plan_on(field: Field, is_unique: Bool = false) -> IndexPlan<Pair, Int> {
+  IndexPlan { name: field.name, key_of: key_in(_, field), is_unique }
+}
+
+fn IndexPlan.in_batches_of(take self, batch_size: BatchSize) -> IndexPlan<Row, K> {
+  IndexPlan { ..self, batch_size }
+}
+
+fn create_left_index(is_unique: Bool = false) -> Job {
+  Pairs.create_index(plan_on(:left, is_unique))
+}
+
+fn progress_of(job: Job) -> Progress {
+  some(:building(progress)) = Pairs.status(job.name) else panic("the build is under way")
+  progress
+}
+
+pub fn begin_on<Row: Owned + Copy, K: Key + Ordered + Copy + Owned>(
+  table: port Table<Row, K>,
   job: Job,
-) -> Stage<Pair, K> {
+) -> Stage<Row, K> {
   :scanning(begin_scan(table, job) else panic("the job is waiting for a builder"))
 }
 
-pub fn leave<K: Key + Ordered + Copy + Owned>(table: port Table<Pair, K>, job: Job) {
+// Takes steps until the builder has fetched its last batch, and writers are held for the switch.
+fn run_until_switch<Row: Owned + Copy>(
+  table: port Table<Row, Int>,
+  job: Job,
+  take from: Stage<Row, Int>,
+) -> Stage<Row, Int> {
+  var stage = from
+  while stage is not :switching(_) { stage = next_stage(table, job, stage) }
+  stage
+}
+
+fn finish_build<Row: Owned + Copy>(
+  table: port Table<Row, Int>,
+  job: Job,
+  take from: Stage<Row, Int>,
+) {
+  var stage = from
+  while stage is not :ended { stage = next_stage(table, job, stage) }
+  leave(table, job)
+}
+
+pub fn leave<Row: Owned + Copy, K: Key + Ordered + Copy + Owned>(
+  table: port Table<Row, K>,
+  job: Job,
+) {
   while table.leave(job) is none {}
 }
 
@@ -42,37 +87,24 @@ pub fn try_removing<K: Key + Ordered + Copy + Owned>(
   }
 }
 
-// Takes steps until the builder has fetched its last batch, and writers are held for the switch.
-fn run_until_switch(job: Job, take from: Stage<Pair, Int>) -> Stage<Pair, Int> {
-  var stage = from
-  while stage is not :switching(_) { stage = next_stage(Pairs, job, stage) }
-  stage
-}
-
-fn create_left_index(is_unique: Bool) -> Job {
-  Pairs.create_index(IndexPlan { name: "left", key_of: key_in(_, Field.left), is_unique })
-}
-
-fn pair(left: Int) -> Pair { Pair { left, right: 0 } }
-
 test "duplicates that are gone by the switch don't fail a unique build" {
   ids = [1, 1, 2].map(left => insert(Pairs, pair(left)))
-  job = create_left_index(true)
-  scanned = next_stage(Pairs, job, begin(job))
+  job = create_left_index(is_unique: true)
+  scanned = next_stage(Pairs, job, begin_on(Pairs, job))
   update(Pairs, ids[0], pair(2))
   remove(Pairs, ids[2])
 
-  _ = next_stage(Pairs, job, run_until_switch(job, scanned))
+  _ = next_stage(Pairs, job, run_until_switch(Pairs, job, scanned))
   expect Pairs.range("left", Range {}).map(found => found.id) == [ids[1], ids[0]]
 }
 
 test "a duplicate that's made after the scan fails a unique build, and writers go on at once" {
   first = insert(Pairs, pair(1))
-  job = create_left_index(true)
-  scanned = next_stage(Pairs, job, begin(job))
+  job = create_left_index(is_unique: true)
+  scanned = next_stage(Pairs, job, begin_on(Pairs, job))
   second = insert(Pairs, pair(1))
 
-  listing = next_stage(Pairs, job, run_until_switch(job, scanned))
+  listing = next_stage(Pairs, job, run_until_switch(Pairs, job, scanned))
   expect Pairs.try_write(:insert(pair(1))) is :done(_, _)
   update(Pairs, first, pair(2))
   remove(Pairs, second)
@@ -83,8 +115,8 @@ test "a duplicate that's made after the scan fails a unique build, and writers g
 
 test "a duplicate that waits for the switch is refused after it" {
   first = insert(Pairs, pair(1))
-  job = create_left_index(true)
-  switching = run_until_switch(job, begin(job))
+  job = create_left_index(is_unique: true)
+  switching = run_until_switch(Pairs, job, begin_on(Pairs, job))
   _ = tasks.all(
     () => {
       _ = tasks.sleep(1s)
@@ -100,7 +132,7 @@ test "a duplicate that waits for the switch is refused after it" {
 
 test "progress follows the builder through its phases" {
   ids = [1, 2, 3].map(left => insert(Pairs, pair(left)))
-  job = Pairs.create_index(IndexPlan { name: "left", key_of: key_in(_, Field.left), batch_size: 2 })
+  job = Pairs.create_index(plan_on(:left).in_batches_of(2))
   var expected = Progress {
     phase: :queued,
     slots_scanned: 0,
@@ -112,7 +144,7 @@ test "progress follows the builder through its phases" {
 
   expect Pairs.status("left") == :building(expected)
 
-  var stage = next_stage(Pairs, job, begin(job))
+  var stage = next_stage(Pairs, job, begin_on(Pairs, job))
   insert(Pairs, pair(4))
   expected = Progress { ..expected, phase: :scanning, slots_scanned: 2, slots_to_scan: 4 }
   expect Pairs.status("left") == :building(expected)
@@ -136,16 +168,16 @@ test "progress follows the builder through its phases" {
 
 // Leaves the build in this phase with no credit for writers, by inserting rows behind it.
 fn stall_in(phase: Phase) -> (Job, Stage<Pair, Int>) {
-  job = Pairs.create_index(IndexPlan { name: "left", key_of: key_in(_, Field.left), batch_size: 2 })
+  job = Pairs.create_index(plan_on(:left).in_batches_of(2))
   (job, stall(job, phase))
 }
 
 fn stall(job: Job, phase: Phase) -> Stage<Pair, Int> {
   for left in 0..6 { insert(Pairs, pair(left)) }
-  var stage = begin(job)
+  var stage = begin_on(Pairs, job)
   loop {
     stage = next_stage(Pairs, job, stage)
-    some(:building(progress)) = Pairs.status("left") else panic("the build is under way")
+    progress = progress_of(job)
     for _ in 0..5 { _ = Pairs.try_write(:insert(pair(9))) }
     if progress.phase == phase and Pairs.is_holding_writers(job, 1) { return stage }
   }
@@ -194,8 +226,8 @@ test "a slowed writer waits only for the builder's next batch" {
 
 test "a writer that waits for the switch doesn't wait for the list of duplicates" {
   for _ in 0..2 { insert(Pairs, pair(1)) }
-  job = create_left_index(true)
-  expect_step_to_release_writer(job, run_until_switch(job, begin(job)))
+  job = create_left_index(is_unique: true)
+  expect_step_to_release_writer(job, run_until_switch(Pairs, job, begin_on(Pairs, job)))
 }
 
 test "a held writer that runs out of time changes nothing" {
@@ -217,13 +249,13 @@ fn every_row() -> List<(RowId, Pair)> {
 fn crash_in_switch(job: Job) {
   sim.allow_panics(1)
   tasks.isolated(() => {
-    _ = run_until_switch(job, begin(job))
+    _ = run_until_switch(Pairs, job, begin_on(Pairs, job))
     if tasks.sleep(1h) is :woke { panic("the builder crashed") }
   }) catch tasks.StopReport(_) {}
 }
 
 test "a builder that's stopped releases the writers and callers that wait for it" {
-  job = Pairs.create_index(IndexPlan { name: "left", key_of: key_in(_, Field.left) })
+  job = create_left_index()
   (_, status, _) = tasks.all(
     () => crash_in_switch(job),
     () => wait(Pairs, job),
@@ -238,7 +270,7 @@ test "a builder that's stopped releases the writers and callers that wait for it
 }
 
 test "a stopped builder is noticed even if nobody was waiting" {
-  plan = IndexPlan { name: "left", key_of: key_in(_, Field.left) }
+  plan = plan_on(:left)
   crash_in_switch(Pairs.create_index(plan))
   match each("write", "status", "create") {
     "write" => expect Pairs.try_write(:insert(pair(1))) is :done(_, _)
@@ -249,11 +281,11 @@ test "a stopped builder is noticed even if nobody was waiting" {
 
 test "a build that has ended is kept only until its builder leaves or is stopped" {
   id = insert(Pairs, pair(1))
-  job = create_left_index(false)
+  job = create_left_index()
   if each(false, true) {
     crash_in_switch(job)
   } else {
-    _ = next_stage(Pairs, job, begin(job))
+    _ = next_stage(Pairs, job, begin_on(Pairs, job))
     update(Pairs, id, pair(2))
     expect Pairs.cancel("left") and Pairs.leaving.size == 1
     leave(Pairs, job)
@@ -267,22 +299,26 @@ fn left_unless_negative(row: Pair) -> Int {
   row.left
 }
 
+fn fragile_plan(is_unique: Bool = false) -> IndexPlan<Pair, Int> {
+  IndexPlan { ..plan_on(:left, is_unique), key_of: left_unless_negative }
+}
+
 test "a builder that's stopped while it has borrowed rows loses no write" {
   ids = [1, -1].map(left => insert(Pairs, pair(left)))
-  job = Pairs.create_index(IndexPlan { name: "left", key_of: left_unless_negative })
+  job = Pairs.create_index(fragile_plan())
   sim.allow_panics(1)
   expect tasks.isolated(() => build(Pairs, job)) fails tasks.StopReport(_)
   added = insert(Pairs, pair(3))
   expect Pairs.status("left") == :canceled and Pairs.leaving.is_empty()
 
   update(Pairs, ids[1], pair(2))
-  build(Pairs, create_left_index(true))
+  build(Pairs, create_left_index(is_unique: true))
   expect Pairs.range("left", Range {}).map(found => found.id) == [ids[0], ids[1], added]
 }
 
 test "the row that stopped a builder can be mended straight away" {
   ids = [1, -1].map(left => insert(Pairs, pair(left)))
-  job = Pairs.create_index(IndexPlan { name: "left", key_of: left_unless_negative })
+  job = Pairs.create_index(fragile_plan())
   sim.allow_panics(1)
   expect tasks.isolated(() => build(Pairs, job)) fails tasks.StopReport(_)
   expect update(Pairs, ids[1], pair(2)) == pair(-1)
@@ -290,7 +326,7 @@ test "the row that stopped a builder can be mended straight away" {
 }
 
 test "a query doesn't say that a stopped builder is still building" {
-  crash_in_switch(create_left_index(false))
+  crash_in_switch(create_left_index())
   expect Pairs.find("left", 1) fails :no_such_index
 }
 
@@ -298,11 +334,11 @@ test "a query doesn't say that a stopped builder is still building" {
 // Rows are inserted meanwhile, so that it may be holding writers.
 fn stop_builder_in(phase: Phase, job: Job, inserts_per_step: Int) {
   tasks.isolated(() => {
-    var stage = begin(job)
+    var stage = begin_on(Pairs, job)
     loop {
       stage = next_stage(Pairs, job, stage)
       for _ in 0..inserts_per_step { _ = Pairs.try_write(:insert(pair(9))) }
-      some(:building(progress)) = Pairs.status(job.name) else panic("the build is under way")
+      progress = progress_of(job)
       if progress.phase == phase { break }
       if progress.phase == :sorting {
         for _ in 0..3 { insert(Pairs, pair(9)) }
@@ -326,7 +362,7 @@ type Call =
 // The writes have rows that have no key, so they'd panic if the build were told of them.
 test "whichever call comes first finds a stopped builder's build canceled, in any phase" {
   ids = [1, 1, 2, 3, 4].map(left => insert(Pairs, pair(left)))
-  plan = IndexPlan { name: "left", key_of: left_unless_negative, is_unique: true, batch_size: 2 }
+  plan = fragile_plan(is_unique: true).in_batches_of(2)
   job = Pairs.create_index(plan)
   stop_builder_in(each(Phase.all[1..]), job, inserts_per_step: each(0, 3))
   match each(Call.all) {
@@ -347,7 +383,7 @@ test "whichever call comes first finds a stopped builder's build canceled, in an
 fn publish_nothing_for_a_row() {
   var table = Table<Pair, Int>.new()
   _ = table.try_write(:insert(pair(1)))
-  job = table.create_index(IndexPlan { name: "left", key_of: key_in(_, Field.left) })
+  job = table.create_index(plan_on(:left))
   packer = Packer<Int>.of_type() else return
   table.publish(job, Draft.of_scan(:packed(packer, Sorter.new([])), false).into_entries())
 }
@@ -361,7 +397,7 @@ test "what a builder brings too late for a cancel isn't freed under the lock" {
   is_unique = each(false, true)
   for _ in 0..2 { insert(Pairs, pair(1)) }
   job = create_left_index(is_unique)
-  var stage = run_until_switch(job, begin(job))
+  var stage = run_until_switch(Pairs, job, begin_on(Pairs, job))
   if is_unique { stage = next_stage(Pairs, job, stage) }
   expect Pairs.cancel("left")
 
@@ -372,8 +408,8 @@ test "what a builder brings too late for a cancel isn't freed under the lock" {
 
 test "a name's old duplicates are freed by its next builder, even if that comes too late" {
   for _ in 0..2 { insert(Pairs, pair(1)) }
-  build(Pairs, create_left_index(true))
-  job = create_left_index(false)
+  build(Pairs, create_left_index(is_unique: true))
+  job = create_left_index()
   expect Pairs.garbage is [:duplicates(_)]
 
   if each(false, true) { expect Pairs.cancel("left") }
@@ -382,8 +418,8 @@ test "a name's old duplicates are freed by its next builder, even if that comes 
 }
 
 test "refused plans don't pile up without end, and the next build frees them" {
-  job = create_left_index(false)
-  for _ in 0..100 { expect create_left_index(false) fails NameInUse { .. } }
+  job = create_left_index()
+  for _ in 0..100 { expect create_left_index() fails NameInUse { .. } }
   expect Pairs.garbage.size == 32
 
   build(Pairs, job)
@@ -391,21 +427,21 @@ test "refused plans don't pile up without end, and the next build frees them" {
 }
 
 fn replace_left_index() -> Job {
-  Pairs.replace_index(IndexPlan { name: "left", key_of: key_in(_, Field.sum), batch_size: 2 })
+  Pairs.replace_index(IndexPlan { ..plan_on(:sum), name: "left" }.in_batches_of(2))
 }
 
 test "an index that's swapped out is freed by the builder, and not under the lock" {
-  build(Pairs, create_left_index(false))
+  build(Pairs, create_left_index())
   build(Pairs, replace_left_index())
   expect Pairs.garbage.is_empty()
 
   job = replace_left_index()
-  _ = next_stage(Pairs, job, run_until_switch(job, begin(job)))
+  _ = next_stage(Pairs, job, run_until_switch(Pairs, job, begin_on(Pairs, job)))
   expect Pairs.garbage is [:index(_)]
 }
 
 test "a drop cancels a replacement, and releases every writer that it held" {
-  first = create_left_index(false)
+  first = create_left_index()
   build(Pairs, first)
   second = replace_left_index()
   stage = stall(second, each(Phase.scanning, :catching_up, :switching))
@@ -434,45 +470,32 @@ test "a drop cancels a replacement, and releases every writer that it held" {
   expect Pairs.list_indexes().is_empty()
 }
 
-fn publish_right_index() {
-  build(Pairs, Pairs.create_index(IndexPlan { name: "right", key_of: key_in(_, Field.right) }))
-}
+fn publish_right_index() { build(Pairs, Pairs.create_index(plan_on(:right))) }
 
 // Row n has n in both fields, and "right" is published. A build of "left" has the first 20 rows
 // waiting in its log, and has just begun to slow writers. Each batch lets them add one more.
 fn slow_writers() -> (List<RowId>, Job, Stage<Pair, Int>) {
   ids = List.filled_by(30, n => insert(Pairs, Pair { left: n, right: n }))
   publish_right_index()
-  job = Pairs.create_index(IndexPlan { name: "left", key_of: key_in(_, Field.left), batch_size: 2 })
-  var stage = begin(job)
+  job = Pairs.create_index(plan_on(:left).in_batches_of(2))
+  var stage = begin_on(Pairs, job)
   while stage is :scanning(_) { stage = next_stage(Pairs, job, stage) }
   for n in 0..20 { update(Pairs, ids[n], Pair { left: -1, right: n }) }
   for _ in 0..2 {
     stage = next_stage(Pairs, job, stage)
-    if progress_of_left().is_slowing_writers { break }
+    if progress_of(job).is_slowing_writers { break }
     for n in 0..2 { update(Pairs, ids[n], Pair { left: -2, right: n }) }
   }
 
-  expect progress_of_left().is_slowing_writers and progress_of_left().changes_waiting == 18
+  expect progress_of(job).is_slowing_writers and progress_of(job).changes_waiting == 18
   (ids, job, stage)
-}
-
-fn progress_of_left() -> Progress {
-  some(:building(progress)) = Pairs.status("left") else panic("the build is under way")
-  progress
 }
 
 fn remove_from(right: Int) -> List<RowId> {
   remove_range(Pairs, "right", Range { at_least: right }).map(found => found.id)
 }
 
-fn finish_build(job: Job, take from: Stage<Pair, Int>) {
-  var stage = from
-  while stage is not :ended { stage = next_stage(Pairs, job, stage) }
-  leave(Pairs, job)
-}
-
-fn ids_by(index: Str) -> List<RowId> {
+fn sorted_ids_by(index: Str) -> List<RowId> {
   Pairs.range(index, Range {}).map(found => found.id).sorted()
 }
 
@@ -493,15 +516,15 @@ test "a slowed range removal waits whole, for just the batches that earn its row
   )
 
   expect removed == ids[26..] and Pairs.is_holding_writers(job, 1)
-  finish_build(job, stage)
-  expect ids_by("left") == ids[..26]
+  finish_build(Pairs, job, stage)
+  expect sorted_ids_by("left") == ids[..26]
 }
 
 test "a range removal doesn't wait for rows that are in the log already" {
   (ids, job, stage) = slow_writers()
   expect remove_range(Pairs, "right", Range { at_least: 10, at_most: 20 }).size == 11
-  finish_build(job, stage)
-  expect ids_by("left") == ids[..10] + ids[21..]
+  finish_build(Pairs, job, stage)
+  expect sorted_ids_by("left") == ids[..10] + ids[21..]
 }
 
 test "a range removal that's too large to earn goes on when the build ends, however it does" {
@@ -512,13 +535,13 @@ test "a range removal that's too large to earn goes on when the build ends, howe
       _ = tasks.sleep(1h)
       expect Pairs.size() == 30
       if is_canceled { expect Pairs.cancel("left") }
-      finish_build(job, stage)
+      finish_build(Pairs, job, stage)
     },
     () => remove_from(0),
   )
 
   expect removed == ids and Pairs.size() == 0
-  expect if is_canceled { wait(Pairs, job) == :canceled } else { ids_by("left").is_empty() }
+  expect if is_canceled { wait(Pairs, job) == :canceled } else { sorted_ids_by("left").is_empty() }
 }
 
 test "a range removal that has waited keeps a row that was renewed, and takes one that came" {
@@ -528,26 +551,26 @@ test "a range removal that has waited keeps a row that was renewed, and takes on
       _ = tasks.sleep(1h)
       update(Pairs, ids[27], Pair { left: 27, right: 0 })
       update(Pairs, ids[25], Pair { left: 25, right: 99 })
-      finish_build(job, stage)
+      finish_build(Pairs, job, stage)
     },
     () => remove_from(26),
   )
 
   expect removed == [ids[26], ids[28], ids[29], ids[25]]
-  expect ids_by("left") == ids[..25] + [ids[27]]
+  expect sorted_ids_by("left") == ids[..25] + [ids[27]]
 }
 
 test "a held range removal removes nothing if it runs out of time, or its index is dropped" {
   (_, job, stage) = slow_writers()
-  (rows, progress) = (every_row(), progress_of_left())
+  (rows, progress) = (every_row(), progress_of(job))
   expect tasks.limit_waits(1s, () => remove_from(26)) fails :interrupted
-  expect every_row() == rows and progress_of_left() == progress
+  expect every_row() == rows and progress_of(job) == progress
 
   _ = tasks.all(
     () => {
       _ = tasks.sleep(1h)
       expect drop_index(Pairs, "right")
-      finish_build(job, stage)
+      finish_build(Pairs, job, stage)
     },
     () => { expect remove_from(26) fails :no_such_index },
   )
@@ -558,47 +581,30 @@ test "a held range removal removes nothing if it runs out of time, or its index 
 test "a switch holds back a range removal, unless it has no rows or fails" {
   id = insert(Pairs, pair(1))
   publish_right_index()
-  job = create_left_index(true)
-  switching = run_until_switch(job, begin(job))
+  job = create_left_index(is_unique: true)
+  switching = run_until_switch(Pairs, job, begin_on(Pairs, job))
   expect remove_from(1).is_empty()
   expect remove_range(Pairs, "left", Range {}) fails :still_building
   expect try_removing(Pairs, "right", Range {}) is :held(_, 1)
 
-  finish_build(job, switching)
-  expect remove_from(0) == [id] and ids_by("left").is_empty()
-}
-
-fn thousands(row: Pair) -> Int { row.left / 1_000 }
-
-fn price_plan() -> IndexPlan<Pair, Int> {
-  IndexPlan { name: "price", key_of: key_in(_, Field.left) }
-}
-
-fn town_plan() -> IndexPlan<Pair, Int> {
-  IndexPlan { name: "town", key_of: key_in(_, Field.right) }
-}
-
-// Adds four listings, whose `left` is their price, and publishes "price".
-fn open_site() -> List<RowId> {
-  ids = [100, 200, 1_500, 2_500].map(price => insert(Pairs, pair(price)))
-  build(Pairs, Pairs.create_index(price_plan()))
-  ids
+  finish_build(Pairs, job, switching)
+  expect remove_from(0) == [id] and sorted_ids_by("left").is_empty()
 }
 
 fn remove_up_to(price: Int) -> List<RowId> {
-  remove_range(Pairs, "price", Range { at_most: price }).map(found => found.id)
+  remove_range(Listings, "price", Range { at_most: price }).map(found => found.id)
 }
 
 // Removes the listings up to 200, which has to wait for the job's switch. That goes on only after
 // `meanwhile`.
 fn remove_during_switch(job: Job, meanwhile: fn()) -> List<RowId> {
-  switching = run_until_switch(job, begin(job))
+  switching = run_until_switch(Listings, job, begin_on(Listings, job))
   (_, removed) = tasks.all(
     () => {
       _ = tasks.sleep(1m)
-      expect Pairs.size() == 4
+      expect Listings.size() == 4
       meanwhile()
-      finish_build(job, switching)
+      finish_build(Listings, job, switching)
     },
     () => remove_up_to(200),
   )
@@ -607,56 +613,56 @@ fn remove_during_switch(job: Job, meanwhile: fn()) -> List<RowId> {
 }
 
 test "a range removal fails if its index is replaced while it waits, and a new one goes on" {
-  ids = open_site()
-  job = Pairs.replace_index(IndexPlan { name: "price", key_of: thousands })
+  (ids, _) = open_site()
+  job = Listings.replace_index(thousands_plan())
   expect remove_during_switch(job, () => {}) fails IndexReplaced { name: "price" }
   expect ids_by("price") == ids
   expect remove_up_to(0) == ids[..2]
 }
 
 test "a range removal fails if its index is replaced while it waits, even by one with the same key" {
-  ids = open_site()
-  job = Pairs.replace_index(price_plan())
+  (ids, _) = open_site()
+  job = Listings.replace_index(price_plan())
   expect remove_during_switch(job, () => {}) fails IndexReplaced { name: "price" }
   expect ids_by("price") == ids
 }
 
 test "a range removal whose index was replaced names the index" {
   _ = open_site()
-  job = Pairs.replace_index(price_plan())
+  job = Listings.replace_index(price_plan())
   message = ("{remove_during_switch(job, () => {})}") catch e { "{e}" }
   expect message == "the index named price was replaced while the removal waited"
 }
 
 test "a range removal goes on if the replacement that it waits for is canceled" {
-  ids = open_site()
-  job = Pairs.replace_index(IndexPlan { name: "price", key_of: thousands })
-  expect remove_during_switch(job, () => { expect Pairs.cancel("price") }) == ids[..2]
+  (ids, _) = open_site()
+  job = Listings.replace_index(thousands_plan())
+  expect remove_during_switch(job, () => { expect Listings.cancel("price") }) == ids[..2]
   expect ids_by("price") == ids[2..]
 }
 
 test "a range removal goes on after another index is replaced" {
-  ids = open_site()
-  build(Pairs, Pairs.create_index(town_plan()))
-  job = Pairs.replace_index(town_plan())
+  (ids, _) = open_site()
+  build(Listings, Listings.create_index(town_plan()))
+  job = Listings.replace_index(town_plan())
   expect remove_during_switch(job, () => {}) == ids[..2]
-  expect wait(Pairs, job) == :published and ids_by("town") == ids[2..]
+  expect wait(Listings, job) == :published and ids_by("town") == ids[2..]
 }
 
 test "a range removal fails if its index is dropped and published again while it waits" {
-  ids = open_site()
-  expect remove_during_switch(Pairs.create_index(town_plan()), () => {
-    expect drop_index(Pairs, "price")
-    build(Pairs, Pairs.create_index(price_plan()))
+  (ids, _) = open_site()
+  expect remove_during_switch(Listings.create_index(town_plan()), () => {
+    expect drop_index(Listings, "price")
+    build(Listings, Listings.create_index(price_plan()))
   }) fails IndexReplaced { name: "price" }
 
   expect ids_by("price") == ids
 }
 
 test "a range removal finds no such index if its index is dropped while it waits" {
-  ids = open_site()
-  expect remove_during_switch(Pairs.create_index(town_plan()), () => {
-    expect drop_index(Pairs, "price")
+  (ids, _) = open_site()
+  expect remove_during_switch(Listings.create_index(town_plan()), () => {
+    expect drop_index(Listings, "price")
   }) fails :no_such_index
 
   expect ids_by("town") == ids
@@ -665,7 +671,7 @@ test "a range removal finds no such index if its index is dropped while it waits
 test "a stopped builder neither holds a range removal back nor is told of it" {
   for left in [1, 1, 2, 3, 4] { insert(Pairs, pair(left)) }
   publish_right_index()
-  plan = IndexPlan { name: "left", key_of: left_unless_negative, is_unique: true, batch_size: 2 }
+  plan = fragile_plan(is_unique: true).in_batches_of(2)
   stop_builder_in(each(Phase.all[1..]), Pairs.create_index(plan), inserts_per_step: each(0, 3))
   expect try_removing(Pairs, "right", Range {}) is :done(_)
   expect Pairs.size() == 0 and Pairs.builds.is_empty()
