@@ -3,13 +3,13 @@
 //     load [ROWS WRITERS]
 
 import cores
-import liveindex { IndexPlan, Phase, Range, RowId }
+import liveindex { IndexPlan, Phase, RowId }
 import random
+import ./support/index_check { WrongIndex, check_index }
 
 const highest_price = 1_000_000_000
 
 data Listing { number: Int, price: Int }
-data WrongIndex { problem: Text }
 
 locked port Listings = liveindex.Table<Listing, Int>
 
@@ -35,7 +35,8 @@ fn run(rows: Int, writers: Int) {
       liveindex.insert(Listings, Listing { number, price: rng.below(highest_price) })
     })
 
-    job = Listings.create_index(IndexPlan { name: "price", key_of: price })
+    plan = IndexPlan { name: "price", key_of: price }
+    job = Listings.create_index(plan)
     start = Clock.monotonic()
     cores.each(1 + writers, core => {
       if core == 0 {
@@ -46,7 +47,12 @@ fn run(rows: Int, writers: Int) {
       }
     })
 
-    check_index(rows)
+    check_index(Listings, plan, page_size: 10_000)
+    if Listings.size() != rows {
+      fail WrongIndex { problem: "{Listings.size()} rows of {rows}" }
+    }
+
+    Console.print("the index has one entry for each of {rows} rows")
   }
 }
 
@@ -83,29 +89,4 @@ fn write_until_built(writer: Int, own_ids: [RowId]) {
       )
     }
   }
-}
-
-// If the entries strictly ascend and each has a live row's key, no row is there twice. The count
-// then shows that none is missing.
-fn check_index(rows: Int) {
-  var range = Range<Int> { limit: 10_000 }, count = 0
-  loop {
-    page = Listings.range("price", range)
-    if page.is_empty() { break }
-    for found in page {
-      if found.key != found.row.price { fail WrongIndex { problem: "row {found.id} is stale" } }
-      if range.after is some(previous) and (found.key, found.id) <= previous {
-        fail WrongIndex { problem: "row {found.id} is out of order" }
-      }
-
-      range.after = (found.key, found.id)
-      count += 1
-    }
-  }
-
-  if count != rows or Listings.size() != rows {
-    fail WrongIndex { problem: "{count} entries for {rows} rows" }
-  }
-
-  Console.print("the index has one entry for each of {rows} rows")
 }

@@ -8,6 +8,7 @@ import cores
 import liveindex { IndexPlan, Range, RowId }
 import random
 import tasks
+import ./support/index_check { WrongIndex, check_page }
 
 const writer_count = 2
 
@@ -20,8 +21,6 @@ data Listing { street: Text, number: Int }
 data Plot { street: Text, number: Int }
 
 Plot is Ordered
-
-data WrongIndex { problem: Text }
 
 // Round 0 is the first build, each replacement has the next, and the drop has the last.
 port type Rounds { current: Int = 0 }
@@ -82,7 +81,10 @@ fn change_indexes(drop_round: Int) {
       Listings,
       if round == 0 { Listings.create_index(plan) } else { Listings.replace_index(plan) },
     )
-    check_index(round)
+
+    // Rows move while the pages are read, so they can't be counted.
+    var range = Range<Plot> { limit: 10 }
+    for _ in 0..1_000 { _ = check_page(Listings, plan, edit range) }
     Round.advance()
   }
 
@@ -124,23 +126,4 @@ fn read(drop_round: Int) {
 
     is_published = true
   })
-}
-
-// Rows move while the pages are read, so this can only check that each page is in order, and has
-// this round's keys.
-fn check_index(round: Int) {
-  var range = Range<Plot> { limit: 10 }
-  for _ in 0..1_000 {
-    for found in Listings.range("plot", range) {
-      if found.key != plot(found.row, round) {
-        fail WrongIndex { problem: "row {found.id} is stale" }
-      }
-
-      if range.after is some(previous) and (found.key, found.id) <= previous {
-        fail WrongIndex { problem: "row {found.id} is out of order" }
-      }
-
-      range.after = (found.key, found.id)
-    }
-  }
 }

@@ -7,6 +7,7 @@ import cores
 import liveindex { IndexPlan, Range, RowId, Table }
 import random
 import tasks
+import ./support/index_check { check_index }
 
 const writer_count = 2
 const page_size = 50
@@ -25,7 +26,6 @@ type Field = price | postcode | reference
 
 // `rate` is how many writes each writer makes in a second, if it ever rests.
 data Load { rows: Int, rate: Int? }
-data WrongIndex { problem: Text }
 
 port type Flag { is_raised: Bool = false }
 
@@ -158,7 +158,7 @@ fn run<Row: Owned + Copy, K: Key + Ordered + Copy + Owned>(
     })
   }
 
-  for plan in plans { check_index(table, plan) }
+  for plan in plans { check_index(table, plan, page_size: 1_000) }
 }
 
 // Builds each index in turn, and then starts a spare one, for the reader to cancel.
@@ -261,33 +261,4 @@ fn read<Row: Owned + Copy, K: Key + Ordered + Copy + Owned>(
 
   queries.report("queries")
   cancels.report("cancels")
-}
-
-// If the entries strictly ascend and each has a live row's key, no row is there twice. The count
-// then shows that none is missing.
-fn check_index<Row: Owned + Copy, K: Key + Ordered + Copy + Owned>(
-  table: port Table<Row, K>,
-  plan: IndexPlan<Row, K>,
-) {
-  var range = Range<K> { limit: 1_000 }, count = 0
-  loop {
-    page = table.range(plan.name, range)
-    if page.is_empty() { break }
-    for found in page {
-      if found.key != plan.key_of(found.row) {
-        fail WrongIndex { problem: "row {found.id} is stale" }
-      }
-
-      if range.after is some(previous) and (found.key, found.id) <= previous {
-        fail WrongIndex { problem: "row {found.id} is out of order" }
-      }
-
-      range.after = (found.key, found.id)
-      count += 1
-    }
-  }
-
-  if count != table.size() {
-    fail WrongIndex { problem: "{count} entries for {table.size()} rows" }
-  }
 }
