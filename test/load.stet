@@ -6,6 +6,7 @@ import cores
 import liveindex { IndexPlan, Phase, RowId }
 import random
 import ./support/index_check { WrongIndex, check_index }
+import ./support/waits { Waits }
 
 const highest_price = 1_000_000_000
 
@@ -59,13 +60,13 @@ fn run(rows: Int, writers: Int) {
 // Gives this writer's rows new prices. One time in eight, it does so by a removal and an insert.
 fn write_until_built(writer: Int, own_ids: [RowId]) {
   var rng = random.new(u64(writer)), ids = copy own_ids
-  var writes = [0; 6], longest = [0s; 6], spent = [0s; 6]
+  var writes = Phase.all.map(_ => Waits.new())
   while Listings.status("price") is some(:building(progress)) {
     phase = Int(progress.phase)
-    var before = Clock.monotonic()
     for _ in 0..32 {
       number = rng.below(ids.size)
       listing = Listing { number, price: rng.below(highest_price) }
+      start = Clock.monotonic()
       if rng.below(8) == 0 {
         liveindex.remove(Listings, ids[number])
         ids[number] = liveindex.insert(Listings, listing)
@@ -73,20 +74,13 @@ fn write_until_built(writer: Int, own_ids: [RowId]) {
         liveindex.update(Listings, ids[number], listing)
       }
 
-      now = Clock.monotonic()
-      writes[phase] += 1
-      longest[phase] = max(longest[phase], now - before)
-      spent[phase] += now - before
-      before = now
+      writes[phase].note_call(start)
     }
   }
 
   for at, phase in Phase.all {
-    if writes[at] > 0 {
-      count = writes[at].with_commas()
-      Console.print(
-        "writer {writer}, {phase.name}: {count} writes in {spent[at]}, longest {longest[at]}"
-      )
+    if writes[at].count > 0 {
+      Console.print("writes by {writer}, {phase.name}: {writes[at]}")
     }
   }
 }

@@ -5,6 +5,8 @@
 import cores
 import liveindex { IndexPlan, NameInUse, Range, RowId }
 import tasks
+import ./support/waits { Waits }
+import ./support/work { Rounds, Work }
 
 const postcode_count = 1_700_000
 const row_count = 1_000
@@ -95,28 +97,21 @@ fn is_brief(fate: Fate, districts: Districts, limit: Duration) -> Bool {
   false
 }
 
-port type Watch { is_over: Bool = false, longest: Duration = 0s }
-
-pub fn Watch.end(edit self) { @is_over = true }
-pub fn Watch.is_on(self) -> Bool { not @is_over }
-pub fn Watch.note(edit self, time: Duration) { @longest = max(@longest, time) }
-pub fn Watch.longest_time(self) -> Duration { @longest }
-
-locked port Watched = Watch
+locked port Watched = Waits
 
 fn longest_wait(fate: Fate, districts: Districts) -> Duration {
-  with Listings = liveindex.Table<Listing, Int>.new(), Watched = Watch {} {
+  with Listings = liveindex.Table<Listing, Int>.new(), Work = Rounds.new(), Watched = Waits.new() {
     size = if fate == :builder_stopped { 1_000_000 } else { row_count }
     ids = List.filled_by(size, number => liveindex.insert(Listings, listing(number / 2)))
     if fate == :gave_way { queue_on_a_thread_that_ends(districts) }
     cores.each(2, core => if core == 0 {
       meet(fate, districts)
-      Watched.end()
+      Work.end()
     } else {
       watch(ids[0])
     })
 
-    Watched.longest_time()
+    Watched.longest_call()
   }
 }
 
@@ -124,10 +119,10 @@ fn queue_on_a_thread_that_ends(districts: Districts) {
   cores.each(2, core => if core == 1 { _ = Listings.create_index(plan_with(districts)) })
 }
 
-// Makes each kind of write and query until the watch is over, and once more.
+// Makes each kind of write and query until the work has ended, and once more.
 fn watch(id: RowId) {
   loop {
-    is_last = not Watched.is_on()
+    is_last = Work.has_ended()
     start = Clock.monotonic()
     liveindex.update(Listings, id, listing(1))
     liveindex.remove(Listings, liveindex.insert(Listings, listing(2)))
@@ -135,7 +130,7 @@ fn watch(id: RowId) {
     _ = Listings.range("district", Range { limit: 1 }) catch _ {}
     liveindex.remove_range(Listings, "district", Range { at_most: -1 }) catch _ {}
     _ = Listings.list_indexes()
-    Watched.note(Clock.monotonic() - start)
+    Watched.note_call(start)
     if is_last or tasks.sleep(100us) is not :woke { return }
   }
 }

@@ -9,6 +9,8 @@ import liveindex { IndexPlan, Range, RowId }
 import random
 import tasks
 import ./support/index_check { WrongIndex, check_page }
+import ./support/waits { Waits }
+import ./support/work { Rounds, Work }
 
 const writer_count = 2
 
@@ -22,14 +24,7 @@ data Plot { street: Text, number: Int }
 
 Plot is Ordered
 
-// Round 0 is the first build, each replacement has the next, and the drop has the last.
-port type Rounds { current: Int = 0 }
-
-pub fn Rounds.advance(edit self) { @current += 1 }
-pub fn Rounds.now(self) -> Int { @current }
-
 locked port Listings = liveindex.Table<Listing, Plot>
-locked port Round = Rounds
 
 // Each round gives every row another key.
 fn plot(listing: Listing, round: Int) -> Plot {
@@ -58,7 +53,7 @@ fn main() -> u8 {
 }
 
 fn run(rows: Int, replacements: Int) {
-  with Listings = liveindex.Table<Listing, Plot>.new(), Round = Rounds {} {
+  with Listings = liveindex.Table<Listing, Plot>.new(), Work = Rounds.new() {
     var rng = random.new(0)
     ids = List.filled_by(rows, _ => liveindex.insert(Listings, any_listing(edit rng)))
     drop_round = replacements + 1
@@ -74,6 +69,7 @@ fn run(rows: Int, replacements: Int) {
   }
 }
 
+// Round 0 is the first build, each replacement has the next, and the drop has the last.
 fn change_indexes(drop_round: Int) {
   for round in 0..drop_round {
     plan = IndexPlan { name: "plot", key_of: plot(_, round) }
@@ -85,27 +81,26 @@ fn change_indexes(drop_round: Int) {
     // Rows move while the pages are read, so they can't be counted.
     var range = Range<Plot> { limit: 10 }
     for _ in 0..1_000 { _ = check_page(Listings, plan, edit range) }
-    Round.advance()
+    Work.next_round()
   }
 
   if not liveindex.drop_index(Listings, "plot") { fail WrongIndex { problem: "it's gone" } }
   _ = tasks.sleep(200ms)  // The other threads may have memory to take back.
-  Round.advance()
+  Work.end()
 }
 
 // Calls `step` until the last round has ended, and prints its longest time in each.
 fn time_rounds<E>(what: Str, drop_round: Int, step: fn() fails E) fails E {
-  var longest = List.filled(drop_round + 1, 0s)
-  loop {
-    round = Round.now()
-    if round > drop_round { break }
+  var rounds = List.filled(drop_round + 1, Waits.new())
+  while Work.round() is some(round) {
     start = Clock.monotonic()
     step()
-    longest[round] = max(longest[round], Clock.monotonic() - start)
+    rounds[round].note_call(start)
     _ = tasks.sleep(rest)
   }
 
-  Console.print("longest {what} of each round, in us: {longest.map(time => time.micros())}")
+  longest = rounds.map(waits => waits.longest_call().micros())
+  Console.print("longest {what} of each round, in us: {longest}")
 }
 
 fn write(seed: Int, ids: [RowId], drop_round: Int) {
@@ -120,7 +115,8 @@ fn read(drop_round: Int) {
   time_rounds("query", drop_round, () => {
     range = Range { at_least: plot(any_listing(edit rng), 0), limit: 10 }
     _ = Listings.range("plot", range) catch e {
-      if is_published and Round.now() < drop_round { fail WrongIndex { problem: "{e}" } }
+      is_before_drop = Work.round() is some(round) and round < drop_round
+      if is_published and is_before_drop { fail WrongIndex { problem: "{e}" } }
       return
     }
 

@@ -8,6 +8,8 @@ import liveindex { IndexPlan, Range, RowId, Table }
 import random
 import tasks
 import ./support/index_check { check_index }
+import ./support/waits { Waits }
+import ./support/work { Rounds, Work }
 
 const writer_count = 2
 const page_size = 50
@@ -27,14 +29,8 @@ type Field = price | postcode | reference
 // `rate` is how many writes each writer makes in a second, if it ever rests.
 data Load { rows: Int, rate: Int? }
 
-port type Flag { is_raised: Bool = false }
-
-pub fn Flag.raise(edit self) { @is_raised = true }
-pub fn Flag.is_up(self) -> Bool { @is_raised }
-
 locked port Listings = Table<Listing, (Int, Text)>
 locked port Figures = Table<Numbers, Int>
-locked port Finished = Flag
 
 fn main() -> u8 {
   args = Env.args()
@@ -121,25 +117,13 @@ fn number_key(numbers: Numbers, field: Field) -> Int {
   }
 }
 
-// How many calls of some kind were made, and how long the slowest took.
-type Waits { count: Int = 0, longest: Duration = 0s }
-
-fn Waits.note_call(edit self, start: MonotonicTime) {
-  @longest = max(@longest, Clock.monotonic() - start)
-  @count += 1
-}
-
-fn Waits.report(self, what: Str) {
-  Console.print("{what}: {@count.with_commas()}, longest {@longest.micros()} us")
-}
-
 fn run<Row: Owned + Copy, K: Key + Ordered + Copy + Owned>(
   table: port Table<Row, K>,
   load: Load,
   plans: [IndexPlan<Row, K>],
   row_of: concurrent fn(Int, Int) -> Row,
 ) {
-  var rng = random.new(0), inserts = Waits {}
+  var rng = random.new(0), inserts = Waits.new()
   began = Clock.monotonic()
   ids = List.filled_by(load.rows, serial => {
     row = row_of(serial, rng.below(1 << 40))
@@ -149,8 +133,8 @@ fn run<Row: Owned + Copy, K: Key + Ordered + Copy + Owned>(
     id
   })
 
-  inserts.report("inserts, in {(Clock.monotonic() - began).ms()} ms")
-  with Finished = Flag {} {
+  Console.print("filled in {(Clock.monotonic() - began).ms()} ms, by inserts: {inserts}")
+  with Work = Rounds.new() {
     cores.each(2 + writer_count, core => match core {
       0 => build_indexes(table, plans)
       1 => read(table, load, plans, row_of)
@@ -174,7 +158,7 @@ fn build_indexes<Row: Owned + Copy, K: Key + Ordered + Copy + Owned>(
   }
 
   liveindex.build(table, table.create_index(IndexPlan { ..plans[1], name: "spare" }))
-  Finished.raise()
+  Work.end()
 }
 
 // Half of the steps are updates, and the rest remove a row and insert another.
@@ -185,14 +169,14 @@ fn write<Row: Owned + Copy, K: Key + Ordered + Copy + Owned>(
   all_ids: [RowId],
   row_of: fn(Int, Int) -> Row,
 ) {
-  var rng = random.new(u64(1 + writer)), writes = Waits {}, next_serial = load.rows + writer
+  var rng = random.new(u64(1 + writer)), writes = Waits.new(), next_serial = load.rows + writer
   var own = List.filled_by(load.rows / writer_count, n => {
     serial = n * writer_count + writer
     (all_ids[serial], serial)
   })
 
   began = Clock.monotonic()
-  while writes.count % 16 != 0 or not Finished.is_up() {
+  while writes.count % 16 != 0 or not Work.has_ended() {
     pick = rng.below(own.size)
     (id, serial) = own[pick]
     if rng.chance(0.5) {
@@ -217,7 +201,7 @@ fn write<Row: Owned + Copy, K: Key + Ordered + Copy + Owned>(
     }
   }
 
-  writes.report("writes")
+  Console.print("writes: {writes}")
 }
 
 // Looks up keys and pages. It also cancels the spare build, once its scan has ended.
@@ -227,8 +211,8 @@ fn read<Row: Owned + Copy, K: Key + Ordered + Copy + Owned>(
   plans: [IndexPlan<Row, K>],
   row_of: fn(Int, Int) -> Row,
 ) {
-  var rng = random.new(9), queries = Waits {}, cancels = Waits {}, published = 0
-  while not Finished.is_up() {
+  var rng = random.new(9), queries = Waits.new(), cancels = Waits.new(), published = 0
+  while not Work.has_ended() {
     if published < plans.size and table.status(plans[published].name) is some(:published) {
       published += 1
     }
@@ -259,6 +243,6 @@ fn read<Row: Owned + Copy, K: Key + Ordered + Copy + Owned>(
     }
   }
 
-  queries.report("queries")
-  cancels.report("cancels")
+  Console.print("queries: {queries}")
+  Console.print("cancels: {cancels}")
 }

@@ -8,6 +8,7 @@ import cores
 import liveindex { IndexPlan, Job, Range }
 import random
 import tasks
+import ./support/waits { Waits }
 
 const piece_size = 1_000
 
@@ -88,12 +89,12 @@ fn clear(start: Int, end: Int, limit: Size, job: Job?) {
 }
 
 fn sweep(start: Int, end: Int, limit: Size) {
-  var next = start, longest = 0s
+  var next = start, removals = Waits.new()
   began = Clock.monotonic()
   loop {
     before = Clock.monotonic()
     removed = liveindex.remove_range(Listings, "price", Range { at_most: end - 1, limit })
-    longest = max(longest, Clock.monotonic() - before)
+    removals.note_call(before)
     if removed.is_empty() { break }
     for found in removed {
       if found.key != next or found.row.price != next {
@@ -107,16 +108,16 @@ fn sweep(start: Int, end: Int, limit: Size) {
   }
 
   if next != end { fail WrongRows { problem: "it stopped at {next}" } }
-  Console.print("  took {(Clock.monotonic() - began).ms()} ms, longest call {longest.micros()} us")
+  Console.print("  took {(Clock.monotonic() - began).ms()} ms, by removals: {removals}")
 }
 
 // The cheapest row is always the first of a piece.
 fn watch(start: Int, end: Int, limit: Size) {
-  var longest = 0s
+  var queries = Waits.new()
   loop {
     before = Clock.monotonic()
     found = Listings.range("price", Range { at_most: end - 1, limit: 1 })
-    longest = max(longest, Clock.monotonic() - before)
+    queries.note_call(before)
     cheapest = found.first() else break
     if (cheapest.key - start) % limit != 0 {
       fail WrongRows { problem: "the reader saw part of a removal" }
@@ -125,5 +126,5 @@ fn watch(start: Int, end: Int, limit: Size) {
     if tasks.sleep(rest) is not :woke { return }
   }
 
-  Console.print("  longest query {longest.micros()} us")
+  Console.print("  queries: {queries}")
 }
