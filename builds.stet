@@ -79,11 +79,13 @@ inline fn Table.queue_unless_refused(
   none
 }
 
-inline fn Table.queue(edit self, take plan: IndexPlan<Row, K>) -> Job {
+fn Table.queue(edit self, take plan: IndexPlan<Row, K>) -> Job {
   // A build that has begun never gives way.
   proved require every pending in @builds {
     pending.job.name != plan.name or pending.build.phase == :queued
   }
+
+  claim @has_queued(plan, result)
 
   IndexPlan { name, key_of, is_unique, batch_size } = take plan
   if @build_named(name) is some(at) { @end_build(at) }
