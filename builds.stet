@@ -85,7 +85,12 @@ fn Table.queue(edit self, take plan: IndexPlan<Row, K>) -> Job {
     pending.job.name != plan.name or pending.build.phase == :queued
   }
 
-  claim @has_queued(plan, result)
+  claim @has_queued(plan, result), identical(@rows, old @rows)
+
+  // Builds that have begun are as they were.
+  claim every pending in @builds {
+    pending.build.phase == :queued or any earlier in old @builds { identical(pending, earlier) }
+  }
 
   IndexPlan { name, key_of, is_unique, batch_size } = take plan
   if @build_named(name) is some(at) { @end_build(at) }
