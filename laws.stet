@@ -158,6 +158,7 @@ internal fn switches(
   prove if stage is :switching(draft) {
     draft.entries.has_duplicates() == table.has_duplicates(job)
   } by {
+    // At the switch, the draft has every row's current key.
     prove if stage is :switching(draft) {
       every slot: u32 {
         draft.entries.has_only(slot, table.key_in(job, table.rows.row_at(slot)))

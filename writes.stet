@@ -186,13 +186,7 @@ inline fn plan_moves<Row: Owned + Copy, K: Key + Ordered + Copy + Owned>(
     moves.push(index.entries.plan(index.change_for(id, before, after)))
   }
 
-  for at, index in indexes {
-    invariant moves.size == indexes.size,
-      every n, move in moves { indexes[n].is_kept_by(move, id.slot, before, after) }
-
-    index.entries.narrow(edit moves[at])
-  }
-
+  for at, index in indexes { index.entries.narrow(edit moves[at]) }
   for at, index in indexes { index.entries.fetch(moves[at]) }
   moves
 }
@@ -231,6 +225,7 @@ fn tell_builds<Row: Owned + Copy, K: Key + Ordered + Copy + Owned>(
   claim every at, pending in builds { pending.has_noted((old builds)[at], rows, id, row) }
 
   for at in 0..builds.size {
+    // The builds so far have been told, and the rest are untouched.
     invariant every n in 0..at { builds[n].has_noted((old builds)[n], rows, id, row) }
     invariant every n in at..builds.size { identical(builds[n], (old builds)[n]) }
 

@@ -283,8 +283,9 @@ fn parent_of<K: Key + Ordered + Copy + Owned>(take children: List<Node<K>>) -> N
 
   var fences = List<Entry<K>>()
   for at, child in children[1..] {
-    // Each fence is the least entry of the child after it.
     invariant fences.size == at
+
+    // Each fence is the least entry of the child after it.
     invariant every n, fence in fences {
       children[n + 1].has(fence) and children[n + 1].is_from(fence)
     }
